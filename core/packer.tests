@@ -1,0 +1,37 @@
+import ./plain { Frame, FrameSize, PacketSize }
+
+fn Packer.next(edit self, packet_size: Size) -> List<u8> {
+  var packet = List.filled(packet_size, u8(0xee))
+  _ = @pack(edit packet)
+  packet
+}
+
+test "the format, worked by hand" {
+  var packer = Packer.new()
+  packer.push(7, [10, 11])
+  packer.push(0, [20, 21, 22, 23, 24, 25, 26, 27, 28, 29, 30, 31])
+  packer.push(9, [40, 41, 42])
+  packer.push(7, [50])
+  expect packer.next(12) == [0, 0, 0, 0, 2, 7, 10, 11, 12, 0, 20, 21]
+  expect packer.next(12) == [0, 0, 1, 10, 22, 23, 24, 25, 26, 27, 28, 29]
+
+  // The one byte that's left is too few for a header.
+  expect packer.next(12) == [0, 0, 2, 2, 30, 31, 3, 9, 40, 41, 42, 0]
+  expect packer.next(12) == [0, 0, 3, 0, 1, 7, 50, 0, 0, 0, 0, 0]
+  expect packer.backlog() == 0
+}
+
+test "packing matches the plain version" (shapes: List<(u8, FrameSize)>, size: PacketSize) {
+  frames = plain.frames_of(shapes)
+
+  // The numbers start just before they wrap.
+  first = (1 << 24) - 2
+  var packer = Packer { next_number: first }, packets = List<List<u8>>()
+  for frame in frames {
+    packer.push(frame.channel, frame.bytes)
+    while packer.backlog() >= size { packets.push(packer.next(size)) }
+  }
+
+  while packer.backlog() > 0 { packets.push(packer.next(size)) }
+  expect packets == plain.lay_out(frames, size, first).packets
+}

@@ -1,0 +1,47 @@
+// A slow and obvious version of the format, for tests to compare with. It shares no code with the
+// package.
+
+pub type FrameSize = Int where 1 <= it <= 255
+pub type PacketSize = Int where 7 <= it <= 300
+
+pub data Frame { channel: u8, bytes: List<u8> }
+
+// The packets, and for each frame the first and the last of them that has any of its bytes.
+pub data Layout { packets: List<List<u8>>, spans: List<(Int, Int)> }
+
+// Makes frames of these channels and sizes, whose contents all differ.
+pub fn frames_of(shapes: [(u8, FrameSize)]) -> List<Frame> {
+  List.filled_by(shapes.size, i => {
+    (channel, size) = shapes[i]
+    Frame { channel, bytes: List.filled_by(size, at => u8.wrap(i * 37 + at * 11)) }
+  })
+}
+
+// Lays frames out one byte at a time, in packets that are numbered from `first`.
+pub fn lay_out(frames: [Frame], packet_size: Int, first: Int = 0) -> Layout {
+  var packets = List<List<u8>>(), spans = List<(Int, Int)>()
+  for frame in frames {
+    if packets.is_empty() or packets[packets.size - 1].size + 2 > packet_size {
+      packets.push(header(first + packets.size, 0))
+    }
+
+    began_in = packets.size - 1
+    packets[began_in].extend([u8(frame.bytes.size), frame.channel])
+    for at, byte in frame.bytes {
+      if packets[packets.size - 1].size == packet_size {
+        packets.push(header(first + packets.size, frame.bytes.size - at))
+      }
+
+      packets[packets.size - 1].push(byte)
+    }
+
+    spans.push((began_in, packets.size - 1))
+  }
+
+  for edit packet in packets { packet.grow_to(packet_size, 0) }
+  Layout { packets, spans }
+}
+
+fn header(number: Int, offset: Int) -> List<u8> {
+  [u8(number / 65_536 % 256), u8(number / 256 % 256), u8(number % 256), u8(offset)]
+}

@@ -1,0 +1,40 @@
+// The format on the line.
+//
+// Every packet has the same size, and begins with four bytes:
+//
+//   3 bytes   the low 24 bits of the packet's number, big-endian
+//   1 byte    the offset: how many bytes are still to come of a frame that began in an earlier packet
+//
+// Those bytes come next, or as many of them as fit. Then come the frames that begin in this packet:
+//
+//   1 byte    the frame's size, from 1 to 255
+//   1 byte    its call's channel
+//   the rest  the frame, which runs on into the next packet if it doesn't fit
+//
+// A size of 0 says that the rest of the packet is padding. A frame's two header bytes are never
+// split, so a single byte that's left over is padding too.
+
+pub const packet_header_size = 4
+pub const frame_header_size = 2
+pub const max_frame_size = 255
+pub const channel_count = 256
+
+// How many packets go by before the number in the header repeats.
+pub const number_cycle = 1 << 24
+
+// A packet has room for at least one byte of voice.
+pub const min_packet_size = packet_header_size + frame_header_size + 1
+
+pub data Header { low_number: Int, offset: u8 } where 0 <= low_number < number_cycle
+
+pub fn write_header(edit packet: [u8], number: Size, offset: u8) {
+  require packet.size >= packet_header_size
+
+  packet.store_be32(0, u32(number % number_cycle * 256 + Int(offset)))
+}
+
+pub fn read_header(packet: [u8]) -> Header {
+  require packet.size >= packet_header_size
+
+  Header { low_number: Int(packet.load_be32(0) >> 8), offset: packet[3] }
+}
