@@ -1,0 +1,81 @@
+// Takes frames out of packets, and finds its place again after a loss.
+
+import ./wire {
+  frame_header_size, max_frame_size, min_packet_size, number_cycle, packet_header_size,
+}
+
+// How a packet stood to the ones before it.
+pub type Arrival =
+  | in_order
+  // This many packets were missing just before it.
+  | after_loss(Size)
+  // It was a repeat, or a later packet had overtaken it, and so it was ignored.
+  | stale
+
+// Where a frame came from.
+pub data Source { channel: u8, began_in: Size }
+
+// A frame that runs on into later packets. There's none while `missing` is 0.
+type Straddler {
+  source: Source = Source { channel: 0, began_in: 0 },
+  bytes: [u8; max_frame_size] = [0; max_frame_size],
+  size: u8 = 0,
+  missing: u8 = 0,
+} where missing <= size
+
+pub type Unpacker { next_number: Size = 0, straddler: Straddler = Straddler {} }
+
+pub fn Unpacker.new() -> Unpacker { Unpacker {} }
+
+// Calls `deliver` with each whole frame that ends in this packet.
+pub fn Unpacker.unpack(edit self, packet: [u8], deliver: fn(Source, [u8])) -> Arrival {
+  require packet.size >= min_packet_size
+
+  header = wire.read_header(packet)
+  lost = (header.low_number - @next_number).floor_mod(number_cycle)
+  if lost >= number_cycle / 2 { return :stale }
+  number = @next_number + lost
+  @next_number = number + 1
+
+  // The offset alone can't tell whose bytes these are, since frames often have the same size.
+  payload = packet[packet_header_size..]
+  var at = min(Int(header.offset), payload.size)
+  if lost == 0 and header.offset > 0 and header.offset == @straddler.missing {
+    @straddler.add(payload[..at])
+    if @straddler.missing == 0 {
+      deliver(@straddler.source, @straddler.bytes[..@straddler.size])
+    }
+  } else {
+    @straddler.missing = 0
+  }
+
+  while payload.size - at >= frame_header_size and payload[at] > 0 {
+    size = payload[at]
+    source = Source { channel: payload[at + 1], began_in: number }
+    rest = payload[at + frame_header_size..]
+    if size > rest.size {
+      @straddler.begin(source, size)
+      @straddler.add(rest)
+      break
+    }
+
+    deliver(source, rest[..size])
+    at += frame_header_size + Int(size)
+  }
+
+  if lost == 0 { :in_order } else { :after_loss(lost) }
+}
+
+fn Straddler.begin(edit self, source: Source, size: u8) {
+  @source = source
+  @size = size
+  @missing = size
+}
+
+fn Straddler.add(edit self, piece: [u8]) {
+  require piece.size <= @missing
+
+  done = Int(@size - @missing)
+  @bytes[done..done + piece.size].copy_from(piece)
+  @missing -= u8(piece.size)
+}

@@ -1,0 +1,83 @@
+import ./plain { Frame, FrameSize, PacketSize }
+
+type Fate = arrives | is_lost | arrives_twice
+
+fn Unpacker.frames_in(edit self, packets: [List<u8>]) -> List<Frame> {
+  var frames = List<Frame>()
+  for packet in packets {
+    _ = @unpack(packet, (source, bytes) => frames.push(Frame { channel: source.channel, bytes }))
+  }
+
+  frames
+}
+
+fn Unpacker.arrival_of(edit self, number: Int) -> Arrival {
+  @unpack(plain.lay_out(plain.frames_of([(0, 1)]), 8, number).packets[0], (_, _) => {})
+}
+
+// Checks that exactly those frames arrive that had no byte in a lost packet.
+fn expect_only_touched_frames_lost(frames: [Frame], size: Int, fate_of: fn(Int) -> Fate) {
+  first = (1 << 24) - 2
+  layout = plain.lay_out(frames, size, first)
+  var arrived = List<List<u8>>(), spared = List<Frame>()
+  for i, packet in layout.packets {
+    if fate_of(i) != :is_lost { arrived.push(packet) }
+    if fate_of(i) == :arrives_twice { arrived.push(packet) }
+  }
+
+  for i, (from, to) in layout.spans {
+    if every packet in from..=to { fate_of(packet) != :is_lost } { spared.push(frames[i]) }
+  }
+
+  var unpacker = Unpacker { next_number: first }
+  expect unpacker.frames_in(arrived) == spared
+}
+
+test "a loss damages only the frames that it touches" (
+  shapes: List<(u8, FrameSize)>,
+  size: PacketSize,
+  fates: List<Fate>,
+) {
+  expect_only_touched_frames_lost(plain.frames_of(shapes), size, i => fates.get(i) else :arrives)
+}
+
+// With frames of one size, the offset after a loss often is just what the receiver was waiting for.
+test "no pattern of losses splices two frames together" {
+  frames = plain.frames_of([(1, 6), (2, 6), (3, 6), (4, 6), (5, 6)])
+  for size in [9, 10, 11, 16] {
+    for pattern in 0..256 {
+      expect_only_touched_frames_lost(frames, size, i => {
+        if (pattern >> i) & 1 == 1 { :is_lost } else { :arrives }
+      })
+    }
+  }
+}
+
+test "the largest frames go through the smallest packets" {
+  expect_only_touched_frames_lost(plain.frames_of([(0, 255), (255, 255)]), 7, _ => :arrives)
+}
+
+test "a frame that the sender gave up on is left out" {
+  var unpacker = Unpacker.new()
+  frames = unpacker.frames_in([[0, 0, 0, 0, 5, 1, 10, 11], [0, 0, 1, 0, 1, 2, 20, 0]])
+  expect frames == [Frame { channel: 2, bytes: [20] }]
+}
+
+test "losses are counted, and late packets ignored" {
+  var unpacker = Unpacker.new()
+  expect unpacker.arrival_of(0) == :in_order
+  expect unpacker.arrival_of(3) == :after_loss(2)
+  expect unpacker.arrival_of(2) == :stale
+  expect unpacker.arrival_of(3) == :stale
+  expect unpacker.arrival_of(4) == :in_order
+  expect unpacker.arrival_of(5 + (1 << 23)) == :stale
+  expect unpacker.arrival_of(4 + (1 << 23)) == :after_loss((1 << 23) - 1)
+}
+
+test "any bytes can be unpacked" (payloads: List<(u8, [u8; 8])>) {
+  var unpacker = Unpacker.new()
+  for number, (offset, payload) in payloads {
+    packet = concat([u32(number * 256 + Int(offset)).be_bytes(), payload])
+    expect unpacker.unpack(packet, (_, bytes) => { expect bytes.size > 0 }) == :in_order
+  }
+}
