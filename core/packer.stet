@@ -2,13 +2,15 @@
 
 import ./wire { frame_header_size, max_frame_size, min_packet_size, packet_header_size }
 
+// A frame in the queue. `size` is how many of its bytes are still there, counting its header.
+type Waiting { size: Size, since: MonotonicTime }
+
 // The frames wait just as they will be on the line, so that a packet is filled with a single copy.
 pub type Packer {
   bytes: List<u8> = [],
   // The bytes before this have left the queue.
   start: Size = 0,
-  // For each frame in the queue, how many of its bytes are still there, counting its header.
-  sizes: Deque<Size> = Deque(),
+  frames: Deque<Waiting> = Deque(),
   // Whether the first frame began in an earlier packet.
   is_mid_frame: Bool = false,
   pub readonly next_number: Size = 0,
@@ -19,7 +21,11 @@ pub fn Packer.new() -> Packer { Packer {} }
 // How many bytes are waiting, counting the frames' headers.
 pub fn Packer.backlog(self) -> Int { @bytes.size - @start }
 
-pub fn Packer.push(edit self, channel: u8, frame: [u8]) {
+// When the oldest frame joined the queue.
+pub fn Packer.waiting_since(self) -> MonotonicTime? { @frames.first()?.since }
+
+// Adds a frame. `now` is never earlier than it was for the frame before.
+pub fn Packer.push(edit self, channel: u8, frame: [u8], now: MonotonicTime) {
   require 1 <= frame.size <= max_frame_size
 
   // Waiting until most of the list is spent makes this move less than a byte for each one sent.
@@ -30,14 +36,28 @@ pub fn Packer.push(edit self, channel: u8, frame: [u8]) {
 
   @bytes.extend([u8(frame.size), channel])
   @bytes.extend(frame)
-  @sizes.push_back(frame_header_size + frame.size)
+  @frames.push_back(Waiting { size: frame_header_size + frame.size, since: now })
+}
+
+// Drops the frames that joined before the cutoff, and returns how many there were. If one was
+// partly sent, the next packet's offset of 0 tells the receiver to drop it too.
+pub fn Packer.drop_older_than(edit self, cutoff: MonotonicTime) -> Size {
+  var dropped = 0
+  while @frames.first() is some(frame) and frame.since < cutoff {
+    @start += frame.size
+    @frames.pop_front()
+    @is_mid_frame = false
+    dropped += 1
+  }
+
+  dropped
 }
 
 // Writes the next packet, and returns how many of its bytes are padding.
 pub fn Packer.pack(edit self, edit packet: [u8]) -> Size {
   require packet.size >= min_packet_size
 
-  offset = if @is_mid_frame { u8(@sizes[0]) } else { 0 }
+  offset = if @is_mid_frame { u8(@frames[0].size) } else { 0 }
   wire.write_header(edit packet, @next_number, offset)
   @next_number += 1
 
@@ -54,15 +74,15 @@ pub fn Packer.pack(edit self, edit packet: [u8]) -> Size {
 fn Packer.take_up_to(edit self, room: Size) -> Size {
   var used = 0
   while room - used >= frame_header_size {
-    edit size = @sizes.first() else break
-    if size > room - used {
-      size -= room - used
+    edit frame = @frames.first() else break
+    if frame.size > room - used {
+      frame.size -= room - used
       @is_mid_frame = true
       return room
     }
 
-    used += size
-    @sizes.pop_front()
+    used += frame.size
+    @frames.pop_front()
     @is_mid_frame = false
   }
 

@@ -8,10 +8,10 @@ fn Packer.next(edit self, packet_size: Size) -> List<u8> {
 
 test "the format, worked by hand" {
   var packer = Packer.new()
-  packer.push(7, [10, 11])
-  packer.push(0, [20, 21, 22, 23, 24, 25, 26, 27, 28, 29, 30, 31])
-  packer.push(9, [40, 41, 42])
-  packer.push(7, [50])
+  packer.push(7, [10, 11], Clock.monotonic())
+  packer.push(0, [20, 21, 22, 23, 24, 25, 26, 27, 28, 29, 30, 31], Clock.monotonic())
+  packer.push(9, [40, 41, 42], Clock.monotonic())
+  packer.push(7, [50], Clock.monotonic())
   expect packer.next(12) == [0, 0, 0, 0, 2, 7, 10, 11, 12, 0, 20, 21]
   expect packer.next(12) == [0, 0, 1, 10, 22, 23, 24, 25, 26, 27, 28, 29]
 
@@ -28,10 +28,21 @@ test "packing matches the plain version" (shapes: List<(u8, FrameSize)>, size: P
   first = (1 << 24) - 2
   var packer = Packer { next_number: first }, packets = List<List<u8>>()
   for frame in frames {
-    packer.push(frame.channel, frame.bytes)
+    packer.push(frame.channel, frame.bytes, Clock.monotonic())
     while packer.backlog() >= size { packets.push(packer.next(size)) }
   }
 
   while packer.backlog() > 0 { packets.push(packer.next(size)) }
   expect packets == plain.lay_out(frames, size, first).packets
+}
+
+test "dropping a frame that was partly sent leaves the next one whole" {
+  start = Clock.monotonic()
+  var packer = Packer.new()
+  packer.push(1, [10, 11, 12, 13, 14], start)
+  packer.push(2, [20], start + 1us)
+  expect packer.drop_older_than(start) == 0
+  expect packer.next(8) == [0, 0, 0, 0, 5, 1, 10, 11]
+  expect packer.drop_older_than(start + 1us) == 1
+  expect packer.next(8) == [0, 0, 1, 0, 1, 2, 20, 0]
 }

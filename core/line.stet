@@ -1,0 +1,97 @@
+// Decides when each packet goes, so that the line isn't overrun and no frame goes late.
+//
+// A frame counts as sent when the last byte of the last packet that carries it has left, so the
+// time that the line takes over a packet is part of the frame's wait.
+
+import ./packer { Packer }
+import ./wire { frame_header_size, max_frame_size, min_packet_size, packet_header_size }
+
+pub data Timing { packet_size: Size, packet_time: Duration, max_wait: Duration }
+  where packet_size >= min_packet_size and 0s < packet_time <= max_wait
+
+// What has happened to the voice frames so far.
+pub data Counts {
+  frames_queued: Size = 0,
+  // Turned away, because the queue was too long for them to go in time.
+  frames_refused: Size = 0,
+  // Queued and then dropped, because packets were asked for too late.
+  frames_expired: Size = 0,
+  packets: Size = 0,
+  padding_bytes: Size = 0,
+}
+
+pub type Line {
+  pub readonly timing: Timing,
+  packer: Packer = Packer.new(),
+  // The latest time that the line has been told.
+  pub readonly now: MonotonicTime = MonotonicTime.distant_past(),
+  // When the last packet that was handed out will have left.
+  free_at: MonotonicTime = MonotonicTime.distant_past(),
+  pub readonly counts: Counts = Counts {},
+}
+
+// How many bytes of the queue a full packet is sure to take. Its last byte may be padding.
+pub fn Timing.sure_room(self) -> Int { @packet_size - packet_header_size - 1 }
+
+// How long a packet waits for more frames. The other half of the slack is kept for late timers.
+fn Timing.fill_wait(self) -> Duration { (@max_wait - @packet_time) / 2 }
+
+// The longest that the line can take to send this much of the queue.
+pub fn Timing.time_to_send(self, bytes: Size) -> Duration {
+  @packet_time * bytes.ceil_div(@sure_room())
+}
+
+pub fn Line.new(timing: Timing) -> Line { Line { timing } }
+
+// Moves the clock on, and drops the frames that even the next packet would be too late for. Two
+// callers can read a clock in one order and get here in the other, so an earlier time is let pass.
+pub fn Line.advance(edit self, now: MonotonicTime) {
+  @now = max(@now, now)
+  cutoff = @next_start() + @timing.packet_time - @timing.max_wait
+  @counts.frames_expired += @packer.drop_older_than(cutoff)
+}
+
+// Queues a frame, unless the queue is too long for it to go in time. Refusing it here, and not when
+// it expires, bounds the queue and wastes none of the line on frames that can't be finished.
+pub fn Line.offer(edit self, channel: u8, frame: [u8], now: MonotonicTime) -> Bool {
+  require 1 <= frame.size <= max_frame_size
+
+  @advance(now)
+  backlog = @packer.backlog() + frame_header_size + frame.size
+  if @next_start() + @timing.time_to_send(backlog) > @now + @timing.max_wait {
+    @counts.frames_refused += 1
+    return false
+  }
+
+  @packer.push(channel, frame, @now)
+  @counts.frames_queued += 1
+  true
+}
+
+// When the next packet should go, or none if nothing is waiting.
+pub fn Line.next_due(self) -> MonotonicTime? {
+  since = try @packer.waiting_since()
+  if @packer.backlog() >= @timing.sure_room() {
+    // A full packet may be handed over while the one before is still leaving, so that a late timer
+    // doesn't leave a busy line idle.
+    max(@now, @free_at - @timing.packet_time)
+  } else {
+    max(@now, max(@free_at, since + @timing.fill_wait()))
+  }
+}
+
+// Writes the next packet if it's due, and returns whether it did.
+pub fn Line.poll(edit self, edit packet: [u8], now: MonotonicTime) -> Bool {
+  require packet.size == @timing.packet_size
+
+  @advance(now)
+  due = @next_due() else return false
+  if due > @now { return false }
+  @counts.padding_bytes += @packer.pack(edit packet)
+  @counts.packets += 1
+  @free_at = @next_start() + @timing.packet_time
+  true
+}
+
+// The earliest that another packet could begin to leave.
+fn Line.next_start(self) -> MonotonicTime { max(@now, @free_at) }
