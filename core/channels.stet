@@ -1,0 +1,92 @@
+// Which call has which channel, as each end knows it.
+//
+// A frame names only its channel, and channels are reused. Two things keep a channel's calls apart:
+// - The sender holds a channel until the far end has closed the old call, so the old call can't get
+//   the new one's frames.
+// - The sender also waits for the old call's frames to leave the queue, and tells the far end which
+//   packet the new call starts at, so the new call can't get the old one's frames.
+
+import ./unpacker { Source }
+import ./wire { channel_count }
+
+// An admitted call. It's plain data, so that your signaling can carry it to the far end. A sender's
+// ids count up from 1.
+pub data Call { id: Size, channel: u8, first_packet: Size }
+
+type Use =
+  | talking
+  // The call has ended here, but the far end may still be listening for it.
+  | closing
+  | released
+
+// `drained_at` is when the last frame of a call that has ended will be out of the queue.
+type Lease { id: Size, use: Use, drained_at: MonotonicTime }
+
+// The sender's side.
+pub type Pool { leases: [Lease; channel_count], last_id: Size }
+
+pub fn Pool.new() -> Pool {
+  unused = Lease { id: 0, use: :released, drained_at: MonotonicTime.distant_past() }
+  Pool { leases: [unused; channel_count], last_id: 0 }
+}
+
+// Starts a call on a free channel, if there is one.
+pub fn Pool.start(edit self, first_packet: Size, now: MonotonicTime) -> Call? {
+  channel = try @leases.find_where(lease => lease.use == :released and lease.drained_at <= now)
+  @last_id += 1
+  @leases[channel].id = @last_id
+  @leases[channel].use = :talking
+  Call { id: @last_id, channel: u8(channel), first_packet }
+}
+
+pub fn Pool.is_talking(self, call: Call) -> Bool {
+  lease = @leases[call.channel]
+  lease.id == call.id and lease.use == :talking
+}
+
+pub fn Pool.hang_up(edit self, call: Call, drained_at: MonotonicTime) {
+  if @is_talking(call) {
+    @leases[call.channel] = Lease { id: call.id, use: :closing, drained_at }
+  }
+}
+
+// Notes that the far end has closed a call that has been hung up.
+pub fn Pool.release(edit self, call: Call) {
+  edit lease = @leases[call.channel]
+  if lease.id == call.id and lease.use == :closing { lease.use = :released }
+}
+
+// The newest call that the receiver has heard of on a channel. Remembering a closed one keeps a
+// late or repeated message from bringing it back.
+type Listing { id: Size, first_packet: Size, is_open: Bool }
+
+// The receiver's side.
+pub type Directory { listings: [Listing; channel_count] }
+
+pub fn Directory.new() -> Directory {
+  Directory { listings: [Listing { id: 0, first_packet: 0, is_open: false }; channel_count] }
+}
+
+// Returns whether the call is now open. It isn't if it's known to have ended.
+pub fn Directory.open(edit self, call: Call) -> Bool {
+  edit listing = @listings[call.channel]
+  if call.id > listing.id {
+    listing = Listing { id: call.id, first_packet: call.first_packet, is_open: true }
+  }
+
+  listing.id == call.id and listing.is_open
+}
+
+pub fn Directory.close(edit self, call: Call) {
+  edit listing = @listings[call.channel]
+  if call.id >= listing.id {
+    listing = Listing { id: call.id, first_packet: call.first_packet, is_open: false }
+  }
+}
+
+// The open call that a frame belongs to, if there is one.
+pub fn Directory.owner(self, source: Source) -> Call? {
+  listing = @listings[source.channel]
+  if not listing.is_open or source.began_in < listing.first_packet { return none }
+  Call { id: listing.id, channel: source.channel, first_packet: listing.first_packet }
+}
