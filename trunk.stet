@@ -1,3 +1,35 @@
 // A voice trunk, which carries many calls over one thin line.
+//
+// A Sender and a Receiver carry one direction. Neither reads a clock or touches the line: you pass
+// in the time, and move the packets. core/wire.stet describes the format.
 
 pub module
+
+import ./core/channels
+import ./core/line
+import ./core/load
+import ./core/receiver
+import ./core/sender
+import ./core/unpacker
+import ./core/wire
+
+pub type Sender = sender.Sender
+pub type Settings = sender.Settings
+pub type Codec = load.Codec
+pub type Call = channels.Call
+pub type Outcome = sender.Outcome
+pub type Counts = line.Counts
+
+pub type Receiver = receiver.Receiver
+pub type Arrival = unpacker.Arrival
+
+// The ranges of numbers.
+pub type LineRate = sender.LineRate
+pub type PacketSize = wire.PacketSize
+pub type FrameSize = load.FrameSize
+
+// The failures.
+pub type LineTooSlow = sender.LineTooSlow
+pub type Refusal = sender.Refusal
+pub type SendError = sender.SendError
+pub type WrongSize = receiver.WrongSize

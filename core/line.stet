@@ -93,5 +93,7 @@ pub fn Line.poll(edit self, edit packet: [u8], now: MonotonicTime) -> Bool {
   true
 }
 
+pub fn Line.next_packet_number(self) -> Size { @packer.next_number }
+
 // The earliest that another packet could begin to leave.
 fn Line.next_start(self) -> MonotonicTime { max(@now, @free_at) }

@@ -27,6 +27,16 @@ pub type Unpacker { next_number: Size = 0, straddler: Straddler = Straddler {} }
 
 pub fn Unpacker.new() -> Unpacker { Unpacker {} }
 
+// Notes that the sender has got as far as this packet. A header has only the low bits of a number,
+// so without this a receiver that joined late, or was cut off for hours, would never count right
+// again. It stops well short, since earlier packets may still be on their way.
+pub fn Unpacker.catch_up(edit self, number: Size) {
+  if number - @next_number > number_cycle / 4 {
+    @next_number = number - number_cycle / 4
+    @straddler.missing = 0
+  }
+}
+
 // Calls `deliver` with each whole frame that ends in this packet.
 pub fn Unpacker.unpack(edit self, packet: [u8], deliver: fn(Source, [u8])) -> Arrival {
   require packet.size >= min_packet_size

@@ -74,6 +74,16 @@ test "losses are counted, and late packets ignored" {
   expect unpacker.arrival_of(4 + (1 << 23)) == :after_loss((1 << 23) - 1)
 }
 
+test "a receiver that's far behind catches up" {
+  number = each(1 << 23, 1 << 24, (5 << 24) + 17)
+  var unpacker = Unpacker.new()
+  unpacker.catch_up(number + 3)
+  expect unpacker.arrival_of(number) is :after_loss(_)
+  expect unpacker.next_number == number + 1
+  unpacker.catch_up(0)
+  expect unpacker.arrival_of(number + 1) == :in_order
+}
+
 test "any bytes can be unpacked" (payloads: List<(u8, [u8; 8])>) {
   var unpacker = Unpacker.new()
   for number, (offset, payload) in payloads {

@@ -25,6 +25,9 @@ pub const number_cycle = 1 << 24
 // A packet has room for at least one byte of voice.
 pub const min_packet_size = packet_header_size + frame_header_size + 1
 
+// The upper limit is the most that an IP datagram or most link layers could carry.
+pub type PacketSize = Int where min_packet_size <= it <= 65_535
+
 pub data Header { low_number: Int, offset: u8 } where 0 <= low_number < number_cycle
 
 pub fn write_header(edit packet: [u8], number: Size, offset: u8) {

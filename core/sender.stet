@@ -1,0 +1,108 @@
+// The end of the trunk that admits calls and makes packets.
+
+import ./channels { Call, Pool }
+import ./line { Counts, Line, Timing }
+import ./load { Codec }
+import ./wire { PacketSize, frame_header_size, max_frame_size }
+
+pub type LineRate = Int where it >= 1
+
+pub data Settings {
+  // The bits a second that the line has for these packets, after any framing of its own.
+  line_rate: LineRate,
+  packet_size: PacketSize = 256,
+  // The longest time from `send` until a frame's last byte has left.
+  max_wait: Duration = 30ms,
+}
+
+// A single packet would take longer to leave than any frame may wait.
+pub data LineTooSlow { packet_time: Duration, max_wait: Duration }
+
+LineTooSlow is Shown {
+  fn text(self) -> Text {
+    "a packet takes {@packet_time} on this line, which is more than the max_wait of {@max_wait}"
+  }
+}
+
+// Why a call wasn't admitted.
+pub type Refusal = no_channel | frames_too_slow
+
+Refusal is Shown {
+  fn text(self) -> Text {
+    match self {
+      :no_channel => "every channel has a call, or one that has only just ended or isn't released"
+      :frames_too_slow => "even an idle line couldn't send this codec's frames within max_wait"
+    }
+  }
+}
+
+// What became of a frame. It's `dropped` if the queue was too long for it to go in time.
+pub type Outcome = queued | silent | dropped
+
+pub type SendError = call_ended | frame_too_large
+
+SendError is Shown {
+  fn text(self) -> Text {
+    match self {
+      :call_ended => "the call has ended"
+      :frame_too_large => "a frame can have at most {max_frame_size} bytes"
+    }
+  }
+}
+
+pub type Sender { line: Line, pool: Pool }
+
+pub fn Sender.new(settings: Settings) -> Sender fails LineTooSlow {
+  Settings { line_rate, packet_size, max_wait } = settings
+  packet_time = (packet_size * 8_000_000).ceil_div(line_rate) * 1us
+  if packet_time > max_wait { fail LineTooSlow { packet_time, max_wait } }
+  Sender { line: Line.new(Timing { packet_size, packet_time, max_wait }), pool: Pool.new() }
+}
+
+// Starts a call if there's room for it. Have the far end `open` it before you send its frames.
+pub fn Sender.admit(edit self, codec: Codec, now: MonotonicTime) -> Call fails Refusal {
+  @line.advance(now)
+  timing = @line.timing
+  if timing.time_to_send(frame_header_size + codec.frame_size) > timing.max_wait {
+    fail :frames_too_slow
+  }
+
+  @pool.start(@line.next_packet_number(), @line.now) else fail :no_channel
+}
+
+// Queues a call's next frame. For silence, pass an empty frame or don't call this at all.
+pub fn Sender.send(edit self, call: Call, frame: [u8], now: MonotonicTime) -> ignorable Outcome
+    fails SendError {
+  if not @pool.is_talking(call) { fail :call_ended }
+  if frame.size > max_frame_size { fail :frame_too_large }
+  if frame.is_empty() { return :silent }
+  if @line.offer(call.channel, frame, now) { :queued } else { :dropped }
+}
+
+// When to `poll` next, or none if nothing is waiting. A `send` can bring it forward.
+pub fn Sender.next_due(self) -> MonotonicTime? { @line.next_due() }
+
+// If a packet is due, writes it into a buffer of the packet size and returns true. Put it on the
+// line at once, and then ask again.
+pub fn Sender.poll(edit self, edit packet: [u8], now: MonotonicTime) -> Bool {
+  require packet.size == @packet_size()
+
+  @line.poll(edit packet, now)
+}
+
+// Ends a call. The frames that it has queued are still sent. Its channel stays taken until you
+// `release` it.
+pub fn Sender.hang_up(edit self, call: Call) {
+  @pool.hang_up(call, @line.now + @line.timing.max_wait)
+}
+
+// Frees a call's channel, and hangs up if you haven't yet. Call this only when the far end has said
+// that it has closed the call, or it could play the channel's next call to this one.
+pub fn Sender.release(edit self, call: Call) {
+  @hang_up(call)
+  @pool.release(call)
+}
+
+pub fn Sender.packet_size(self) -> Size { @line.timing.packet_size }
+
+pub fn Sender.counts(self) -> Counts { @line.counts }

@@ -1,0 +1,100 @@
+const g729 = Codec { frame_size: 10, interval: 10ms }
+
+// A packet takes 1 ms.
+const small = Settings { line_rate: 256_000, packet_size: 32 }
+
+// Polls on time until the queue is empty.
+fn drain(edit near: Sender) -> List<List<u8>> {
+  var packets = List<List<u8>>(), packet = List.filled(near.packet_size(), u8(0))
+  while near.next_due() is some(due) {
+    if near.poll(edit packet, due) { packets.push(packet) }
+  }
+
+  packets
+}
+
+// Each frame that's delivered, as its call's id and its text.
+fn heard(edit far: Receiver, packets: [List<u8>]) -> List<Text> {
+  var lines = List<Text>()
+  for packet in packets {
+    far.receive(packet, (call, frame) => lines.push("{call.id}: {frame.utf8_lossy()}"))
+  }
+
+  lines
+}
+
+test "calls share packets, and a lost one costs only the frames in it" {
+  now = Clock.monotonic()
+  var near = Sender.new(small), far = Receiver.new(32)
+  cancun = near.admit(g729, now)
+  tulum = near.admit(g729, now)
+  expect far.open(cancun) and far.open(tulum)
+  for i in 0..4 {
+    expect near.send(cancun, "Cancun {i}", now) == :queued
+    expect near.send(tulum, "Tulum #{i}", now) == :queued
+  }
+
+  packets = drain(edit near)
+  expect packets.size == 3
+  expect heard(edit far, [packets[0], packets[2]])
+    == ["1: Cancun 0", "2: Tulum #0", "1: Cancun 3", "2: Tulum #3"]
+}
+
+test "silence sends nothing" {
+  now = Clock.monotonic()
+  var near = Sender.new(small)
+  call = near.admit(g729, now)
+  for i in 0..100 { expect near.send(call, [], now + i * 10ms) == :silent }
+  expect drain(edit near).is_empty()
+}
+
+test "a call's last words are sent after it hangs up" {
+  now = Clock.monotonic()
+  var near = Sender.new(small), far = Receiver.new(32)
+  call = near.admit(g729, now)
+  far.open(call)
+  near.send(call, "adios", now)
+  near.hang_up(call)
+  expect near.send(call, "wait", now) fails :call_ended
+  expect heard(edit far, drain(edit near)) == ["1: adios"]
+}
+
+test "a channel's new call doesn't hear frames that were still on their way" {
+  now = Clock.monotonic()
+  var near = Sender.new(small), far = Receiver.new(32)
+  first = near.admit(g729, now)
+  far.open(first)
+  near.send(first, "my card number is", now)
+  slow_packets = drain(edit near)
+  far.close(first)
+  near.release(first)
+
+  second = near.admit(g729, now + 1s)
+  expect second.channel == first.channel
+  far.open(second)
+  near.send(second, "hola", now + 1s)
+  expect heard(edit far, slow_packets + drain(edit near)) == ["2: hola"]
+  expect far.stray_frames == 1
+}
+
+test "a channel isn't reused while the old call's frames are queued" {
+  now = Clock.monotonic()
+  var near = Sender.new(small)
+  first = near.admit(g729, now)
+  near.send(first, "adios", now)
+  near.release(first)
+  expect near.admit(g729, now + 29ms).channel != first.channel
+}
+
+test "what can't be carried is refused" {
+  now = Clock.monotonic()
+  expect Sender.new(Settings { line_rate: 64_000 }) fails LineTooSlow { packet_time: 32ms, .. }
+
+  var near = Sender.new(Settings { ..small, max_wait: 2ms }), far = Receiver.new(32)
+  expect near.admit(Codec { frame_size: 53, interval: 1s }, now) fails :frames_too_slow
+  call = near.admit(Codec { frame_size: 52, interval: 1s }, now)
+  expect near.send(call, [u8(1); 256], now) fails :frame_too_large
+  expect near.send(call, [u8(1); 52], now) == :queued
+  expect near.send(call, [1], now) == :dropped
+  expect far.receive([u8(0); 31], (_, _) => {}) fails WrongSize { size: 31, expected: 32 }
+}
