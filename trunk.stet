@@ -27,6 +27,7 @@ pub type Arrival = unpacker.Arrival
 pub type LineRate = sender.LineRate
 pub type PacketSize = wire.PacketSize
 pub type FrameSize = load.FrameSize
+pub type Percent = load.Percent
 
 // The failures.
 pub type LineTooSlow = sender.LineTooSlow

@@ -98,3 +98,60 @@ test "what can't be carried is refused" {
   expect near.send(call, [1], now) == :dropped
   expect far.receive([u8(0); 31], (_, _) => {}) fails WrongSize { size: 31, expected: 32 }
 }
+
+// Admits calls until one is refused for the load.
+fn fill(edit near: Sender, now: MonotonicTime) -> List<Call> {
+  var calls = List<Call>()
+  loop {
+    calls.push(near.admit(g729, now) catch :busy { return calls })
+  }
+}
+
+test "a call may reach the threshold, but not pass it" {
+  now = Clock.monotonic()
+
+  // 27 bytes of each packet are sure to be frames, and 40% of that is nine calls at 9,600 bit/s.
+  var near = Sender.new(Settings { ..small, threshold_percent: 40 })
+  calls = fill(edit near, now)
+  expect calls.size == 9 and near.estimated_load(now) == 86_400 and near.load_limit == 86_400
+  expect near.admit(Codec { frame_size: 1, interval: 1h }, now) fails :busy
+
+  // Hanging up makes room for one more, however often it's repeated.
+  near.release(calls[0])
+  expect fill(edit near, now + 500ms).size == 1
+  near.hang_up(calls[0])
+  expect fill(edit near, now + 500ms).is_empty()
+}
+
+test "the less that calls talk, the more are admitted" {
+  (talk, extra) = each((1s, 0), (600ms, 6), (400ms, 9), (0s, 11))
+  start = Clock.monotonic()
+  var near = Sender.new(small)
+  calls = fill(edit near, start)
+  expect calls.size == 15
+
+  // Nothing polls, so many of the frames are dropped, and they count all the same.
+  for tick in 0..6000 {
+    if tick * 10ms % 1s >= talk { continue }
+    for call in calls { near.send(call, [u8(1); 10], start + tick * 10ms) }
+  }
+
+  expect fill(edit near, start + 1m).size == extra
+}
+
+test "calls on hold don't make the line look empty" {
+  start = Clock.monotonic()
+  var near = Sender.new(small), count = 0
+  for minute in 0..60 { count += fill(edit near, start + minute * 1m).size }
+
+  // At 30% of 9,600 bit/s each, 50 calls leave no room under 151,200 for a new one.
+  expect count == 50
+}
+
+test "a call is refused when the channels run out" {
+  now = Clock.monotonic()
+  var near = Sender.new(Settings { line_rate: 10_000_000 })
+  for _ in 0..256 { _ = near.admit(g729, now) }
+  expect near.admit(g729, now) fails :no_channel
+  expect near.estimated_load(now) == 256 * 9600
+}

@@ -33,6 +33,9 @@ pub type Line {
 // How many bytes of the queue a full packet is sure to take. Its last byte may be padding.
 pub fn Timing.sure_room(self) -> Int { @packet_size - packet_header_size - 1 }
 
+// The bits a second of frames, with their headers, that the line is sure to carry.
+pub fn Timing.capacity(self) -> Size { @sure_room() * 8_000_000 / @packet_time.micros() }
+
 // How long a packet waits for more frames. The other half of the slack is kept for late timers.
 fn Timing.fill_wait(self) -> Duration { (@max_wait - @packet_time) / 2 }
 

@@ -2,8 +2,8 @@
 
 import ./channels { Call, Pool }
 import ./line { Counts, Line, Timing }
-import ./load { Codec }
-import ./wire { PacketSize, frame_header_size, max_frame_size }
+import ./load { Codec, Meter, Percent }
+import ./wire { PacketSize, channel_count, frame_header_size, max_frame_size }
 
 pub type LineRate = Int where it >= 1
 
@@ -13,6 +13,11 @@ pub data Settings {
   packet_size: PacketSize = 256,
   // The longest time from `send` until a frame's last byte has left.
   max_wait: Duration = 30ms,
+  // How much of the line's capacity the estimated load may take. The rest is for the moments when
+  // more people talk than usual.
+  threshold_percent: Percent = 70,
+  // However quiet a call has been, it's counted as talking this much of the time.
+  min_activity_percent: Percent = 30,
 }
 
 // A single packet would take longer to leave than any frame may wait.
@@ -24,12 +29,13 @@ LineTooSlow is Shown {
   }
 }
 
-// Why a call wasn't admitted.
-pub type Refusal = no_channel | frames_too_slow
+// Why a call wasn't admitted. It's `busy` if the call would push the load past the threshold.
+pub type Refusal = busy | no_channel | frames_too_slow
 
 Refusal is Shown {
   fn text(self) -> Text {
     match self {
+      :busy => "the call would push the estimated load past threshold_percent"
       :no_channel => "every channel has a call, or one that has only just ended or isn't released"
       :frames_too_slow => "even an idle line couldn't send this codec's frames within max_wait"
     }
@@ -50,13 +56,34 @@ SendError is Shown {
   }
 }
 
-pub type Sender { line: Line, pool: Pool }
+pub type Sender {
+  line: Line,
+  pool: Pool,
+  // A meter for each channel whose call is talking.
+  meters: [Meter?; channel_count],
+  min_activity_percent: Percent,
+  // The threshold, in the same terms as `estimated_load`.
+  pub readonly load_limit: Size,
+}
 
 pub fn Sender.new(settings: Settings) -> Sender fails LineTooSlow {
-  Settings { line_rate, packet_size, max_wait } = settings
+  Settings { line_rate, packet_size, max_wait, threshold_percent, min_activity_percent } = settings
   packet_time = (packet_size * 8_000_000).ceil_div(line_rate) * 1us
   if packet_time > max_wait { fail LineTooSlow { packet_time, max_wait } }
-  Sender { line: Line.new(Timing { packet_size, packet_time, max_wait }), pool: Pool.new() }
+  timing = Timing { packet_size, packet_time, max_wait }
+  Sender {
+    line: Line.new(timing),
+    pool: Pool.new(),
+    meters: [none; channel_count],
+    min_activity_percent,
+    load_limit: timing.capacity() * threshold_percent / 100,
+  }
+}
+
+// The bits a second that the calls are expected to need, counting their frames' headers.
+pub fn Sender.estimated_load(self, now: MonotonicTime) -> Int {
+  time = max(now, @line.now)
+  @meters.sum(meter => if meter is some(running) { running.load(time) } else { 0 })
 }
 
 // Starts a call if there's room for it. Have the far end `open` it before you send its frames.
@@ -67,7 +94,10 @@ pub fn Sender.admit(edit self, codec: Codec, now: MonotonicTime) -> Call fails R
     fail :frames_too_slow
   }
 
-  @pool.start(@line.next_packet_number(), @line.now) else fail :no_channel
+  if @estimated_load(now) + codec.peak_load() > @load_limit { fail :busy }
+  call = @pool.start(@line.next_packet_number(), @line.now) else fail :no_channel
+  @meters[call.channel] = Meter.new(codec, @min_activity_percent, @line.now)
+  call
 }
 
 // Queues a call's next frame. For silence, pass an empty frame or don't call this at all.
@@ -76,7 +106,12 @@ pub fn Sender.send(edit self, call: Call, frame: [u8], now: MonotonicTime) -> ig
   if not @pool.is_talking(call) { fail :call_ended }
   if frame.size > max_frame_size { fail :frame_too_large }
   if frame.is_empty() { return :silent }
-  if @line.offer(call.channel, frame, now) { :queued } else { :dropped }
+  is_queued = @line.offer(call.channel, frame, now)
+
+  // A frame that's dropped is measured too, or an overloaded line would seem to have room.
+  edit meter = @meters[call.channel] else panic("a call that's talking has a meter")
+  meter.record(frame.size, @line.now)
+  if is_queued { :queued } else { :dropped }
 }
 
 // When to `poll` next, or none if nothing is waiting. A `send` can bring it forward.
@@ -93,6 +128,7 @@ pub fn Sender.poll(edit self, edit packet: [u8], now: MonotonicTime) -> Bool {
 // Ends a call. The frames that it has queued are still sent. Its channel stays taken until you
 // `release` it.
 pub fn Sender.hang_up(edit self, call: Call) {
+  if @pool.is_talking(call) { @meters[call.channel] = none }
   @pool.hang_up(call, @line.now + @line.timing.max_wait)
 }
 
