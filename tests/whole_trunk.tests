@@ -1,0 +1,123 @@
+// Both ends at once, as a user sees them, over a line that loses, repeats and reorders packets, and
+// with signaling that's late, repeated and out of order.
+
+import random
+import trunk { Call, Codec, Receiver, Sender, Settings }
+
+type Message = open(Call) | close(Call) | closed(Call)
+
+type World {
+  rng: random.Rng,
+  now: MonotonicTime,
+  near: Sender,
+  far: Receiver,
+  talking: List<Call> = [],
+  messages: List<Message> = [],
+  in_flight: List<List<u8>> = [],
+  // Each frame begins with its position in this list, beside which is its call.
+  spoken: List<(Call, List<u8>)> = [],
+  last_heard: Int = -1,
+  first_call_on: Map<u8, Call> = Map(),
+  heard_on_reused_channel: Int = 0,
+}
+
+fn World.step(edit self) {
+  match @rng.below(20) {
+    0 => @start_call()
+    1 => @end_call()
+    2..=5 => @pass_message()
+    6..=11 => @speak()
+    12..=15 => @poll()
+    else => @pass_packet()
+  }
+}
+
+fn World.start_call(edit self) {
+  if @talking.size == 3 { return }
+  call = @near.admit(Codec { frame_size: 10, interval: 10ms }, @now)
+  @talking.push(call)
+  @messages.push(:open(call))
+}
+
+fn World.end_call(edit self) {
+  if @talking.is_empty() { return }
+  call = @talking.remove(@rng.below(@talking.size))
+  @near.hang_up(call)
+  @messages.push(:close(call))
+}
+
+fn World.pass_message(edit self) {
+  if @messages.is_empty() { return }
+  at = @rng.below(@messages.size)
+  match if @rng.chance(0.2) { @messages[at] } else { @messages.remove(at) } {
+    :open(call) => _ = @far.open(call)
+    :close(call) => {
+      @far.close(call)
+      @messages.push(:closed(call))
+    }
+    :closed(call) => @near.release(call)
+  }
+}
+
+fn World.speak(edit self) {
+  call = @rng.choice(@talking) else return
+  size = if @rng.chance(0.7) { 8 } else { @rng.below(60) }
+  frame = concat([u16(@spoken.size).be_bytes(), @rng.bytes(size)])
+  @near.send(call, frame, @now)
+  @spoken.push((call, frame))
+}
+
+fn World.poll(edit self) {
+  @now += @rng.below(3000) * 1us
+  var packet = List.filled(@near.packet_size(), u8(0))
+  while @near.poll(edit packet, @now) { @in_flight.push(packet) }
+}
+
+fn World.pass_packet(edit self) {
+  if @in_flight.is_empty() { return }
+  at = if @rng.chance(0.05) { @rng.below(@in_flight.size) } else { 0 }
+  packet = if @rng.chance(0.05) { @in_flight[at] } else { @in_flight.remove(at) }
+  if @rng.chance(0.1) { return }
+  @far.receive(packet, (call, frame) => {
+    position = Int(frame.load_be16(0))
+    (speaker, bytes) = @spoken[position]
+    expect call == speaker and frame == bytes and position > @last_heard
+    @last_heard = position
+    if @first_call_on.get_or_insert(call.channel, call) != call { @heard_on_reused_channel += 1 }
+  })
+}
+
+test "a call hears only its own frames, whole, once and in order" (seed: u32) {
+  near = Sender.new(Settings { line_rate: 224_000, packet_size: 28, max_wait: 5ms })
+  var world = World { rng: random.new(seed), now: Clock.monotonic(), near, far: Receiver.new(28) }
+  for _ in 0..3000 { world.step() }
+  expect world.heard_on_reused_channel > 20
+}
+
+// The bytes on the line that weren't voice, for each frame, when 40 calls talk for two seconds.
+fn overhead(frame_size: Size, interval: Duration) -> F64 {
+  start = Clock.monotonic()
+  var near = Sender.new(Settings { line_rate: 640_000 })
+  calls = List.filled_by(40, _ => near.admit(Codec { frame_size, interval }, start))
+  frame = List.filled(frame_size, u8(1))
+  var packet = [u8(0); 256], line_bytes = 0
+  frames = 40 * (2s / interval)
+  for i in 0..frames {
+    now = start + interval * i / 40
+    expect near.send(calls[i % 40], frame, now) == :queued
+    while near.poll(edit packet, now) { line_bytes += packet.size }
+  }
+
+  while near.next_due() is some(due) {
+    if near.poll(edit packet, due) { line_bytes += packet.size }
+  }
+
+  expect near.counts().frames_expired == 0
+  F64(line_bytes - frames * frame_size) / F64(frames)
+}
+
+test "on a busy line, overhead is near two bytes a frame" {
+  expect overhead(10, 10ms) < 2.25  // G.729
+  expect overhead(20, 20ms) < 2.45  // G.729, two at a time
+  expect overhead(20, 30ms) < 2.45  // G.723.1
+}
