@@ -24,14 +24,29 @@ type Lease { id: Size, use: Use, drained_at: MonotonicTime }
 
 // The sender's side.
 pub type Pool { leases: [Lease; channel_count], last_id: Size }
+  claim every lease in @leases { lease.id <= @last_id }
 
 pub fn Pool.new() -> Pool {
   unused = Lease { id: 0, use: :released, drained_at: MonotonicTime.distant_past() }
   Pool { leases: [unused; channel_count], last_id: 0 }
 }
 
+pub spec fn Pool.has_talker(self, channel: u8) -> Bool { @leases[channel].use == :talking }
+
+pub spec fn Pool.has_free_channel(self, now: MonotonicTime) -> Bool {
+  any lease in @leases { lease.use == :released and lease.drained_at <= now }
+}
+
 // Starts a call on a free channel, if there is one.
 pub fn Pool.start(edit self, first_packet: Size, now: MonotonicTime) -> Call? {
+  claim (result is not none) == (old self).has_free_channel(now)
+
+  // No call takes a channel that the far end may still be listening on, or that has frames queued.
+  claim if result is some(call) {
+    before = old @leases[call.channel]
+    before.use == :released and before.drained_at <= now and call.id > before.id
+  }
+
   channel = try @leases.find_where(lease => lease.use == :released and lease.drained_at <= now)
   @last_id += 1
   @leases[channel].id = @last_id

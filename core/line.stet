@@ -29,6 +29,7 @@ pub type Line {
   free_at: MonotonicTime = MonotonicTime.distant_past(),
   pub readonly counts: Counts = Counts {},
 }
+  claim @packer.all_joined_in(MonotonicTime.distant_past(), @now)
 
 // How many bytes of the queue a full packet is sure to take. Its last byte may be padding.
 pub fn Timing.sure_room(self) -> Int { @packet_size - packet_header_size - 1 }
@@ -49,6 +50,8 @@ pub fn Line.new(timing: Timing) -> Line { Line { timing } }
 // Moves the clock on, and drops the frames that even the next packet would be too late for. Two
 // callers can read a clock in one order and get here in the other, so an earlier time is let pass.
 pub fn Line.advance(edit self, now: MonotonicTime) {
+  claim @now == max(old @now, now) and @timing == old @timing
+
   @now = max(@now, now)
   cutoff = @next_start() + @timing.packet_time - @timing.max_wait
   @counts.frames_expired += @packer.drop_older_than(cutoff)
@@ -86,6 +89,19 @@ pub fn Line.next_due(self) -> MonotonicTime? {
 // Writes the next packet if it's due, and returns whether it did.
 pub fn Line.poll(edit self, edit packet: [u8], now: MonotonicTime) -> Bool {
   require packet.size == @timing.packet_size
+
+  // When a packet has left, none of the frames that it was cut from is past its limit.
+  claim before Packer.pack(queue, _) {
+    start = max(max(now, old @now), old @free_at)
+    queue.all_joined_in(start + old @timing.packet_time - old @timing.max_wait, max(now, old @now))
+  }
+
+  claim @free_at
+    == if result {
+      max(max(now, old @now), old @free_at) + @timing.packet_time
+    } else {
+      old @free_at
+    }
 
   @advance(now)
   due = @next_due() else return false

@@ -19,7 +19,7 @@ pub type Meter {
   average: Size,
   // The estimate never goes below this, since a call that's on hold will start talking again.
   floor: Size,
-  second_ends: MonotonicTime,
+  second_began: MonotonicTime,
   bits_this_second: Size,
 }
 
@@ -31,16 +31,18 @@ pub fn Codec.peak_load(self) -> Size {
 // Nothing has been measured of a new call, so it starts at its peak. Otherwise a rush of calls
 // could all be admitted before any of them counted.
 pub fn Meter.new(codec: Codec, min_activity: Percent, now: MonotonicTime) -> Meter {
+  claim result.load(now) == codec.peak_load()
+
   peak = codec.peak_load()
   floor = (peak * min_activity).ceil_div(100)
-  Meter { average: peak, floor, second_ends: now + 1s, bits_this_second: 0 }
+  Meter { average: peak, floor, second_began: now, bits_this_second: 0 }
 }
 
 // Counts a voice frame. Silence needs no call, since it's measured by the time that goes by.
 pub fn Meter.record(edit self, frame_size: FrameSize, now: MonotonicTime) {
-  if now >= @second_ends {
+  if now - @second_began >= 1s {
     @average = @average_at(now)
-    @second_ends += (now - @second_ends).round_down(1s) + 1s
+    @second_began += (now - @second_began).round_down(1s)
     @bits_this_second = 0
   }
 
@@ -51,9 +53,9 @@ pub fn Meter.load(self, now: MonotonicTime) -> Size { max(@floor, @average_at(no
 
 // The average, taking in the seconds that have ended since the last frame.
 fn Meter.average_at(self, now: MonotonicTime) -> Size {
-  if now < @second_ends { return @average }
+  if now - @second_began < 1s { return @average }
   var average = blend(@average, @bits_this_second)
-  for _ in 0..(now - @second_ends) / 1s {
+  for _ in 1..(now - @second_began) / 1s {
     if average == 0 { break }
     average = blend(average, 0)
   }

@@ -17,6 +17,11 @@ test "a new call counts in full" {
   expect Meter.new(g729, 25, now).load(now + 999ms) == 9600
 }
 
+test "a new call counts in full even at the end of time" {
+  end = MonotonicTime.distant_future()
+  expect Meter.new(g729, 25, end).load(end) == 9600
+}
+
 test "the estimate follows the talk" {
   expect load_of(2500ms) == 9600
   expect 3600 <= load_of(1s) <= 4000  // 40% of the peak is 3840.

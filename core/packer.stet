@@ -15,6 +15,24 @@ pub type Packer {
   is_mid_frame: Bool = false,
   pub readonly next_number: Size = 0,
 }
+  claim is_oldest_first(@frames)
+
+spec fn is_oldest_first(frames: Deque<Waiting>) -> Bool {
+  every i in 0..frames.size {
+    every j in i..frames.size { frames[i].since <= frames[j].since }
+  }
+}
+
+// Whether one queue is what's left of another, after some frames have left from the front.
+spec fn is_rest_of(frames: Deque<Waiting>, earlier: Deque<Waiting>) -> Bool {
+  gone = earlier.size - frames.size
+  gone >= 0 and every i in 0..frames.size { frames[i].since == earlier[gone + i].since }
+}
+
+// Whether every frame in the queue joined it between these times.
+pub spec fn Packer.all_joined_in(self, from: MonotonicTime, to: MonotonicTime) -> Bool {
+  every i in 0..@frames.size { from <= @frames[i].since <= to }
+}
 
 pub fn Packer.new() -> Packer { Packer {} }
 
@@ -24,9 +42,9 @@ pub fn Packer.backlog(self) -> Int { @bytes.size - @start }
 // When the oldest frame joined the queue.
 pub fn Packer.waiting_since(self) -> MonotonicTime? { @frames.first()?.since }
 
-// Adds a frame. `now` is never earlier than it was for the frame before.
 pub fn Packer.push(edit self, channel: u8, frame: [u8], now: MonotonicTime) {
   require 1 <= frame.size <= max_frame_size
+  proved require @all_joined_in(MonotonicTime.distant_past(), now)
 
   // Waiting until most of the list is spent makes this move less than a byte for each one sent.
   if @start > 8 * @backlog() {
@@ -44,6 +62,8 @@ pub fn Packer.push(edit self, channel: u8, frame: [u8], now: MonotonicTime) {
 pub fn Packer.drop_older_than(edit self, cutoff: MonotonicTime) -> Size {
   var dropped = 0
   while @frames.first() is some(frame) and frame.since < cutoff {
+    invariant is_rest_of(@frames, old @frames)
+
     @start += frame.size
     @frames.pop_front()
     @is_mid_frame = false
@@ -74,6 +94,8 @@ pub fn Packer.pack(edit self, edit packet: [u8]) -> Size {
 fn Packer.take_up_to(edit self, room: Size) -> Size {
   var used = 0
   while room - used >= frame_header_size {
+    invariant is_rest_of(@frames, old @frames)
+
     edit frame = @frames.first() else break
     if frame.size > room - used {
       frame.size -= room - used

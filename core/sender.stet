@@ -65,6 +65,7 @@ pub type Sender {
   // The threshold, in the same terms as `estimated_load`.
   pub readonly load_limit: Size,
 }
+  claim every channel: u8 { (@meters[channel] is not none) == @pool.has_talker(channel) }
 
 pub fn Sender.new(settings: Settings) -> Sender fails LineTooSlow {
   Settings { line_rate, packet_size, max_wait, threshold_percent, min_activity_percent } = settings
@@ -82,13 +83,35 @@ pub fn Sender.new(settings: Settings) -> Sender fails LineTooSlow {
 
 // The bits a second that the calls are expected to need, counting their frames' headers.
 pub fn Sender.estimated_load(self, now: MonotonicTime) -> Int {
-  time = max(now, @line.now)
-  @meters.sum(meter => if meter is some(running) { running.load(time) } else { 0 })
+  total_load(@meters, max(now, @line.now))
+}
+
+fn total_load(meters: [Meter?], now: MonotonicTime) -> Int {
+  meters.sum(meter => load_of(meter, now))
+}
+
+fn load_of(meter: Meter?, now: MonotonicTime) -> Size {
+  if meter is some(running) { running.load(now) } else { 0 }
 }
 
 // Starts a call if there's room for it. Have the far end `open` it before you send its frames.
 pub fn Sender.admit(edit self, codec: Codec, now: MonotonicTime) -> Call fails Refusal {
+  spec fits = (old self).estimated_load(now) + codec.peak_load() <= (old @load_limit)
+  spec is_quick =
+    (old @line.timing).time_to_send(codec.frame_size + 2) <= (old @line.timing).max_wait
+
+  // A call is admitted exactly when there's room for it.
+  claim succeeds == (fits and is_quick and (old @pool).has_free_channel(@line.now))
+  claim @load_limit == old @load_limit
+
+  // Nobody's admission takes the load past the threshold, and the next caller finds it counted.
+  claim if succeeds { @estimated_load(now) <= @load_limit }
+  claim if succeeds {
+    @estimated_load(now) == (old self).estimated_load(now) + codec.peak_load()
+  }
+
   @line.advance(now)
+  prove @estimated_load(now) == (old self).estimated_load(now)
   timing = @line.timing
   if timing.time_to_send(frame_header_size + codec.frame_size) > timing.max_wait {
     fail :frames_too_slow
@@ -96,7 +119,9 @@ pub fn Sender.admit(edit self, codec: Codec, now: MonotonicTime) -> Call fails R
 
   if @estimated_load(now) + codec.peak_load() > @load_limit { fail :busy }
   call = @pool.start(@line.next_packet_number(), @line.now) else fail :no_channel
+  prove @meters[call.channel] is none
   @meters[call.channel] = Meter.new(codec, @min_activity_percent, @line.now)
+  prove load_of(@meters[call.channel], @line.now) == codec.peak_load()
   call
 }
 
