@@ -155,3 +155,9 @@ test "a call is refused when the channels run out" {
   expect near.admit(g729, now) fails :no_channel
   expect near.estimated_load(now) == 256 * 9600
 }
+
+test "a call with the largest packet number doesn't crash the receiver" {
+  var far = Receiver.new(8)
+  far.open(Call { id: 1, channel: 0, first_packet: 1 << 56 })
+  expect heard(edit far, [[0, 0, 0, 0, 2, 0, 's', 'i']]) == ["1: si"]
+}

@@ -6,6 +6,8 @@
 // - The sender also waits for the old call's frames to leave the queue, and tells the far end which
 //   packet the new call starts at, so the new call can't get the old one's frames.
 
+must only panic explicitly
+
 import ./unpacker { Source }
 import ./wire { channel_count }
 
@@ -84,6 +86,13 @@ pub fn Directory.new() -> Directory {
 
 // Returns whether the call is now open. It isn't if it's known to have ended.
 pub fn Directory.open(edit self, call: Call) -> Bool {
+  claim result == @is_open(call.channel, call.id)
+  claim if call.id > old @listings[call.channel].id {
+    @owner(Source { channel: call.channel, began_in: call.first_packet }) == call
+  }
+
+  claim @keeps_ended_calls_of(old self)
+
   edit listing = @listings[call.channel]
   if call.id > listing.id {
     listing = Listing { id: call.id, first_packet: call.first_packet, is_open: true }
@@ -93,6 +102,12 @@ pub fn Directory.open(edit self, call: Call) -> Bool {
 }
 
 pub fn Directory.close(edit self, call: Call) {
+  claim @has_ended(call.channel, call.id)
+  claim @keeps_ended_calls_of(old self)
+
+  // A late message doesn't cut off the channel's next call.
+  claim if call.id < old @listings[call.channel].id { identical(self, old self) }
+
   edit listing = @listings[call.channel]
   if call.id >= listing.id {
     listing = Listing { id: call.id, first_packet: call.first_packet, is_open: false }
@@ -101,7 +116,29 @@ pub fn Directory.close(edit self, call: Call) {
 
 // The open call that a frame belongs to, if there is one.
 pub fn Directory.owner(self, source: Source) -> Call? {
+  claim if result is some(call) {
+    call.channel == source.channel
+      and call.first_packet <= source.began_in
+      and not @has_ended(call.channel, call.id)
+  }
+
   listing = @listings[source.channel]
   if not listing.is_open or source.began_in < listing.first_packet { return none }
   Call { id: listing.id, channel: source.channel, first_packet: listing.first_packet }
+}
+
+spec fn Directory.is_open(self, channel: u8, id: Int) -> Bool {
+  @listings[channel].id == id and @listings[channel].is_open
+}
+
+spec fn Directory.has_ended(self, channel: u8, id: Int) -> Bool {
+  id <= @listings[channel].id and not @is_open(channel, id)
+}
+
+spec fn Directory.keeps_ended_calls_of(self, earlier: Directory) -> Bool {
+  every channel: u8 {
+    every id: Int {
+      if earlier.has_ended(channel, id) { @has_ended(channel, id) }
+    }
+  }
 }

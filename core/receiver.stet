@@ -1,5 +1,8 @@
 // The end of the trunk that takes packets and hands each frame to its call.
 
+// Packets come from outside, so every index and sum that handles one has to be proved safe.
+must only panic explicitly
+
 import ./channels { Call, Directory }
 import ./unpacker { Arrival, Unpacker }
 import ./wire { PacketSize }

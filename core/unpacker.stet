@@ -1,5 +1,7 @@
 // Takes frames out of packets, and finds its place again after a loss.
 
+must only panic explicitly
+
 import ./wire {
   frame_header_size, max_frame_size, min_packet_size, number_cycle, packet_header_size,
 }
@@ -12,8 +14,11 @@ pub type Arrival =
   // It was a repeat, or a later packet had overtaken it, and so it was ignored.
   | stale
 
+// This is wider than a Size, so that there's room to count on from any number that a Call can hold.
+pub type PacketNumber = Int where it >= 0
+
 // Where a frame came from.
-pub data Source { channel: u8, began_in: Size }
+pub data Source { channel: u8, began_in: PacketNumber }
 
 // A frame that runs on into later packets. There's none while `missing` is 0.
 type Straddler {
@@ -23,7 +28,7 @@ type Straddler {
   missing: u8 = 0,
 } where missing <= size
 
-pub type Unpacker { next_number: Size = 0, straddler: Straddler = Straddler {} }
+pub type Unpacker { next_number: PacketNumber = 0, straddler: Straddler = Straddler {} }
 
 pub fn Unpacker.new() -> Unpacker { Unpacker {} }
 
@@ -44,8 +49,8 @@ pub fn Unpacker.unpack(edit self, packet: [u8], deliver: fn(Source, [u8])) -> Ar
   header = wire.read_header(packet)
   lost = (header.low_number - @next_number).floor_mod(number_cycle)
   if lost >= number_cycle / 2 { return :stale }
-  number = @next_number + lost
-  @next_number = number + 1
+  @next_number = @next_number.checked_add(lost + 1) else panic("a trunk has under 2^63 packets")
+  number = @next_number - 1
 
   // The offset alone can't tell whose bytes these are, since frames often have the same size.
   payload = packet[packet_header_size..]

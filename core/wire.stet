@@ -14,6 +14,8 @@
 // A size of 0 says that the rest of the packet is padding. A frame's two header bytes are never
 // split, so a single byte that's left over is padding too.
 
+must not panic
+
 pub const packet_header_size = 4
 pub const frame_header_size = 2
 pub const max_frame_size = 255
