@@ -69,7 +69,9 @@ pub type Sender {
 
 pub fn Sender.new(settings: Settings) -> Sender fails LineTooSlow {
   // No rounding lets the calls have more than their share of the real line.
-  claim if succeeds { result.load_limit * 100 <= settings.line_rate * settings.threshold_percent }
+  claim if succeeds {
+    result.load_limit * 100 <= settings.line_rate * settings.threshold_percent
+  }
 
   Settings { line_rate, packet_size, max_wait, threshold_percent, min_activity_percent } = settings
   packet_time = (packet_size * 8_000_000).ceil_div(line_rate) * 1us

@@ -121,3 +121,25 @@ test "on a busy line, overhead is near two bytes a frame" {
   expect overhead(20, 20ms) < 2.45  // G.729, two at a time
   expect overhead(20, 30ms) < 2.45  // G.723.1
 }
+
+test "every channel at once, at the extremes of the frame and packet sizes" {
+  frame_size = each(1, 255)
+  packet_size = each(7, 65_535)
+  now = Clock.monotonic()
+  var near = Sender.new(Settings { line_rate: 100_000_000, packet_size, max_wait: 100ms })
+  var far = Receiver.new(packet_size), spoken = List<(Call, List<u8>)>()
+  for i in 0..256 {
+    call = near.admit(Codec { frame_size, interval: 100ms }, now)
+    frame = List.filled_by(frame_size, at => u8.wrap(i + at))
+    expect far.open(call) and near.send(call, frame, now) == :queued
+    spoken.push((call, frame))
+  }
+
+  var packet = List.filled(packet_size, u8(0)), heard = List<(Call, List<u8>)>()
+  while near.next_due() is some(due) {
+    expect near.poll(edit packet, due)
+    expect far.receive(packet, (call, frame) => heard.push((call, copy frame))) == :in_order
+  }
+
+  expect heard == spoken
+}
