@@ -19,3 +19,21 @@
    is room for is admitted.
 5. Silence takes no room on the line.
 6. On a busy line, overhead stays near two bytes for each frame.
+
+## Other rules
+- A packet that isn't full goes once its oldest frame has waited half of what `max_wait` leaves
+  after the packet's own time. An idle trunk sends nothing.
+- A full packet may be handed out while the one before is still leaving, so the link has to buffer
+  one packet.
+- Under overload it's the newest frames that are dropped, whichever call they're from.
+- A new call counts as always talking. Each second, its estimate moves a sixteenth of the way to
+  what it offered in that second, including frames that were dropped.
+- A call may send more than its codec said. That raises the estimate, and isn't refused.
+- Calls in progress are never cut off, even if their estimate rises past the threshold.
+- A call's queued frames are still sent after it hangs up.
+- A time that's earlier than one the sender has seen is taken as that later one.
+- A packet that has been overtaken counts as lost, and a repeated one is ignored.
+- Frames for a call that isn't open at the receiver are dropped, and counted in `stray_frames`.
+- Packets carry 24 bits of their number, so rules 1 and 3 take it that fewer than 2^23 in a row are
+  lost, which is nine hours of a full line at 250 packets a second. After a longer outage, the next
+  call to be opened puts the receiver's count right.

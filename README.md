@@ -1,4 +1,85 @@
 # trunk
 
 A voice trunk that packs tiny frames from many calls into shared packets of one size, leaves out
-silence, and admits a new call only when there is room.
+silence, and admits a new call only when there is room. It reads no clock and does no I/O: you pass
+in the time, and move the packets.
+
+Add it with `stet add PATH/TO/trunk hotel/trunk`.
+
+```stet
+import hotel/trunk { Codec, Receiver, Sender, Settings }
+import tasks
+
+fn main() {
+  settings = Settings { line_rate: 384_000, packet_size: 192 }
+  var office = Sender.new(settings), resort = Receiver.new(settings.packet_size)
+  var packet = List.filled(settings.packet_size, u8(0))
+
+  // This fails with :busy if there's no room. Your signaling takes the Call to the far end.
+  call = office.admit(Codec { frame_size: 10, interval: 10ms }, Clock.monotonic())
+  resort.open(call)
+
+  office.send(call, "Buenos dia", Clock.monotonic())
+  office.send(call, [], Clock.monotonic())  // An empty frame is silence, and isn't sent.
+
+  while office.next_due() is some(due) {
+    if tasks.sleep(due - Clock.monotonic()) is not :woke { break }
+    if office.poll(edit packet, Clock.monotonic()) {
+      resort.receive(packet, (to, frame) => Console.print("call {to.id}: {frame.utf8_lossy()}"))
+    }
+  }
+
+  office.hang_up(call)
+  resort.close(call)
+  office.release(call)  // Only once the far end has said that it has closed the call.
+}
+```
+
+demo/main.stet simulates a busy hour. Build it with `stet build demo/main.stet -o tmp/demo`, and run
+`tmp/demo`. Its line would carry 39 calls if silence were sent. It carries about 55, at 2.31 bytes
+of overhead a frame, and under 0.01% of the frames are too late to send.
+
+## Using it
+| Setting | Default | What it is |
+|-|-|-|
+| `line_rate` | | Bits a second, after the link's own framing |
+| `packet_size` | 256 | From 7 to 65,535 bytes, the same at both ends |
+| `max_wait` | 30ms | The longest from `send` until a frame's last byte has left |
+| `threshold_percent` | 70 | How much of the line's capacity the estimated load may take |
+| `min_activity_percent` | 30 | However quiet a call has been, it counts as talking this much |
+
+- **A Sender and a Receiver carry one direction,** with up to 256 calls and frames of 1 to 255 bytes.
+  For a conversation, make a pair for each direction, and admit the call to both.
+- **The link has to drop damaged packets,** as HDLC, Ethernet and UDP do. There's no checksum.
+- **Your signaling carries `open`, `close` and the answer to `close`.** It may delay, repeat or
+  reorder them. If either end restarts, end the calls and make both ends anew.
+- **Losses are reported.** `send` returns `:dropped` for a frame that couldn't go in time,
+  `counts()` has those that expired because `poll` was late, and `receive` returns `:after_loss(n)`.
+- **Frames have no timestamps.** Play them through a jitter buffer of at least `max_wait`.
+- **Overhead** is two bytes a frame and four a packet (core/wire.stet has the format). In 256-byte
+  packets that's about 2.2 bytes for a 10-byte frame, and 2.4 for a 20-byte one. A quiet line also
+  pads packets, since frames can't wait for them to fill.
+
+Sending and receiving a 10-byte frame took about 20 ns in all, as timed by bench/main.stet.
+
+## What's proved
+- A call is admitted exactly when the estimated load with it is within the limit, a channel is free
+  and its frames are small enough to go in time. It counts at its peak from that moment. The limit
+  is never more than the threshold's share of the line.
+- When a packet is made, no frame in the queue would be past its waiting limit by the time that
+  packet has left, at the line's rate.
+- A channel gets a new call only if it's marked as released and the time set for its old frames to
+  drain has passed.
+- The receiver's directory gives a frame only to a call that's open on its channel and began no
+  later than the frame did. A closed call stays closed, in whatever order the messages come.
+- No packet can make the receiver index out of range or overflow, short of a counter running out.
+
+## What's only tested
+- A lost packet damages only the frames that had bytes in it, and the rest arrive unchanged, once
+  and in order. The bytes of the format are compared with a plain version.
+- From end to end, nobody hears another call's frame, with packets and signaling that are late,
+  repeated or out of order, and packets that are lost.
+- A packet holds just the frames from the queue, and a caller that polls on time loses none of them.
+- The estimate follows the talk, silence sends nothing, and overhead is as above.
+
+The sender's indexes, and the size of the buffer that you give `poll`, are checked at run time.
