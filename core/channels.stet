@@ -119,7 +119,7 @@ pub fn Directory.owner(self, source: Source) -> Call? {
   claim if result is some(call) {
     call.channel == source.channel
       and call.first_packet <= source.began_in
-      and not @has_ended(call.channel, call.id)
+      and @is_open(call.channel, call.id)
   }
 
   listing = @listings[source.channel]
