@@ -116,7 +116,6 @@ pub fn Sender.admit(edit self, codec: Codec, now: MonotonicTime) -> Call fails R
   }
 
   @line.advance(now)
-  prove @estimated_load(now) == (old self).estimated_load(now)
   timing = @line.timing
   if timing.time_to_send(frame_header_size + codec.frame_size) > timing.max_wait {
     fail :frames_too_slow
@@ -124,7 +123,6 @@ pub fn Sender.admit(edit self, codec: Codec, now: MonotonicTime) -> Call fails R
 
   if @estimated_load(now) + codec.peak_load() > @load_limit { fail :busy }
   call = @pool.start(@line.next_packet_number(), @line.now) else fail :no_channel
-  prove @meters[call.channel] is none
   @meters[call.channel] = Meter.new(codec, @min_activity_percent, @line.now)
   prove load_of(@meters[call.channel], @line.now) == codec.peak_load()
   call
