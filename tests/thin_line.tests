@@ -1,0 +1,85 @@
+// What the calls hear on a thin line that loses nothing, when packets are asked for on time.
+
+import trunk { Call, Codec, LineTooSlow, Outcome, Receiver, Sender, Settings }
+
+const ordinary = Codec { frame_size: 10, interval: 10ms }
+
+// Both ends, with its own account of the wire's time. It expects every frame that's queued to be
+// heard within its limit.
+type Trunk {
+  settings: Settings,
+  near: Sender,
+  far: Receiver,
+  now: MonotonicTime,
+  wire_free_at: MonotonicTime,
+  // When each frame that's yet to be heard was sent.
+  unheard: Deque<MonotonicTime> = Deque(),
+  heard: Int = 0,
+}
+
+fn Trunk.new(settings: Settings) -> Trunk {
+  now = Clock.monotonic()
+  far = Receiver.new(settings.packet_size)
+  Trunk { settings, near: Sender.new(settings), far, now, wire_free_at: now }
+}
+
+// A wire's time for a packet, to the next whole microsecond.
+fn packet_time(settings: Settings) -> Duration {
+  (settings.packet_size * 8 * 1_000_000).ceil_div(settings.line_rate) * 1us
+}
+
+fn Trunk.admit(edit self, codec: Codec) -> Call {
+  call = @near.admit(codec, @now)
+  expect @far.open(call)
+  call
+}
+
+fn Trunk.send(edit self, call: Call, size: Size) -> ignorable Outcome {
+  outcome = @near.send(call, List.filled(size, u8(1)), @now)
+  if outcome == :queued { @unheard.push_back(@now) }
+  outcome
+}
+
+// Lets time go by, and carries each packet at the moment that it's due.
+fn Trunk.wait(edit self, time: Duration) {
+  end = @now + time
+  while @near.next_due() is some(due) and due <= end {
+    @now = max(@now, due)
+    var packet = List.filled(@settings.packet_size, u8(0))
+    expect @near.poll(edit packet, @now)
+    @wire_free_at = max(@wire_free_at, @now) + packet_time(@settings)
+    @far.receive(packet, (_, _) => {
+      expect @unheard.pop_front() is some(sent) and @wire_free_at <= sent + @settings.max_wait
+      @heard += 1
+    })
+  }
+
+  @now = end
+}
+
+fn Trunk.finish(edit self) {
+  @wait(@settings.max_wait)
+  expect @unheard.is_empty()
+}
+
+// Has each ordinary call send this many frames, `gap` after the call before it.
+fn Trunk.talk(edit self, calls: [Call], frames: Size, gap: Duration) {
+  for _ in 0..frames {
+    for call in calls {
+      @send(call, ordinary.frame_size)
+      @wait(gap)
+    }
+
+    @wait(ordinary.interval - gap * calls.size)
+  }
+
+  @finish()
+}
+
+test "one call alone is heard in full, or else the settings are refused" {
+  settings = Settings { line_rate: each(128_000, 96_000, 192_000) }
+  var line = Trunk.new(settings) catch LineTooSlow(_) { return }
+  call = line.admit(ordinary)
+  line.talk([call], 2000, 0s)
+  expect line.heard == 2000
+}
