@@ -45,6 +45,12 @@ pub fn Timing.time_to_send(self, bytes: Size) -> Duration {
   @packet_time * bytes.ceil_div(@sure_room())
 }
 
+// Whether a frame that came now would have nothing ahead of it but one packet that's already
+// leaving, or less.
+pub spec fn Line.is_nearly_idle(self, now: MonotonicTime) -> Bool {
+  @packer.backlog() == 0 and @free_at <= max(@now, now) + @timing.packet_time
+}
+
 pub fn Line.new(timing: Timing) -> Line { Line { timing } }
 
 // Moves the clock on, and drops the frames that even the next packet would be too late for. Two

@@ -66,6 +66,8 @@ pub type Sender {
   pub readonly load_limit: Size,
 }
   claim every channel: u8 { (@meters[channel] is not none) == @pool.has_talker(channel) }
+  // A frame has time to wait for a packet that's leaving, and then to go in the next.
+  claim @line.timing.packet_time * 2 <= @line.timing.max_wait
 
 pub fn Sender.new(settings: Settings) -> Sender fails LineTooSlow {
   // No rounding lets the calls have more than their share of the real line.
@@ -131,6 +133,11 @@ pub fn Sender.admit(edit self, codec: Codec, now: MonotonicTime) -> Call fails R
 // Queues a call's next frame. For silence, pass an empty frame or don't call this at all.
 pub fn Sender.send(edit self, call: Call, frame: [u8], now: MonotonicTime) -> ignorable Outcome
     fails SendError {
+  // A packet that's leaving never costs a call a frame that the next one has room for.
+  claim if succeeds and (old @line).is_nearly_idle(now) {
+    if frame.size + 2 <= @line.timing.sure_room() { result != :dropped }
+  }
+
   if not @pool.is_talking(call) { fail :call_ended }
   if frame.size > max_frame_size { fail :frame_too_large }
   if frame.is_empty() { return :silent }
