@@ -21,6 +21,7 @@
 6. On a busy line, overhead stays near two bytes for each frame.
 
 ## Other rules
+- A packet's time on the line is rounded up to a whole microsecond, in every rule that uses it.
 - A packet that isn't full goes once its oldest frame has waited half of what `max_wait` leaves
   after the packet's own time. An idle trunk sends nothing.
 - A full packet may be handed out while the one before is still leaving, so the link has to buffer

@@ -48,6 +48,9 @@ of overhead a frame, and under 0.01% of the frames are too late to send.
 | `threshold_percent` | 70 | How much of the line's capacity the estimated load may take |
 | `min_activity_percent` | 30 | However quiet a call has been, it counts as talking this much |
 
+- **Two packets have to fit in `max_wait`,** since a frame may come just as one begins to leave. If
+  they'd take longer, `Sender.new` fails with `LineTooSlow`. Its message and its
+  `largest_packet_size` give the largest size that would be accepted, or none.
 - **A Sender and a Receiver carry one direction,** with up to 256 calls and frames of 1 to 255 bytes.
   For a conversation, make a pair for each direction, and admit the call to both.
 - **The link has to drop damaged packets,** as HDLC, Ethernet and UDP do. There's no checksum.

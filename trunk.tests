@@ -99,6 +99,47 @@ test "what can't be carried is refused" {
   expect far.receive([u8(0); 31], (_, _) => {}) fails WrongSize { size: 31, expected: 32 }
 }
 
+// Why these settings are refused, or none if they're accepted.
+fn refusal_of(settings: Settings) -> LineTooSlow? {
+  _ = Sender.new(settings) catch too_slow { return too_slow }
+  none
+}
+
+test "a line that's too slow is refused, with the largest packet size that would do" {
+  (line_rate, largest) = each((128_000, 240), (96_000, 180), (64_000, 120))
+  expect refusal_of(Settings { line_rate })?.largest_packet_size == largest
+  expect refusal_of(Settings { line_rate, packet_size: largest + 1 })?.largest_packet_size
+    == largest
+  expect refusal_of(Settings { line_rate, packet_size: largest }) is none
+}
+
+test "two packets may take all of the waiting limit" {
+  expect refusal_of(Settings { ..small, max_wait: 2ms }) is none
+  expect refusal_of(Settings { ..small, max_wait: 1999us })?.largest_packet_size == 31
+  expect refusal_of(Settings { line_rate: 3734, packet_size: 7 }) is none
+  expect refusal_of(Settings { line_rate: 3734, packet_size: 8 })?.largest_packet_size == 7
+}
+
+test "a slow line's message gives the size, or says that there's none" {
+  thin = refusal_of(Settings { line_rate: 128_000 }) else panic("it was accepted")
+  expect "{thin}"
+    == "a packet takes 16ms on this line, more than half the max_wait of 30ms; "
+      + "the largest packet_size that would do is 240"
+
+  hopeless = refusal_of(Settings { line_rate: 3733, packet_size: 7 }) else panic("it was accepted")
+  expect hopeless.largest_packet_size is none
+  expect "{hopeless}".ends_with("; no packet_size would do")
+}
+
+test "no packet size would do without time to wait, at any rate" {
+  line_rate = each(1, Int.max_value())
+  max_wait = each(1us, 0s, -1us, Duration.from_ms(Int.min_value()))
+  expect Sender.new(Settings { line_rate, packet_size: 65_535, max_wait }) fails LineTooSlow {
+    largest_packet_size: none,
+    ..,
+  }
+}
+
 // Admits calls until one is refused for the load.
 fn fill(edit near: Sender, now: MonotonicTime) -> List<Call> {
   var calls = List<Call>()

@@ -20,12 +20,23 @@ pub data Settings {
   min_activity_percent: Percent = 30,
 }
 
-// A single packet would take longer to leave than any frame may wait.
-pub data LineTooSlow { packet_time: Duration, max_wait: Duration }
+// Two packets would take longer to leave than any frame may wait, so a frame that came just after
+// one had begun would be dropped.
+pub data LineTooSlow {
+  packet_time: Duration,
+  max_wait: Duration,
+  // The largest that would be accepted at this line_rate and max_wait, if any would.
+  largest_packet_size: PacketSize?,
+}
 
 LineTooSlow is Shown {
   fn text(self) -> Text {
-    "a packet takes {@packet_time} on this line, which is more than the max_wait of {@max_wait}"
+    problem =
+      "a packet takes {@packet_time} on this line, more than half the max_wait of {@max_wait}"
+    match @largest_packet_size {
+      some(size) => "{problem}; the largest packet_size that would do is {size}"
+      none => "{problem}; no packet_size would do"
+    }
   }
 }
 
@@ -69,7 +80,22 @@ pub type Sender {
   // A frame has time to wait for a packet that's leaving, and then to go in the next.
   claim @line.timing.packet_time * 2 <= @line.timing.max_wait
 
+// Whether two packets of this size can leave within max_wait, if each takes whole microseconds.
+spec fn Settings.allows(self, packet_size: Int) -> Bool {
+  2 * (packet_size * 8_000_000).ceil_div(@line_rate) <= @max_wait.micros()
+}
+
 pub fn Sender.new(settings: Settings) -> Sender fails LineTooSlow {
+  claim succeeds == settings.allows(settings.packet_size)
+
+  // The refusal's advice is right: the sizes up to the one that it gives are accepted, and no
+  // other.
+  claim if fails LineTooSlow { largest_packet_size, .. } {
+    every size: PacketSize {
+      settings.allows(size) == (largest_packet_size is some(largest) and size <= largest)
+    }
+  }
+
   // No rounding lets the calls have more than their share of the real line.
   claim if succeeds {
     result.load_limit * 100 <= settings.line_rate * settings.threshold_percent
@@ -77,7 +103,12 @@ pub fn Sender.new(settings: Settings) -> Sender fails LineTooSlow {
 
   Settings { line_rate, packet_size, max_wait, threshold_percent, min_activity_percent } = settings
   packet_time = (packet_size * 8_000_000).ceil_div(line_rate) * 1us
-  if packet_time > max_wait { fail LineTooSlow { packet_time, max_wait } }
+  if packet_time * 2 > max_wait {
+    // This is fewer bytes than the packet has, so the product can't overflow.
+    bytes_in_half = line_rate * (max(max_wait, 0s) / 2).micros() / 8_000_000
+    fail LineTooSlow { packet_time, max_wait, largest_packet_size: PacketSize.of(bytes_in_half) }
+  }
+
   timing = Timing { packet_size, packet_time, max_wait }
   Sender {
     line: Line.new(timing),

@@ -83,3 +83,12 @@ test "one call alone is heard in full, or else the settings are refused" {
   line.talk([call], 2000, 0s)
   expect line.heard == 2000
 }
+
+test "the largest packets that a line accepts carry every call that it admits" {
+  (count, gap) = each((1, 0s), (9, 0s), (9, 1ms))
+  var line = Trunk.new(Settings { line_rate: 128_000, packet_size: 240 })
+  calls = List.filled_by(count, _ => line.admit(ordinary))
+  if count == 9 { expect line.near.admit(ordinary, line.now) fails :busy }
+  line.talk(calls, 2000, gap)
+  expect line.heard == count * 2000
+}
