@@ -92,3 +92,19 @@ test "the largest packets that a line accepts carry every call that it admits" {
   line.talk(calls, 2000, gap)
   expect line.heard == count * 2000
 }
+
+test "a call with large frames is heard beside another, or else it's refused" {
+  var line = Trunk.new(Settings { line_rate: 64_000, packet_size: 80 })
+  other = line.admit(ordinary)
+  large = line.admit(Codec { frame_size: 160, interval: 100ms }) catch :frames_too_slow { return }
+  var dropped = 0
+  for tick in 0..2000 {
+    line.send(other, 10)
+    line.wait(5ms)
+    if tick % 10 == 0 and line.send(large, 160) == :dropped { dropped += 1 }
+    line.wait(5ms)
+  }
+
+  line.finish()
+  expect dropped == 0
+}
