@@ -72,6 +72,8 @@ pub type Sender {
   pool: Pool,
   // A meter for each channel whose call is talking.
   meters: [Meter?; channel_count],
+  // The frame size that each channel's latest call was admitted with.
+  codec_sizes: [ProofOnly<Size>; channel_count],
   min_activity_percent: Percent,
   // The threshold, in the same terms as `estimated_load`.
   pub readonly load_limit: Size,
@@ -79,6 +81,11 @@ pub type Sender {
   claim every channel: u8 { (@meters[channel] is not none) == @pool.has_talker(channel) }
   // A frame has time to wait for a packet that's leaving, and then to go in the next.
   claim @line.timing.packet_time * 2 <= @line.timing.max_wait
+  // So has a frame of any admitted codec, however many packets it needs.
+  claim every channel: u8 {
+    timing = @line.timing
+    timing.packet_time + timing.time_to_send(@codec_sizes[channel] + 2) <= timing.max_wait
+  }
 
 // Whether two packets of this size can leave within max_wait, if each takes whole microseconds.
 spec fn Settings.allows(self, packet_size: Int) -> Bool {
@@ -114,6 +121,7 @@ pub fn Sender.new(settings: Settings) -> Sender fails LineTooSlow {
     line: Line.new(timing),
     pool: Pool.new(),
     meters: [none; channel_count],
+    codec_sizes: [proof_only(0); channel_count],
     min_activity_percent,
     load_limit: timing.capacity() * threshold_percent / 100,
   }
@@ -148,6 +156,12 @@ pub fn Sender.admit(edit self, codec: Codec, now: MonotonicTime) -> Call fails R
     @estimated_load(now) == (old self).estimated_load(now) + codec.peak_load()
   }
 
+  // The call's frames are judged by its own codec, and other calls' by theirs.
+  claim if succeeds { @codec_sizes[result.channel] == codec.frame_size }
+  claim every channel: u8 {
+    if (old @pool).has_talker(channel) { @codec_sizes[channel] == old @codec_sizes[channel] }
+  }
+
   @line.advance(now)
   timing = @line.timing
   if timing.time_to_send(frame_header_size + codec.frame_size) > timing.max_wait {
@@ -157,6 +171,7 @@ pub fn Sender.admit(edit self, codec: Codec, now: MonotonicTime) -> Call fails R
   if @estimated_load(now) + codec.peak_load() > @load_limit { fail :busy }
   call = @pool.start(@line.next_packet_number(), @line.now) else fail :no_channel
   @meters[call.channel] = Meter.new(codec, @min_activity_percent, @line.now)
+  @codec_sizes[call.channel] = proof_only(codec.frame_size)
   prove load_of(@meters[call.channel], @line.now) == codec.peak_load()
   call
 }
@@ -164,9 +179,12 @@ pub fn Sender.admit(edit self, codec: Codec, now: MonotonicTime) -> Call fails R
 // Queues a call's next frame. For silence, pass an empty frame or don't call this at all.
 pub fn Sender.send(edit self, call: Call, frame: [u8], now: MonotonicTime) -> ignorable Outcome
     fails SendError {
-  // A packet that's leaving never costs a call a frame that the next one has room for.
+  // A packet that's leaving never costs a call a frame that its codec allows, or that the next
+  // packet has room for.
   claim if succeeds and (old @line).is_nearly_idle(now) {
-    if frame.size + 2 <= @line.timing.sure_room() { result != :dropped }
+    if frame.size <= @codec_sizes[call.channel] or frame.size + 2 <= @line.timing.sure_room() {
+      result != :dropped
+    }
   }
 
   if not @pool.is_talking(call) { fail :call_ended }

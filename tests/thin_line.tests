@@ -1,6 +1,6 @@
 // What the calls hear on a thin line that loses nothing, when packets are asked for on time.
 
-import trunk { Call, Codec, LineTooSlow, Outcome, Receiver, Sender, Settings }
+import trunk { Call, Codec, FrameSize, LineTooSlow, Outcome, Receiver, Sender, Settings }
 
 const ordinary = Codec { frame_size: 10, interval: 10ms }
 
@@ -107,4 +107,50 @@ test "a call with large frames is heard beside another, or else it's refused" {
 
   line.finish()
   expect dropped == 0
+}
+
+type Rate = Int where 1000 <= it <= 2_000_000
+type SmallPacketSize = Int where 8 <= it <= 300
+
+// In eighths of a packet's time.
+type Limit = Int where 16 <= it <= 80
+type Pause = Int where 0 <= it <= 24
+type Step = speak(FrameSize) | speak_largest | wait(Pause) | wait_a_moment
+type Steps = List<Step> where it.size <= 64
+
+// Admits a call with the largest frames that the line allows, and returns it with their size.
+fn Trunk.admit_largest(edit self) -> (Call, Size) {
+  for frame_size in reverse 1..256 {
+    call = @admit(Codec { frame_size, interval: 1h }) catch :frames_too_slow { continue }
+    return (call, frame_size)
+  }
+
+  panic("not even a one-byte frame is allowed")
+}
+
+test "a frame that its codec allows is heard if at most a leaving packet is ahead" (
+  line_rate: Rate,
+  packet_size: SmallPacketSize,
+  limit: Limit,
+  steps: Steps,
+) {
+  time = packet_time(Settings { line_rate, packet_size })
+  var line = Trunk.new(Settings { line_rate, packet_size, max_wait: time * limit / 8 })
+  (call, largest) = line.admit_largest()
+  for step in steps {
+    match step {
+      :speak(size) => line.speak(call, size, largest)
+      :speak_largest => line.speak(call, largest, largest)
+      :wait(pause) => line.wait(time * pause / 8)
+      :wait_a_moment => line.wait(1us)
+    }
+  }
+
+  line.finish()
+}
+
+fn Trunk.speak(edit self, call: Call, size: Size, codec_size: Size) {
+  is_nearly_idle = @unheard.is_empty() and @wire_free_at <= @now + packet_time(@settings)
+  outcome = @send(call, size)
+  if is_nearly_idle and size <= codec_size { expect outcome == :queued }
 }
