@@ -16,9 +16,11 @@
 2. No frame is sent after its waiting limit.
 3. Nobody hears a frame of another call, even of one that had the same channel before or after.
 4. A call is refused if it would push the estimated load past the threshold, and a call that there
-   is room for is admitted.
+   is room for is admitted, unless its frames are too slow for rule 7.
 5. Silence takes no room on the line.
 6. On a busy line, overhead stays near two bytes for each frame.
+7. If packets are asked for on time, a frame no larger than its call's codec said is never dropped
+   when all that's ahead of it is one packet already leaving.
 
 ## Other rules
 - A packet's time on the line is rounded up to a whole microsecond, in every rule that uses it.

@@ -51,6 +51,14 @@ of overhead a frame, and under 0.01% of the frames are too late to send.
 - **Two packets have to fit in `max_wait`,** since a frame may come just as one begins to leave. If
   they'd take longer, `Sender.new` fails with `LineTooSlow`. Its message and its
   `largest_packet_size` give the largest size that would be accepted, or none.
+- **A call's frames have to fit too.** A frame of `n` bytes counts as `(n + 2) / (packet_size - 5)`
+  packets, rounded up. If those and one more would take longer than `max_wait`, `admit` fails with
+  `:frames_too_slow`. It checks that first, then `:busy`, and then `:no_channel`.
+- **A frame that finds others queued ahead of it may still be dropped,** even on a line that's under
+  its load limit, and even if they're its own call's. It's dropped when the packets that have been
+  handed out, and those that the queue would need with this frame in it, counted as above, couldn't
+  all leave within `max_wait`. If you poll on time, a frame no larger than its codec said is never
+  dropped when all that's ahead of it is one packet already leaving.
 - **A Sender and a Receiver carry one direction,** with up to 256 calls and frames of 1 to 255 bytes.
   For a conversation, make a pair for each direction, and admit the call to both.
 - **The link has to drop damaged packets,** as HDLC, Ethernet and UDP do. There's no checksum.

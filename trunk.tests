@@ -91,8 +91,8 @@ test "what can't be carried is refused" {
   expect Sender.new(Settings { line_rate: 64_000 }) fails LineTooSlow { packet_time: 32ms, .. }
 
   var near = Sender.new(Settings { ..small, max_wait: 2ms }), far = Receiver.new(32)
-  expect near.admit(Codec { frame_size: 53, interval: 1s }, now) fails :frames_too_slow
-  call = near.admit(Codec { frame_size: 52, interval: 1s }, now)
+  expect near.admit(Codec { frame_size: 26, interval: 1s }, now) fails :frames_too_slow
+  call = near.admit(Codec { frame_size: 25, interval: 1s }, now)
   expect near.send(call, [u8(1); 256], now) fails :frame_too_large
   expect near.send(call, [u8(1); 52], now) == :queued
   expect near.send(call, [1], now) == :dropped
@@ -138,6 +138,25 @@ test "no packet size would do without time to wait, at any rate" {
     largest_packet_size: none,
     ..,
   }
+}
+
+test "a frame's packets and one more may take all of the waiting limit" {
+  (max_wait, largest) = each((3ms, 52), (2ms, 25))
+  now = Clock.monotonic()
+  var near = Sender.new(Settings { ..small, max_wait })
+  expect near.admit(Codec { frame_size: largest + 1, interval: 1s }, now) fails :frames_too_slow
+  expect near.admit(Codec { frame_size: largest, interval: 1s }, now) succeeds
+}
+
+test "frames that are too slow add no load, and that refusal comes before busy" {
+  now = Clock.monotonic()
+  var near = Sender.new(Settings { line_rate: 64_000, packet_size: 80 })
+  large = Codec { frame_size: 160, interval: 100ms }
+  _ = near.admit(g729, now)
+  expect near.admit(large, now) fails :frames_too_slow
+  expect near.estimated_load(now) == 9600
+  _ = fill(edit near, now)
+  expect near.admit(large, now) fails :frames_too_slow
 }
 
 // Admits calls until one is refused for the load.

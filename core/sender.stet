@@ -48,7 +48,8 @@ Refusal is Shown {
     match self {
       :busy => "the call would push the estimated load past threshold_percent"
       :no_channel => "every channel has a call, or one that has only just ended or isn't released"
-      :frames_too_slow => "even an idle line couldn't send this codec's frames within max_wait"
+      :frames_too_slow =>
+        "this codec's frames couldn't wait for one packet and still go within max_wait"
     }
   }
 }
@@ -73,7 +74,7 @@ pub type Sender {
   // A meter for each channel whose call is talking.
   meters: [Meter?; channel_count],
   // The frame size that each channel's latest call was admitted with.
-  codec_sizes: [ProofOnly<Size>; channel_count],
+  codec_sizes: [ProofOnly<u8>; channel_count],
   min_activity_percent: Percent,
   // The threshold, in the same terms as `estimated_load`.
   pub readonly load_limit: Size,
@@ -143,11 +144,12 @@ fn load_of(meter: Meter?, now: MonotonicTime) -> Size {
 // Starts a call if there's room for it. Have the far end `open` it before you send its frames.
 pub fn Sender.admit(edit self, codec: Codec, now: MonotonicTime) -> Call fails Refusal {
   spec fits = (old self).estimated_load(now) + codec.peak_load() <= (old @load_limit)
-  spec is_quick =
-    (old @line.timing).time_to_send(codec.frame_size + 2) <= (old @line.timing).max_wait
+  spec packets = (codec.frame_size + 2).ceil_div(old @line.timing.packet_size - 5)
+  spec is_quick = (old @line.timing.packet_time) * (packets + 1) <= old @line.timing.max_wait
 
   // A call is admitted exactly when there's room for it.
   claim succeeds == (fits and is_quick and (old @pool).has_free_channel(@line.now))
+  claim (fails :frames_too_slow) == not is_quick
   claim @load_limit == old @load_limit
 
   // Nobody's admission takes the load past the threshold, and the next caller finds it counted.
@@ -163,15 +165,16 @@ pub fn Sender.admit(edit self, codec: Codec, now: MonotonicTime) -> Call fails R
   }
 
   @line.advance(now)
+
+  // A frame may come just as a packet begins to leave, and have to wait for it.
   timing = @line.timing
-  if timing.time_to_send(frame_header_size + codec.frame_size) > timing.max_wait {
-    fail :frames_too_slow
-  }
+  frame_time = timing.time_to_send(frame_header_size + codec.frame_size)
+  if timing.packet_time + frame_time > timing.max_wait { fail :frames_too_slow }
 
   if @estimated_load(now) + codec.peak_load() > @load_limit { fail :busy }
   call = @pool.start(@line.next_packet_number(), @line.now) else fail :no_channel
   @meters[call.channel] = Meter.new(codec, @min_activity_percent, @line.now)
-  @codec_sizes[call.channel] = proof_only(codec.frame_size)
+  @codec_sizes[call.channel] = proof_only(u8(codec.frame_size))
   prove load_of(@meters[call.channel], @line.now) == codec.peak_load()
   call
 }

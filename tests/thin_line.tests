@@ -94,7 +94,7 @@ test "the largest packets that a line accepts carry every call that it admits" {
 }
 
 test "a call with large frames is heard beside another, or else it's refused" {
-  var line = Trunk.new(Settings { line_rate: 64_000, packet_size: 80 })
+  var line = Trunk.new(Settings { line_rate: each(64_000, 128_000), packet_size: 80 })
   other = line.admit(ordinary)
   large = line.admit(Codec { frame_size: 160, interval: 100ms }) catch :frames_too_slow { return }
   var dropped = 0
@@ -107,6 +107,26 @@ test "a call with large frames is heard beside another, or else it's refused" {
 
   line.finish()
   expect dropped == 0
+}
+
+test "a frame that comes just after a packet has begun to leave is heard in time" {
+  var line = Trunk.new(Settings { line_rate: 256_000, packet_size: 32, max_wait: 3ms })
+  first = line.admit(Codec { frame_size: 25, interval: 1s })
+  second = line.admit(Codec { frame_size: 52, interval: 1s })
+  line.send(first, 25)
+  line.wait(1us)
+  expect line.heard == 1
+  line.send(second, 52)
+  line.finish()
+  expect line.heard == 2
+}
+
+test "a frame that finds another queued ahead of it may be dropped, even the same call's" {
+  var line = Trunk.new(Settings { line_rate: 256_000, packet_size: 32, max_wait: 3ms })
+  call = line.admit(Codec { frame_size: 52, interval: 1s })
+  expect line.send(call, 52) == :queued
+  expect line.send(call, 26) == :dropped and line.send(call, 25) == :queued
+  line.finish()
 }
 
 type Rate = Int where 1000 <= it <= 2_000_000
