@@ -18,14 +18,17 @@
 4. A call is refused if it would push the estimated load past the threshold, and a call that there
    is room for is admitted, unless its frames are too slow for rule 7.
 5. Silence takes no room on the line.
-6. On a busy line, overhead stays near two bytes for each frame.
+6. Overhead is two bytes for each frame, plus its share of the packets' four-byte headers and their
+   padding. So it's near two (2.5 or less) exactly when packets carry at least two frames for each
+   byte of header and padding, as with eight frames and no padding. A packet has more than a byte
+   of padding exactly when fewer than `packet_size - 5` bytes are queued as it goes, which can
+   happen on a busy line too.
 7. If packets are asked for on time, a frame no larger than its call's codec said is never dropped
    when all that's ahead of it is one packet already leaving.
 
 ## Other rules
 - A packet's time on the line is rounded up to a whole microsecond, in every rule that uses it.
-- A packet that isn't full goes once its oldest frame has waited half of what `max_wait` leaves
-  after the packet's own time. An idle trunk sends nothing.
+- An idle trunk sends nothing.
 - A full packet may be handed out while the one before is still leaving, so the link has to buffer
   one packet.
 - Under overload it's the newest frames that are dropped, whichever call they're from.

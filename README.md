@@ -67,11 +67,52 @@ of overhead a frame, and under 0.01% of the frames are too late to send.
 - **Losses are reported.** `send` returns `:dropped` for a frame that couldn't go in time,
   `counts()` has those that expired because `poll` was late, and `receive` returns `:after_loss(n)`.
 - **Frames have no timestamps.** Play them through a jitter buffer of at least `max_wait`.
-- **Overhead** is two bytes a frame and four a packet (core/wire.stet has the format). In 256-byte
-  packets that's about 2.2 bytes for a 10-byte frame, and 2.4 for a 20-byte one. A quiet line also
-  pads packets, since frames can't wait for them to fill.
 
 Sending and receiving a 10-byte frame took about 20 ns in all, as timed by bench/main.stet.
+
+## Overhead
+A frame costs two bytes, and its share of each packet's four-byte header and padding (core/wire.stet
+has the format):
+
+    overhead = 2 + (4 + padding in a packet) / frames in a packet, on average
+
+So it's near two bytes, meaning 2.5 or less, exactly when packets carry at least two frames for each
+byte of their header and padding. That's eight frames in a packet with no padding. Full 256-byte
+packets give about 2.2 bytes for a 10-byte frame, and 2.4 for a 20-byte one.
+
+**A busy line isn't enough: the packets have to fill in time.** A packet is full, with at most a
+byte of padding, when `packet_size - 5` bytes are queued, counting two for each frame's header. If
+it isn't, it goes padded once the line is free and its oldest frame has waited
+`(max_wait - packet time) / 2`. A packet's time is `packet_size * 8 / line_rate` seconds.
+
+### Choosing a packet size for a thin line
+The default is too large for a thin line, and so is the size that `LineTooSlow` gives, which is only
+the largest that's accepted. For calls that send 10 bytes every 10 ms:
+
+1. Count the calls that will be talking at once. A full line has about `load_limit / 9600`.
+2. Make room for one frame from each: `packet_size = 4 + 12 * calls`.
+3. Check that `(max_wait - packet time) / 2` is more than the 10 ms between frames. With the default
+   `max_wait`, that means a packet's time is under 10 ms.
+
+Packets then go full so long as all of those calls are talking, or all but one. For another codec,
+put in its own frame size plus two, and its own interval, and check that its frames aren't too slow.
+
+These overheads, in bytes a frame, were measured with the calls evenly out of step, each sending
+2,000 frames. "Calls" is how many a new line admits. The sizes in bold come from the steps above.
+
+| `line_rate` | `packet_size` | `max_wait` | Calls | All talking | All but one | Half, rounded down |
+|-|-|-|-|-|-|-|
+| 64,000 | **52** | 30ms | 4 | 3.00 | 3.00 | 7.34 |
+| 64,000 | 64 | 30ms | 4 | 2.80 | 6.00 | 11.34 |
+| 64,000 | 120, the largest | 30ms | 4 | 10.01 | 16.68 | 30.02 |
+| 64,000 | 100 | 60ms | 4 | 2.50 | 2.50 | 10.00 |
+| 128,000 | **100** | 30ms | 8 | 2.50 | 2.50 | 10.00 |
+| 128,000 | 240, the largest | 30ms | 9 | 7.79 | 10.01 | 30.02 |
+| 192,000 | **160** | 30ms | 13 | 2.31 | 2.31 | 12.87 |
+| 192,000 | 256, the default | 30ms | 13 | 8.46 | 10.00 | 29.40 |
+
+At 64,000 bit/s, four calls can't put eight frames in a packet unless `max_wait` is longer. Smaller
+packets also lower `load_limit`, which at 128,000 bit/s costs the ninth call.
 
 ## What's proved
 - A call is admitted exactly when the estimated load with it is within the limit, a channel is free

@@ -174,3 +174,66 @@ fn Trunk.speak(edit self, call: Call, size: Size, codec_size: Size) {
   outcome = @send(call, size)
   if is_nearly_idle and size <= codec_size { expect outcome == :queued }
 }
+
+// The bytes on the line that weren't voice, for each frame, when this many ordinary calls talk.
+fn overhead(settings: Settings, talkers: Size, gap: Duration) -> Text {
+  var line = Trunk.new(settings)
+  calls = List.filled_by(talkers, _ => line.admit(ordinary))
+  line.talk(calls, 2000, gap)
+  expect line.heard == talkers * 2000
+  line_bytes = line.near.counts().packets * settings.packet_size
+  (F64(line_bytes - line.heard * ordinary.frame_size) / F64(line.heard)).to_fixed(2)
+}
+
+test "the overheads in README.md's table" {
+  (line_rate, packet_size, max_wait, calls, all, one_fewer, half) = each(
+    (64_000, 52, 30ms, 4, "3.00", "3.00", "7.34"),
+    (64_000, 64, 30ms, 4, "2.80", "6.00", "11.34"),
+    (64_000, 120, 30ms, 4, "10.01", "16.68", "30.02"),
+    (64_000, 100, 60ms, 4, "2.50", "2.50", "10.00"),
+    (128_000, 100, 30ms, 8, "2.50", "2.50", "10.00"),
+    (128_000, 240, 30ms, 9, "7.79", "10.01", "30.02"),
+    (192_000, 160, 30ms, 13, "2.31", "2.31", "12.87"),
+    (192_000, 256, 30ms, 13, "8.46", "10.00", "29.40"),
+  )
+
+  settings = Settings { line_rate, packet_size, max_wait }
+  expect Sender.new(settings).load_limit / 9600 == calls
+  for (talkers, expected) in [(calls, all), (calls - 1, one_fewer), (calls / 2, half)] {
+    expect overhead(settings, talkers, ordinary.interval / talkers) == expected
+  }
+}
+
+test "thirteen calls fill 160-byte packets, where they can't fill the default ones" {
+  var line = Trunk.new(Settings { line_rate: 192_000, packet_size: 160 })
+  calls = List.filled_by(13, _ => line.admit(ordinary))
+  expect line.near.admit(ordinary, line.now) fails :busy
+  line.talk(calls, 2000, 750us)
+  expect line.heard == 26_000
+  expect line.near.counts().packets == 2000 and line.near.counts().padding_bytes == 0
+  expect overhead(Settings { line_rate: 192_000 }, 13, 750us) == "8.46"
+}
+
+// When in each 10 ms a call speaks, in microseconds.
+type Phase = Int where 0 <= it < 10_000
+type Phases = List<Phase> where 1 <= it.size <= 20
+
+test "packets that are sized as README.md says go full, whenever each call speaks" (
+  phases: Phases,
+  has_spare_room: Bool,
+  spare_rate: u16,
+) {
+  packet_size = 4 + 12 * (phases.size + Int(has_spare_room))
+  line_rate = 16_000 * (phases.size + 1) + Int(spare_rate)
+  var line = Trunk.new(Settings { line_rate, packet_size })
+  calls = phases.map(_ => line.admit(ordinary))
+  start = line.now
+  for round in 0..30 {
+    for i, phase in phases.sorted() {
+      line.wait(start + ordinary.interval * round + phase * 1us - line.now)
+      expect line.send(calls[i], ordinary.frame_size) == :queued
+    }
+  }
+
+  expect line.near.counts().packets > 0 and line.near.counts().padding_bytes == 0
+}

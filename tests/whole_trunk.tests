@@ -116,7 +116,7 @@ fn overhead(frame_size: Size, interval: Duration) -> F64 {
   F64(line_bytes - frames * frame_size) / F64(frames)
 }
 
-test "on a busy line, overhead is near two bytes a frame" {
+test "when many frames fill each packet, overhead is near two bytes a frame" {
   expect overhead(10, 10ms) < 2.25  // G.729
   expect overhead(20, 20ms) < 2.45  // G.729, two at a time
   expect overhead(20, 30ms) < 2.45  // G.723.1
