@@ -44,7 +44,7 @@ of overhead a frame, and under 0.01% of the frames are too late to send.
 |-|-|-|
 | `line_rate` | | Bits a second, after the link's own framing |
 | `packet_size` | 256 | From 7 to 65,535 bytes, the same at both ends |
-| `max_wait` | 30ms | The longest from `send` until a frame's last byte has left |
+| `max_wait` | 30ms | The longest from `send` until a frame's last byte has left, for every call |
 | `threshold_percent` | 70 | How much of the line's capacity the estimated load may take |
 | `min_activity_percent` | 30 | However quiet a call has been, it counts as talking this much |
 
@@ -64,6 +64,7 @@ of overhead a frame, and under 0.01% of the frames are too late to send.
 - **The link has to drop damaged packets,** as HDLC, Ethernet and UDP do. There's no checksum.
 - **Your signaling carries `open`, `close` and the answer to `close`.** It may delay, repeat or
   reorder them. If either end restarts, end the calls and make both ends anew.
+- **Your codec decides what is silence,** since frames are opaque.
 - **Losses are reported.** `send` returns `:dropped` for a frame that couldn't go in time,
   `counts()` has those that expired because `poll` was late, and `receive` returns `:after_loss(n)`.
 - **Frames have no timestamps.** Play them through a jitter buffer of at least `max_wait`.
