@@ -116,9 +116,14 @@ At 64,000 bit/s, four calls can't put eight frames in a packet unless `max_wait`
 packets also lower `load_limit`, which at 128,000 bit/s costs the ninth call.
 
 ## What's proved
-- A call is admitted exactly when the estimated load with it is within the limit, a channel is free
-  and its frames are small enough to go in time. It counts at its peak from that moment. The limit
-  is never more than the threshold's share of the line.
+- Settings are refused exactly when two packets would take longer than `max_wait`. The refusal's
+  `largest_packet_size` is the largest that would be accepted, and is none only if none would.
+- A call is admitted exactly when the estimated load with it is within the limit, a channel is free,
+  and a frame's packets and one more fit in `max_wait`. It counts at its peak from that moment. The
+  limit is never more than the threshold's share of the line.
+- `send` never returns `:dropped` for a frame no larger than its call's codec said, when nothing is
+  queued and the line is within one packet's time of being free. That the frame then goes before it
+  expires is only tested.
 - When a packet is made, no frame in the queue would be past its waiting limit by the time that
   packet has left, at the line's rate.
 - A channel gets a new call only if it's marked as released and the time set for its old frames to
@@ -133,6 +138,7 @@ packets also lower `load_limit`, which at 128,000 bit/s costs the ninth call.
 - From end to end, nobody hears another call's frame, with packets and signaling that are late,
   repeated or out of order, and packets that are lost.
 - A packet holds just the frames from the queue, and a caller that polls on time loses none of them.
+- The wording of `LineTooSlow`'s message, and when a frame behind others is dropped.
 - The estimate follows the talk, silence sends nothing, and overhead is as above.
 
 The sender's indexes, and the size of the buffer that you give `poll`, are checked at run time.
