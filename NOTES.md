@@ -20,7 +20,8 @@ None.
    when all that's ahead of it is one packet already leaving.
 
 ## Other rules
-- A packet's time on the line is rounded up to a whole microsecond, in every rule that uses it.
+- Settings can be accepted and yet admit no call: with 7-byte packets and time for just two, even a
+  one-byte frame is too slow.
 - An idle trunk sends nothing.
 - A full packet may be handed out while the one before is still leaving, so the link has to buffer
   one packet.

@@ -84,7 +84,8 @@ packets give about 2.2 bytes for a 10-byte frame, and 2.4 for a 20-byte one.
 **A busy line isn't enough: the packets have to fill in time.** A packet is full, with at most a
 byte of padding, when `packet_size - 5` bytes are queued, counting two for each frame's header. If
 it isn't, it goes padded once the line is free and its oldest frame has waited
-`(max_wait - packet time) / 2`. A packet's time is `packet_size * 8 / line_rate` seconds.
+`(max_wait - packet time) / 2`. A packet's time is `packet_size * 8 / line_rate` seconds, rounded
+up to a whole microsecond.
 
 ### Choosing a packet size for a thin line
 The default is too large for a thin line, and so is the size that `LineTooSlow` gives, which is only

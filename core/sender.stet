@@ -104,6 +104,15 @@ pub fn Sender.new(settings: Settings) -> Sender fails LineTooSlow {
     }
   }
 
+  // The times that the other claims speak of are the real line's.
+  claim if succeeds {
+    timing = result.line.timing
+    timing.packet_size == settings.packet_size
+      and timing.max_wait == settings.max_wait
+      and timing.packet_time.micros()
+        == (settings.packet_size * 8_000_000).ceil_div(settings.line_rate)
+  }
+
   // No rounding lets the calls have more than their share of the real line.
   claim if succeeds {
     result.load_limit * 100 <= settings.line_rate * settings.threshold_percent
