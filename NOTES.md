@@ -14,8 +14,9 @@ None.
 6. Overhead is two bytes for each frame, plus its share of the packets' four-byte headers and their
    padding. So it's near two (2.5 or less) exactly when packets carry at least two frames for each
    byte of header and padding, as with eight frames and no padding. A packet has more than a byte
-   of padding exactly when fewer than `packet_size - 5` bytes are queued as it goes, which can
-   happen on a busy line too.
+   of padding exactly when fewer than `packet_size - 5` bytes are queued by the time that the line
+   is free and its oldest frame has waited half of what `max_wait` leaves after the packet's own
+   time. That can happen on a busy line too.
 7. If packets are asked for on time, a frame no larger than its call's codec said is never dropped
    when all that's ahead of it is one packet already leaving.
 
