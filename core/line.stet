@@ -68,6 +68,10 @@ pub fn Line.advance(edit self, now: MonotonicTime) {
 pub fn Line.offer(edit self, channel: u8, frame: [u8], now: MonotonicTime) -> Bool {
   require 1 <= frame.size <= max_frame_size
 
+  claim if (old self).is_nearly_idle(now) {
+    if @timing.packet_time + @timing.time_to_send(frame.size + 2) <= @timing.max_wait { result }
+  }
+
   @advance(now)
   backlog = @packer.backlog() + frame_header_size + frame.size
   if @next_start() + @timing.time_to_send(backlog) > @now + @timing.max_wait {

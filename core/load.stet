@@ -2,6 +2,9 @@
 //
 // A load is in bits a second, and counts each frame's header.
 
+import ./talk {
+  Offer, Talk, nothing_is_offered_after, offer_leaves_the_past, peak, silence_stays_at_zero,
+}
 import ./wire { frame_header_size, max_frame_size }
 
 pub type Percent = Int where 0 <= it <= 100
@@ -21,25 +24,60 @@ pub type Meter {
   floor: Size,
   second_began: MonotonicTime,
   bits_this_second: Size,
+  pub readonly talk: ProofOnly<Talk>,
 }
+  claim @second_began >= @talk.began and (@second_began - @talk.began).micros() % 1_000_000 == 0
+  claim every offer in @talk.offers { @talk.second_of(offer.at) <= @talk.second_of(@second_began) }
+  claim @average == @talk.average_after(@talk.second_of(@second_began))
+  claim @bits_this_second == @talk.bits_in(@talk.second_of(@second_began))
+  claim @floor == @talk.least_load()
+
+// Whether this time is in the second that's being measured, or after it.
+pub spec fn Meter.has_reached(self, now: MonotonicTime) -> Bool { @second_began <= now }
 
 // The load of a call that never pauses.
 pub fn Codec.peak_load(self) -> Size {
+  claim result == peak(@frame_size, @interval)
+
+  // It's enough for a frame at each interval, and a bit a second less wouldn't be.
+  claim (result - 1) * @interval.micros()
+    < (@frame_size + 2) * 8_000_000
+    <= result * @interval.micros()
+
   ((frame_header_size + @frame_size) * 8_000_000).ceil_div(@interval.micros())
+}
+
+// A call that has yet to say anything.
+pub spec fn new_talk(codec: Codec, min_activity_percent: Int, began: MonotonicTime) -> Talk {
+  Talk { frame_size: codec.frame_size, interval: codec.interval, min_activity_percent, began }
 }
 
 // Nothing has been measured of a new call, so it starts at its peak. Otherwise a rush of calls
 // could all be admitted before any of them counted.
 pub fn Meter.new(codec: Codec, min_activity: Percent, now: MonotonicTime) -> Meter {
   claim result.load(now) == codec.peak_load()
+  claim result.talk == new_talk(codec, min_activity, now) and result.has_reached(now)
+  claim result.talk.estimate(now) == peak(codec.frame_size, codec.interval)
 
-  peak = codec.peak_load()
-  floor = (peak * min_activity).ceil_div(100)
-  Meter { average: peak, floor, second_began: now, bits_this_second: 0 }
+  average = codec.peak_load()
+  floor = (average * min_activity).ceil_div(100)
+  Meter {
+    average,
+    floor,
+    second_began: now,
+    bits_this_second: 0,
+    talk: proof_only(new_talk(codec, min_activity, now)),
+  }
 }
 
 // Counts a voice frame. Silence needs no call, since it's measured by the time that goes by.
 pub fn Meter.record(edit self, frame_size: FrameSize, now: MonotonicTime) {
+  proved require @has_reached(now)
+  claim @talk == (old @talk).and_then(Offer { size: frame_size, at: now }) and @has_reached(now)
+
+  spec offer = Offer { size: frame_size, at: now }
+  proof nothing_is_offered_after(@talk, @talk.second_of(@second_began))
+  proof offer_leaves_the_past(@talk, offer, @talk.second_of(now))
   if now - @second_began >= 1s {
     @average = @average_at(now)
     @second_began += (now - @second_began).round_down(1s)
@@ -47,15 +85,32 @@ pub fn Meter.record(edit self, frame_size: FrameSize, now: MonotonicTime) {
   }
 
   @bits_this_second += (frame_header_size + frame_size) * 8
+  prove @talk.second_of(@second_began) == @talk.second_of(now)
+  @talk = proof_only(@talk.and_then(offer))
 }
 
-pub fn Meter.load(self, now: MonotonicTime) -> Size { max(@floor, @average_at(now)) }
+pub fn Meter.load(self, now: MonotonicTime) -> Size {
+  claim if @has_reached(now) { result == @talk.estimate(now) }
+
+  max(@floor, @average_at(now))
+}
 
 // The average, taking in the seconds that have ended since the last frame.
 fn Meter.average_at(self, now: MonotonicTime) -> Size {
+  claim if @has_reached(now) { result == @talk.average_after(@talk.second_of(now)) }
+
   if now - @second_began < 1s { return @average }
+  spec first = @talk.second_of(@second_began)
+  proof nothing_is_offered_after(@talk, first)
+  prove @talk.second_of(now) == first + (now - @second_began) / 1s
   var average = blend(@average, @bits_this_second)
-  for _ in 1..(now - @second_began) / 1s {
+  for seconds in 1..(now - @second_began) / 1s {
+    invariant average == @talk.average_after(first + seconds)
+
+    proof if average == 0 {
+      silence_stays_at_zero(@talk, first + seconds, @talk.second_of(now))
+    }
+
     if average == 0 { break }
     average = blend(average, 0)
   }

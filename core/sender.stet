@@ -2,7 +2,8 @@
 
 import ./channels { Call, Pool }
 import ./line { Counts, Line, Timing }
-import ./load { Codec, Meter, Percent }
+import ./load { Codec, Meter, Percent, new_talk }
+import ./talk { Offer, Talk, peak }
 import ./wire { PacketSize, channel_count, frame_header_size, max_frame_size }
 
 pub type LineRate = Int where it >= 1
@@ -80,6 +81,9 @@ pub type Sender {
   pub readonly load_limit: Size,
 }
   claim every channel: u8 { (@meters[channel] is not none) == @pool.has_talker(channel) }
+  claim every meter in @meters {
+    if meter is some(running) { running.has_reached(@line.now) }
+  }
   // A frame has time to wait for a packet that's leaving, and then to go in the next.
   claim @line.timing.packet_time * 2 <= @line.timing.max_wait
   // So has a frame of any admitted codec, however many packets it needs.
@@ -87,6 +91,42 @@ pub type Sender {
     timing = @line.timing
     timing.packet_time + timing.time_to_send(@codec_sizes[channel] + 2) <= timing.max_wait
   }
+  claim every pub method {
+    @load_limit == old @load_limit
+      and @min_activity_percent == old @min_activity_percent
+      and @line.timing == old @line.timing
+  }
+  claim every pub method except [admit, send, hang_up, release] {
+    every channel: u8 { @talk_on(channel) == (old self).talk_on(channel) }
+  }
+
+// All that the call on this channel has said, if one is talking.
+spec fn Sender.talk_on(self, channel: u8) -> Talk? {
+  if @meters[channel] is some(meter) { some(meter.talk) } else { none }
+}
+
+// Whether the calls on every other channel are measured just as they were.
+spec fn Sender.keeps_talk_of(self, earlier: Sender, but: u8) -> Bool {
+  every channel: u8 {
+    channel == but or @talk_on(channel) == earlier.talk_on(channel)
+  }
+}
+
+// Whether this call's load is gone, and no other's, not even a later call's on the same channel.
+spec fn Sender.has_stopped_measuring(self, call: Call, earlier: Sender) -> Bool {
+  @keeps_talk_of(earlier, but: call.channel)
+    and @talk_on(call.channel)
+      == if earlier.pool.is_talking(call) { none } else { earlier.talk_on(call.channel) }
+}
+
+// The load as talk.stet defines it.
+spec fn Sender.load_by_rule(self, now: MonotonicTime) -> Int {
+  @meters.sum(meter => estimate_of(meter, max(now, @line.now)))
+}
+
+spec fn estimate_of(meter: Meter?, now: MonotonicTime) -> Int {
+  if meter is some(running) { running.talk.estimate(now) } else { 0 }
+}
 
 // Whether two packets of this size can leave within max_wait, if each takes whole microseconds.
 spec fn Settings.allows(self, packet_size: Int) -> Bool {
@@ -118,6 +158,17 @@ pub fn Sender.new(settings: Settings) -> Sender fails LineTooSlow {
     result.load_limit * 100 <= settings.line_rate * settings.threshold_percent
   }
 
+  // And the limit is no lower than that share of what the packets are sure to carry.
+  claim if succeeds {
+    capacity = (settings.packet_size - 5) * 8_000_000 / result.line.timing.packet_time.micros()
+    result.load_limit == capacity * settings.threshold_percent / 100
+  }
+
+  claim if succeeds {
+    result.min_activity_percent == settings.min_activity_percent
+      and every channel: u8 { result.talk_on(channel) is none }
+  }
+
   Settings { line_rate, packet_size, max_wait, threshold_percent, min_activity_percent } = settings
   packet_time = (packet_size * 8_000_000).ceil_div(line_rate) * 1us
   if packet_time * 2 > max_wait {
@@ -139,6 +190,8 @@ pub fn Sender.new(settings: Settings) -> Sender fails LineTooSlow {
 
 // The bits a second that the calls are expected to need, counting their frames' headers.
 pub fn Sender.estimated_load(self, now: MonotonicTime) -> Int {
+  claim result == @load_by_rule(now)
+
   total_load(@meters, max(now, @line.now))
 }
 
@@ -152,19 +205,25 @@ fn load_of(meter: Meter?, now: MonotonicTime) -> Size {
 
 // Starts a call if there's room for it. Have the far end `open` it before you send its frames.
 pub fn Sender.admit(edit self, codec: Codec, now: MonotonicTime) -> Call fails Refusal {
-  spec fits = (old self).estimated_load(now) + codec.peak_load() <= (old @load_limit)
+  spec load_with_call = (old self).load_by_rule(now) + peak(codec.frame_size, codec.interval)
+  spec fits = load_with_call <= (old @load_limit)
   spec packets = (codec.frame_size + 2).ceil_div(old @line.timing.packet_size - 5)
   spec is_quick = (old @line.timing.packet_time) * (packets + 1) <= old @line.timing.max_wait
 
   // A call is admitted exactly when there's room for it.
   claim succeeds == (fits and is_quick and (old @pool).has_free_channel(@line.now))
   claim (fails :frames_too_slow) == not is_quick
-  claim @load_limit == old @load_limit
+  claim (fails :busy) == (is_quick and not fits)
 
   // Nobody's admission takes the load past the threshold, and the next caller finds it counted.
-  claim if succeeds { @estimated_load(now) <= @load_limit }
+  claim if succeeds { @load_by_rule(now) <= @load_limit }
+  claim if succeeds { @load_by_rule(now) == load_with_call }
   claim if succeeds {
-    @estimated_load(now) == (old self).estimated_load(now) + codec.peak_load()
+    (old self).talk_on(result.channel) is none
+      and @talk_on(result.channel) == new_talk(codec, @min_activity_percent, @line.now)
+      and @keeps_talk_of(old self, but: result.channel)
+  } else {
+    every channel: u8 { @talk_on(channel) == (old self).talk_on(channel) }
   }
 
   // The call's frames are judged by its own codec, and other calls' by theirs.
@@ -184,7 +243,7 @@ pub fn Sender.admit(edit self, codec: Codec, now: MonotonicTime) -> Call fails R
   call = @pool.start(@line.next_packet_number(), @line.now) else fail :no_channel
   @meters[call.channel] = Meter.new(codec, @min_activity_percent, @line.now)
   @codec_sizes[call.channel] = proof_only(u8(codec.frame_size))
-  prove load_of(@meters[call.channel], @line.now) == codec.peak_load()
+  prove estimate_of(@meters[call.channel], @line.now) == peak(codec.frame_size, codec.interval)
   call
 }
 
@@ -197,6 +256,16 @@ pub fn Sender.send(edit self, call: Call, frame: [u8], now: MonotonicTime) -> ig
     if frame.size <= @codec_sizes[call.channel] or frame.size + 2 <= @line.timing.sure_room() {
       result != :dropped
     }
+  }
+
+  // Each voice frame counts toward its own call's load, even if it's dropped.
+  claim if succeeds and frame.size > 0 {
+    (old self).talk_on(call.channel) is some(talk)
+      and @talk_on(call.channel)
+        == talk.and_then(Offer { size: frame.size, at: max(now, old @line.now) })
+      and @keeps_talk_of(old self, but: call.channel)
+  } else {
+    identical(self, old self)
   }
 
   if not @pool.is_talking(call) { fail :call_ended }
@@ -224,6 +293,8 @@ pub fn Sender.poll(edit self, edit packet: [u8], now: MonotonicTime) -> Bool {
 // Ends a call. The frames that it has queued are still sent. Its channel stays taken until you
 // `release` it.
 pub fn Sender.hang_up(edit self, call: Call) {
+  claim @has_stopped_measuring(call, old self)
+
   if @pool.is_talking(call) { @meters[call.channel] = none }
   @pool.hang_up(call, @line.now + @line.timing.max_wait)
 }
@@ -231,6 +302,8 @@ pub fn Sender.hang_up(edit self, call: Call) {
 // Frees a call's channel, and hangs up if you haven't yet. Call this only when the far end has said
 // that it has closed the call, or it could play the channel's next call to this one.
 pub fn Sender.release(edit self, call: Call) {
+  claim @has_stopped_measuring(call, old self)
+
   @hang_up(call)
   @pool.release(call)
 }
