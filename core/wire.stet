@@ -35,6 +35,9 @@ pub data Header { low_number: Int, offset: u8 } where 0 <= low_number < number_c
 pub fn write_header(edit packet: [u8], number: Size, offset: u8) {
   require packet.size >= packet_header_size
 
+  claim packet[0] * 65_536 + packet[1] * 256 + packet[2] == number % (1 << 24)
+    and packet[3] == offset
+
   packet.store_be32(0, u32(number % number_cycle * 256 + Int(offset)))
 }
 
