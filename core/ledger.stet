@@ -113,6 +113,39 @@ pub spec fn Ledger.with_frame(
   }
 }
 
+// Whether another ledger has the same frames and packets, though some frames may have expired.
+pub spec fn Ledger.has_same_entries(self, other: Ledger) -> Bool {
+  @frames == other.frames and @packets == other.packets
+}
+
+// Whether this ledger is an earlier one with just this frame more.
+pub spec fn Ledger.adds_frame(
+  self,
+  earlier: Ledger,
+  call: Int,
+  channel: u8,
+  voice: [u8],
+  since: MonotonicTime,
+) -> Bool {
+  @frames == earlier.frames + [Frame { call, channel, voice, since, start: earlier.stream.size }]
+    and @packets == earlier.packets
+}
+
+// Whether this ledger is an earlier one with just this packet more.
+pub spec fn Ledger.adds_packet(self, earlier: Ledger, bytes: [u8]) -> Bool {
+  @frames == earlier.frames
+    and @packets.last() is some(packet)
+    and @packets == earlier.packets + [packet]
+    and packet.bytes == bytes
+}
+
+// Whether the newest packet, if it has left at this time, keeps every frame in it within the limit.
+pub spec fn Ledger.is_in_time(self, left_at: MonotonicTime, max_wait: Duration) -> Bool {
+  @packets.last() is some(packet) and every frame in @frames {
+    if packet.carries(frame) { left_at - frame.since <= max_wait }
+  }
+}
+
 // The ledger once the queue's frames before this one have expired.
 pub spec fn Ledger.skipping_to(self, frame: Int) -> Ledger {
   claim if @is_sound() and frame <= @frames.size { result.is_sound() }

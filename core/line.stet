@@ -3,7 +3,8 @@
 // A frame counts as sent when the last byte of the last packet that carries it has left, so the
 // time that the line takes over a packet is part of the frame's wait.
 
-import ./packer { Packer }
+import ./ledger { Ledger }
+import ./packer { Packer, no_call }
 import ./wire { frame_header_size, max_frame_size, min_packet_size, packet_header_size }
 
 pub data Timing { packet_size: Size, packet_time: Duration, max_wait: Duration }
@@ -26,10 +27,16 @@ pub type Line {
   // The latest time that the line has been told.
   pub readonly now: MonotonicTime = MonotonicTime.distant_past(),
   // When the last packet that was handed out will have left.
-  free_at: MonotonicTime = MonotonicTime.distant_past(),
+  pub readonly free_at: MonotonicTime = MonotonicTime.distant_past(),
   pub readonly counts: Counts = Counts {},
 }
   claim @packer.all_joined_in(MonotonicTime.distant_past(), @now)
+
+pub spec fn Line.ledger(self) -> Ledger {
+  claim result.is_sound()
+
+  @packer.ledger
+}
 
 // How many bytes of the queue a full packet is sure to take. Its last byte may be padding.
 pub fn Timing.sure_room(self) -> Int { @packet_size - packet_header_size - 1 }
@@ -57,6 +64,8 @@ pub fn Line.new(timing: Timing) -> Line { Line { timing } }
 // callers can read a clock in one order and get here in the other, so an earlier time is let pass.
 pub fn Line.advance(edit self, now: MonotonicTime) {
   claim @now == max(old @now, now) and @timing == old @timing
+  claim @ledger().has_same_entries((old self).ledger()) and @free_at == old @free_at
+  claim @packer.all_joined_in(@next_start() + @timing.packet_time - @timing.max_wait, @now)
 
   @now = max(@now, now)
   cutoff = @next_start() + @timing.packet_time - @timing.max_wait
@@ -65,8 +74,20 @@ pub fn Line.advance(edit self, now: MonotonicTime) {
 
 // Queues a frame, unless the queue is too long for it to go in time. Refusing it here, and not when
 // it expires, bounds the queue and wastes none of the line on frames that can't be finished.
-pub fn Line.offer(edit self, channel: u8, frame: [u8], now: MonotonicTime) -> Bool {
+pub fn Line.offer(
+  edit self,
+  channel: u8,
+  frame: [u8],
+  now: MonotonicTime,
+  call: ProofOnly<Size> = no_call(),
+) -> Bool {
   require 1 <= frame.size <= max_frame_size
+
+  claim if result {
+    @ledger().adds_frame((old self).ledger(), call, channel, frame, max(now, old @now))
+  } else {
+    @ledger().has_same_entries((old self).ledger())
+  }
 
   claim if (old self).is_nearly_idle(now) {
     if @timing.packet_time + @timing.time_to_send(frame.size + 2) <= @timing.max_wait { result }
@@ -79,7 +100,7 @@ pub fn Line.offer(edit self, channel: u8, frame: [u8], now: MonotonicTime) -> Bo
     return false
   }
 
-  @packer.push(channel, frame, @now)
+  @packer.push(channel, frame, @now, call)
   @counts.frames_queued += 1
   true
 }
@@ -106,6 +127,13 @@ pub fn Line.poll(edit self, edit packet: [u8], now: MonotonicTime) -> Bool {
     queue.all_joined_in(start + old @timing.packet_time - old @timing.max_wait, max(now, old @now))
   }
 
+  claim if result {
+    @ledger().adds_packet((old self).ledger(), packet)
+      and @ledger().is_in_time(@free_at, @timing.max_wait)
+  } else {
+    @ledger().has_same_entries((old self).ledger()) and packet == old packet
+  }
+
   claim @free_at
     == if result {
       max(max(now, old @now), old @free_at) + @timing.packet_time
@@ -116,6 +144,11 @@ pub fn Line.poll(edit self, edit packet: [u8], now: MonotonicTime) -> Bool {
   @advance(now)
   due = @next_due() else return false
   if due > @now { return false }
+  prove every i in @ledger().front.frame..@ledger().frames.size {
+    @next_start() + @timing.packet_time - @ledger().frames[i].since <= @timing.max_wait
+  }
+
+  prove every i in 0..@ledger().front.frame { @ledger().frames[i].end() <= @ledger().front.at }
   @counts.padding_bytes += @packer.pack(edit packet)
   @counts.packets += 1
   @free_at = @next_start() + @timing.packet_time

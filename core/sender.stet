@@ -1,6 +1,7 @@
 // The end of the trunk that admits calls and makes packets.
 
 import ./channels { Call, Pool }
+import ./ledger { Ledger }
 import ./line { Counts, Line, Timing }
 import ./load { Codec, Meter, Percent, new_talk }
 import ./talk { Offer, Talk, peak }
@@ -96,9 +97,15 @@ pub type Sender {
       and @min_activity_percent == old @min_activity_percent
       and @line.timing == old @line.timing
   }
+  // Only `send` adds a frame, and only `poll` a packet.
+  claim every pub method except [send, poll] { @ledger().has_same_entries((old self).ledger()) }
+  claim every pub method except [poll] { @line.free_at == old @line.free_at }
   claim every pub method except [admit, send, hang_up, release] {
     every channel: u8 { @talk_on(channel) == (old self).talk_on(channel) }
   }
+
+// Every frame that has been queued, and every packet that has been made.
+internal spec fn Sender.ledger(self) -> Ledger { @line.ledger() }
 
 // All that the call on this channel has said, if one is talking.
 spec fn Sender.talk_on(self, channel: u8) -> Talk? {
@@ -258,6 +265,17 @@ pub fn Sender.send(edit self, call: Call, frame: [u8], now: MonotonicTime) -> ig
     }
   }
 
+  // A frame is queued as it was given, under its own call's channel, and with the time of this
+  // call.
+  claim if succeeds and result == :queued {
+    @ledger().adds_frame((old self).ledger(), call.id, call.channel, frame, max(now, old @line.now))
+  } else {
+    @ledger().has_same_entries((old self).ledger())
+  }
+
+  claim fails == (not (old @pool).is_talking(call) or frame.size > 255)
+  claim if succeeds { (result == :silent) == (frame.size == 0) }
+
   // Each voice frame counts toward its own call's load, even if it's dropped.
   claim if succeeds and frame.size > 0 {
     (old self).talk_on(call.channel) is some(talk)
@@ -271,7 +289,7 @@ pub fn Sender.send(edit self, call: Call, frame: [u8], now: MonotonicTime) -> ig
   if not @pool.is_talking(call) { fail :call_ended }
   if frame.size > max_frame_size { fail :frame_too_large }
   if frame.is_empty() { return :silent }
-  is_queued = @line.offer(call.channel, frame, now)
+  is_queued = @line.offer(call.channel, frame, now, proof_only(call.id))
 
   // A frame that's dropped is measured too, or an overloaded line would seem to have room.
   edit meter = @meters[call.channel] else panic("a call that's talking has a meter")
@@ -286,6 +304,19 @@ pub fn Sender.next_due(self) -> MonotonicTime? { @line.next_due() }
 // line at once, and then ask again.
 pub fn Sender.poll(edit self, edit packet: [u8], now: MonotonicTime) -> Bool {
   require packet.size == @packet_size()
+
+  // The ledger has just the bytes that were handed out.
+  claim if result {
+    @ledger().adds_packet((old self).ledger(), packet)
+  } else {
+    @ledger().has_same_entries((old self).ledger())
+  }
+
+  // A packet leaves after the one before it, and every frame with a byte in it is still in time
+  // then.
+  spec left_at = max(max(now, old @line.now), old @line.free_at) + old @line.timing.packet_time
+  claim @line.free_at == if result { left_at } else { old @line.free_at }
+  claim if result { @ledger().is_in_time(left_at, @line.timing.max_wait) }
 
   @line.poll(edit packet, now)
 }
