@@ -139,6 +139,13 @@ pub spec fn Ledger.adds_packet(self, earlier: Ledger, bytes: [u8]) -> Bool {
     and packet.bytes == bytes
 }
 
+// Whether this ledger has a packet that an earlier one hadn't, and this frame ends in it.
+pub spec fn Ledger.has_just_finished(self, frame: Int, earlier: Ledger) -> Bool {
+  @packets.size > earlier.packets.size
+    and @packets.last() is some(packet)
+    and packet.from.frame <= frame < packet.to.frame
+}
+
 // Whether the newest packet, if it has left at this time, keeps every frame in it within the limit.
 pub spec fn Ledger.is_in_time(self, left_at: MonotonicTime, max_wait: Duration) -> Bool {
   @packets.last() is some(packet) and every frame in @frames {

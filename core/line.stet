@@ -31,6 +31,8 @@ pub type Line {
   pub readonly counts: Counts = Counts {},
 }
   claim @packer.all_joined_in(MonotonicTime.distant_past(), @now)
+  claim @counts.frames_queued == @packer.ledger.frames.size
+    and @counts.packets == @packer.ledger.packets.size
 
 pub spec fn Line.ledger(self) -> Ledger {
   claim result.is_sound()
@@ -49,6 +51,9 @@ fn Timing.fill_wait(self) -> Duration { (@max_wait - @packet_time) / 2 }
 
 // The longest that the line can take to send this much of the queue.
 pub fn Timing.time_to_send(self, bytes: Size) -> Duration {
+  claim result.micros() == min(@micros_for(bytes), 1 << 60)
+
+  proof unfold @micros_for(bytes)
   @packet_time * bytes.ceil_div(@sure_room())
 }
 
@@ -56,6 +61,58 @@ pub fn Timing.time_to_send(self, bytes: Size) -> Duration {
 // leaving, or less.
 pub spec fn Line.is_nearly_idle(self, now: MonotonicTime) -> Bool {
   @packer.backlog() == 0 and @free_at <= max(@now, now) + @timing.packet_time
+}
+
+// Whether this frame of the ledger is queued, and would be in time if packets left back to back
+// from now.
+pub spec fn Line.is_on_schedule(self, frame: Int) -> Bool {
+  ledger = @ledger()
+  ledger.front.frame <= frame < ledger.frames.size
+    and @timing.can_send(
+      ledger.frames[frame].end() - ledger.front.at,
+      from: max(@now, @free_at),
+      by: ledger.frames[frame].since + @timing.max_wait,
+    )
+}
+
+// A deadline that's past the end of time is never missed.
+spec fn Timing.can_send(self, bytes: Int, from: MonotonicTime, by: MonotonicTime) -> Bool {
+  by == MonotonicTime.distant_future() or @micros_for(bytes) <= (by - from).micros()
+}
+
+spec fn Timing.micros_for(self, bytes: Int) -> Int {
+  opaque
+  @packet_time.micros() * bytes.ceil_div(@packet_size - 5)
+}
+
+// Whether each frame that was on schedule still is, or has just been sent.
+pub spec fn Line.keeps_schedule_of(self, earlier: Line) -> Bool {
+  every frame in 0..earlier.ledger().frames.size {
+    if earlier.is_on_schedule(frame) {
+      @is_on_schedule(frame) or @ledger().has_just_finished(frame, earlier.ledger())
+    }
+  }
+}
+
+proof fn one_packet_takes(timing: Timing, bytes: Int) {
+  about timing.micros_for(bytes)
+  claim if bytes > 0 { timing.micros_for(bytes) >= timing.packet_time.micros() }
+  claim if 0 < bytes <= timing.packet_size - 5 {
+    timing.micros_for(bytes) == timing.packet_time.micros()
+  }
+
+  unfold timing.micros_for(bytes)
+}
+
+proof fn fewer_bytes_take_less(timing: Timing, more: Int, fewer: Int) {
+  about timing.micros_for(more), timing.micros_for(fewer)
+  claim if fewer <= more { timing.micros_for(fewer) <= timing.micros_for(more) }
+  claim if fewer + timing.packet_size - 5 <= more {
+    timing.micros_for(fewer) + timing.packet_time.micros() <= timing.micros_for(more)
+  }
+
+  unfold timing.micros_for(more)
+  unfold timing.micros_for(fewer)
 }
 
 pub fn Line.new(timing: Timing) -> Line { Line { timing } }
@@ -66,6 +123,11 @@ pub fn Line.advance(edit self, now: MonotonicTime) {
   claim @now == max(old @now, now) and @timing == old @timing
   claim @ledger().has_same_entries((old self).ledger()) and @free_at == old @free_at
   claim @packer.all_joined_in(@next_start() + @timing.packet_time - @timing.max_wait, @now)
+  claim if (old self).next_due() is some(due) and now <= due { @keeps_schedule_of(old self) }
+
+  // Every frame that's given up is counted.
+  claim @counts.frames_expired - old @counts.frames_expired
+    == @ledger().front.frame - (old self).ledger().front.frame
 
   @now = max(@now, now)
   cutoff = @next_start() + @timing.packet_time - @timing.max_wait
@@ -89,6 +151,8 @@ pub fn Line.offer(
     @ledger().has_same_entries((old self).ledger())
   }
 
+  claim if result { @is_on_schedule(@ledger().frames.size - 1) }
+  claim if (old self).next_due() is some(due) and now <= due { @keeps_schedule_of(old self) }
   claim if (old self).is_nearly_idle(now) {
     if @timing.packet_time + @timing.time_to_send(frame.size + 2) <= @timing.max_wait { result }
   }
@@ -107,6 +171,16 @@ pub fn Line.offer(
 
 // When the next packet should go, or none if nothing is waiting.
 pub fn Line.next_due(self) -> MonotonicTime? {
+  spec ledger = @ledger()
+  claim (result is none) == (ledger.front.frame == ledger.frames.size)
+  claim if result is some(due) {
+    is_full = ledger.stream.size - ledger.front.at >= @timing.packet_size - 5
+    filled_at =
+      ledger.frames[ledger.front.frame].since + (@timing.max_wait - @timing.packet_time) / 2
+    due
+      == max(@now, if is_full { @free_at - @timing.packet_time } else { max(@free_at, filled_at) })
+  }
+
   since = try @packer.waiting_since()
   if @packer.backlog() >= @timing.sure_room() {
     // A full packet may be handed over while the one before is still leaving, so that a late timer
@@ -133,6 +207,8 @@ pub fn Line.poll(edit self, edit packet: [u8], now: MonotonicTime) -> Bool {
   } else {
     @ledger().has_same_entries((old self).ledger()) and packet == old packet
   }
+
+  claim if (old self).next_due() is some(due) and now <= due { @keeps_schedule_of(old self) }
 
   claim @free_at
     == if result {

@@ -100,6 +100,12 @@ pub type Sender {
   // Only `send` adds a frame, and only `poll` a packet.
   claim every pub method except [send, poll] { @ledger().has_same_entries((old self).ledger()) }
   claim every pub method except [poll] { @line.free_at == old @line.free_at }
+  // A frame that's on schedule stays so until it's sent, unless a call comes after `next_due`.
+  claim every pub method {
+    if (old self).next_due() is some(due) and @line.now <= due {
+      @line.keeps_schedule_of(old @line)
+    }
+  }
   claim every pub method except [admit, send, hang_up, release] {
     every channel: u8 { @talk_on(channel) == (old self).talk_on(channel) }
   }
@@ -273,6 +279,7 @@ pub fn Sender.send(edit self, call: Call, frame: [u8], now: MonotonicTime) -> ig
     @ledger().has_same_entries((old self).ledger())
   }
 
+  claim if succeeds and result == :queued { @line.is_on_schedule(@ledger().frames.size - 1) }
   claim fails == (not (old @pool).is_talking(call) or frame.size > 255)
   claim if succeeds { (result == :silent) == (frame.size == 0) }
 
@@ -304,6 +311,11 @@ pub fn Sender.next_due(self) -> MonotonicTime? { @line.next_due() }
 // line at once, and then ask again.
 pub fn Sender.poll(edit self, edit packet: [u8], now: MonotonicTime) -> Bool {
   require packet.size == @packet_size()
+
+  // A packet goes exactly when it's due, unless frames have expired and so put it off.
+  claim if @line.counts.frames_expired == old @line.counts.frames_expired {
+    result == ((old self).next_due() is some(due) and due <= max(now, old @line.now))
+  }
 
   // The ledger has just the bytes that were handed out.
   claim if result {
