@@ -1,7 +1,7 @@
 // The end of the trunk that admits calls and makes packets.
 
 import ./channels { Call, Pool }
-import ./ledger { Ledger }
+import ./ledger { Ledger, Packet }
 import ./line { Counts, Line, Timing }
 import ./load { Codec, Meter, Percent, new_talk }
 import ./talk { Offer, Talk, peak }
@@ -329,6 +329,20 @@ pub fn Sender.poll(edit self, edit packet: [u8], now: MonotonicTime) -> Bool {
   spec left_at = max(max(now, old @line.now), old @line.free_at) + old @line.timing.packet_time
   claim @line.free_at == if result { left_at } else { old @line.free_at }
   claim if result { @ledger().is_in_time(left_at, @line.timing.max_wait) }
+
+  // A packet has more than a byte of padding only for want of frames, and after waiting for them.
+  claim if result {
+    Packet { from, to, .. } = @ledger().packets[@ledger().packets.size - 1]
+    padding = packet.size - 4 - (to.at - from.at)
+    waited_until =
+      @ledger().frames[from.frame].since + (@line.timing.max_wait - @line.timing.packet_time) / 2
+    (padding > 1) == (@ledger().stream.size - from.at < packet.size - 5)
+      and (padding <= 1 or @line.now >= max(old @line.free_at, waited_until))
+      and @line.counts.padding_bytes == old @line.counts.padding_bytes + padding
+  }
+
+  // An idle trunk sends nothing.
+  claim if (old self).ledger().front.frame == (old self).ledger().frames.size { not result }
 
   @line.poll(edit packet, now)
 }
