@@ -86,6 +86,22 @@ test "a channel isn't reused while the old call's frames are queued" {
   expect near.admit(g729, now + 29ms).channel != first.channel
 }
 
+test "a channel's new call doesn't hear the old one's queued frames, even at the end of time" {
+  end = MonotonicTime.distant_future()
+  (spoken_at, max_wait) =
+    each((end, 30ms), (end - 1ms, 30ms), (Clock.monotonic(), Duration.from_ms(Int.max_value())))
+  var near = Sender.new(Settings { ..small, max_wait }), far = Receiver.new(32)
+  first = near.admit(g729, spoken_at)
+  near.send(first, "my card number is", spoken_at)
+  far.close(first)
+  near.release(first)
+
+  second = near.admit(g729, end)
+  far.open(second)
+  near.send(second, "hola", end)
+  expect heard(edit far, drain(edit near)) == ["2: hola"]
+}
+
 test "what can't be carried is refused" {
   now = Clock.monotonic()
   expect Sender.new(Settings { line_rate: 64_000 }) fails LineTooSlow { packet_time: 32ms, .. }

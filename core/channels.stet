@@ -36,7 +36,17 @@ pub fn Pool.new() -> Pool {
 pub spec fn Pool.has_talker(self, channel: u8) -> Bool { @leases[channel].use == :talking }
 
 pub spec fn Pool.has_free_channel(self, now: MonotonicTime) -> Bool {
-  any lease in @leases { lease.use == :released and lease.drained_at <= now }
+  any lease in @leases {
+    lease.use == :released
+      and lease.drained_at <= now
+      and lease.drained_at != MonotonicTime.distant_future()
+  }
+}
+
+// A sum of times stops at the end of time. So a `drained_at` there may stand for a later time, when
+// frames that never expire are still queued.
+fn Lease.is_free(self, now: MonotonicTime) -> Bool {
+  @use == :released and @drained_at <= now and @drained_at < MonotonicTime.distant_future()
 }
 
 // Starts a call on a free channel, if there is one.
@@ -49,7 +59,7 @@ pub fn Pool.start(edit self, first_packet: Size, now: MonotonicTime) -> Call? {
     before.use == :released and before.drained_at <= now and call.id > before.id
   }
 
-  channel = try @leases.find_where(lease => lease.use == :released and lease.drained_at <= now)
+  channel = try @leases.find_where(lease => lease.is_free(now))
   @last_id += 1
   @leases[channel].id = @last_id
   @leases[channel].use = :talking
