@@ -25,13 +25,32 @@ type Use =
 type Lease { id: Size, use: Use, drained_at: MonotonicTime }
 
 // The sender's side.
-pub type Pool { leases: [Lease; channel_count], last_id: Size }
+pub type Pool {
+  leases: [Lease; channel_count],
+  last_id: Size,
+  // Every call that has been started.
+  pub readonly calls: ProofOnly<[Call]>,
+}
   claim every lease in @leases { lease.id <= @last_id }
+  claim @calls.size == @last_id
+  claim every i, call in @calls { call.id == i + 1 and call.id <= @latest_id(call.channel) }
+  claim every channel: u8 {
+    @leases[channel].use == :released or @has_given(channel, @latest_id(channel))
+  }
 
 pub fn Pool.new() -> Pool {
   unused = Lease { id: 0, use: :released, drained_at: MonotonicTime.distant_past() }
-  Pool { leases: [unused; channel_count], last_id: 0 }
+  Pool { leases: [unused; channel_count], last_id: 0, calls: proof_only([]) }
 }
+
+// Whether the call with this id was started on this channel.
+pub spec fn Pool.has_given(self, channel: u8, id: Int) -> Bool {
+  1 <= id <= @calls.size and @calls[id - 1].channel == channel
+}
+
+pub spec fn Pool.latest_id(self, channel: u8) -> Int { @leases[channel].id }
+
+pub spec fn Pool.drained_at(self, channel: u8) -> MonotonicTime { @leases[channel].drained_at }
 
 pub spec fn Pool.has_talker(self, channel: u8) -> Bool { @leases[channel].use == :talking }
 
@@ -63,7 +82,9 @@ pub fn Pool.start(edit self, first_packet: Size, now: MonotonicTime) -> Call? {
   @last_id += 1
   @leases[channel].id = @last_id
   @leases[channel].use = :talking
-  Call { id: @last_id, channel: u8(channel), first_packet }
+  call = Call { id: @last_id, channel: u8(channel), first_packet }
+  @calls = proof_only(@calls + [call])
+  call
 }
 
 pub fn Pool.is_talking(self, call: Call) -> Bool {

@@ -123,7 +123,7 @@ pub fn Line.advance(edit self, now: MonotonicTime) {
   claim @now == max(old @now, now) and @timing == old @timing
   claim @ledger().has_same_entries((old self).ledger()) and @free_at == old @free_at
   claim @packer.all_joined_in(@next_start() + @timing.packet_time - @timing.max_wait, @now)
-  claim if (old self).next_due() is some(due) and now <= due { @keeps_schedule_of(old self) }
+  claim if (old self).next_due() is some(due) and @now <= due { @keeps_schedule_of(old self) }
 
   // Every frame that's given up is counted.
   claim @counts.frames_expired - old @counts.frames_expired
@@ -152,7 +152,7 @@ pub fn Line.offer(
   }
 
   claim if result { @is_on_schedule(@ledger().frames.size - 1) }
-  claim if (old self).next_due() is some(due) and now <= due { @keeps_schedule_of(old self) }
+  claim if (old self).next_due() is some(due) and @now <= due { @keeps_schedule_of(old self) }
   claim if (old self).is_nearly_idle(now) {
     if @timing.packet_time + @timing.time_to_send(frame.size + 2) <= @timing.max_wait { result }
   }
@@ -208,7 +208,7 @@ pub fn Line.poll(edit self, edit packet: [u8], now: MonotonicTime) -> Bool {
     @ledger().has_same_entries((old self).ledger()) and packet == old packet
   }
 
-  claim if (old self).next_due() is some(due) and now <= due { @keeps_schedule_of(old self) }
+  claim if (old self).next_due() is some(due) and @now <= due { @keeps_schedule_of(old self) }
 
   claim @free_at
     == if result {

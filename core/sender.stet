@@ -1,7 +1,7 @@
 // The end of the trunk that admits calls and makes packets.
 
 import ./channels { Call, Pool }
-import ./ledger { Ledger, Packet }
+import ./ledger { Frame, Ledger, Packet }
 import ./line { Counts, Line, Timing }
 import ./load { Codec, Meter, Percent, new_talk }
 import ./talk { Offer, Talk, peak }
@@ -85,6 +85,16 @@ pub type Sender {
   claim every meter in @meters {
     if meter is some(running) { running.has_reached(@line.now) }
   }
+  // Every frame went under the channel of the call that sent it.
+  claim every frame in @line.ledger().frames { @pool.has_given(frame.channel, frame.call) }
+  // A queued frame is of its channel's latest call, and expires by the time that `hang_up` sets.
+  claim every i in @line.ledger().front.frame..@line.ledger().frames.size {
+    Frame { call, channel, since, .. } = @line.ledger().frames[i]
+    call == @pool.latest_id(channel)
+      and since <= @line.now
+      and (@pool.has_talker(channel) or since + @line.timing.max_wait <= @pool.drained_at(channel))
+  }
+  claim every call in @pool.calls { first_packet_divides(call, @line.ledger()) }
   // A frame has time to wait for a packet that's leaving, and then to go in the next.
   claim @line.timing.packet_time * 2 <= @line.timing.max_wait
   // So has a frame of any admitted codec, however many packets it needs.
@@ -99,6 +109,7 @@ pub type Sender {
   }
   // Only `send` adds a frame, and only `poll` a packet.
   claim every pub method except [send, poll] { @ledger().has_same_entries((old self).ledger()) }
+  claim every pub method except [admit] { @calls() == (old self).calls() }
   claim every pub method except [poll] { @line.free_at == old @line.free_at }
   // A frame that's on schedule stays so until it's sent, unless a call comes after `next_due`.
   claim every pub method {
@@ -112,6 +123,21 @@ pub type Sender {
 
 // Every frame that has been queued, and every packet that has been made.
 internal spec fn Sender.ledger(self) -> Ledger { @line.ledger() }
+
+// Every call that has been admitted.
+internal spec fn Sender.calls(self) -> [Call] { @pool.calls }
+
+// Whether, on this call's channel, the packets before its first carry only earlier calls' frames,
+// and the rest carry none of theirs.
+internal spec fn first_packet_divides(call: Call, ledger: Ledger) -> Bool {
+  call.first_packet <= ledger.packets.size and every number, packet in ledger.packets {
+    every frame in ledger.frames {
+      if packet.carries(frame) and frame.channel == call.channel {
+        (number < call.first_packet) == (frame.call < call.id)
+      }
+    }
+  }
+}
 
 // All that the call on this channel has said, if one is talking.
 spec fn Sender.talk_on(self, channel: u8) -> Talk? {
@@ -238,6 +264,9 @@ pub fn Sender.admit(edit self, codec: Codec, now: MonotonicTime) -> Call fails R
   } else {
     every channel: u8 { @talk_on(channel) == (old self).talk_on(channel) }
   }
+
+  claim @calls() == if succeeds { (old self).calls() + [result] } else { (old self).calls() }
+  claim if succeeds { result.first_packet == @line.counts.packets }
 
   // The call's frames are judged by its own codec, and other calls' by theirs.
   claim if succeeds { @codec_sizes[result.channel] == codec.frame_size }
