@@ -153,9 +153,22 @@ pub fn Directory.owner(self, source: Source) -> Call? {
       and @is_open(call.channel, call.id)
   }
 
+  claim result == @listener(source.channel, source.began_in)
+
   listing = @listings[source.channel]
   if not listing.is_open or source.began_in < listing.first_packet { return none }
   Call { id: listing.id, channel: source.channel, first_packet: listing.first_packet }
+}
+
+// The call that's open on a channel, if there is one.
+pub spec fn Directory.open_call(self, channel: u8) -> Call? {
+  Listing { id, first_packet, is_open } = @listings[channel]
+  if is_open { some(Call { id, channel, first_packet }) } else { none }
+}
+
+pub spec fn Directory.listener(self, channel: u8, began_in: Int) -> Call? {
+  call = try @open_call(channel)
+  if call.first_packet <= began_in { some(call) } else { none }
 }
 
 spec fn Directory.is_open(self, channel: u8, id: Int) -> Bool {

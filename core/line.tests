@@ -92,7 +92,7 @@ fn Watched.wait(edit self, time: Duration) {
     if not @line.poll(edit packet, @now) { continue }
     @wire_free_at = max(@wire_free_at, @now) + 2ms
     expect @wire_free_at <= @now + 4ms
-    _ = @unpacker.unpack(packet, (source, _) => {
+    _ = @unpacker.unpack(packet, (_, source, _) => {
       expect @wire_free_at <= @offered_at[source.channel] + @line.timing.max_wait
       @delivered += 1
     })

@@ -4,7 +4,8 @@
 must only panic explicitly
 
 import ./channels { Call, Directory }
-import ./unpacker { Arrival, Unpacker }
+import ./reading { Found, Reader }
+import ./unpacker { Arrival, Unpacker, found_at }
 import ./wire { PacketSize }
 
 pub data WrongSize { size: Size, expected: Size }
@@ -21,10 +22,41 @@ pub type Receiver {
   directory: Directory,
   // How many frames were dropped because their call wasn't open.
   pub readonly stray_frames: Size,
+  played: ProofOnly<[Played]>,
+}
+
+// One call of `deliver`.
+internal spec data Played { call: Call, voice: [u8] }
+
+// Everything that has been delivered, in order.
+internal spec fn Receiver.all_played(self) -> [Played] { @played }
+
+internal spec fn Receiver.reader(self) -> Reader { @unpacker.reader() }
+
+internal spec fn Receiver.listings(self) -> Directory { @directory }
+
+// Those of these frames that have an open call to go to.
+internal spec fn playable(frames: [Found], directory: Directory) -> [Played] {
+  decreases frames.size
+  claim result.size <= frames.size
+
+  Found { channel, began_in, voice } = frames.last() else return []
+  earlier = playable(frames[..frames.size - 1], directory)
+  if directory.listener(channel, began_in) is some(call) {
+    earlier + [Played { call, voice }]
+  } else {
+    earlier
+  }
 }
 
 pub fn Receiver.new(packet_size: PacketSize) -> Receiver {
-  Receiver { packet_size, unpacker: Unpacker.new(), directory: Directory.new(), stray_frames: 0 }
+  Receiver {
+    packet_size,
+    unpacker: Unpacker.new(),
+    directory: Directory.new(),
+    stray_frames: 0,
+    played: proof_only([]),
+  }
 }
 
 // Starts delivering a call's frames, and returns true, unless the call is known to have ended. Your
@@ -40,8 +72,35 @@ pub fn Receiver.close(edit self, call: Call) { @directory.close(call) }
 // Calls `deliver` with each whole frame that ends in this packet, and the open call that it's for.
 pub fn Receiver.receive(edit self, packet: [u8], deliver: fn(Call, [u8])) -> ignorable Arrival
     fails WrongSize {
+  claim fails == (packet.size != @packet_size)
+  claim if fails { identical(self, old self) }
+  claim identical(@directory, old @directory) and @packet_size == old @packet_size
+  claim if succeeds {
+    frames = (old self).reader().frames_in(packet)
+    played = playable(frames, @directory)
+    @reader() == (old self).reader().after(packet)
+      and @played == old @played + played
+      and @stray_frames == old @stray_frames + frames.size - played.size
+  }
+
   if packet.size != @packet_size { fail WrongSize { size: packet.size, expected: @packet_size } }
-  @unpacker.unpack(packet, (source, frame) => {
-    if @directory.owner(source) is some(call) { deliver(call, frame) } else { @stray_frames += 1 }
+  spec frames = @reader().frames_in(packet)
+  @unpacker.unpack(packet, (done, source, frame) => {
+    invariant 0 <= done <= frames.size
+    invariant @played == old @played + playable(frames[..done], @directory)
+    invariant @stray_frames == old @stray_frames + done - playable(frames[..done], @directory).size
+
+    prove frames[..done + 1] == frames[..done] + [found_at(source, frame)]
+    if @directory.owner(source) is some(call) {
+      play(call, frame, deliver, edit @played)
+    } else {
+      @stray_frames += 1
+    }
   })
+}
+
+// A claim can't see the calls of a closure, so `deliver` is called only here, and each is recorded.
+fn play(call: Call, frame: [u8], deliver: fn(Call, [u8]), edit played: ProofOnly<[Played]>) {
+  deliver(call, frame)
+  played = proof_only(played + [Played { call, voice: frame }])
 }

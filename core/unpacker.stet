@@ -2,6 +2,7 @@
 
 must only panic explicitly
 
+import ./reading { Found, Reader, Unfinished, cut_frame, first_header, whole_frames }
 import ./wire {
   frame_header_size, max_frame_size, min_packet_size, number_cycle, packet_header_size,
 }
@@ -30,41 +31,75 @@ type Straddler {
 
 pub type Unpacker { next_number: PacketNumber = 0, straddler: Straddler = Straddler {} }
 
+pub spec fn Unpacker.reader(self) -> Reader {
+  Reader {
+    next_number: @next_number,
+    unfinished: if @straddler.missing > 0 { some(@straddler.so_far()) } else { none },
+  }
+}
+
+spec fn Straddler.so_far(self) -> Unfinished {
+  Unfinished { found: found_at(@source, @bytes[..@size - @missing]), missing: @missing }
+}
+
+pub spec fn found_at(source: Source, voice: [u8]) -> Found {
+  Found { channel: source.channel, began_in: source.began_in, voice }
+}
+
 pub fn Unpacker.new() -> Unpacker { Unpacker {} }
 
 // Notes that the sender has got as far as this packet. A header has only the low bits of a number,
 // so without this a receiver that joined late, or was cut off for hours, would never count right
 // again. It stops well short, since earlier packets may still be on their way.
 pub fn Unpacker.catch_up(edit self, number: Size) {
+  claim @reader() == (old self).reader().caught_up_to(number)
+
   if number - @next_number > number_cycle / 4 {
     @next_number = number - number_cycle / 4
     @straddler.missing = 0
   }
 }
 
-// Calls `deliver` with each whole frame that ends in this packet.
-pub fn Unpacker.unpack(edit self, packet: [u8], deliver: fn(Source, [u8])) -> Arrival {
+// Calls `deliver` with each whole frame that ends in this packet, and with how many came before it
+// there. That count lets a caller's proof say which frames are done.
+pub fn Unpacker.unpack(edit self, packet: [u8], deliver: fn(Int, Source, [u8])) -> Arrival {
   require packet.size >= min_packet_size
+  spec reader = (old self).reader()
+  spec frames = reader.frames_in(packet)
+  claim @reader() == reader.after(packet)
+  claim (result == :stale) == (reader.number_of(packet) < reader.next_number)
+  claim (result == :in_order) == (reader.number_of(packet) == reader.next_number)
+  claim if result is :after_loss(lost) { lost == reader.number_of(packet) - reader.next_number }
 
   header = wire.read_header(packet)
   lost = (header.low_number - @next_number).floor_mod(number_cycle)
   if lost >= number_cycle / 2 { return :stale }
   @next_number = @next_number.checked_add(lost + 1) else panic("a trunk has under 2^63 packets")
   number = @next_number - 1
+  prove number == reader.number_of(packet)
 
   // The offset alone can't tell whose bytes these are, since frames often have the same size.
   payload = packet[packet_header_size..]
-  var at = min(Int(header.offset), payload.size)
+  var at = min(Int(header.offset), payload.size), count = 0
   if lost == 0 and header.offset > 0 and header.offset == @straddler.missing {
     @straddler.add(payload[..at])
+    prove reader.resumed(packet) == @straddler.so_far()
     if @straddler.missing == 0 {
-      deliver(@straddler.source, @straddler.bytes[..@straddler.size])
+      deliver(count, @straddler.source, @straddler.bytes[..@straddler.size])
+      count += 1
     }
   } else {
     @straddler.missing = 0
   }
 
+  prove payload[at..] == packet[first_header(packet)..]
+  spec straddler = @straddler
   while payload.size - at >= frame_header_size and payload[at] > 0 {
+    invariant 0 <= at <= payload.size and identical(@straddler, straddler)
+    invariant 0 <= count <= frames.size and frames[count..] == whole_frames(payload[at..], number)
+    invariant cut_frame(payload[at..], number) == cut_frame(packet[first_header(packet)..], number)
+    invariant count <= at + 1 and (@straddler.missing == 0 or at == payload.size)
+
     size = payload[at]
     source = Source { channel: payload[at + 1], began_in: number }
     rest = payload[at + frame_header_size..]
@@ -74,7 +109,9 @@ pub fn Unpacker.unpack(edit self, packet: [u8], deliver: fn(Source, [u8])) -> Ar
       break
     }
 
-    deliver(source, rest[..size])
+    prove frames[count] == found_at(source, rest[..size])
+    deliver(count, source, rest[..size])
+    count += 1
     at += frame_header_size + Int(size)
   }
 
@@ -82,6 +119,8 @@ pub fn Unpacker.unpack(edit self, packet: [u8], deliver: fn(Source, [u8])) -> Ar
 }
 
 fn Straddler.begin(edit self, source: Source, size: u8) {
+  claim @source == source and @size == size and @missing == size
+
   @source = source
   @size = size
   @missing = size

@@ -5,14 +5,14 @@ type Fate = arrives | is_lost | arrives_twice
 fn Unpacker.frames_in(edit self, packets: [List<u8>]) -> List<Frame> {
   var frames = List<Frame>()
   for packet in packets {
-    _ = @unpack(packet, (source, bytes) => frames.push(Frame { channel: source.channel, bytes }))
+    _ = @unpack(packet, (_, source, bytes) => frames.push(Frame { channel: source.channel, bytes }))
   }
 
   frames
 }
 
 fn Unpacker.arrival_of(edit self, number: Int) -> Arrival {
-  @unpack(plain.lay_out(plain.frames_of([(0, 1)]), 8, number).packets[0], (_, _) => {})
+  @unpack(plain.lay_out(plain.frames_of([(0, 1)]), 8, number).packets[0], (_, _, _) => {})
 }
 
 // Checks that exactly those frames arrive that had no byte in a lost packet.
@@ -88,6 +88,6 @@ test "any bytes can be unpacked" (payloads: List<(u8, [u8; 8])>) {
   var unpacker = Unpacker.new()
   for number, (offset, payload) in payloads {
     packet = concat([u32(number * 256 + Int(offset)).be_bytes(), payload])
-    expect unpacker.unpack(packet, (_, bytes) => { expect bytes.size > 0 }) == :in_order
+    expect unpacker.unpack(packet, (_, _, bytes) => { expect bytes.size > 0 }) == :in_order
   }
 }

@@ -44,5 +44,8 @@ pub fn write_header(edit packet: [u8], number: Size, offset: u8) {
 pub fn read_header(packet: [u8]) -> Header {
   require packet.size >= packet_header_size
 
+  claim result.low_number == packet[0] * 65_536 + packet[1] * 256 + packet[2]
+    and result.offset == packet[3]
+
   Header { low_number: Int(packet.load_be32(0) >> 8), offset: packet[3] }
 }

@@ -1,0 +1,85 @@
+// What a receiver has to make of any packet, written plainly. Only proofs use this.
+
+import ./wire { number_cycle }
+
+// A frame as a receiver finds it, or as much of one as it has so far.
+pub spec data Found { channel: u8, began_in: Int, voice: [u8] }
+
+pub spec data Unfinished { found: Found, missing: Int }
+
+// The frames that are whole in these bytes, which begin where a frame could.
+pub spec fn whole_frames(bytes: [u8], number: Int) -> [Found] {
+  decreases bytes.size
+
+  if bytes.size < 2 or bytes[0] == 0 or bytes.size < 2 + bytes[0] { return [] }
+  first = Found { channel: bytes[1], began_in: number, voice: bytes[2..2 + bytes[0]] }
+  [first] + whole_frames(bytes[2 + bytes[0]..], number)
+}
+
+// The frame after those, if it runs on into the next packet.
+pub spec fn cut_frame(bytes: [u8], number: Int) -> Unfinished? {
+  decreases bytes.size
+
+  if bytes.size < 2 or bytes[0] == 0 { return none }
+  if bytes.size >= 2 + bytes[0] { return cut_frame(bytes[2 + bytes[0]..], number) }
+  found = Found { channel: bytes[1], began_in: number, voice: bytes[2..] }
+  Unfinished { found, missing: 2 + bytes[0] - bytes.size }
+}
+
+// All that a receiver keeps from one packet to the next.
+pub spec data Reader { next_number: Int = 0, unfinished: Unfinished? = none }
+
+// A packet's number is the nearest to the expected one that has the header's 24 bits.
+pub spec fn Reader.number_of(self, packet: [u8]) -> Int {
+  require packet.size >= 4
+
+  low_number = packet[0] * 65_536 + packet[1] * 256 + packet[2]
+  ahead = (low_number - @next_number).floor_mod(number_cycle)
+  @next_number + if ahead < number_cycle / 2 { ahead } else { ahead - number_cycle }
+}
+
+// The unfinished frame with this packet's part of it, if the packet is its next.
+pub spec fn Reader.resumed(self, packet: [u8]) -> Unfinished? {
+  require packet.size >= 4
+
+  Unfinished { found, missing } = try @unfinished
+  if @number_of(packet) != @next_number or packet[3] != missing { return none }
+  part = packet[4..first_header(packet)]
+  Unfinished { found: Found { ..found, voice: found.voice + part }, missing: missing - part.size }
+}
+
+pub spec fn first_header(packet: [u8]) -> Int {
+  require packet.size >= 4
+
+  min(4 + packet[3], packet.size)
+}
+
+// The frames that end in this packet.
+pub spec fn Reader.frames_in(self, packet: [u8]) -> [Found] {
+  require packet.size >= 4
+
+  number = @number_of(packet)
+  if number < @next_number { return [] }
+  whole = whole_frames(packet[first_header(packet)..], number)
+  if @resumed(packet) is some(frame) and frame.missing == 0 { [frame.found] + whole } else { whole }
+}
+
+pub spec fn Reader.after(self, packet: [u8]) -> Reader {
+  require packet.size >= 4
+
+  number = @number_of(packet)
+  if number < @next_number { return self }
+  unfinished = if @resumed(packet) is some(frame) and frame.missing > 0 {
+    some(frame)
+  } else {
+    cut_frame(packet[first_header(packet)..], number)
+  }
+
+  Reader { next_number: number + 1, unfinished }
+}
+
+// The reader once it knows that the sender has got as far as this packet.
+pub spec fn Reader.caught_up_to(self, number: Int) -> Reader {
+  earliest = number - number_cycle / 4
+  if @next_number < earliest { Reader { next_number: earliest } } else { self }
+}
