@@ -50,6 +50,11 @@ pub spec fn Pool.has_given(self, channel: u8, id: Int) -> Bool {
 
 pub spec fn Pool.latest_id(self, channel: u8) -> Int { @leases[channel].id }
 
+// Whether this call has its channel still, as it does until it's released.
+pub spec fn Pool.is_held_by(self, call: Call) -> Bool {
+  @leases[call.channel].id == call.id and @leases[call.channel].use != :released
+}
+
 pub spec fn Pool.drained_at(self, channel: u8) -> MonotonicTime { @leases[channel].drained_at }
 
 pub spec fn Pool.has_talker(self, channel: u8) -> Bool { @leases[channel].use == :talking }
@@ -88,6 +93,8 @@ pub fn Pool.start(edit self, first_packet: Size, now: MonotonicTime) -> Call? {
 }
 
 pub fn Pool.is_talking(self, call: Call) -> Bool {
+  claim result == (@latest_id(call.channel) == call.id and @has_talker(call.channel))
+
   lease = @leases[call.channel]
   lease.id == call.id and lease.use == :talking
 }
@@ -159,6 +166,8 @@ pub fn Directory.owner(self, source: Source) -> Call? {
   if not listing.is_open or source.began_in < listing.first_packet { return none }
   Call { id: listing.id, channel: source.channel, first_packet: listing.first_packet }
 }
+
+pub spec fn Directory.latest_id(self, channel: u8) -> Int { @listings[channel].id }
 
 // The call that's open on a channel, if there is one.
 pub spec fn Directory.open_call(self, channel: u8) -> Call? {

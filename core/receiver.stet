@@ -76,6 +76,15 @@ pub fn Receiver.receive(edit self, packet: [u8], deliver: fn(Call, [u8])) -> ign
   claim if fails { identical(self, old self) }
   claim identical(@directory, old @directory) and @packet_size == old @packet_size
   claim if succeeds {
+    lost = (old self).reader().number_of(packet) - (old self).reader().next_number
+    match result {
+      :stale => lost < 0
+      :in_order => lost == 0
+      :after_loss(count) => lost == count and count > 0
+    }
+  }
+
+  claim if succeeds {
     frames = (old self).reader().frames_in(packet)
     played = playable(frames, @directory)
     @reader() == (old self).reader().after(packet)

@@ -110,6 +110,13 @@ pub type Sender {
   // Only `send` adds a frame, and only `poll` a packet.
   claim every pub method except [send, poll] { @ledger().has_same_entries((old self).ledger()) }
   claim every pub method except [admit] { @calls() == (old self).calls() }
+  // A call talks until it hangs up, and has its channel until it's released.
+  claim every pub method except [hang_up, release] {
+    every call in (old self).calls() { @pool.is_talking(call) == (old @pool).is_talking(call) }
+  }
+  claim every pub method except [release] {
+    every call in (old self).calls() { @holds_channel(call) == (old self).holds_channel(call) }
+  }
   claim every pub method except [poll] { @line.free_at == old @line.free_at }
   // A frame that's on schedule stays so until it's sent, unless a call comes after `next_due`.
   claim every pub method {
@@ -126,6 +133,14 @@ internal spec fn Sender.ledger(self) -> Ledger { @line.ledger() }
 
 // Every call that has been admitted.
 internal spec fn Sender.calls(self) -> [Call] { @pool.calls }
+
+internal spec fn Sender.has_admitted(self, call: Call) -> Bool {
+  @pool.calls.get(call.id - 1) == call
+}
+
+internal spec fn Sender.holds_channel(self, call: Call) -> Bool { @pool.is_held_by(call) }
+
+internal spec fn Sender.latest_id(self, channel: u8) -> Int { @pool.latest_id(channel) }
 
 // Whether, on this call's channel, the packets before its first carry only earlier calls' frames,
 // and the rest carry none of theirs.
@@ -266,7 +281,9 @@ pub fn Sender.admit(edit self, codec: Codec, now: MonotonicTime) -> Call fails R
   }
 
   claim @calls() == if succeeds { (old self).calls() + [result] } else { (old self).calls() }
-  claim if succeeds { result.first_packet == @line.counts.packets }
+  claim if succeeds {
+    result.first_packet == @line.counts.packets and @pool.is_talking(result)
+  }
 
   // The call's frames are judged by its own codec, and other calls' by theirs.
   claim if succeeds { @codec_sizes[result.channel] == codec.frame_size }

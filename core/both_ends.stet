@@ -1,0 +1,223 @@
+// Rules 1 and 3 from end to end. Nothing runs this: it's here to be proved.
+//
+// It holds a real Sender and Receiver, and has a method for each thing that can happen to them. The
+// type's claims hold after any of those, in any order. A packet or a message may come late, twice
+// or never, and the `proved require` lines are all that's assumed of the line and the signaling.
+
+import ./channels { Call }
+import ./ledger { Ledger }
+import ./load { Codec }
+import ./reading { Found }
+import ./receiver { Played, Receiver, playable }
+import ./round_trip {
+  are_frames_from, first_spared, is_in_step, is_spared, is_start_of, number_is_read, packet_is_read,
+}
+import ./sender { Outcome, Sender, Settings }
+import ./unpacker { Arrival }
+import ./wire { number_cycle }
+
+pub type BothEnds {
+  near: Sender,
+  far: Receiver,
+  // The calls that the far end has been told to open, and to close.
+  opened: ProofOnly<[Call]>,
+  closed: ProofOnly<[Call]>,
+  // The numbers of the packets that came before they were overtaken.
+  arrived: ProofOnly<[Int]>,
+  // For each frame that was delivered, its position among those that were queued.
+  heard: ProofOnly<[Int]>,
+}
+  // What's delivered is a frame that was sent, unchanged, and it goes to the call that sent it.
+  claim @far.all_played() == @heard.map(frame => as_sent(frame, @near.ledger(), @near.calls()))
+  claim every frame in @heard {
+    0 <= frame < frames_passed(@far.reader().next_number, @near.ledger())
+  }
+  // Frames are delivered once, and in order.
+  claim every i in 1..@heard.size { @heard[i - 1] < @heard[i] }
+  // The rest say how the two ends stand to each other.
+  claim is_in_step(@far.reader(), @near.ledger(), @arrived)
+  claim @far.packet_size == @near.packet_size()
+  claim every packet in @near.ledger().packets { packet.bytes.size == @far.packet_size }
+  claim every call in @opened { @near.has_admitted(call) }
+  claim every call in @closed { @near.has_admitted(call) }
+  claim every call in @near.calls() { @near.holds_channel(call) or @closed.has(call) }
+  claim every channel: u8 {
+    @far.listings().latest_id(channel) <= @near.latest_id(channel)
+  }
+  claim every channel: u8 {
+    if @far.listings().open_call(channel) is some(call) {
+      @opened.has(call) and not @closed.has(call)
+    }
+  }
+  claim every call in @near.calls() {
+    if not @closed.has(call) {
+      if @opened.has(call) {
+        @far.listings().open_call(call.channel) == call
+      } else {
+        @far.listings().latest_id(call.channel) < call.id
+      }
+    } else {
+      @far.listings().latest_id(call.channel) >= call.id
+    }
+  }
+  // Only a packet delivers anything, and only one, or a call's first, makes earlier ones late.
+  claim every pub method except [receive] { @heard == old @heard and @arrived == old @arrived }
+  claim every pub method except [receive, open] { @expected() == (old self).expected() }
+
+spec fn BothEnds.expected(self) -> Int { @far.reader().next_number }
+
+// A frame of the ledger, with the call that sent it.
+spec fn as_sent(frame: Int, ledger: Ledger, calls: [Call]) -> Played {
+  nobody = Played { call: Call { id: 0, channel: 0, first_packet: 0 }, voice: [] }
+  sent = ledger.frames.get(frame) else return nobody
+  call = calls.get(sent.call - 1) else return nobody
+  Played { call, voice: sent.voice }
+}
+
+// How many frames had ended, or been given up, before this packet.
+spec fn frames_passed(number: Int, ledger: Ledger) -> Int {
+  ledger.packets.get(number - 1)?.to.frame else 0
+}
+
+pub fn BothEnds.new(settings: Settings) -> BothEnds {
+  BothEnds {
+    near: Sender.new(settings),
+    far: Receiver.new(settings.packet_size),
+    opened: proof_only([]),
+    closed: proof_only([]),
+    arrived: proof_only([]),
+    heard: proof_only([]),
+  }
+}
+
+pub fn BothEnds.admit(edit self, codec: Codec, now: MonotonicTime) -> Call {
+  @near.admit(codec, now)
+}
+
+pub fn BothEnds.send(edit self, call: Call, frame: [u8], now: MonotonicTime) -> Outcome {
+  @near.send(call, frame, now)
+}
+
+pub fn BothEnds.poll(edit self, edit packet: [u8], now: MonotonicTime) -> Bool {
+  require packet.size == @near.packet_size()
+
+  @near.poll(edit packet, now)
+}
+
+pub fn BothEnds.hang_up(edit self, call: Call) { @near.hang_up(call) }
+
+pub fn BothEnds.release(edit self, call: Call) {
+  proved require @closed.has(call)
+
+  @near.release(call)
+}
+
+pub fn BothEnds.open(edit self, call: Call) {
+  proved require @near.has_admitted(call)
+  claim @expected() == max((old self).expected(), call.first_packet - number_cycle / 4)
+
+  @far.open(call)
+  @opened = proof_only(@opened + [call])
+}
+
+pub fn BothEnds.close(edit self, call: Call) {
+  proved require @near.has_admitted(call)
+
+  @far.close(call)
+  @closed = proof_only(@closed + [call])
+}
+
+// The line delivers, undamaged, the packet that has this number.
+pub fn BothEnds.receive(edit self, packet: [u8], number: ProofOnly<Int>) -> Arrival {
+  proved require @near.ledger().packets.get(number)?.bytes == packet
+  proved require -number_cycle / 2 <= number - @expected() < number_cycle / 2
+  spec is_late = number < (old self).expected()
+
+  claim succeeds and (result == :stale) == is_late
+  claim @expected() == max((old self).expected(), number + 1)
+  claim @arrived == if is_late { old @arrived } else { old @arrived + [number] }
+
+  // Rule 1. A packet delivers all that it owes, whatever became of the others.
+  claim @heard == if is_late { old @heard } else { old @heard + (old self).owed_by(number) }
+
+  spec owed = if is_late { [] } else { @owed_by(number) }
+  proof number_is_read(@far.reader(), @near.ledger(), number)
+  proof if not is_late {
+    packet_is_read(@far.reader(), @near.ledger(), @arrived, number)
+    packet_plays_what_it_owes(self, number)
+    prove frames_passed(@expected(), @near.ledger()) <= @near.ledger().packets[number].from.frame
+  }
+
+  arrival = @far.receive(packet, (_, _) => {})
+  @heard = proof_only(@heard + owed)
+  @arrived = proof_only(if is_late { @arrived } else { @arrived + [number] })
+  arrival
+}
+
+// The frames that end in this packet, had no byte in one that was lost, and whose call is open.
+spec fn BothEnds.owed_by(self, number: Int) -> [Int] {
+  packet = @near.ledger().packets.get(number) else return []
+  range_list(packet.from.frame, packet.to.frame).filter(frame => {
+    is_spared(@near.ledger().frames[frame], @near.ledger(), @arrived, number)
+      and @is_open(@sent(frame).call)
+  })
+}
+
+spec fn BothEnds.is_open(self, call: Call) -> Bool { @opened.has(call) and not @closed.has(call) }
+
+spec fn BothEnds.sent(self, frame: Int) -> Played { as_sent(frame, @near.ledger(), @near.calls()) }
+
+// Whether the directory gives this frame to the call that sent it if that's open, and else to
+// nobody.
+spec fn BothEnds.routes_rightly(self, found: Found, frame: Int) -> Bool {
+  call = @sent(frame).call
+  @far.listings().listener(found.channel, found.began_in)
+    == if @is_open(call) { some(call) } else { none }
+}
+
+// Rule 3.
+proof fn only_its_own_call_listens(ends: BothEnds, found: Found, frame: Int) {
+  spec ledger = ends.near.ledger()
+
+  require 0 <= frame < ledger.frames.size and is_start_of(found, ledger.frames[frame], ledger)
+
+  claim ends.routes_rightly(found, frame)
+}
+
+proof fn open_calls_are_played(ends: BothEnds, frames: [Found], first: Int) {
+  require are_frames_from(first, frames, ends.near.ledger())
+  decreases frames.size
+  claim playable(frames, ends.far.listings())
+    == range_list(first, first + frames.size)
+      .filter(frame => ends.is_open(ends.sent(frame).call))
+      .map(frame => ends.sent(frame))
+
+  if frames.last() is some(found) {
+    only_its_own_call_listens(ends, found, first + frames.size - 1)
+    open_calls_are_played(ends, frames[..frames.size - 1], first)
+  }
+}
+
+proof fn packet_plays_what_it_owes(ends: BothEnds, number: Int) {
+  spec ledger = ends.near.ledger()
+
+  require ends.expected() <= number < ledger.packets.size
+    and number - ends.expected() < number_cycle / 2
+
+  spec packet = ledger.packets[number]
+  spec frames = ends.far.reader().frames_in(packet.bytes)
+  claim playable(frames, ends.far.listings())
+    == ends.owed_by(number).map(frame => as_sent(frame, ledger, ends.near.calls()))
+
+  first = first_spared(ledger, ends.arrived, number)
+  packet_is_read(ends.far.reader(), ledger, ends.arrived, number)
+  open_calls_are_played(ends, frames, first)
+  prove every frame in first..packet.to.frame {
+    is_spared(ledger.frames[frame], ledger, ends.arrived, number)
+  }
+
+  prove range_list(packet.from.frame, packet.to.frame)
+    == range_list(packet.from.frame, first) + range_list(first, packet.to.frame)
+  prove ends.owed_by(number)
+    == range_list(first, packet.to.frame).filter(frame => ends.is_open(ends.sent(frame).call))
+}
