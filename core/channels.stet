@@ -57,6 +57,17 @@ pub spec fn Pool.is_held_by(self, call: Call) -> Bool {
 
 pub spec fn Pool.drained_at(self, channel: u8) -> MonotonicTime { @leases[channel].drained_at }
 
+// Whether every other channel is just as it was.
+pub spec fn Pool.keeps_leases_of(self, earlier: Pool, but: u8) -> Bool {
+  every channel: u8 {
+    channel == but or @leases[channel] == earlier.leases[channel]
+  }
+}
+
+pub spec fn Pool.is_free_from(self, channel: u8, time: MonotonicTime) -> Bool {
+  @leases[channel].use == :released and @leases[channel].drained_at == time
+}
+
 pub spec fn Pool.has_talker(self, channel: u8) -> Bool { @leases[channel].use == :talking }
 
 pub spec fn Pool.has_free_channel(self, now: MonotonicTime) -> Bool {

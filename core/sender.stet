@@ -117,6 +117,8 @@ pub type Sender {
   claim every pub method except [release] {
     every call in (old self).calls() { @holds_channel(call) == (old self).holds_channel(call) }
   }
+  claim every pub method except [admit, hang_up, release] { identical(@pool, old @pool) }
+  claim every pub method except [admit, send, poll] { @line.now == old @line.now }
   claim every pub method except [poll] { @line.free_at == old @line.free_at }
   // A frame that's on schedule stays so until it's sent, unless a call comes after `next_due`.
   claim every pub method {
@@ -219,8 +221,10 @@ pub fn Sender.new(settings: Settings) -> Sender fails LineTooSlow {
   }
 
   claim if succeeds {
-    result.min_activity_percent == settings.min_activity_percent
-      and every channel: u8 { result.talk_on(channel) is none }
+    result.min_activity_percent == settings.min_activity_percent and every channel: u8 {
+      result.talk_on(channel) is none
+        and result.pool.is_free_from(channel, MonotonicTime.distant_past())
+    }
   }
 
   Settings { line_rate, packet_size, max_wait, threshold_percent, min_activity_percent } = settings
@@ -280,6 +284,13 @@ pub fn Sender.admit(edit self, codec: Codec, now: MonotonicTime) -> Call fails R
     every channel: u8 { @talk_on(channel) == (old self).talk_on(channel) }
   }
 
+  claim @line.now == max(now, old @line.now)
+  claim if succeeds {
+    @pool.keeps_leases_of(old @pool, but: result.channel)
+  } else {
+    identical(@pool, old @pool)
+  }
+
   claim @calls() == if succeeds { (old self).calls() + [result] } else { (old self).calls() }
   claim if succeeds {
     result.first_packet == @line.counts.packets and @pool.is_talking(result)
@@ -335,6 +346,7 @@ pub fn Sender.send(edit self, call: Call, frame: [u8], now: MonotonicTime) -> ig
       and @talk_on(call.channel)
         == talk.and_then(Offer { size: frame.size, at: max(now, old @line.now) })
       and @keeps_talk_of(old self, but: call.channel)
+      and @line.now == max(now, old @line.now)
   } else {
     identical(self, old self)
   }
@@ -357,6 +369,8 @@ pub fn Sender.next_due(self) -> MonotonicTime? { @line.next_due() }
 // line at once, and then ask again.
 pub fn Sender.poll(edit self, edit packet: [u8], now: MonotonicTime) -> Bool {
   require packet.size == @packet_size()
+
+  claim @line.now == max(now, old @line.now)
 
   // A packet goes exactly when it's due, unless frames have expired and so put it off.
   claim if @line.counts.frames_expired == old @line.counts.frames_expired {
@@ -397,6 +411,12 @@ pub fn Sender.poll(edit self, edit packet: [u8], now: MonotonicTime) -> Bool {
 // `release` it.
 pub fn Sender.hang_up(edit self, call: Call) {
   claim @has_stopped_measuring(call, old self)
+    and @pool.keeps_leases_of(old @pool, but: call.channel)
+  claim if (old @pool).is_talking(call) {
+    @pool.drained_at(call.channel) == @line.now + @line.timing.max_wait
+  } else {
+    identical(@pool, old @pool)
+  }
 
   if @pool.is_talking(call) { @meters[call.channel] = none }
   @pool.hang_up(call, @line.now + @line.timing.max_wait)
@@ -406,6 +426,16 @@ pub fn Sender.hang_up(edit self, call: Call) {
 // that it has closed the call, or it could play the channel's next call to this one.
 pub fn Sender.release(edit self, call: Call) {
   claim @has_stopped_measuring(call, old self)
+    and @pool.keeps_leases_of(old @pool, but: call.channel)
+
+  // The channel comes free, no later than max_wait after the call hung up.
+  claim if (old @pool).is_talking(call) {
+    @pool.is_free_from(call.channel, @line.now + @line.timing.max_wait)
+  } else if (old self).holds_channel(call) {
+    @pool.is_free_from(call.channel, (old @pool).drained_at(call.channel))
+  } else {
+    identical(@pool, old @pool)
+  }
 
   @hang_up(call)
   @pool.release(call)
