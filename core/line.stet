@@ -53,7 +53,6 @@ fn Timing.fill_wait(self) -> Duration { (@max_wait - @packet_time) / 2 }
 pub fn Timing.time_to_send(self, bytes: Size) -> Duration {
   claim result.micros() == min(@micros_for(bytes), 1 << 60)
 
-  proof unfold @micros_for(bytes)
   @packet_time * bytes.ceil_div(@sure_room())
 }
 
@@ -100,8 +99,6 @@ proof fn one_packet_takes(timing: Timing, bytes: Int) {
   claim if 0 < bytes <= timing.packet_size - 5 {
     timing.micros_for(bytes) == timing.packet_time.micros()
   }
-
-  unfold timing.micros_for(bytes)
 }
 
 proof fn fewer_bytes_take_less(timing: Timing, more: Int, fewer: Int) {
@@ -110,9 +107,6 @@ proof fn fewer_bytes_take_less(timing: Timing, more: Int, fewer: Int) {
   claim if fewer + timing.packet_size - 5 <= more {
     timing.micros_for(fewer) + timing.packet_time.micros() <= timing.micros_for(more)
   }
-
-  unfold timing.micros_for(more)
-  unfold timing.micros_for(fewer)
 }
 
 pub fn Line.new(timing: Timing) -> Line { Line { timing } }

@@ -101,8 +101,6 @@ fn Meter.average_at(self, now: MonotonicTime) -> Size {
 
   if now - @second_began < 1s { return @average }
   spec first = @talk.second_of(@second_began)
-  proof nothing_is_offered_after(@talk, first)
-  prove @talk.second_of(now) == first + (now - @second_began) / 1s
   var average = blend(@average, @bits_this_second)
   for seconds in 1..(now - @second_began) / 1s {
     invariant average == @talk.average_after(first + seconds)

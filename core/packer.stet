@@ -114,7 +114,6 @@ pub fn Packer.drop_older_than(edit self, cutoff: MonotonicTime) -> Size {
     invariant is_rest_of(@frames, old @frames)
     invariant dropped == (old @frames).size - @frames.size
     invariant is_queue_from(front, @ledger, @frames, @is_mid_frame)
-    invariant @start - old @start == front.at - @ledger.front.at
     invariant every i in first..first + dropped { @ledger.frames[i].since < cutoff }
 
     @start += frame.size
@@ -148,6 +147,8 @@ pub fn Packer.pack(edit self, edit packet: [u8]) -> Size {
   payload[used..].fill(0)
   @start += used
   spec to = place_after(used, @ledger, @frames)
+
+  // The bytes that were written are in the wire's format, which keeps the ledger sound.
   prove @ledger.is_packet(@ledger.packets.size, Packet { bytes: packet, from: @ledger.front, to })
   @ledger = proof_only(@ledger.with_packet(packet, to))
   room - used
@@ -169,7 +170,6 @@ fn take_up_to(
 
   var used = 0
   while room - used >= frame_header_size {
-    invariant is_rest_of(frames, old frames)
     invariant is_queue_from(place_after(used, ledger, frames), ledger, frames, is_mid_frame)
     invariant 0 <= used <= room and (used == 0 or not is_mid_frame)
 

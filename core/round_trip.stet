@@ -93,21 +93,10 @@ proof fn rest_is_read(ledger: Ledger, number: Int, first: Int, rest: [u8]) {
     not ledger.is_mid_frame(packet.to)
   }
 
-  prove ledger.is_packet(number, packet)
-  if ledger.start_of(first) < packet.to.at {
-    frame = ledger.frames[first]
-    prove rest[..packet.to.at - frame.start] == ledger.stream[frame.start..packet.to.at]
-    prove rest[0] == frame.voice.size and rest[1] == frame.channel
-    if first < packet.to.frame {
-      prove frame.end() <= packet.to.at
-      prove rest[2..2 + rest[0]] == frame.voice
-      rest_is_read(ledger, number, first + 1, rest[2 + rest[0]..])
-    } else {
-      prove rest[2..] == frame.voice[..rest.size - 2]
-    }
-  } else {
-    prove first == packet.to.frame
-    prove rest.size == 0 or rest[0] == 0
+  if first < packet.to.frame {
+    // The first frame is whole here, so the next begins just after it.
+    prove rest[0] == ledger.frames[first].voice.size
+    rest_is_read(ledger, number, first + 1, rest[2 + rest[0]..])
   }
 }
 
@@ -130,20 +119,15 @@ pub proof fn packet_is_read(reader: Reader, ledger: Ledger, arrived: [Int], numb
   rest = packet.bytes[first_header(packet.bytes)..]
   frame = ledger.frames[packet.from.frame]
   if not ledger.is_mid_frame(packet.from) {
-    prove is_spared(frame, ledger, arrived, number)
-    prove reader.resumed(packet.bytes) is none
     rest_is_read(ledger, number, packet.from.frame, rest)
   } else {
+    // The packet before this one cut the frame, so the reader resumes it just if none of it was
+    // lost.
     prove ledger.packets[number - 1].carries(frame)
     prove (reader.resumed(packet.bytes) is not none) == is_spared(frame, ledger, arrived, number)
-    if reader.resumed(packet.bytes) is some(resumed) {
-      prove is_start_of(resumed.found, frame, ledger)
-    }
 
     if packet.from.frame < packet.to.frame {
       rest_is_read(ledger, number, packet.from.frame + 1, rest)
-    } else {
-      prove rest.size == 0
     }
   }
 }

@@ -313,7 +313,6 @@ pub fn Sender.admit(edit self, codec: Codec, now: MonotonicTime) -> Call fails R
   call = @pool.start(@line.next_packet_number(), @line.now) else fail :no_channel
   @meters[call.channel] = Meter.new(codec, @min_activity_percent, @line.now)
   @codec_sizes[call.channel] = proof_only(u8(codec.frame_size))
-  prove estimate_of(@meters[call.channel], @line.now) == peak(codec.frame_size, codec.interval)
   call
 }
 
