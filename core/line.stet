@@ -74,6 +74,12 @@ pub spec fn Line.is_on_schedule(self, frame: Int) -> Bool {
     )
 }
 
+// Whether a frame of this size would be on schedule if it joined the queue now.
+pub spec fn Line.has_time_for(self, frame_size: Int) -> Bool {
+  bytes = @ledger().stream.size - @ledger().front.at + 2 + frame_size
+  @timing.can_send(bytes, from: max(@now, @free_at), by: @now + @timing.max_wait)
+}
+
 // A deadline that's past the end of time is never missed.
 spec fn Timing.can_send(self, bytes: Int, from: MonotonicTime, by: MonotonicTime) -> Bool {
   by == MonotonicTime.distant_future() or @micros_for(bytes) <= (by - from).micros()
@@ -145,7 +151,12 @@ pub fn Line.offer(
     @ledger().has_same_entries((old self).ledger())
   }
 
-  claim if result { @is_on_schedule(@ledger().frames.size - 1) }
+  claim if result {
+    @is_on_schedule(@ledger().frames.size - 1)
+  } else {
+    not @has_time_for(frame.size)
+  }
+
   claim if (old self).next_due() is some(due) and @now <= due { @keeps_schedule_of(old self) }
   claim if (old self).is_nearly_idle(now) {
     if @timing.packet_time + @timing.time_to_send(frame.size + 2) <= @timing.max_wait { result }
