@@ -32,11 +32,13 @@ None.
 - A call may send more than its codec said. That raises the estimate, and isn't refused.
 - Calls in progress are never cut off, even if their estimate rises past the threshold.
 - A call's queued frames are still sent after it hangs up.
-- A channel is never reused if its call hung up within `max_wait` of `MonotonicTime.distant_future()`,
-  since its frames might never expire.
+- A channel is never reused if its call hung up within `max_wait` of
+  `MonotonicTime.distant_future()`, since its frames might never expire.
 - A time that's earlier than one the sender has seen is taken as that later one.
-- A packet that has been overtaken counts as lost, and a repeated one is ignored.
+- A repeated packet is ignored. One that has been overtaken counts as lost, as does one that comes
+  after the opening of a call whose first packet is more than 2^22 later.
 - Frames for a call that isn't open at the receiver are dropped, and counted in `stray_frames`.
 - Packets carry 24 bits of their number, so rules 1 and 3 take it that fewer than 2^23 in a row are
-  lost, which is nine hours of a full line at 250 packets a second. After a longer outage, the next
-  call to be opened puts the receiver's count right.
+  lost, and that none comes more than 2^23 packets late. That's nine hours of a full line at 250
+  packets a second. After a longer outage, the next call to be opened puts the receiver's count
+  right.

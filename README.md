@@ -117,29 +117,62 @@ At 64,000 bit/s, four calls can't put eight frames in a packet unless `max_wait`
 packets also lower `load_limit`, which at 128,000 bit/s costs the ninth call.
 
 ## What's proved
+**From end to end** (core/both_ends.stet), for a Sender and a Receiver that are called in any order,
+with packets and signaling that are lost, late, repeated or out of order:
+- Each frame that's delivered is one that `send` queued. It's unchanged, it goes to the call that
+  sent it, and it comes once and in order.
+- A packet delivers every frame that ends in it, unless the frame had a byte in a packet that was
+  lost or overtaken, or its call isn't open at the receiver. A packet that's repeated or overtaken
+  delivers nothing.
+
+That proof takes four things for granted, which are up to your line and your signaling:
+- Both ends have the same packet size, and the receiver gets only this sender's packets, undamaged.
+- `open` and `close` are given calls just as `admit` returned them.
+- A call is released only after the far end has closed it.
+- A packet that arrives is less than 2^23 ahead of the one that's expected, and at most that behind.
+
+**Packets and their timing:**
+- A packet's bytes are its header, the next bytes of the queued frames, and zeros, as core/wire.stet
+  describes. Each frame has a two-byte header.
+- Every frame with a byte in a packet is within `max_wait` of its `send` when that packet has left.
+  This goes by the times that you pass in, and supposes that you put each packet on the line at
+  once.
+- `send` drops a frame exactly when it couldn't go in time, with packets counted as in "Using it".
+  So it never drops one that's no larger than its call's codec said, when nothing is queued and the
+  line is within one packet's time of being free.
+- A frame that's queued stays queued until it's sent, provided that meanwhile you pass the sender no
+  time later than `next_due`. A packet goes when it's due, unless frames have just expired.
+- An empty frame changes nothing, and an empty queue makes no packet.
+- A packet has more than a byte of padding exactly when fewer than `packet_size - 5` bytes were
+  queued, and then it has waited for the line and for more frames, as "Overhead" says.
+
+**Admission:**
 - Settings are refused exactly when two packets would take longer than `max_wait`. The refusal's
   `largest_packet_size` is the largest that would be accepted, and is none only if none would.
 - A call is admitted exactly when the estimated load with it is within the limit, a channel is free,
-  and a frame's packets and one more fit in `max_wait`. It counts at its peak from that moment. The
-  limit is never more than the threshold's share of the line.
-- `send` never returns `:dropped` for a frame no larger than its call's codec said, when nothing is
-  queued and the line is within one packet's time of being free. That the frame then goes before it
-  expires is only tested.
-- When a packet is made, no frame in the queue would be past its waiting limit by the time that
-  packet has left, at the line's rate.
-- A channel gets a new call only if it's marked as released and the time set for its old frames to
-  drain has passed.
-- The receiver's directory gives a frame only to a call that's open on its channel and began no
-  later than the frame did. A closed call stays closed, in whatever order the messages come.
-- No packet can make the receiver index out of range or overflow, short of a counter running out.
+  and a frame's packets and one more fit in `max_wait`. It counts at its peak from that moment.
+- The estimated load is what core/talk.stet works out from every frame that each talking call has
+  offered, dropped ones included. That file shares no code with the meters.
+- The limit is the threshold's share of what full packets are sure to carry, rounded down, and is
+  never more than its share of the line.
+- A channel is free once its call has been released and `max_wait` has passed since it hung up,
+  going by the latest time that the sender had then, unless that wait reaches the end of time. None
+  of that call's frames is still queued when the channel gets a new one.
+
+**Bad input.** No packet can make the receiver index out of range or overflow, short of a counter
+running out. Whatever the messages say, its directory of calls keeps a closed one closed. The
+indexes in the sender's queue are always in range.
+
+Times stop at `MonotonicTime.distant_future()`, in the claims as in the code, so a packet that would
+leave later counts as leaving then.
 
 ## What's only tested
-- A lost packet damages only the frames that had bytes in it, and the rest arrive unchanged, once
-  and in order. The bytes of the format are compared with a plain version.
-- From end to end, nobody hears another call's frame, with packets and signaling that are late,
-  repeated or out of order, and packets that are lost.
-- A packet holds just the frames from the queue, and a caller that polls on time loses none of them.
-- The wording of `LineTooSlow`'s message, and when a frame behind others is dropped.
-- The estimate follows the talk, silence sends nothing, and overhead is as above.
+- The last step of a delivery. A claim can't see your closure being called, so the proofs are about
+  a record that `play`, in core/receiver.stet, makes as it calls it.
+- The figures for overhead, and the advice on choosing a packet size.
+- That the estimate's rule gives a fair measure of real talk.
+- The wording of `LineTooSlow`'s message, and the count of refused frames.
+- That the next call to open puts the receiver right after 2^23 or more packets in a row are lost.
 
-The sender's indexes, and the size of the buffer that you give `poll`, are checked at run time.
+The size of the buffer that you give `poll` is checked at run time. So are the counters, and the
+sender's sums of loads and sizes, for overflow.
