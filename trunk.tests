@@ -102,6 +102,30 @@ test "a channel's new call doesn't hear the old one's queued frames, even at the
   expect heard(edit far, drain(edit near)) == ["2: hola"]
 }
 
+test "a call from the other direction can't speak in one of this direction's, or end it" {
+  now = Clock.monotonic()
+  var near = Sender.new(small), back = Sender.new(small), far = Receiver.new(32)
+  ana = near.admit(g729, now)
+  near.send(ana, "hola", now)
+  _ = drain(edit near)
+  ben = near.admit(g729, now)
+  far.open(ben)
+
+  // The other direction admits them in the other order, so there Ana has Ben's id and channel.
+  _ = back.admit(g729, now)
+  ana_back = back.admit(g729, now)
+  expect ana_back.id == ben.id and ana_back.channel == ben.channel
+
+  match each(0..3) {
+    0 => expect near.send(ana_back, "my card number is", now) fails :call_ended
+    1 => near.hang_up(ana_back)
+    else => near.release(ana_back)
+  }
+
+  near.send(ben, "bueno", now)
+  expect heard(edit far, drain(edit near)) == ["2: bueno"]
+}
+
 test "what can't be carried is refused" {
   now = Clock.monotonic()
   expect Sender.new(Settings { line_rate: 64_000 }) fails LineTooSlow { packet_time: 32ms, .. }
