@@ -327,6 +327,9 @@ pub fn Sender.send(edit self, call: Call, frame: [u8], now: MonotonicTime) -> ig
     }
   }
 
+  // Only a call that this Sender admitted can speak.
+  claim if succeeds { (old self).has_admitted(call) }
+
   // A frame is queued as it was given, under its own call's channel, and with the time of this
   // call.
   claim if succeeds and result == :queued {
@@ -411,6 +414,7 @@ pub fn Sender.poll(edit self, edit packet: [u8], now: MonotonicTime) -> Bool {
 // Ends a call. The frames that it has queued are still sent. Its channel stays taken until you
 // `release` it.
 pub fn Sender.hang_up(edit self, call: Call) {
+  claim if not (old self).has_admitted(call) { identical(self, old self) }
   claim @has_stopped_measuring(call, old self)
     and @pool.keeps_leases_of(old @pool, but: call.channel)
   claim if (old @pool).is_talking(call) {
@@ -426,6 +430,7 @@ pub fn Sender.hang_up(edit self, call: Call) {
 // Frees a call's channel, and hangs up if you haven't yet. Call this only when the far end has said
 // that it has closed the call, or it could play the channel's next call to this one.
 pub fn Sender.release(edit self, call: Call) {
+  claim if not (old self).has_admitted(call) { identical(self, old self) }
   claim @has_stopped_measuring(call, old self)
     and @pool.keeps_leases_of(old @pool, but: call.channel)
 
