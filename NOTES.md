@@ -32,6 +32,8 @@ None.
 - A call may send more than its codec said. That raises the estimate, and isn't refused.
 - Calls in progress are never cut off, even if their estimate rises past the threshold.
 - A call's queued frames are still sent after it hangs up.
+- Given a Call that differs in any field from those that it admitted, a Sender's `send` fails with
+  `:call_ended`, and its `hang_up` and `release` do nothing.
 - A channel is never reused if its call hung up within `max_wait` of
   `MonotonicTime.distant_future()`, since its frames might never expire.
 - A time that's earlier than one the sender has seen is taken as that later one.

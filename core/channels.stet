@@ -21,8 +21,9 @@ type Use =
   | closing
   | released
 
+// A channel's latest call is kept whole, since another Sender's may have the same id and channel.
 // `drained_at` is when the last frame of a call that has ended will be out of the queue.
-type Lease { id: Size, use: Use, drained_at: MonotonicTime }
+type Lease { call: Call, use: Use, drained_at: MonotonicTime }
 
 // The sender's side.
 pub type Pool {
@@ -31,15 +32,17 @@ pub type Pool {
   // Every call that has been started.
   pub readonly calls: ProofOnly<[Call]>,
 }
-  claim every lease in @leases { lease.id <= @last_id }
+  claim every lease in @leases { lease.call.id <= @last_id }
   claim @calls.size == @last_id
   claim every i, call in @calls { call.id == i + 1 and call.id <= @latest_id(call.channel) }
   claim every channel: u8 {
-    @leases[channel].use == :released or @has_given(channel, @latest_id(channel))
+    Lease { call, use, .. } = @leases[channel]
+    use == :released or @has_given(channel, call.id) and @calls[call.id - 1] == call
   }
 
 pub fn Pool.new() -> Pool {
-  unused = Lease { id: 0, use: :released, drained_at: MonotonicTime.distant_past() }
+  nobody = Call { id: 0, channel: 0, first_packet: 0 }
+  unused = Lease { call: nobody, use: :released, drained_at: MonotonicTime.distant_past() }
   Pool { leases: [unused; channel_count], last_id: 0, calls: proof_only([]) }
 }
 
@@ -48,11 +51,11 @@ pub spec fn Pool.has_given(self, channel: u8, id: Int) -> Bool {
   1 <= id <= @calls.size and @calls[id - 1].channel == channel
 }
 
-pub spec fn Pool.latest_id(self, channel: u8) -> Int { @leases[channel].id }
+pub spec fn Pool.latest_id(self, channel: u8) -> Int { @leases[channel].call.id }
 
 // Whether this call has its channel still, as it does until it's released.
 pub spec fn Pool.is_held_by(self, call: Call) -> Bool {
-  @leases[call.channel].id == call.id and @leases[call.channel].use != :released
+  @leases[call.channel].call == call and @leases[call.channel].use != :released
 }
 
 pub spec fn Pool.drained_at(self, channel: u8) -> MonotonicTime { @leases[channel].drained_at }
@@ -91,35 +94,35 @@ pub fn Pool.start(edit self, first_packet: Size, now: MonotonicTime) -> Call? {
   // No call takes a channel that the far end may still be listening on, or that has frames queued.
   claim if result is some(call) {
     before = old @leases[call.channel]
-    before.use == :released and before.drained_at <= now and call.id > before.id
+    before.use == :released and before.drained_at <= now and call.id > before.call.id
   }
 
   channel = try @leases.find_where(lease => lease.is_free(now))
   @last_id += 1
-  @leases[channel].id = @last_id
-  @leases[channel].use = :talking
   call = Call { id: @last_id, channel: u8(channel), first_packet }
+  @leases[channel].call = call
+  @leases[channel].use = :talking
   @calls = proof_only(@calls + [call])
   call
 }
 
 pub fn Pool.is_talking(self, call: Call) -> Bool {
-  claim result == (@latest_id(call.channel) == call.id and @has_talker(call.channel))
+  claim result == (@is_held_by(call) and @has_talker(call.channel))
 
   lease = @leases[call.channel]
-  lease.id == call.id and lease.use == :talking
+  lease.call == call and lease.use == :talking
 }
 
 pub fn Pool.hang_up(edit self, call: Call, drained_at: MonotonicTime) {
   if @is_talking(call) {
-    @leases[call.channel] = Lease { id: call.id, use: :closing, drained_at }
+    @leases[call.channel] = Lease { call, use: :closing, drained_at }
   }
 }
 
 // Notes that the far end has closed a call that has been hung up.
 pub fn Pool.release(edit self, call: Call) {
   edit lease = @leases[call.channel]
-  if lease.id == call.id and lease.use == :closing { lease.use = :released }
+  if lease.call == call and lease.use == :closing { lease.use = :released }
 }
 
 // The newest call that the receiver has heard of on a channel. Remembering a closed one keeps a

@@ -64,7 +64,7 @@ pub type SendError = call_ended | frame_too_large
 SendError is Shown {
   fn text(self) -> Text {
     match self {
-      :call_ended => "the call has ended"
+      :call_ended => "the call has ended, or isn't one that this Sender admitted"
       :frame_too_large => "a frame can have at most {max_frame_size} bytes"
     }
   }
