@@ -99,6 +99,16 @@ pub spec fn Line.keeps_schedule_of(self, earlier: Line) -> Bool {
   }
 }
 
+// Whether each frame that has left the queue since then has just been sent, or would have been past
+// its limit even in the next packet.
+pub spec fn Line.gave_up_only_late_frames_of(self, earlier: Line) -> Bool {
+  left_at = max(@now, earlier.free_at) + @timing.packet_time
+  every frame in earlier.ledger().front.frame..@ledger().front.frame {
+    @ledger().has_just_finished(frame, earlier.ledger())
+      or left_at - @ledger().frames[frame].since > @timing.max_wait
+  }
+}
+
 proof fn one_packet_takes(timing: Timing, bytes: Int) {
   about timing.micros_for(bytes)
   claim if bytes > 0 { timing.micros_for(bytes) >= timing.packet_time.micros() }
@@ -124,6 +134,7 @@ pub fn Line.advance(edit self, now: MonotonicTime) {
   claim @ledger().has_same_entries((old self).ledger()) and @free_at == old @free_at
   claim @packer.all_joined_in(@next_start() + @timing.packet_time - @timing.max_wait, @now)
   claim if (old self).next_due() is some(due) and @now <= due { @keeps_schedule_of(old self) }
+  claim @gave_up_only_late_frames_of(old self)
 
   // Every frame that's given up is counted.
   claim @counts.frames_expired - old @counts.frames_expired
@@ -158,6 +169,7 @@ pub fn Line.offer(
   }
 
   claim if (old self).next_due() is some(due) and @now <= due { @keeps_schedule_of(old self) }
+  claim @gave_up_only_late_frames_of(old self)
   claim if (old self).is_nearly_idle(now) {
     if @timing.packet_time + @timing.time_to_send(frame.size + 2) <= @timing.max_wait { result }
   }
@@ -214,6 +226,7 @@ pub fn Line.poll(edit self, edit packet: [u8], now: MonotonicTime) -> Bool {
   }
 
   claim if (old self).next_due() is some(due) and @now <= due { @keeps_schedule_of(old self) }
+  claim @gave_up_only_late_frames_of(old self)
 
   claim @free_at
     == if result {

@@ -51,6 +51,14 @@ test "a frame may leave at its limit, and not a moment later" {
   expect line.counts.frames_expired == Int(delay != 8ms)
 }
 
+test "a late poll costs only the frames that are past saving" {
+  start = Clock.monotonic()
+  var line = Line.new(timing)
+  expect line.offer(0, voice(1), start) and line.offer(1, voice(1), start + 1us)
+  expect line.gives_packet(start + 8001us)
+  expect line.counts.frames_expired == 1
+}
+
 test "the rest of a straddling frame isn't sent late either" {
   start = Clock.monotonic()
   var line = Line.new(timing)

@@ -126,6 +126,8 @@ pub type Sender {
       @line.keeps_schedule_of(old @line)
     }
   }
+  // However late a call comes, it costs only the frames that no packet could now carry in time.
+  claim every pub method { @line.gave_up_only_late_frames_of(old @line) }
   claim every pub method except [admit, send, hang_up, release] {
     every channel: u8 { @talk_on(channel) == (old self).talk_on(channel) }
   }
@@ -207,6 +209,12 @@ pub fn Sender.new(settings: Settings) -> Sender fails LineTooSlow {
       and timing.max_wait == settings.max_wait
       and timing.packet_time.micros()
         == (settings.packet_size * 8_000_000).ceil_div(settings.line_rate)
+  }
+
+  // The line starts free, and its clock starts before any time that a caller can pass.
+  claim if succeeds {
+    result.line.now == MonotonicTime.distant_past()
+      and result.line.free_at == MonotonicTime.distant_past()
   }
 
   // No rounding lets the calls have more than their share of the real line.
