@@ -112,12 +112,14 @@ pub fn BothEnds.release(edit self, call: Call) {
   @near.release(call)
 }
 
-pub fn BothEnds.open(edit self, call: Call) {
+pub fn BothEnds.open(edit self, call: Call) -> Bool {
   proved require @near.has_admitted(call)
+  claim result == not @closed.has(call)
   claim @expected() == max((old self).expected(), call.first_packet - number_cycle / 4)
 
-  @far.open(call)
+  is_open = @far.open(call)
   @opened = proof_only(@opened + [call])
+  is_open
 }
 
 pub fn BothEnds.close(edit self, call: Call) {
