@@ -1,7 +1,22 @@
 # Notes
 
 ## Open questions
-None.
+- **Should packets and Calls say which Sender they're from?** They don't, so README.md has the user
+  keep each pair's traffic apart, and rules 1 and 3 depend on that. After a restart, one packet of
+  the old Sender's was played to a new call, and the next 5,001 were ignored as stale. An old `open`
+  got a new call's frames, and an old `close` kept a new call from opening. A session number would
+  stop that, but changes the format and adds to the overhead. It could also tell apart two
+  directions' Calls that happen to be equal.
+- **Should the calls share the frames that are dropped?** The newest is dropped, which can be the
+  same call's every time, even under the load limit. At 192,000 bit/s with the defaults, 15 calls of
+  40 bytes every 40 ms are admitted, and if they send at the same moments, 4 are never heard.
+  `admit` could instead refuse a call unless a frame from every call fits in `max_wait`, and so
+  admit fewer.
+- **Should the trunk allow for a caller who polls late?** It plans as if each poll were on time. At
+  512,000 bit/s with 64-byte packets, five calls of 160 bytes every 20 ms lose nothing if they're
+  polled every 2 ms. Every 4 ms they lose 99.6%, since each frame is begun and expires partway. At
+  128,000 bit/s with 240-byte packets, polls up to 1 ms late cost nine calls 3% of their frames. A
+  setting for the timer's error could hand packets out earlier, but the link would buffer more.
 
 ## Rules that must always hold
 1. A lost packet damages only the frames that had bytes in it. Those are left out whole, and all the
@@ -36,11 +51,13 @@ None.
   `:call_ended`, and its `hang_up` and `release` do nothing.
 - A channel is never reused if its call hung up within `max_wait` of
   `MonotonicTime.distant_future()`, since its frames might never expire.
-- A time that's earlier than one the sender has seen is taken as that later one.
+- A time that's earlier than one the sender has seen is taken as that later one. It doesn't see the
+  time of a `send` that's silent or fails, or of `estimated_load`.
 - A repeated packet is ignored. One that has been overtaken counts as lost, as does one that comes
   after the opening of a call whose first packet is more than 2^22 later.
 - Frames for a call that isn't open at the receiver are dropped, and counted in `stray_frames`.
 - Packets carry 24 bits of their number, so rules 1 and 3 take it that fewer than 2^23 in a row are
   lost, and that none comes more than 2^23 packets late. That's nine hours of a full line at 250
-  packets a second. After a longer outage, the next call to be opened puts the receiver's count
-  right.
+  packets a second. After a longer outage, the receiver may ignore every packet until it opens a
+  call that was admitted since then.
+- `:after_loss` doesn't count lost packets that are more than 2^22 before an opened call's first.

@@ -59,11 +59,22 @@ of overhead a frame, and under 0.01% of the frames are too late to send.
   handed out, and those that the queue would need with this frame in it, counted as above, couldn't
   all leave within `max_wait`. If you poll on time, a frame no larger than its codec said is never
   dropped when all that's ahead of it is one packet already leaving.
+- **Spread your calls' frames over their interval.** If the calls all send at one moment and in one
+  order, it's always the last ones whose frames are dropped. With an interval that's longer than
+  `max_wait`, they may not be heard at all.
+- **Poll when `next_due` says, and not on a tick of your own.** `poll` hands out at most two packets
+  at one moment, so if you're more than a packet's time late, a busy line stands idle and frames
+  expire. With packets near the largest that's accepted, even a slight delay costs some.
 - **A Sender and a Receiver carry one direction,** with up to 256 calls and frames of 1 to 255 bytes.
-  For a conversation, make a pair for each direction, and admit the call to both.
+  For a conversation, make a pair for each direction, and admit the call to both. That gives two
+  Calls. Use each only with its own pair, since it may be equal to another guest's in the other.
 - **The link has to drop damaged packets,** as HDLC, Ethernet and UDP do. There's no checksum.
 - **Your signaling carries `open`, `close` and the answer to `close`.** It may delay, repeat or
-  reorder them. If either end restarts, end the calls and make both ends anew.
+  reorder them.
+- **If either end restarts,** end the calls and make both ends anew. **Nothing from the old pair may
+  reach the new one,** not even a packet that the old Sender makes before it hears of the restart.
+  One such packet or message can be played to the wrong call, or silence the trunk for hours. So
+  give each new pair its own connection or port, for its packets and its signaling.
 - **Your codec decides what is silence,** since frames are opaque.
 - **Losses are reported.** `send` returns `:dropped` for a frame that couldn't go in time,
   `counts()` has those that expired because `poll` was late, and `receive` returns `:after_loss(n)`.
@@ -124,10 +135,11 @@ with packets and signaling that are lost, late, repeated or out of order:
 - A packet delivers every frame that ends in it, unless the frame had a byte in a packet that was
   lost or overtaken, or its call isn't open at the receiver. A packet that's repeated or overtaken
   delivers nothing.
+- `open` returns false exactly when the call has been closed.
 
 That proof takes four things for granted, which are up to your line and your signaling:
 - Both ends have the same packet size, and the receiver gets only this sender's packets, undamaged.
-- `open` and `close` are given calls just as `admit` returned them.
+- `open` and `close` are given calls just as this sender's `admit` returned them.
 - A call is released only after the far end has closed it.
 - A packet that arrives is less than 2^23 ahead of the one that's expected, and at most that behind.
 
@@ -141,7 +153,8 @@ That proof takes four things for granted, which are up to your line and your sig
   So it never drops one that's no larger than its call's codec said, when nothing is queued and the
   line is within one packet's time of being free.
 - A frame that's queued stays queued until it's sent, provided that meanwhile you pass the sender no
-  time later than `next_due`. A packet goes when it's due, unless frames have just expired.
+  time later than `next_due`. If you're later, it expires only when even the next packet would leave
+  too late for it. A packet goes when it's due, unless frames have just expired.
 - An empty frame changes nothing, and an empty queue makes no packet.
 - A packet has more than a byte of padding exactly when fewer than `packet_size - 5` bytes were
   queued, and then it has waited for the line and for more frames, as "Overhead" says.
@@ -161,7 +174,8 @@ That proof takes four things for granted, which are up to your line and your sig
 
 **Bad input.** No packet can make the receiver index out of range or overflow, short of a counter
 running out. Whatever the messages say, its directory of calls keeps a closed one closed. The
-indexes in the sender's queue are always in range.
+indexes in the sender's queue are always in range. `send` fails, and `hang_up` and `release` do
+nothing, unless the Call is equal to one that this Sender admitted.
 
 Times stop at `MonotonicTime.distant_future()`, in the claims as in the code, so a packet that would
 leave later counts as leaving then.
@@ -172,7 +186,7 @@ leave later counts as leaving then.
 - The figures for overhead, and the advice on choosing a packet size.
 - That the estimate's rule gives a fair measure of real talk.
 - The wording of `LineTooSlow`'s message, and the count of refused frames.
-- That the next call to open puts the receiver right after 2^23 or more packets in a row are lost.
+- That opening a new call puts the receiver right after 2^23 or more packets in a row are lost.
 
 The size of the buffer that you give `poll` is checked at run time. So are the counters, and the
 sender's sums of loads and sizes, for overflow.
