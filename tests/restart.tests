@@ -1,0 +1,95 @@
+// What a pair does with the packets and Calls of the pair before a restart, or of the other
+// direction.
+
+import trunk { Arrival, Call, Codec, Receiver, Sender, Settings }
+
+const g729 = Codec { frame_size: 10, interval: 10ms }
+const small = Settings { line_rate: 256_000, packet_size: 32 }
+
+// Sends a frame, and returns the packets that carry it.
+fn say(edit near: Sender, call: Call, words: Str, now: MonotonicTime) -> List<List<u8>> {
+  expect near.send(call, words, now) == :queued
+  var packets = List<List<u8>>(), packet = List.filled(near.packet_size(), u8(0))
+  while near.next_due() is some(due) {
+    if near.poll(edit packet, due) { packets.push(packet) }
+  }
+
+  packets
+}
+
+// How a packet arrived, and the frames that it delivered.
+fn hear(edit far: Receiver, packet: [u8]) -> (Arrival, List<Text>) {
+  var frames = List<Text>()
+  arrival = far.receive(packet, (_, frame) => frames.push(frame.utf8_lossy()))
+  (arrival, frames)
+}
+
+test "the old Sender's packet isn't played to a new call, and doesn't silence it" {
+  settings = Settings { line_rate: 384_000, packet_size: 192 }
+  start = Clock.monotonic()
+  var former = Sender.new(settings), last_packet = List<u8>()
+  guest = former.admit(g729, start)
+  for i in 0..5001 {
+    last_packet = say(edit former, guest, "my card is", start + i * 20ms)[0]
+  }
+
+  expect former.counts().packets == 5001
+
+  now = start + 2m
+  var near = Sender.new(settings), far = Receiver.new(192)
+  call = near.admit(g729, now)
+  expect far.open(call)
+  expect hear(edit far, last_packet).1 == []
+  for i in 0..100 {
+    packets = say(edit near, call, "hola {i}", now + i * 20ms)
+    expect hear(edit far, packets[0]) == (:in_order, ["hola {i}"])
+  }
+
+  expect far.stray_frames == 0
+}
+
+test "the old Sender's packet doesn't damage a frame that's half received" {
+  now = Clock.monotonic()
+  codec = Codec { frame_size: 40, interval: 40ms }
+  var former = Sender.new(small), near = Sender.new(small), far = Receiver.new(32)
+  guest = former.admit(codec, now)
+  call = near.admit(codec, now)
+  expect far.open(call)
+  theirs = say(edit former, guest, "x".repeat(40), now)
+  ours = say(edit near, call, "o".repeat(40), now)
+  expect theirs.size == 2 and ours.size == 2
+
+  expect hear(edit far, ours[0]) == (:in_order, [])
+  expect hear(edit far, theirs[1]).1 == []
+  expect hear(edit far, ours[1]) == (:in_order, ["o".repeat(40)])
+}
+
+test "another Sender's Call can't be opened, and closing it closes nothing" {
+  now = Clock.monotonic()
+  var former = Sender.new(small), near = Sender.new(small), far = Receiver.new(32)
+  guest = former.admit(g729, now)
+  call = near.admit(g729, now)
+
+  far.close(guest)
+  expect far.open(call)
+  expect not far.open(guest)
+  far.close(guest)
+  expect hear(edit far, say(edit near, call, "hola", now)[0]) == (:in_order, ["hola"])
+}
+
+test "another Sender's first Call can't speak in this one's first, or end it" {
+  now = Clock.monotonic()
+  var back = Sender.new(small), near = Sender.new(small), far = Receiver.new(32)
+  guest = back.admit(g729, now)
+  call = near.admit(g729, now)
+  expect far.open(call)
+
+  match each(0..3) {
+    0 => expect near.send(guest, "my card is", now) fails :call_ended
+    1 => near.hang_up(guest)
+    else => near.release(guest)
+  }
+
+  expect near.estimated_load(now) == 9600
+  expect hear(edit far, say(edit near, call, "hola", now)[0]) == (:in_order, ["hola"])
+}
