@@ -16,9 +16,15 @@ type World {
   in_flight: List<List<u8>> = [],
   // Each frame begins with its position in this list, beside which is its call.
   spoken: List<(Call, List<u8>)> = [],
-  last_heard: Int = -1,
+  // The positions of the frames that were delivered.
+  heard: List<Int> = [],
   first_call_on: Map<u8, Call> = Map(),
   heard_on_reused_channel: Int = 0,
+}
+
+fn World.new(seed: u32) -> World {
+  near = Sender.new(Settings { line_rate: 224_000, packet_size: 28, max_wait: 5ms })
+  World { rng: random.new(seed), now: Clock.monotonic(), near, far: Receiver.new(28) }
 }
 
 fn World.step(edit self) {
@@ -81,17 +87,55 @@ fn World.pass_packet(edit self) {
   @far.receive(packet, (call, frame) => {
     position = Int(frame.load_be16(0))
     (speaker, bytes) = @spoken[position]
-    expect call == speaker and frame == bytes and position > @last_heard
-    @last_heard = position
+    expect call == speaker and frame == bytes and position > (@heard.last() else -1)
+    @heard.push(position)
     if @first_call_on.get_or_insert(call.channel, call) != call { @heard_on_reused_channel += 1 }
   })
 }
 
 test "a call hears only its own frames, whole, once and in order" (seed: u32) {
-  near = Sender.new(Settings { line_rate: 224_000, packet_size: 28, max_wait: 5ms })
-  var world = World { rng: random.new(seed), now: Clock.monotonic(), near, far: Receiver.new(28) }
+  var world = World.new(seed)
   for _ in 0..3000 { world.step() }
   expect world.heard_on_reused_channel > 20
+}
+
+// Gives one of another pair's packets or Calls to this pair.
+fn World.intrude(edit self, other: World, edit rng: random.Rng) {
+  if rng.chance(0.5) {
+    packet = rng.choice(other.in_flight) else return
+    @far.receive(packet, (_, _) => panic("another pair's packet was played"))
+    return
+  }
+
+  call = rng.choice(other.talking) else return
+  match rng.below(5) {
+    0 => expect not @far.open(call)
+    1 => @far.close(call)
+    2 => expect @near.send(call, "not ours", other.now) fails :call_ended
+    3 => @near.hang_up(call)
+    else => @near.release(call)
+  }
+}
+
+// The other pair may be behind or ahead. As a twin, it makes just the same calls and packets.
+test "another pair's traffic changes nothing that the calls hear" (
+  seed: u32,
+  is_twin: Bool,
+  head_start: u8,
+) {
+  var alone = World.new(seed), disturbed = World.new(seed), rng = random.new(seed +% 1)
+  var other = World.new(if is_twin { seed } else { seed +% 2 })
+  for _ in 0..head_start { other.step() }
+  for _ in 0..1000 {
+    alone.step()
+    disturbed.step()
+    if rng.chance(0.9) { other.step() }
+    disturbed.intrude(other, edit rng)
+  }
+
+  expect not alone.heard.is_empty() and disturbed.heard == alone.heard
+  expect disturbed.spoken == alone.spoken and disturbed.near.counts() == alone.near.counts()
+  expect disturbed.far.stray_frames == alone.far.stray_frames
 }
 
 // The bytes on the line that weren't voice, for each frame, when 40 calls talk for two seconds.
