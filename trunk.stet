@@ -26,6 +26,7 @@ pub type Arrival = unpacker.Arrival
 // The ranges of numbers.
 pub type LineRate = sender.LineRate
 pub type PacketSize = wire.PacketSize
+pub type Session = wire.Session
 pub type FrameSize = load.FrameSize
 pub type Percent = load.Percent
 

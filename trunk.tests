@@ -1,3 +1,4 @@
+const session = 7
 const g729 = Codec { frame_size: 10, interval: 10ms }
 
 // A packet takes 1 ms.
@@ -25,7 +26,7 @@ fn heard(edit far: Receiver, packets: [List<u8>]) -> List<Text> {
 
 test "calls share packets, and a lost one costs only the frames in it" {
   now = Clock.monotonic()
-  var near = Sender.new(small), far = Receiver.new(32)
+  var near = Sender.new(small, session), far = Receiver.new(32, session)
   cancun = near.admit(g729, now)
   tulum = near.admit(g729, now)
   expect far.open(cancun) and far.open(tulum)
@@ -42,7 +43,7 @@ test "calls share packets, and a lost one costs only the frames in it" {
 
 test "silence sends nothing" {
   now = Clock.monotonic()
-  var near = Sender.new(small)
+  var near = Sender.new(small, session)
   call = near.admit(g729, now)
   for i in 0..100 { expect near.send(call, [], now + i * 10ms) == :silent }
   expect drain(edit near).is_empty()
@@ -50,7 +51,7 @@ test "silence sends nothing" {
 
 test "a call's last words are sent after it hangs up" {
   now = Clock.monotonic()
-  var near = Sender.new(small), far = Receiver.new(32)
+  var near = Sender.new(small, session), far = Receiver.new(32, session)
   call = near.admit(g729, now)
   far.open(call)
   near.send(call, "adios", now)
@@ -61,7 +62,7 @@ test "a call's last words are sent after it hangs up" {
 
 test "a channel's new call doesn't hear frames that were still on their way" {
   now = Clock.monotonic()
-  var near = Sender.new(small), far = Receiver.new(32)
+  var near = Sender.new(small, session), far = Receiver.new(32, session)
   first = near.admit(g729, now)
   far.open(first)
   near.send(first, "my card number is", now)
@@ -79,7 +80,7 @@ test "a channel's new call doesn't hear frames that were still on their way" {
 
 test "a channel isn't reused while the old call's frames are queued" {
   now = Clock.monotonic()
-  var near = Sender.new(small)
+  var near = Sender.new(small, session)
   first = near.admit(g729, now)
   near.send(first, "adios", now)
   near.release(first)
@@ -90,7 +91,7 @@ test "a channel's new call doesn't hear the old one's queued frames, even at the
   end = MonotonicTime.distant_future()
   (spoken_at, max_wait) =
     each((end, 30ms), (end - 1ms, 30ms), (Clock.monotonic(), Duration.from_ms(Int.max_value())))
-  var near = Sender.new(Settings { ..small, max_wait }), far = Receiver.new(32)
+  var near = Sender.new(Settings { ..small, max_wait }, session), far = Receiver.new(32, session)
   first = near.admit(g729, spoken_at)
   near.send(first, "my card number is", spoken_at)
   far.close(first)
@@ -104,7 +105,9 @@ test "a channel's new call doesn't hear the old one's queued frames, even at the
 
 test "a call from the other direction can't speak in one of this direction's, or end it" {
   now = Clock.monotonic()
-  var near = Sender.new(small), back = Sender.new(small), far = Receiver.new(32)
+  var near = Sender.new(small, session)
+  var back = Sender.new(small, session)
+  var far = Receiver.new(32, session)
   ana = near.admit(g729, now)
   near.send(ana, "hola", now)
   _ = drain(edit near)
@@ -128,9 +131,13 @@ test "a call from the other direction can't speak in one of this direction's, or
 
 test "what can't be carried is refused" {
   now = Clock.monotonic()
-  expect Sender.new(Settings { line_rate: 64_000 }) fails LineTooSlow { packet_time: 32ms, .. }
+  expect Sender.new(Settings { line_rate: 64_000 }, session) fails LineTooSlow {
+    packet_time: 32ms,
+    ..,
+  }
 
-  var near = Sender.new(Settings { ..small, max_wait: 2ms }), far = Receiver.new(32)
+  var near = Sender.new(Settings { ..small, max_wait: 2ms }, session)
+  var far = Receiver.new(32, session)
   expect near.admit(Codec { frame_size: 26, interval: 1s }, now) fails :frames_too_slow
   call = near.admit(Codec { frame_size: 25, interval: 1s }, now)
   expect near.send(call, [u8(1); 256], now) fails :frame_too_large
@@ -141,7 +148,7 @@ test "what can't be carried is refused" {
 
 // Why these settings are refused, or none if they're accepted.
 fn refusal_of(settings: Settings) -> LineTooSlow? {
-  _ = Sender.new(settings) catch too_slow { return too_slow }
+  _ = Sender.new(settings, session) catch too_slow { return too_slow }
   none
 }
 
@@ -174,23 +181,23 @@ test "a slow line's message gives the size, or says that there's none" {
 test "no packet size would do without time to wait, at any rate" {
   line_rate = each(1, Int.max_value())
   max_wait = each(1us, 0s, -1us, Duration.from_ms(Int.min_value()))
-  expect Sender.new(Settings { line_rate, packet_size: 65_535, max_wait }) fails LineTooSlow {
-    largest_packet_size: none,
-    ..,
-  }
+  expect Sender.new(
+    Settings { line_rate, packet_size: 65_535, max_wait },
+    session,
+  ) fails LineTooSlow { largest_packet_size: none, .. }
 }
 
 test "a frame's packets and one more may take all of the waiting limit" {
   (max_wait, largest) = each((3ms, 52), (2ms, 25))
   now = Clock.monotonic()
-  var near = Sender.new(Settings { ..small, max_wait })
+  var near = Sender.new(Settings { ..small, max_wait }, session)
   expect near.admit(Codec { frame_size: largest + 1, interval: 1s }, now) fails :frames_too_slow
   expect near.admit(Codec { frame_size: largest, interval: 1s }, now) succeeds
 }
 
 test "frames that are too slow add no load, and that refusal comes before busy" {
   now = Clock.monotonic()
-  var near = Sender.new(Settings { line_rate: 64_000, packet_size: 80 })
+  var near = Sender.new(Settings { line_rate: 64_000, packet_size: 80 }, session)
   large = Codec { frame_size: 160, interval: 100ms }
   _ = near.admit(g729, now)
   expect near.admit(large, now) fails :frames_too_slow
@@ -211,7 +218,7 @@ test "a call may reach the threshold, but not pass it" {
   now = Clock.monotonic()
 
   // 27 bytes of each packet are sure to be frames, and 40% of that is nine calls at 9,600 bit/s.
-  var near = Sender.new(Settings { ..small, threshold_percent: 40 })
+  var near = Sender.new(Settings { ..small, threshold_percent: 40 }, session)
   calls = fill(edit near, now)
   expect calls.size == 9 and near.estimated_load(now) == 86_400 and near.load_limit == 86_400
   expect near.admit(Codec { frame_size: 1, interval: 1h }, now) fails :busy
@@ -226,7 +233,7 @@ test "a call may reach the threshold, but not pass it" {
 test "the less that calls talk, the more are admitted" {
   (talk, extra) = each((1s, 0), (600ms, 6), (400ms, 9), (0s, 11))
   start = Clock.monotonic()
-  var near = Sender.new(small)
+  var near = Sender.new(small, session)
   calls = fill(edit near, start)
   expect calls.size == 15
 
@@ -241,7 +248,7 @@ test "the less that calls talk, the more are admitted" {
 
 test "calls on hold don't make the line look empty" {
   start = Clock.monotonic()
-  var near = Sender.new(small), count = 0
+  var near = Sender.new(small, session), count = 0
   for minute in 0..60 { count += fill(edit near, start + minute * 1m).size }
 
   // At 30% of 9,600 bit/s each, 50 calls leave no room under 151,200 for a new one.
@@ -250,14 +257,14 @@ test "calls on hold don't make the line look empty" {
 
 test "a call is refused when the channels run out" {
   now = Clock.monotonic()
-  var near = Sender.new(Settings { line_rate: 10_000_000 })
+  var near = Sender.new(Settings { line_rate: 10_000_000 }, session)
   for _ in 0..256 { _ = near.admit(g729, now) }
   expect near.admit(g729, now) fails :no_channel
   expect near.estimated_load(now) == 256 * 9600
 }
 
 test "a call with the largest packet number doesn't crash the receiver" {
-  var far = Receiver.new(8)
-  far.open(Call { id: 1, channel: 0, first_packet: 1 << 56 })
+  var far = Receiver.new(8, session)
+  far.open(Call { session, id: 1, channel: 0, first_packet: 1 << 56 })
   expect heard(edit far, [[0, 0, 0, 0, 2, 0, 's', 'i']]) == ["1: si"]
 }

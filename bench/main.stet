@@ -2,12 +2,13 @@
 
 import trunk { Codec, FrameSize, PacketSize, Receiver, Sender, Settings }
 
+const session = 0
 const calls = 256
 const rounds = 20_000
 
 fn time(frame_size: FrameSize, packet_size: PacketSize) {
-  var near = Sender.new(Settings { line_rate: 100_000_000, packet_size, max_wait: 100ms })
-  var far = Receiver.new(packet_size), packet = List.filled(packet_size, u8(0)), heard = 0
+  var near = Sender.new(Settings { line_rate: 100_000_000, packet_size, max_wait: 100ms }, session)
+  var far = Receiver.new(packet_size, session), packet = List.filled(packet_size, u8(0)), heard = 0
   start = Clock.monotonic()
   open = List.filled_by(calls, _ => near.admit(Codec { frame_size, interval: 100ms }, start))
   for call in open { far.open(call) }

@@ -14,7 +14,7 @@ import ./round_trip {
 }
 import ./sender { Outcome, Sender, Settings }
 import ./unpacker { Arrival }
-import ./wire { number_cycle }
+import ./wire { Session, number_cycle }
 
 pub type BothEnds {
   near: Sender,
@@ -36,7 +36,7 @@ pub type BothEnds {
   claim every i in 1..@heard.size { @heard[i - 1] < @heard[i] }
   // The rest say how the two ends stand to each other.
   claim is_in_step(@far.reader(), @near.ledger(), @arrived)
-  claim @far.packet_size == @near.packet_size()
+  claim @far.packet_size == @near.packet_size() and @far.session == @near.session()
   claim every packet in @near.ledger().packets { packet.bytes.size == @far.packet_size }
   claim every call in @opened { @near.has_admitted(call) }
   claim every call in @closed { @near.has_admitted(call) }
@@ -68,7 +68,7 @@ spec fn BothEnds.expected(self) -> Int { @far.reader().next_number }
 
 // A frame of the ledger, with the call that sent it.
 spec fn as_sent(frame: Int, ledger: Ledger, calls: [Call]) -> Played {
-  nobody = Played { call: Call { id: 0, channel: 0, first_packet: 0 }, voice: [] }
+  nobody = Played { call: Call { session: 0, id: 0, channel: 0, first_packet: 0 }, voice: [] }
   sent = ledger.frames.get(frame) else return nobody
   call = calls.get(sent.call - 1) else return nobody
   Played { call, voice: sent.voice }
@@ -79,10 +79,10 @@ spec fn frames_passed(number: Int, ledger: Ledger) -> Int {
   ledger.packets.get(number - 1)?.to.frame else 0
 }
 
-pub fn BothEnds.new(settings: Settings) -> BothEnds {
+pub fn BothEnds.new(settings: Settings, session: Session) -> BothEnds {
   BothEnds {
-    near: Sender.new(settings),
-    far: Receiver.new(settings.packet_size),
+    near: Sender.new(settings, session),
+    far: Receiver.new(settings.packet_size, session),
     opened: proof_only([]),
     closed: proof_only([]),
     arrived: proof_only([]),

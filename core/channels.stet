@@ -9,11 +9,11 @@
 must only panic explicitly
 
 import ./unpacker { Source }
-import ./wire { channel_count }
+import ./wire { Session, channel_count }
 
 // An admitted call. It's plain data, so that your signaling can carry it to the far end. A sender's
 // ids count up from 1.
-pub data Call { id: Size, channel: u8, first_packet: Size }
+pub data Call { session: Session, id: Size, channel: u8, first_packet: Size }
 
 type Use =
   | talking
@@ -27,6 +27,7 @@ type Lease { call: Call, use: Use, drained_at: MonotonicTime }
 
 // The sender's side.
 pub type Pool {
+  pub readonly session: Session,
   leases: [Lease; channel_count],
   last_id: Size,
   // Every call that has been started.
@@ -35,15 +36,16 @@ pub type Pool {
   claim every lease in @leases { lease.call.id <= @last_id }
   claim @calls.size == @last_id
   claim every i, call in @calls { call.id == i + 1 and call.id <= @latest_id(call.channel) }
+  claim every call in @calls { call.session == @session }
   claim every channel: u8 {
     Lease { call, use, .. } = @leases[channel]
     use == :released or @has_given(channel, call.id) and @calls[call.id - 1] == call
   }
 
-pub fn Pool.new() -> Pool {
-  nobody = Call { id: 0, channel: 0, first_packet: 0 }
+pub fn Pool.new(session: Session) -> Pool {
+  nobody = Call { session, id: 0, channel: 0, first_packet: 0 }
   unused = Lease { call: nobody, use: :released, drained_at: MonotonicTime.distant_past() }
-  Pool { leases: [unused; channel_count], last_id: 0, calls: proof_only([]) }
+  Pool { session, leases: [unused; channel_count], last_id: 0, calls: proof_only([]) }
 }
 
 // Whether the call with this id was started on this channel.
@@ -99,7 +101,7 @@ pub fn Pool.start(edit self, first_packet: Size, now: MonotonicTime) -> Call? {
 
   channel = try @leases.find_where(lease => lease.is_free(now))
   @last_id += 1
-  call = Call { id: @last_id, channel: u8(channel), first_packet }
+  call = Call { session: @session, id: @last_id, channel: u8(channel), first_packet }
   @leases[channel].call = call
   @leases[channel].use = :talking
   @calls = proof_only(@calls + [call])
@@ -127,13 +129,18 @@ pub fn Pool.release(edit self, call: Call) {
 
 // The newest call that the receiver has heard of on a channel. Remembering a closed one keeps a
 // late or repeated message from bringing it back.
-type Listing { id: Size, first_packet: Size, is_open: Bool }
+type Listing { session: Session, id: Size, first_packet: Size, is_open: Bool }
 
 // The receiver's side.
 pub type Directory { listings: [Listing; channel_count] }
 
 pub fn Directory.new() -> Directory {
-  Directory { listings: [Listing { id: 0, first_packet: 0, is_open: false }; channel_count] }
+  unused = Listing { session: 0, id: 0, first_packet: 0, is_open: false }
+  Directory { listings: [unused; channel_count] }
+}
+
+fn Listing.of(call: Call, is_open: Bool) -> Listing {
+  Listing { session: call.session, id: call.id, first_packet: call.first_packet, is_open }
 }
 
 // Returns whether the call is now open. It isn't if it's known to have ended.
@@ -146,9 +153,7 @@ pub fn Directory.open(edit self, call: Call) -> Bool {
   claim @keeps_ended_calls_of(old self)
 
   edit listing = @listings[call.channel]
-  if call.id > listing.id {
-    listing = Listing { id: call.id, first_packet: call.first_packet, is_open: true }
-  }
+  if call.id > listing.id { listing = Listing.of(call, is_open: true) }
 
   listing.id == call.id and listing.is_open
 }
@@ -161,9 +166,7 @@ pub fn Directory.close(edit self, call: Call) {
   claim if call.id < old @listings[call.channel].id { identical(self, old self) }
 
   edit listing = @listings[call.channel]
-  if call.id >= listing.id {
-    listing = Listing { id: call.id, first_packet: call.first_packet, is_open: false }
-  }
+  if call.id >= listing.id { listing = Listing.of(call, is_open: false) }
 }
 
 // The open call that a frame belongs to, if there is one.
@@ -176,17 +179,17 @@ pub fn Directory.owner(self, source: Source) -> Call? {
 
   claim result == @listener(source.channel, source.began_in)
 
-  listing = @listings[source.channel]
-  if not listing.is_open or source.began_in < listing.first_packet { return none }
-  Call { id: listing.id, channel: source.channel, first_packet: listing.first_packet }
+  Listing { session, id, first_packet, is_open } = @listings[source.channel]
+  if not is_open or source.began_in < first_packet { return none }
+  Call { session, id, channel: source.channel, first_packet }
 }
 
 pub spec fn Directory.latest_id(self, channel: u8) -> Int { @listings[channel].id }
 
 // The call that's open on a channel, if there is one.
 pub spec fn Directory.open_call(self, channel: u8) -> Call? {
-  Listing { id, first_packet, is_open } = @listings[channel]
-  if is_open { some(Call { id, channel, first_packet }) } else { none }
+  Listing { session, id, first_packet, is_open } = @listings[channel]
+  if is_open { some(Call { session, id, channel, first_packet }) } else { none }
 }
 
 pub spec fn Directory.listener(self, channel: u8, began_in: Int) -> Call? {

@@ -1,6 +1,6 @@
 test "a channel is reused only once it's both released and drained" {
   now = Clock.monotonic()
-  var pool = Pool.new()
+  var pool = Pool.new(3)
   first = pool.start(0, now) else panic("there's a channel")
   pool.release(first)
   expect pool.is_talking(first)
@@ -9,7 +9,7 @@ test "a channel is reused only once it's both released and drained" {
   expect pool.channel_at(now + 1h) == 1
   pool.release(first)
   expect pool.channel_at(now + 4999us) == 1
-  expect pool.start(7, now + 5ms) == Call { id: 2, channel: 0, first_packet: 7 }
+  expect pool.start(7, now + 5ms) == Call { session: 3, id: 2, channel: 0, first_packet: 7 }
 }
 
 fn Pool.channel_at(self, now: MonotonicTime) -> u8? {
@@ -19,7 +19,7 @@ fn Pool.channel_at(self, now: MonotonicTime) -> u8? {
 
 test "an old call can't end the one that has its channel now" {
   now = Clock.monotonic()
-  var pool = Pool.new()
+  var pool = Pool.new(3)
   first = pool.start(0, now) else panic("there's a channel")
   pool.hang_up(first, now)
   pool.release(first)
@@ -33,13 +33,13 @@ test "an old call can't end the one that has its channel now" {
 
 test "there are 256 channels" {
   now = Clock.monotonic()
-  var pool = Pool.new()
+  var pool = Pool.new(3)
   for channel in 0..256 { expect pool.start(0, now)?.channel == u8(channel) }
   expect pool.start(0, now) is none
 }
 
 test "a call owns only the frames from its first packet on" {
-  call = Call { id: 4, channel: 9, first_packet: 100 }
+  call = Call { session: 3, id: 4, channel: 9, first_packet: 100 }
   var directory = Directory.new()
   expect directory.open(call) and directory.open(call)
   expect directory.owner(Source { channel: 9, began_in: 100 }) == call
@@ -48,8 +48,8 @@ test "a call owns only the frames from its first packet on" {
 }
 
 test "messages that come late or twice don't bring a call back" {
-  first = Call { id: 1, channel: 0, first_packet: 0 }
-  second = Call { id: 2, channel: 0, first_packet: 5 }
+  first = Call { session: 3, id: 1, channel: 0, first_packet: 0 }
+  second = Call { session: 3, id: 2, channel: 0, first_packet: 5 }
   source = Source { channel: 0, began_in: 5 }
   var directory = Directory.new()
   directory.close(first)

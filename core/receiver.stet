@@ -6,7 +6,7 @@ must only panic explicitly
 import ./channels { Call, Directory }
 import ./reading { Found, Reader }
 import ./unpacker { Arrival, Unpacker, found_at }
-import ./wire { PacketSize }
+import ./wire { PacketSize, Session }
 
 pub data WrongSize { size: Size, expected: Size }
 
@@ -18,12 +18,14 @@ WrongSize is Shown {
 
 pub type Receiver {
   pub readonly packet_size: PacketSize,
+  pub readonly session: Session,
   unpacker: Unpacker,
   directory: Directory,
   // How many frames were dropped because their call wasn't open.
   pub readonly stray_frames: Size,
   played: ProofOnly<[Played]>,
 }
+  claim every pub method { @session == old @session }
 
 // One call of `deliver`.
 internal spec data Played { call: Call, voice: [u8] }
@@ -49,9 +51,13 @@ internal spec fn playable(frames: [Found], directory: Directory) -> [Played] {
   }
 }
 
-pub fn Receiver.new(packet_size: PacketSize) -> Receiver {
+// Give it the packet size and the session of the Sender at the other end.
+pub fn Receiver.new(packet_size: PacketSize, session: Session) -> Receiver {
+  claim result.session == session
+
   Receiver {
     packet_size,
+    session,
     unpacker: Unpacker.new(),
     directory: Directory.new(),
     stray_frames: 0,
@@ -59,15 +65,22 @@ pub fn Receiver.new(packet_size: PacketSize) -> Receiver {
   }
 }
 
-// Starts delivering a call's frames, and returns true, unless the call is known to have ended. Your
-// signaling may repeat or reorder `open` and `close`.
+// Starts delivering a call's frames, and returns true, unless the call is known to have ended or is
+// of another session. Your signaling may repeat or reorder `open` and `close`.
 pub fn Receiver.open(edit self, call: Call) -> ignorable Bool {
+  claim if call.session != @session { not result and identical(self, old self) }
+
+  if call.session != @session { return false }
   @unpacker.catch_up(call.first_packet)
   @directory.open(call)
 }
 
 // Stops delivering a call's frames. After this, the sender may `release` it.
-pub fn Receiver.close(edit self, call: Call) { @directory.close(call) }
+pub fn Receiver.close(edit self, call: Call) {
+  claim if call.session != @session { identical(self, old self) }
+
+  if call.session == @session { @directory.close(call) }
+}
 
 // Calls `deliver` with each whole frame that ends in this packet, and the open call that it's for.
 pub fn Receiver.receive(edit self, packet: [u8], deliver: fn(Call, [u8])) -> ignorable Arrival

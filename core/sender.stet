@@ -5,7 +5,7 @@ import ./ledger { Frame, Ledger, Packet }
 import ./line { Counts, Line, Timing }
 import ./load { Codec, Meter, Percent, new_talk }
 import ./talk { Offer, Talk, peak }
-import ./wire { PacketSize, channel_count, frame_header_size, max_frame_size }
+import ./wire { PacketSize, Session, channel_count, frame_header_size, max_frame_size }
 
 pub type LineRate = Int where it >= 1
 
@@ -103,7 +103,8 @@ pub type Sender {
     timing.packet_time + timing.time_to_send(@codec_sizes[channel] + 2) <= timing.max_wait
   }
   claim every pub method {
-    @load_limit == old @load_limit
+    @session() == (old self).session()
+      and @load_limit == old @load_limit
       and @min_activity_percent == old @min_activity_percent
       and @line.timing == old @line.timing
   }
@@ -191,8 +192,10 @@ spec fn Settings.allows(self, packet_size: Int) -> Bool {
   2 * (packet_size * 8_000_000).ceil_div(@line_rate) <= @max_wait.micros()
 }
 
-pub fn Sender.new(settings: Settings) -> Sender fails LineTooSlow {
+// Use a different session for each direction, and a new one after each restart.
+pub fn Sender.new(settings: Settings, session: Session) -> Sender fails LineTooSlow {
   claim succeeds == settings.allows(settings.packet_size)
+  claim if succeeds { result.session() == session }
 
   // The refusal's advice is right: the sizes up to the one that it gives are accepted, and no
   // other.
@@ -246,7 +249,7 @@ pub fn Sender.new(settings: Settings) -> Sender fails LineTooSlow {
   timing = Timing { packet_size, packet_time, max_wait }
   Sender {
     line: Line.new(timing),
-    pool: Pool.new(),
+    pool: Pool.new(session),
     meters: [none; channel_count],
     codec_sizes: [proof_only(0); channel_count],
     min_activity_percent,
@@ -301,7 +304,9 @@ pub fn Sender.admit(edit self, codec: Codec, now: MonotonicTime) -> Call fails R
 
   claim @calls() == if succeeds { (old self).calls() + [result] } else { (old self).calls() }
   claim if succeeds {
-    result.first_packet == @line.counts.packets and @pool.is_talking(result)
+    result.session == @session()
+      and result.first_packet == @line.counts.packets
+      and @pool.is_talking(result)
   }
 
   // The call's frames are judged by its own codec, and other calls' by theirs.
@@ -456,5 +461,7 @@ pub fn Sender.release(edit self, call: Call) {
 }
 
 pub fn Sender.packet_size(self) -> Size { @line.timing.packet_size }
+
+pub fn Sender.session(self) -> Session { @pool.session }
 
 pub fn Sender.counts(self) -> Counts { @line.counts }

@@ -30,6 +30,9 @@ pub const min_packet_size = packet_header_size + frame_header_size + 1
 // The upper limit is the most that an IP datagram or most link layers could carry.
 pub type PacketSize = Int where min_packet_size <= it <= 65_535
 
+// Tells one pair of a Sender and a Receiver from the others, such as the one before a restart.
+pub type Session = u8
+
 pub data Header { low_number: Int, offset: u8 } where 0 <= low_number < number_cycle
 
 pub fn write_header(edit packet: [u8], number: Size, offset: u8) {

@@ -5,6 +5,7 @@ import random
 import trunk { Call, Codec, Receiver, Sender, Settings }
 
 const settings = Settings { line_rate: 384_000, packet_size: 192 }
+const session = 0
 const g729 = Codec { frame_size: 10, interval: 10ms }
 
 type Guest { call: Call, is_talking: Bool }
@@ -83,8 +84,8 @@ fn Office.print_totals(self) {
 }
 
 fn main() {
-  near = Sender.new(settings)
-  var office = Office { near, far: Receiver.new(settings.packet_size), rng: random.new(1) }
+  near = Sender.new(settings, session)
+  var office = Office { near, far: Receiver.new(settings.packet_size, session), rng: random.new(1) }
   start = Clock.monotonic()
   for tick in 1..=1h / g729.interval {
     now = start + g729.interval * tick

@@ -27,7 +27,7 @@ fn hear(edit far: Receiver, packet: [u8]) -> (Arrival, List<Text>) {
 test "the old Sender's packet isn't played to a new call, and doesn't silence it" {
   settings = Settings { line_rate: 384_000, packet_size: 192 }
   start = Clock.monotonic()
-  var former = Sender.new(settings), last_packet = List<u8>()
+  var former = Sender.new(settings, 1), last_packet = List<u8>()
   guest = former.admit(g729, start)
   for i in 0..5001 {
     last_packet = say(edit former, guest, "my card is", start + i * 20ms)[0]
@@ -36,7 +36,7 @@ test "the old Sender's packet isn't played to a new call, and doesn't silence it
   expect former.counts().packets == 5001
 
   now = start + 2m
-  var near = Sender.new(settings), far = Receiver.new(192)
+  var near = Sender.new(settings, 2), far = Receiver.new(192, 2)
   call = near.admit(g729, now)
   expect far.open(call)
   expect hear(edit far, last_packet).1 == []
@@ -51,7 +51,7 @@ test "the old Sender's packet isn't played to a new call, and doesn't silence it
 test "the old Sender's packet doesn't damage a frame that's half received" {
   now = Clock.monotonic()
   codec = Codec { frame_size: 40, interval: 40ms }
-  var former = Sender.new(small), near = Sender.new(small), far = Receiver.new(32)
+  var former = Sender.new(small, 1), near = Sender.new(small, 2), far = Receiver.new(32, 2)
   guest = former.admit(codec, now)
   call = near.admit(codec, now)
   expect far.open(call)
@@ -66,7 +66,7 @@ test "the old Sender's packet doesn't damage a frame that's half received" {
 
 test "another Sender's Call can't be opened, and closing it closes nothing" {
   now = Clock.monotonic()
-  var former = Sender.new(small), near = Sender.new(small), far = Receiver.new(32)
+  var former = Sender.new(small, 1), near = Sender.new(small, 2), far = Receiver.new(32, 2)
   guest = former.admit(g729, now)
   call = near.admit(g729, now)
 
@@ -77,9 +77,18 @@ test "another Sender's Call can't be opened, and closing it closes nothing" {
   expect hear(edit far, say(edit near, call, "hola", now)[0]) == (:in_order, ["hola"])
 }
 
+test "opening another Sender's Call doesn't make this one's packets late" {
+  now = Clock.monotonic()
+  var near = Sender.new(small, 2), far = Receiver.new(32, 2)
+  call = near.admit(g729, now)
+  expect far.open(call)
+  expect not far.open(Call { session: 1, id: 9, channel: 0, first_packet: 5_000_000 })
+  expect hear(edit far, say(edit near, call, "hola", now)[0]) == (:in_order, ["hola"])
+}
+
 test "another Sender's first Call can't speak in this one's first, or end it" {
   now = Clock.monotonic()
-  var back = Sender.new(small), near = Sender.new(small), far = Receiver.new(32)
+  var back = Sender.new(small, 1), near = Sender.new(small, 2), far = Receiver.new(32, 2)
   guest = back.admit(g729, now)
   call = near.admit(g729, now)
   expect far.open(call)

@@ -2,6 +2,7 @@
 
 import trunk { Call, Codec, FrameSize, LineTooSlow, Outcome, Receiver, Sender, Settings }
 
+const session = 7
 const ordinary = Codec { frame_size: 10, interval: 10ms }
 
 // Both ends, with its own account of the wire's time. It expects every frame that's queued to be
@@ -19,8 +20,8 @@ type Trunk {
 
 fn Trunk.new(settings: Settings) -> Trunk {
   now = Clock.monotonic()
-  far = Receiver.new(settings.packet_size)
-  Trunk { settings, near: Sender.new(settings), far, now, wire_free_at: now }
+  far = Receiver.new(settings.packet_size, session)
+  Trunk { settings, near: Sender.new(settings, session), far, now, wire_free_at: now }
 }
 
 // A wire's time for a packet, to the next whole microsecond.
@@ -198,7 +199,7 @@ test "the overheads in README.md's table" {
   )
 
   settings = Settings { line_rate, packet_size, max_wait }
-  expect Sender.new(settings).load_limit / 9600 == calls
+  expect Sender.new(settings, session).load_limit / 9600 == calls
   for (talkers, expected) in [(calls, all), (calls - 1, one_fewer), (calls / 2, half)] {
     expect overhead(settings, talkers, ordinary.interval / talkers) == expected
   }

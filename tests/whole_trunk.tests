@@ -2,7 +2,9 @@
 // with signaling that's late, repeated and out of order.
 
 import random
-import trunk { Call, Codec, Receiver, Sender, Settings }
+import trunk { Call, Codec, Receiver, Sender, Session, Settings }
+
+const session = 7
 
 type Message = open(Call) | close(Call) | closed(Call)
 
@@ -22,9 +24,9 @@ type World {
   heard_on_reused_channel: Int = 0,
 }
 
-fn World.new(seed: u32) -> World {
-  near = Sender.new(Settings { line_rate: 224_000, packet_size: 28, max_wait: 5ms })
-  World { rng: random.new(seed), now: Clock.monotonic(), near, far: Receiver.new(28) }
+fn World.new(seed: u32, number: Session = session) -> World {
+  near = Sender.new(Settings { line_rate: 224_000, packet_size: 28, max_wait: 5ms }, number)
+  World { rng: random.new(seed), now: Clock.monotonic(), near, far: Receiver.new(28, number) }
 }
 
 fn World.step(edit self) {
@@ -122,9 +124,12 @@ test "another pair's traffic changes nothing that the calls hear" (
   seed: u32,
   is_twin: Bool,
   head_start: u8,
+  ours: Session,
+  theirs: Session,
 ) {
-  var alone = World.new(seed), disturbed = World.new(seed), rng = random.new(seed +% 1)
-  var other = World.new(if is_twin { seed } else { seed +% 2 })
+  if ours == theirs { return }
+  var alone = World.new(seed, ours), disturbed = World.new(seed, ours), rng = random.new(seed +% 1)
+  var other = World.new(if is_twin { seed } else { seed +% 2 }, theirs)
   for _ in 0..head_start { other.step() }
   for _ in 0..1000 {
     alone.step()
@@ -141,7 +146,7 @@ test "another pair's traffic changes nothing that the calls hear" (
 // The bytes on the line that weren't voice, for each frame, when 40 calls talk for two seconds.
 fn overhead(frame_size: Size, interval: Duration) -> F64 {
   start = Clock.monotonic()
-  var near = Sender.new(Settings { line_rate: 640_000 })
+  var near = Sender.new(Settings { line_rate: 640_000 }, session)
   calls = List.filled_by(40, _ => near.admit(Codec { frame_size, interval }, start))
   frame = List.filled(frame_size, u8(1))
   var packet = [u8(0); 256], line_bytes = 0
@@ -170,8 +175,8 @@ test "every channel at once, at the extremes of the frame and packet sizes" {
   frame_size = each(1, 255)
   packet_size = each(7, 65_535)
   now = Clock.monotonic()
-  var near = Sender.new(Settings { line_rate: 100_000_000, packet_size, max_wait: 100ms })
-  var far = Receiver.new(packet_size), spoken = List<(Call, List<u8>)>()
+  var near = Sender.new(Settings { line_rate: 100_000_000, packet_size, max_wait: 100ms }, session)
+  var far = Receiver.new(packet_size, session), spoken = List<(Call, List<u8>)>()
   for i in 0..256 {
     call = near.admit(Codec { frame_size, interval: 100ms }, now)
     frame = List.filled_by(frame_size, at => u8.wrap(i + at))
