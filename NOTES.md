@@ -1,12 +1,6 @@
 # Notes
 
 ## Open questions
-- **Should packets and Calls say which Sender they're from?** They don't, so README.md has the user
-  keep each pair's traffic apart, and rules 1 and 3 depend on that. After a restart, one packet of
-  the old Sender's was played to a new call, and the next 5,001 were ignored as stale. An old `open`
-  got a new call's frames, and an old `close` kept a new call from opening. A session number would
-  stop that, but changes the format and adds to the overhead. It could also tell apart two
-  directions' Calls that happen to be equal.
 - **Should the calls share the frames that are dropped?** The newest is dropped, which can be the
   same call's every time, even under the load limit. At 192,000 bit/s with the defaults, 15 calls of
   40 bytes every 40 ms are admitted, and if they send at the same moments, 4 are never heard.
@@ -26,17 +20,18 @@
 4. A call is refused if it would push the estimated load past the threshold, and a call that there
    is room for is admitted, unless its frames are too slow for rule 7.
 5. Silence takes no room on the line.
-6. Overhead is two bytes for each frame, plus its share of the packets' four-byte headers and their
+6. Overhead is two bytes for each frame, plus its share of the packets' five-byte headers and their
    padding. So it's near two (2.5 or less) exactly when packets carry at least two frames for each
-   byte of header and padding, as with eight frames and no padding. A packet has more than a byte
-   of padding exactly when fewer than `packet_size - 5` bytes are queued by the time that the line
+   byte of header and padding, as with ten frames and no padding. A packet has more than a byte
+   of padding exactly when fewer than `packet_size - 6` bytes are queued by the time that the line
    is free and its oldest frame has waited half of what `max_wait` leaves after the packet's own
    time. That can happen on a busy line too.
 7. If packets are asked for on time, a frame no larger than its call's codec said is never dropped
    when all that's ahead of it is one packet already leaving.
+8. Nothing from another session is delivered, or changes what this session's calls hear.
 
 ## Other rules
-- Settings can be accepted and yet admit no call: with 7-byte packets and time for just two, even a
+- Settings can be accepted and yet admit no call: with 8-byte packets and time for just two, even a
   one-byte frame is too slow.
 - An idle trunk sends nothing.
 - A full packet may be handed out while the one before is still leaving, so the link has to buffer

@@ -12,7 +12,8 @@ import tasks
 
 fn main() {
   settings = Settings { line_rate: 384_000, packet_size: 192 }
-  var office = Sender.new(settings), resort = Receiver.new(settings.packet_size)
+  session: u8 = 0  // This has to change with each restart. See "Choosing a session number".
+  var office = Sender.new(settings, session), resort = Receiver.new(settings.packet_size, session)
   var packet = List.filled(settings.packet_size, u8(0))
 
   // This fails with :busy if there's no room. Your signaling takes the Call to the far end.
@@ -36,14 +37,14 @@ fn main() {
 ```
 
 demo/main.stet simulates a busy hour. Build it with `stet build demo/main.stet -o tmp/demo`, and run
-`tmp/demo`. Its line would carry 39 calls if silence were sent. It carries about 55, at 2.31 bytes
+`tmp/demo`. Its line would carry 38 calls if silence were sent. It carries about 55, at 2.38 bytes
 of overhead a frame, and under 0.01% of the frames are too late to send.
 
 ## Using it
 | Setting | Default | What it is |
 |-|-|-|
 | `line_rate` | | Bits a second, after the link's own framing |
-| `packet_size` | 256 | From 7 to 65,535 bytes, the same at both ends |
+| `packet_size` | 256 | From 8 to 65,535 bytes, the same at both ends |
 | `max_wait` | 30ms | The longest from `send` until a frame's last byte has left, for every call |
 | `threshold_percent` | 70 | How much of the line's capacity the estimated load may take |
 | `min_activity_percent` | 30 | However quiet a call has been, it counts as talking this much |
@@ -51,7 +52,7 @@ of overhead a frame, and under 0.01% of the frames are too late to send.
 - **Two packets have to fit in `max_wait`,** since a frame may come just as one begins to leave. If
   they'd take longer, `Sender.new` fails with `LineTooSlow`. Its message and its
   `largest_packet_size` give the largest size that would be accepted, or none.
-- **A call's frames have to fit too.** A frame of `n` bytes counts as `(n + 2) / (packet_size - 5)`
+- **A call's frames have to fit too.** A frame of `n` bytes counts as `(n + 2) / (packet_size - 6)`
   packets, rounded up. If those and one more would take longer than `max_wait`, `admit` fails with
   `:frames_too_slow`. It checks that first, then `:busy`, and then `:no_channel`.
 - **A frame that finds others queued ahead of it may still be dropped,** even on a line that's under
@@ -67,14 +68,11 @@ of overhead a frame, and under 0.01% of the frames are too late to send.
   expire. With packets near the largest that's accepted, even a slight delay costs some.
 - **A Sender and a Receiver carry one direction,** with up to 256 calls and frames of 1 to 255 bytes.
   For a conversation, make a pair for each direction, and admit the call to both. That gives two
-  Calls. Use each only with its own pair, since it may be equal to another guest's in the other.
+  Calls, and each works only with its own pair.
 - **The link has to drop damaged packets,** as HDLC, Ethernet and UDP do. There's no checksum.
-- **Your signaling carries `open`, `close` and the answer to `close`.** It may delay, repeat or
-  reorder them.
-- **If either end restarts,** end the calls and make both ends anew. **Nothing from the old pair may
-  reach the new one,** not even a packet that the old Sender makes before it hears of the restart.
-  One such packet or message can be played to the wrong call, or silence the trunk for hours. So
-  give each new pair its own connection or port, for its packets and its signaling.
+- **Your signaling carries `open`, `close` and the answer to `close`,** each with all four
+  fields of the Call. It may delay, repeat or reorder them.
+- **If either end restarts,** end the calls and make both ends anew, with a new session number.
 - **Your codec decides what is silence,** since frames are opaque.
 - **Losses are reported.** `send` returns `:dropped` for a frame that couldn't go in time,
   `counts()` has those that expired because `poll` was late, and `receive` returns `:after_loss(n)`.
@@ -82,18 +80,33 @@ of overhead a frame, and under 0.01% of the frames are too late to send.
 
 Sending and receiving a 10-byte frame took about 20 ns in all, as timed by bench/main.stet.
 
+### Choosing a session number
+Both ends of a pair are made with the same number, from 0 to 255, and the Sender puts it in every
+packet and Call. Anything that has another number changes nothing: `receive` returns
+`:other_session`, `open` returns false, `send` fails with `:call_ended`, and `close`, `hang_up` and
+`release` do nothing. So an old pair and a new one can share a line.
+
+- **Give each direction its own numbers,** such as even ones from the office and odd ones back.
+- **After a restart of either end, move on to the next,** by adding 2 and wrapping round after 255.
+  Have one end choose, save the number where it will outlast a restart before using it, and tell
+  the other end by your signaling. A number that's random, or from the clock, will sometimes repeat.
+- **Two pairs with the same number still can't be told apart.** One packet or message of the other's
+  can then be played to the wrong call, or silence the trunk for hours. So don't come back to a
+  number while its Sender may still be running, or its packets or messages may still arrive.
+- If every packet is `:other_session`, the two ends disagree about the number.
+
 ## Overhead
-A frame costs two bytes, and its share of each packet's four-byte header and padding (core/wire.stet
+A frame costs two bytes, and its share of each packet's five-byte header and padding (core/wire.stet
 has the format):
 
-    overhead = 2 + (4 + padding in a packet) / frames in a packet, on average
+    overhead = 2 + (5 + padding in a packet) / frames in a packet, on average
 
 So it's near two bytes, meaning 2.5 or less, exactly when packets carry at least two frames for each
-byte of their header and padding. That's eight frames in a packet with no padding. Full 256-byte
+byte of their header and padding. That's ten frames in a packet with no padding. Full 256-byte
 packets give about 2.2 bytes for a 10-byte frame, and 2.4 for a 20-byte one.
 
 **A busy line isn't enough: the packets have to fill in time.** A packet is full, with at most a
-byte of padding, when `packet_size - 5` bytes are queued, counting two for each frame's header. If
+byte of padding, when `packet_size - 6` bytes are queued, counting two for each frame's header. If
 it isn't, it goes padded once the line is free and its oldest frame has waited
 `(max_wait - packet time) / 2`. A packet's time is `packet_size * 8 / line_rate` seconds, rounded
 up to a whole microsecond.
@@ -103,7 +116,7 @@ The default is too large for a thin line, and so is the size that `LineTooSlow` 
 the largest that's accepted. For calls that send 10 bytes every 10 ms:
 
 1. Count the calls that will be talking at once. A full line has about `load_limit / 9600`.
-2. Make room for one frame from each: `packet_size = 4 + 12 * calls`.
+2. Make room for one frame from each: `packet_size = 5 + 12 * calls`.
 3. Check that `(max_wait - packet time) / 2` is more than the 10 ms between frames. With the default
    `max_wait`, that means a packet's time is under 10 ms.
 
@@ -115,16 +128,17 @@ These overheads, in bytes a frame, were measured with the calls evenly out of st
 
 | `line_rate` | `packet_size` | `max_wait` | Calls | All talking | All but one | Half, rounded down |
 |-|-|-|-|-|-|-|
-| 64,000 | **52** | 30ms | 4 | 3.00 | 3.00 | 7.34 |
-| 64,000 | 64 | 30ms | 4 | 2.80 | 6.00 | 11.34 |
+| 64,000 | **53** | 30ms | 4 | 3.25 | 3.25 | 7.68 |
+| 64,000 | 65 | 30ms | 4 | 3.00 | 6.25 | 11.68 |
 | 64,000 | 120, the largest | 30ms | 4 | 10.01 | 16.68 | 30.02 |
-| 64,000 | 100 | 60ms | 4 | 2.50 | 2.50 | 10.00 |
-| 128,000 | **100** | 30ms | 8 | 2.50 | 2.50 | 10.00 |
+| 64,000 | 101 | 60ms | 4 | 2.63 | 2.63 | 10.20 |
+| 64,000 | 125 | 80ms | 4 | 2.50 | 2.50 | 7.88 |
+| 128,000 | **101** | 30ms | 8 | 2.63 | 2.63 | 10.20 |
 | 128,000 | 240, the largest | 30ms | 9 | 7.79 | 10.01 | 30.02 |
-| 192,000 | **160** | 30ms | 13 | 2.31 | 2.31 | 12.87 |
+| 192,000 | **161** | 30ms | 13 | 2.38 | 2.39 | 13.01 |
 | 192,000 | 256, the default | 30ms | 13 | 8.46 | 10.00 | 29.40 |
 
-At 64,000 bit/s, four calls can't put eight frames in a packet unless `max_wait` is longer. Smaller
+At 64,000 bit/s, four calls can't put ten frames in a packet unless `max_wait` is longer. Smaller
 packets also lower `load_limit`, which at 128,000 bit/s costs the ninth call.
 
 ## What's proved
@@ -156,7 +170,7 @@ That proof takes four things for granted, which are up to your line and your sig
   time later than `next_due`. If you're later, it expires only when even the next packet would leave
   too late for it. A packet goes when it's due, unless frames have just expired.
 - An empty frame changes nothing, and an empty queue makes no packet.
-- A packet has more than a byte of padding exactly when fewer than `packet_size - 5` bytes were
+- A packet has more than a byte of padding exactly when fewer than `packet_size - 6` bytes were
   queued, and then it has waited for the line and for more frames, as "Overhead" says.
 
 **Admission:**

@@ -24,6 +24,15 @@ fn heard(edit far: Receiver, packets: [List<u8>]) -> List<Text> {
   lines
 }
 
+test "a packet's header ends with its session" {
+  now = Clock.monotonic()
+  var near = Sender.new(Settings { line_rate: 64_000, packet_size: 16 }, 7)
+  call = near.admit(g729, now)
+  expect call.session == 7
+  near.send(call, "Hola", now)
+  expect drain(edit near) == [[0, 0, 0, 0, 7, 4, 0, 0x48, 0x6f, 0x6c, 0x61, 0, 0, 0, 0, 0]]
+}
+
 test "calls share packets, and a lost one costs only the frames in it" {
   now = Clock.monotonic()
   var near = Sender.new(small, session), far = Receiver.new(32, session)
@@ -138,10 +147,10 @@ test "what can't be carried is refused" {
 
   var near = Sender.new(Settings { ..small, max_wait: 2ms }, session)
   var far = Receiver.new(32, session)
-  expect near.admit(Codec { frame_size: 26, interval: 1s }, now) fails :frames_too_slow
-  call = near.admit(Codec { frame_size: 25, interval: 1s }, now)
+  expect near.admit(Codec { frame_size: 25, interval: 1s }, now) fails :frames_too_slow
+  call = near.admit(Codec { frame_size: 24, interval: 1s }, now)
   expect near.send(call, [u8(1); 256], now) fails :frame_too_large
-  expect near.send(call, [u8(1); 52], now) == :queued
+  expect near.send(call, [u8(1); 50], now) == :queued
   expect near.send(call, [1], now) == :dropped
   expect far.receive([u8(0); 31], (_, _) => {}) fails WrongSize { size: 31, expected: 32 }
 }
@@ -163,8 +172,8 @@ test "a line that's too slow is refused, with the largest packet size that would
 test "two packets may take all of the waiting limit" {
   expect refusal_of(Settings { ..small, max_wait: 2ms }) is none
   expect refusal_of(Settings { ..small, max_wait: 1999us })?.largest_packet_size == 31
-  expect refusal_of(Settings { line_rate: 3734, packet_size: 7 }) is none
-  expect refusal_of(Settings { line_rate: 3734, packet_size: 8 })?.largest_packet_size == 7
+  expect refusal_of(Settings { line_rate: 4267, packet_size: 8 }) is none
+  expect refusal_of(Settings { line_rate: 4267, packet_size: 9 })?.largest_packet_size == 8
 }
 
 test "a slow line's message gives the size, or says that there's none" {
@@ -173,7 +182,7 @@ test "a slow line's message gives the size, or says that there's none" {
     == "a packet takes 16ms on this line, more than half the max_wait of 30ms; "
       + "the largest packet_size that would do is 240"
 
-  hopeless = refusal_of(Settings { line_rate: 3733, packet_size: 7 }) else panic("it was accepted")
+  hopeless = refusal_of(Settings { line_rate: 4266, packet_size: 8 }) else panic("it was accepted")
   expect hopeless.largest_packet_size is none
   expect "{hopeless}".ends_with("; no packet_size would do")
 }
@@ -188,7 +197,7 @@ test "no packet size would do without time to wait, at any rate" {
 }
 
 test "a frame's packets and one more may take all of the waiting limit" {
-  (max_wait, largest) = each((3ms, 52), (2ms, 25))
+  (max_wait, largest) = each((3ms, 50), (2ms, 24))
   now = Clock.monotonic()
   var near = Sender.new(Settings { ..small, max_wait }, session)
   expect near.admit(Codec { frame_size: largest + 1, interval: 1s }, now) fails :frames_too_slow
@@ -206,6 +215,9 @@ test "frames that are too slow add no load, and that refusal comes before busy" 
   expect near.admit(large, now) fails :frames_too_slow
 }
 
+// A packet takes 1 ms, and is sure to carry 27 bytes.
+const roomier = Settings { line_rate: 264_000, packet_size: 33 }
+
 // Admits calls until one is refused for the load.
 fn fill(edit near: Sender, now: MonotonicTime) -> List<Call> {
   var calls = List<Call>()
@@ -218,7 +230,7 @@ test "a call may reach the threshold, but not pass it" {
   now = Clock.monotonic()
 
   // 27 bytes of each packet are sure to be frames, and 40% of that is nine calls at 9,600 bit/s.
-  var near = Sender.new(Settings { ..small, threshold_percent: 40 }, session)
+  var near = Sender.new(Settings { ..roomier, threshold_percent: 40 }, session)
   calls = fill(edit near, now)
   expect calls.size == 9 and near.estimated_load(now) == 86_400 and near.load_limit == 86_400
   expect near.admit(Codec { frame_size: 1, interval: 1h }, now) fails :busy
@@ -233,7 +245,7 @@ test "a call may reach the threshold, but not pass it" {
 test "the less that calls talk, the more are admitted" {
   (talk, extra) = each((1s, 0), (600ms, 6), (400ms, 9), (0s, 11))
   start = Clock.monotonic()
-  var near = Sender.new(small, session)
+  var near = Sender.new(roomier, session)
   calls = fill(edit near, start)
   expect calls.size == 15
 
@@ -248,7 +260,7 @@ test "the less that calls talk, the more are admitted" {
 
 test "calls on hold don't make the line look empty" {
   start = Clock.monotonic()
-  var near = Sender.new(small, session), count = 0
+  var near = Sender.new(roomier, session), count = 0
   for minute in 0..60 { count += fill(edit near, start + minute * 1m).size }
 
   // At 30% of 9,600 bit/s each, 50 calls leave no room under 151,200 for a new one.
@@ -264,7 +276,7 @@ test "a call is refused when the channels run out" {
 }
 
 test "a call with the largest packet number doesn't crash the receiver" {
-  var far = Receiver.new(8, session)
+  var far = Receiver.new(9, session)
   far.open(Call { session, id: 1, channel: 0, first_packet: 1 << 56 })
-  expect heard(edit far, [[0, 0, 0, 0, 2, 0, 's', 'i']]) == ["1: si"]
+  expect heard(edit far, [[0, 0, 0, 0, session, 2, 0, 's', 'i']]) == ["1: si"]
 }

@@ -30,7 +30,7 @@ fn time(frame_size: FrameSize, packet_size: PacketSize) {
 }
 
 fn main() {
-  for (frame_size, packet_size) in [(10, 256), (1, 7), (1, 65_535), (255, 7), (255, 65_535)] {
+  for (frame_size, packet_size) in [(10, 256), (1, 8), (1, 65_535), (255, 8), (255, 65_535)] {
     time(frame_size, packet_size)
   }
 }

@@ -21,6 +21,7 @@ pub spec fn Packet.carries(self, frame: Frame) -> Bool {
 
 // `front` is where the queue begins. What's before it has been sent, or has expired.
 pub spec data Ledger {
+  session: u8,
   frames: [Frame] = [],
   stream: [u8] = [],
   packets: [Packet] = [],
@@ -76,14 +77,15 @@ spec fn Ledger.has_sound_packets(self) -> Bool {
 // Whether a packet has the right header, then its stretch of the stream, and then only padding.
 pub spec fn Ledger.is_packet(self, number: Int, packet: Packet) -> Bool {
   Packet { bytes, from, to } = packet
-  end = 4 + to.at - from.at
+  end = 5 + to.at - from.at
   @has_place(from)
     and @has_place(to)
     and from.frame <= to.frame
-    and 4 < end <= bytes.size
+    and 5 < end <= bytes.size
     and bytes[0] * 65_536 + bytes[1] * 256 + bytes[2] == number % (1 << 24)
     and bytes[3] == if @is_mid_frame(from) { @frames[from.frame].end() - from.at } else { 0 }
-    and bytes[4..end] == @stream[from.at..to.at]
+    and bytes[4] == @session
+    and bytes[5..end] == @stream[from.at..to.at]
     and (end == bytes.size or not @is_mid_frame(to))
     and every at in end..bytes.size { bytes[at] == 0 }
 }
@@ -115,7 +117,7 @@ pub spec fn Ledger.with_frame(
 
 // Whether another ledger has the same frames and packets, though some frames may have expired.
 pub spec fn Ledger.has_same_entries(self, other: Ledger) -> Bool {
-  @frames == other.frames and @packets == other.packets
+  @session == other.session and @frames == other.frames and @packets == other.packets
 }
 
 // Whether this ledger is an earlier one with just this frame more.
@@ -127,13 +129,16 @@ pub spec fn Ledger.adds_frame(
   voice: [u8],
   since: MonotonicTime,
 ) -> Bool {
-  @frames == earlier.frames + [Frame { call, channel, voice, since, start: earlier.stream.size }]
+  @session == earlier.session
+    and @frames
+      == earlier.frames + [Frame { call, channel, voice, since, start: earlier.stream.size }]
     and @packets == earlier.packets
 }
 
 // Whether this ledger is an earlier one with just this packet more.
 pub spec fn Ledger.adds_packet(self, earlier: Ledger, bytes: [u8]) -> Bool {
-  @frames == earlier.frames
+  @session == earlier.session
+    and @frames == earlier.frames
     and @packets.last() is some(packet)
     and @packets == earlier.packets + [packet]
     and packet.bytes == bytes

@@ -5,7 +5,7 @@
 
 import ./ledger { Ledger }
 import ./packer { Packer, no_call }
-import ./wire { frame_header_size, max_frame_size, min_packet_size, packet_header_size }
+import ./wire { Session, frame_header_size, max_frame_size, min_packet_size, packet_header_size }
 
 pub data Timing { packet_size: Size, packet_time: Duration, max_wait: Duration }
   where packet_size >= min_packet_size and 0s < packet_time <= max_wait
@@ -23,7 +23,7 @@ pub data Counts {
 
 pub type Line {
   pub readonly timing: Timing,
-  packer: Packer = Packer.new(),
+  packer: Packer,
   // The latest time that the line has been told.
   pub readonly now: MonotonicTime = MonotonicTime.distant_past(),
   // When the last packet that was handed out will have left.
@@ -87,7 +87,7 @@ spec fn Timing.can_send(self, bytes: Int, from: MonotonicTime, by: MonotonicTime
 
 spec fn Timing.micros_for(self, bytes: Int) -> Int {
   opaque
-  @packet_time.micros() * bytes.ceil_div(@packet_size - 5)
+  @packet_time.micros() * bytes.ceil_div(@packet_size - 6)
 }
 
 // Whether each frame that was on schedule still is, or has just been sent.
@@ -112,7 +112,7 @@ pub spec fn Line.gave_up_only_late_frames_of(self, earlier: Line) -> Bool {
 proof fn one_packet_takes(timing: Timing, bytes: Int) {
   about timing.micros_for(bytes)
   claim if bytes > 0 { timing.micros_for(bytes) >= timing.packet_time.micros() }
-  claim if 0 < bytes <= timing.packet_size - 5 {
+  claim if 0 < bytes <= timing.packet_size - 6 {
     timing.micros_for(bytes) == timing.packet_time.micros()
   }
 }
@@ -120,12 +120,14 @@ proof fn one_packet_takes(timing: Timing, bytes: Int) {
 proof fn fewer_bytes_take_less(timing: Timing, more: Int, fewer: Int) {
   about timing.micros_for(more), timing.micros_for(fewer)
   claim if fewer <= more { timing.micros_for(fewer) <= timing.micros_for(more) }
-  claim if fewer + timing.packet_size - 5 <= more {
+  claim if fewer + timing.packet_size - 6 <= more {
     timing.micros_for(fewer) + timing.packet_time.micros() <= timing.micros_for(more)
   }
 }
 
-pub fn Line.new(timing: Timing) -> Line { Line { timing } }
+pub fn Line.new(timing: Timing, session: Session) -> Line {
+  Line { timing, packer: Packer.new(session) }
+}
 
 // Moves the clock on, and drops the frames that even the next packet would be too late for. Two
 // callers can read a clock in one order and get here in the other, so an earlier time is let pass.
@@ -191,7 +193,7 @@ pub fn Line.next_due(self) -> MonotonicTime? {
   spec ledger = @ledger()
   claim (result is none) == (ledger.front.frame == ledger.frames.size)
   claim if result is some(due) {
-    is_full = ledger.stream.size - ledger.front.at >= @timing.packet_size - 5
+    is_full = ledger.stream.size - ledger.front.at >= @timing.packet_size - 6
     filled_at =
       ledger.frames[ledger.front.frame].since + (@timing.max_wait - @timing.packet_time) / 2
     due

@@ -1,7 +1,7 @@
 import ./unpacker { Unpacker }
 
 // A packet takes 2 ms and has room for 20 bytes, and one that isn't full waits 4 ms.
-const timing = Timing { packet_size: 24, packet_time: 2ms, max_wait: 10ms }
+const timing = Timing { packet_size: 25, packet_time: 2ms, max_wait: 10ms }
 
 fn voice(size: Size) -> List<u8> { List.filled(size, u8(1)) }
 
@@ -12,7 +12,7 @@ fn Line.gives_packet(edit self, now: MonotonicTime) -> Bool {
 
 test "a packet waits for company, but goes at once when it's full" {
   start = Clock.monotonic()
-  var line = Line.new(timing)
+  var line = Line.new(timing, 0)
   expect line.next_due() is none and not line.gives_packet(start)
   expect line.offer(0, voice(8), start)
   expect line.next_due() == start + 4ms
@@ -24,7 +24,7 @@ test "a packet waits for company, but goes at once when it's full" {
 
 test "packets are handed out no faster than the line takes them" {
   start = Clock.monotonic()
-  var line = Line.new(timing)
+  var line = Line.new(timing, 0)
   expect line.offer(0, voice(78), start)
   expect line.gives_packet(start) and line.gives_packet(start) and not line.gives_packet(start)
 
@@ -35,7 +35,7 @@ test "packets are handed out no faster than the line takes them" {
 
 test "a frame that couldn't go in time is refused" {
   start = Clock.monotonic()
-  var line = Line.new(timing)
+  var line = Line.new(timing, 0)
   expect not line.offer(0, voice(94), start)
   expect line.offer(0, voice(93), start)
   expect not line.offer(0, voice(1), start)
@@ -45,7 +45,7 @@ test "a frame that couldn't go in time is refused" {
 test "a frame may leave at its limit, and not a moment later" {
   start = Clock.monotonic()
   delay = each(8ms, 8001us)
-  var line = Line.new(timing)
+  var line = Line.new(timing, 0)
   expect line.offer(0, voice(8), start)
   expect line.gives_packet(start + delay) == (delay == 8ms)
   expect line.counts.frames_expired == Int(delay != 8ms)
@@ -53,7 +53,7 @@ test "a frame may leave at its limit, and not a moment later" {
 
 test "a late poll costs only the frames that are past saving" {
   start = Clock.monotonic()
-  var line = Line.new(timing)
+  var line = Line.new(timing, 0)
   expect line.offer(0, voice(1), start) and line.offer(1, voice(1), start + 1us)
   expect line.gives_packet(start + 8001us)
   expect line.counts.frames_expired == 1
@@ -61,7 +61,7 @@ test "a late poll costs only the frames that are past saving" {
 
 test "the rest of a straddling frame isn't sent late either" {
   start = Clock.monotonic()
-  var line = Line.new(timing)
+  var line = Line.new(timing, 0)
   expect line.offer(0, voice(30), start) and line.gives_packet(start)
   expect not line.gives_packet(start + 9ms)
   expect line.counts.frames_expired == 1
@@ -69,7 +69,7 @@ test "the rest of a straddling frame isn't sent late either" {
 
 test "a time that goes backward can't revive a frame" {
   start = Clock.monotonic()
-  var line = Line.new(timing)
+  var line = Line.new(timing, 0)
   expect line.offer(0, voice(8), start) and line.offer(0, voice(1), start + 9ms)
   expect not line.gives_packet(start + 4ms)
   expect line.counts.frames_expired == 1
@@ -79,7 +79,7 @@ type VoiceSize = Int where 1 <= it <= 60
 type Micros = Int where 0 <= it <= 6000
 type Step = speak(VoiceSize) | wait(Micros) | stall(Micros)
 type Steps = List<Step> where it.size <= 256
-type PacketSize = Int where 7 <= it <= 64
+type PacketSize = Int where 8 <= it <= 65
 
 // A line with its own account of the wire's time. Each frame has a channel to itself, which tells
 // when it was offered.
@@ -111,7 +111,7 @@ fn Watched.wait(edit self, time: Duration) {
 
 fn counts_after(steps: [Step], packet_size: PacketSize, slack: Micros) -> Counts {
   now = Clock.monotonic()
-  line = Line.new(Timing { packet_size, packet_time: 2ms, max_wait: 2ms + slack * 3us })
+  line = Line.new(Timing { packet_size, packet_time: 2ms, max_wait: 2ms + slack * 3us }, 0)
   var watched = Watched { line, now, wire_free_at: now }
   for step in steps {
     match step {

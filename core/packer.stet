@@ -3,13 +3,14 @@
 must only panic explicitly
 
 import ./ledger { Ledger, Packet, Place }
-import ./wire { frame_header_size, max_frame_size, min_packet_size, packet_header_size }
+import ./wire { Session, frame_header_size, max_frame_size, min_packet_size, packet_header_size }
 
 // A frame in the queue. `size` is how many of its bytes are still there, counting its header.
 type Waiting { size: Size, since: MonotonicTime }
 
 // The frames wait just as they will be on the line, so that a packet is filled with a single copy.
 pub type Packer {
+  session: Session,
   bytes: List<u8> = [],
   // The bytes before this have left the queue.
   start: Size = 0,
@@ -17,10 +18,10 @@ pub type Packer {
   // Whether the first frame began in an earlier packet.
   is_mid_frame: Bool = false,
   pub readonly next_number: Size = 0,
-  pub readonly ledger: ProofOnly<Ledger> = proof_only(Ledger {}),
+  pub readonly ledger: ProofOnly<Ledger>,
 }
   claim is_oldest_first(@frames)
-  claim @ledger.is_sound() and @next_number == @ledger.packets.size
+  claim @ledger.is_sound() and @next_number == @ledger.packets.size and @session == @ledger.session
   claim @start <= @bytes.size and @bytes[@start..] == @ledger.stream[@ledger.front.at..]
   claim is_queue_from(@ledger.front, @ledger, @frames, @is_mid_frame)
 
@@ -58,7 +59,9 @@ pub spec fn Packer.all_joined_in(self, from: MonotonicTime, to: MonotonicTime) -
   every i in 0..@frames.size { from <= @frames[i].since <= to }
 }
 
-pub fn Packer.new() -> Packer { Packer {} }
+pub fn Packer.new(session: Session) -> Packer {
+  Packer { session, ledger: proof_only(Ledger { session }) }
+}
 
 // How many bytes are waiting, counting the frames' headers.
 pub fn Packer.backlog(self) -> Int {
@@ -131,13 +134,13 @@ pub fn Packer.pack(edit self, edit packet: [u8]) -> Size {
   require packet.size >= min_packet_size
   proved require @backlog() > 0
   claim @ledger == (old @ledger).with_packet(packet, @ledger.front)
-  claim result == packet.size - 4 - (@ledger.front.at - old @ledger.front.at)
+  claim result == packet.size - 5 - (@ledger.front.at - old @ledger.front.at)
 
   // A packet has more than a byte of padding only if it empties the queue.
   claim result <= 1 or @backlog() == 0
 
   offset = if @is_mid_frame { u8(@frames[0].size) } else { 0 }
-  wire.write_header(edit packet, @next_number, offset)
+  wire.write_header(edit packet, @next_number, offset, @session)
   @next_number += 1
 
   room = packet.size - packet_header_size

@@ -1,4 +1,4 @@
-import ./plain { Frame, FrameSize, PacketSize }
+import ./plain { Frame, FrameSize, PacketSize, session }
 
 fn Packer.next(edit self, packet_size: Size) -> List<u8> {
   var packet = List.filled(packet_size, u8(0xee))
@@ -7,17 +7,17 @@ fn Packer.next(edit self, packet_size: Size) -> List<u8> {
 }
 
 test "the format, worked by hand" {
-  var packer = Packer.new()
+  var packer = Packer.new(session)
   packer.push(7, [10, 11], Clock.monotonic())
   packer.push(0, [20, 21, 22, 23, 24, 25, 26, 27, 28, 29, 30, 31], Clock.monotonic())
   packer.push(9, [40, 41, 42], Clock.monotonic())
   packer.push(7, [50], Clock.monotonic())
-  expect packer.next(12) == [0, 0, 0, 0, 2, 7, 10, 11, 12, 0, 20, 21]
-  expect packer.next(12) == [0, 0, 1, 10, 22, 23, 24, 25, 26, 27, 28, 29]
+  expect packer.next(13) == [0, 0, 0, 0, session, 2, 7, 10, 11, 12, 0, 20, 21]
+  expect packer.next(13) == [0, 0, 1, 10, session, 22, 23, 24, 25, 26, 27, 28, 29]
 
   // The one byte that's left is too few for a header.
-  expect packer.next(12) == [0, 0, 2, 2, 30, 31, 3, 9, 40, 41, 42, 0]
-  expect packer.next(12) == [0, 0, 3, 0, 1, 7, 50, 0, 0, 0, 0, 0]
+  expect packer.next(13) == [0, 0, 2, 2, session, 30, 31, 3, 9, 40, 41, 42, 0]
+  expect packer.next(13) == [0, 0, 3, 0, session, 1, 7, 50, 0, 0, 0, 0, 0]
   expect packer.backlog() == 0
 }
 
@@ -26,7 +26,7 @@ test "packing matches the plain version" (shapes: List<(u8, FrameSize)>, size: P
 
   // The numbers start just before they wrap.
   first = (1 << 24) - 2
-  var packer = Packer { next_number: first }, packets = List<List<u8>>()
+  var packer = Packer { ..Packer.new(session), next_number: first }, packets = List<List<u8>>()
   for frame in frames {
     packer.push(frame.channel, frame.bytes, Clock.monotonic())
     while packer.backlog() >= size { packets.push(packer.next(size)) }
@@ -38,11 +38,11 @@ test "packing matches the plain version" (shapes: List<(u8, FrameSize)>, size: P
 
 test "dropping a frame that was partly sent leaves the next one whole" {
   start = Clock.monotonic()
-  var packer = Packer.new()
+  var packer = Packer.new(session)
   packer.push(1, [10, 11, 12, 13, 14], start)
   packer.push(2, [20], start + 1us)
   expect packer.drop_older_than(start) == 0
-  expect packer.next(8) == [0, 0, 0, 0, 5, 1, 10, 11]
+  expect packer.next(9) == [0, 0, 0, 0, session, 5, 1, 10, 11]
   expect packer.drop_older_than(start + 1us) == 1
-  expect packer.next(8) == [0, 0, 1, 0, 1, 2, 20, 0]
+  expect packer.next(9) == [0, 0, 1, 0, session, 1, 2, 20, 0]
 }

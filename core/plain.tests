@@ -2,7 +2,9 @@
 // package.
 
 pub type FrameSize = Int where 1 <= it <= 255
-pub type PacketSize = Int where 7 <= it <= 300
+pub type PacketSize = Int where 8 <= it <= 301
+
+pub const session: u8 = 77
 
 pub data Frame { channel: u8, bytes: List<u8> }
 
@@ -43,5 +45,5 @@ pub fn lay_out(frames: [Frame], packet_size: Int, first: Int = 0) -> Layout {
 }
 
 fn header(number: Int, offset: Int) -> List<u8> {
-  [u8(number / 65_536 % 256), u8(number / 256 % 256), u8(number % 256), u8(offset)]
+  [u8(number / 65_536 % 256), u8(number / 256 % 256), u8(number % 256), u8(offset), session]
 }

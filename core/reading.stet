@@ -31,7 +31,7 @@ pub spec data Reader { next_number: Int = 0, unfinished: Unfinished? = none }
 
 // A packet's number is the nearest to the expected one that has the header's 24 bits.
 pub spec fn Reader.number_of(self, packet: [u8]) -> Int {
-  require packet.size >= 4
+  require packet.size >= 5
 
   low_number = packet[0] * 65_536 + packet[1] * 256 + packet[2]
   ahead = (low_number - @next_number).floor_mod(number_cycle)
@@ -40,23 +40,23 @@ pub spec fn Reader.number_of(self, packet: [u8]) -> Int {
 
 // The unfinished frame with this packet's part of it, if the packet is its next.
 pub spec fn Reader.resumed(self, packet: [u8]) -> Unfinished? {
-  require packet.size >= 4
+  require packet.size >= 5
 
   Unfinished { found, missing } = try @unfinished
   if @number_of(packet) != @next_number or packet[3] != missing { return none }
-  part = packet[4..first_header(packet)]
+  part = packet[5..first_header(packet)]
   Unfinished { found: Found { ..found, voice: found.voice + part }, missing: missing - part.size }
 }
 
 pub spec fn first_header(packet: [u8]) -> Int {
-  require packet.size >= 4
+  require packet.size >= 5
 
-  min(4 + packet[3], packet.size)
+  min(5 + packet[3], packet.size)
 }
 
 // The frames that end in this packet.
 pub spec fn Reader.frames_in(self, packet: [u8]) -> [Found] {
-  require packet.size >= 4
+  require packet.size >= 5
 
   number = @number_of(packet)
   if number < @next_number { return [] }
@@ -65,7 +65,7 @@ pub spec fn Reader.frames_in(self, packet: [u8]) -> [Found] {
 }
 
 pub spec fn Reader.after(self, packet: [u8]) -> Reader {
-  require packet.size >= 4
+  require packet.size >= 5
 
   number = @number_of(packet)
   if number < @next_number { return self }

@@ -85,8 +85,11 @@ pub fn Receiver.close(edit self, call: Call) {
 // Calls `deliver` with each whole frame that ends in this packet, and the open call that it's for.
 pub fn Receiver.receive(edit self, packet: [u8], deliver: fn(Call, [u8])) -> ignorable Arrival
     fails WrongSize {
+  spec is_ours = packet.get(4) == old @session
+
   claim fails == (packet.size != @packet_size)
-  claim if fails { identical(self, old self) }
+  claim if succeeds { (result == :other_session) == not is_ours }
+  claim if fails or not is_ours { identical(self, old self) }
   claim identical(@directory, old @directory) and @packet_size == old @packet_size
   claim if succeeds {
     lost = (old self).reader().number_of(packet) - (old self).reader().next_number
@@ -94,10 +97,11 @@ pub fn Receiver.receive(edit self, packet: [u8], deliver: fn(Call, [u8])) -> ign
       :stale => lost < 0
       :in_order => lost == 0
       :after_loss(count) => lost == count and count > 0
+      :other_session => true
     }
   }
 
-  claim if succeeds {
+  claim if succeeds and is_ours {
     frames = (old self).reader().frames_in(packet)
     played = playable(frames, @directory)
     @reader() == (old self).reader().after(packet)
@@ -106,6 +110,7 @@ pub fn Receiver.receive(edit self, packet: [u8], deliver: fn(Call, [u8])) -> ign
   }
 
   if packet.size != @packet_size { fail WrongSize { size: packet.size, expected: @packet_size } }
+  if wire.read_header(packet).session != @session { return :other_session }
   spec frames = @reader().frames_in(packet)
   @unpacker.unpack(packet, (done, source, frame) => {
     invariant 0 <= done <= frames.size

@@ -82,7 +82,7 @@ proof fn rest_is_read(ledger: Ledger, number: Int, first: Int, rest: [u8]) {
   spec packet = ledger.packets[number]
 
   require 0 <= first <= packet.to.frame and packet.from.at <= ledger.start_of(first) <= packet.to.at
-  require rest == packet.bytes[4 + ledger.start_of(first) - packet.from.at..]
+  require rest == packet.bytes[5 + ledger.start_of(first) - packet.from.at..]
   decreases packet.to.frame - first
 
   claim whole_frames(rest, number).size == packet.to.frame - first

@@ -85,6 +85,8 @@ pub type Sender {
   claim every meter in @meters {
     if meter is some(running) { running.has_reached(@line.now) }
   }
+  // The packets are of the same session as the calls.
+  claim @line.ledger().session == @pool.session
   // Every frame went under the channel of the call that sent it.
   claim every frame in @line.ledger().frames { @pool.has_given(frame.channel, frame.call) }
   // A queued frame is of its channel's latest call, and expires by the time that `hang_up` sets.
@@ -227,7 +229,7 @@ pub fn Sender.new(settings: Settings, session: Session) -> Sender fails LineTooS
 
   // And the limit is no lower than that share of what the packets are sure to carry.
   claim if succeeds {
-    capacity = (settings.packet_size - 5) * 8_000_000 / result.line.timing.packet_time.micros()
+    capacity = (settings.packet_size - 6) * 8_000_000 / result.line.timing.packet_time.micros()
     result.load_limit == capacity * settings.threshold_percent / 100
   }
 
@@ -248,7 +250,7 @@ pub fn Sender.new(settings: Settings, session: Session) -> Sender fails LineTooS
 
   timing = Timing { packet_size, packet_time, max_wait }
   Sender {
-    line: Line.new(timing),
+    line: Line.new(timing, session),
     pool: Pool.new(session),
     meters: [none; channel_count],
     codec_sizes: [proof_only(0); channel_count],
@@ -276,7 +278,7 @@ fn load_of(meter: Meter?, now: MonotonicTime) -> Size {
 pub fn Sender.admit(edit self, codec: Codec, now: MonotonicTime) -> Call fails Refusal {
   spec load_with_call = (old self).load_by_rule(now) + peak(codec.frame_size, codec.interval)
   spec fits = load_with_call <= (old @load_limit)
-  spec packets = (codec.frame_size + 2).ceil_div(old @line.timing.packet_size - 5)
+  spec packets = (codec.frame_size + 2).ceil_div(old @line.timing.packet_size - 6)
   spec is_quick = (old @line.timing.packet_time) * (packets + 1) <= old @line.timing.max_wait
 
   // A call is admitted exactly when there's room for it.
@@ -394,6 +396,9 @@ pub fn Sender.poll(edit self, edit packet: [u8], now: MonotonicTime) -> Bool {
     result == ((old self).next_due() is some(due) and due <= max(now, old @line.now))
   }
 
+  // The far end can tell whose packet this is.
+  claim if result { packet[4] == @session() }
+
   // The ledger has just the bytes that were handed out.
   claim if result {
     @ledger().adds_packet((old self).ledger(), packet)
@@ -410,10 +415,10 @@ pub fn Sender.poll(edit self, edit packet: [u8], now: MonotonicTime) -> Bool {
   // A packet has more than a byte of padding only for want of frames, and after waiting for them.
   claim if result {
     Packet { from, to, .. } = @ledger().packets[@ledger().packets.size - 1]
-    padding = packet.size - 4 - (to.at - from.at)
+    padding = packet.size - 5 - (to.at - from.at)
     waited_until =
       @ledger().frames[from.frame].since + (@line.timing.max_wait - @line.timing.packet_time) / 2
-    (padding > 1) == (@ledger().stream.size - from.at < packet.size - 5)
+    (padding > 1) == (@ledger().stream.size - from.at < packet.size - 6)
       and (padding <= 1 or @line.now >= max(old @line.free_at, waited_until))
       and @line.counts.padding_bytes == old @line.counts.padding_bytes + padding
   }

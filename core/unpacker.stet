@@ -14,6 +14,8 @@ pub type Arrival =
   | after_loss(Size)
   // It was a repeat, or a later packet had overtaken it, and so it was ignored.
   | stale
+  // It came from a Sender of another session, and so it was ignored.
+  | other_session
 
 // This is wider than a Size, so that there's room to count on from any number that a Call can hold.
 pub type PacketNumber = Int where it >= 0
@@ -70,6 +72,7 @@ pub fn Unpacker.unpack(edit self, packet: [u8], deliver: fn(Int, Source, [u8])) 
   claim (result == :stale) == (reader.number_of(packet) < reader.next_number)
   claim (result == :in_order) == (reader.number_of(packet) == reader.next_number)
   claim if result is :after_loss(lost) { lost == reader.number_of(packet) - reader.next_number }
+  claim result != :other_session
 
   header = wire.read_header(packet)
   lost = (header.low_number - @next_number).floor_mod(number_cycle)

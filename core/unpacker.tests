@@ -1,4 +1,4 @@
-import ./plain { Frame, FrameSize, PacketSize }
+import ./plain { Frame, FrameSize, PacketSize, session }
 
 type Fate = arrives | is_lost | arrives_twice
 
@@ -12,7 +12,7 @@ fn Unpacker.frames_in(edit self, packets: [List<u8>]) -> List<Frame> {
 }
 
 fn Unpacker.arrival_of(edit self, number: Int) -> Arrival {
-  @unpack(plain.lay_out(plain.frames_of([(0, 1)]), 8, number).packets[0], (_, _, _) => {})
+  @unpack(plain.lay_out(plain.frames_of([(0, 1)]), 9, number).packets[0], (_, _, _) => {})
 }
 
 // Checks that exactly those frames arrive that had no byte in a lost packet.
@@ -44,7 +44,7 @@ test "a loss damages only the frames that it touches" (
 // With frames of one size, the offset after a loss often is just what the receiver was waiting for.
 test "no pattern of losses splices two frames together" {
   frames = plain.frames_of([(1, 6), (2, 6), (3, 6), (4, 6), (5, 6)])
-  for size in [9, 10, 11, 16] {
+  for size in [10, 11, 12, 17] {
     for pattern in 0..256 {
       expect_only_touched_frames_lost(frames, size, i => {
         if (pattern >> i) & 1 == 1 { :is_lost } else { :arrives }
@@ -54,12 +54,13 @@ test "no pattern of losses splices two frames together" {
 }
 
 test "the largest frames go through the smallest packets" {
-  expect_only_touched_frames_lost(plain.frames_of([(0, 255), (255, 255)]), 7, _ => :arrives)
+  expect_only_touched_frames_lost(plain.frames_of([(0, 255), (255, 255)]), 8, _ => :arrives)
 }
 
 test "a frame that the sender gave up on is left out" {
   var unpacker = Unpacker.new()
-  frames = unpacker.frames_in([[0, 0, 0, 0, 5, 1, 10, 11], [0, 0, 1, 0, 1, 2, 20, 0]])
+  frames =
+    unpacker.frames_in([[0, 0, 0, 0, session, 5, 1, 10, 11], [0, 0, 1, 0, session, 1, 2, 20, 0]])
   expect frames == [Frame { channel: 2, bytes: [20] }]
 }
 
@@ -87,7 +88,7 @@ test "a receiver that's far behind catches up" {
 test "any bytes can be unpacked" (payloads: List<(u8, [u8; 8])>) {
   var unpacker = Unpacker.new()
   for number, (offset, payload) in payloads {
-    packet = concat([u32(number * 256 + Int(offset)).be_bytes(), payload])
+    packet = concat([u32(number * 256 + Int(offset)).be_bytes(), [session], payload])
     expect unpacker.unpack(packet, (_, _, bytes) => { expect bytes.size > 0 }) == :in_order
   }
 }

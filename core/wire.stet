@@ -1,9 +1,10 @@
 // The format on the line.
 //
-// Every packet has the same size, and begins with four bytes:
+// Every packet has the same size, and begins with five bytes:
 //
 //   3 bytes   the low 24 bits of the packet's number, big-endian
 //   1 byte    the offset: how many bytes are still to come of a frame that began in an earlier packet
+//   1 byte    the sender's session
 //
 // Those bytes come next, or as many of them as fit. Then come the frames that begin in this packet:
 //
@@ -16,7 +17,7 @@
 
 must not panic
 
-pub const packet_header_size = 4
+pub const packet_header_size = 5
 pub const frame_header_size = 2
 pub const max_frame_size = 255
 pub const channel_count = 256
@@ -33,15 +34,18 @@ pub type PacketSize = Int where min_packet_size <= it <= 65_535
 // Tells one pair of a Sender and a Receiver from the others, such as the one before a restart.
 pub type Session = u8
 
-pub data Header { low_number: Int, offset: u8 } where 0 <= low_number < number_cycle
+pub data Header { low_number: Int, offset: u8, session: Session }
+  where 0 <= low_number < number_cycle
 
-pub fn write_header(edit packet: [u8], number: Size, offset: u8) {
+pub fn write_header(edit packet: [u8], number: Size, offset: u8, session: Session) {
   require packet.size >= packet_header_size
 
   claim packet[0] * 65_536 + packet[1] * 256 + packet[2] == number % (1 << 24)
     and packet[3] == offset
+    and packet[4] == session
 
   packet.store_be32(0, u32(number % number_cycle * 256 + Int(offset)))
+  packet[4] = session
 }
 
 pub fn read_header(packet: [u8]) -> Header {
@@ -49,6 +53,7 @@ pub fn read_header(packet: [u8]) -> Header {
 
   claim result.low_number == packet[0] * 65_536 + packet[1] * 256 + packet[2]
     and result.offset == packet[3]
+    and result.session == packet[4]
 
-  Header { low_number: Int(packet.load_be32(0) >> 8), offset: packet[3] }
+  Header { low_number: Int(packet.load_be32(0) >> 8), offset: packet[3], session: packet[4] }
 }

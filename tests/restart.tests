@@ -1,7 +1,7 @@
 // What a pair does with the packets and Calls of the pair before a restart, or of the other
 // direction.
 
-import trunk { Arrival, Call, Codec, Receiver, Sender, Settings }
+import trunk { Arrival, Call, Codec, Receiver, Sender, Settings, WrongSize }
 
 const g729 = Codec { frame_size: 10, interval: 10ms }
 const small = Settings { line_rate: 256_000, packet_size: 32 }
@@ -39,7 +39,7 @@ test "the old Sender's packet isn't played to a new call, and doesn't silence it
   var near = Sender.new(settings, 2), far = Receiver.new(192, 2)
   call = near.admit(g729, now)
   expect far.open(call)
-  expect hear(edit far, last_packet).1 == []
+  expect hear(edit far, last_packet) == (:other_session, [])
   for i in 0..100 {
     packets = say(edit near, call, "hola {i}", now + i * 20ms)
     expect hear(edit far, packets[0]) == (:in_order, ["hola {i}"])
@@ -60,7 +60,8 @@ test "the old Sender's packet doesn't damage a frame that's half received" {
   expect theirs.size == 2 and ours.size == 2
 
   expect hear(edit far, ours[0]) == (:in_order, [])
-  expect hear(edit far, theirs[1]).1 == []
+  expect hear(edit far, theirs[1]) == (:other_session, [])
+  expect hear(edit far, theirs[1][..31]) fails WrongSize { size: 31, expected: 32 }
   expect hear(edit far, ours[1]) == (:in_order, ["o".repeat(40)])
 }
 

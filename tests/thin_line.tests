@@ -112,26 +112,26 @@ test "a call with large frames is heard beside another, or else it's refused" {
 
 test "a frame that comes just after a packet has begun to leave is heard in time" {
   var line = Trunk.new(Settings { line_rate: 256_000, packet_size: 32, max_wait: 3ms })
-  first = line.admit(Codec { frame_size: 25, interval: 1s })
-  second = line.admit(Codec { frame_size: 52, interval: 1s })
-  line.send(first, 25)
+  first = line.admit(Codec { frame_size: 24, interval: 1s })
+  second = line.admit(Codec { frame_size: 50, interval: 1s })
+  line.send(first, 24)
   line.wait(1us)
   expect line.heard == 1
-  line.send(second, 52)
+  line.send(second, 50)
   line.finish()
   expect line.heard == 2
 }
 
 test "a frame that finds another queued ahead of it may be dropped, even the same call's" {
   var line = Trunk.new(Settings { line_rate: 256_000, packet_size: 32, max_wait: 3ms })
-  call = line.admit(Codec { frame_size: 52, interval: 1s })
-  expect line.send(call, 52) == :queued
-  expect line.send(call, 26) == :dropped and line.send(call, 25) == :queued
+  call = line.admit(Codec { frame_size: 50, interval: 1s })
+  expect line.send(call, 50) == :queued
+  expect line.send(call, 25) == :dropped and line.send(call, 24) == :queued
   line.finish()
 }
 
 type Rate = Int where 1000 <= it <= 2_000_000
-type SmallPacketSize = Int where 8 <= it <= 300
+type SmallPacketSize = Int where 9 <= it <= 301
 
 // In eighths of a packet's time.
 type Limit = Int where 16 <= it <= 80
@@ -188,13 +188,14 @@ fn overhead(settings: Settings, talkers: Size, gap: Duration) -> Text {
 
 test "the overheads in README.md's table" {
   (line_rate, packet_size, max_wait, calls, all, one_fewer, half) = each(
-    (64_000, 52, 30ms, 4, "3.00", "3.00", "7.34"),
-    (64_000, 64, 30ms, 4, "2.80", "6.00", "11.34"),
+    (64_000, 53, 30ms, 4, "3.25", "3.25", "7.68"),
+    (64_000, 65, 30ms, 4, "3.00", "6.25", "11.68"),
     (64_000, 120, 30ms, 4, "10.01", "16.68", "30.02"),
-    (64_000, 100, 60ms, 4, "2.50", "2.50", "10.00"),
-    (128_000, 100, 30ms, 8, "2.50", "2.50", "10.00"),
+    (64_000, 101, 60ms, 4, "2.63", "2.63", "10.20"),
+    (64_000, 125, 80ms, 4, "2.50", "2.50", "7.88"),
+    (128_000, 101, 30ms, 8, "2.63", "2.63", "10.20"),
     (128_000, 240, 30ms, 9, "7.79", "10.01", "30.02"),
-    (192_000, 160, 30ms, 13, "2.31", "2.31", "12.87"),
+    (192_000, 161, 30ms, 13, "2.38", "2.39", "13.01"),
     (192_000, 256, 30ms, 13, "8.46", "10.00", "29.40"),
   )
 
@@ -205,8 +206,8 @@ test "the overheads in README.md's table" {
   }
 }
 
-test "thirteen calls fill 160-byte packets, where they can't fill the default ones" {
-  var line = Trunk.new(Settings { line_rate: 192_000, packet_size: 160 })
+test "thirteen calls fill 161-byte packets, where they can't fill the default ones" {
+  var line = Trunk.new(Settings { line_rate: 192_000, packet_size: 161 })
   calls = List.filled_by(13, _ => line.admit(ordinary))
   expect line.near.admit(ordinary, line.now) fails :busy
   line.talk(calls, 2000, 750us)
@@ -224,7 +225,7 @@ test "packets that are sized as README.md says go full, whenever each call speak
   has_spare_room: Bool,
   spare_rate: u16,
 ) {
-  packet_size = 4 + 12 * (phases.size + Int(has_spare_room))
+  packet_size = 5 + 12 * (phases.size + Int(has_spare_room))
   line_rate = 16_000 * (phases.size + 1) + Int(spare_rate)
   var line = Trunk.new(Settings { line_rate, packet_size })
   calls = phases.map(_ => line.admit(ordinary))

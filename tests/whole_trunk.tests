@@ -25,8 +25,8 @@ type World {
 }
 
 fn World.new(seed: u32, number: Session = session) -> World {
-  near = Sender.new(Settings { line_rate: 224_000, packet_size: 28, max_wait: 5ms }, number)
-  World { rng: random.new(seed), now: Clock.monotonic(), near, far: Receiver.new(28, number) }
+  near = Sender.new(Settings { line_rate: 232_000, packet_size: 29, max_wait: 5ms }, number)
+  World { rng: random.new(seed), now: Clock.monotonic(), near, far: Receiver.new(29, number) }
 }
 
 fn World.step(edit self) {
@@ -105,7 +105,8 @@ test "a call hears only its own frames, whole, once and in order" (seed: u32) {
 fn World.intrude(edit self, other: World, edit rng: random.Rng) {
   if rng.chance(0.5) {
     packet = rng.choice(other.in_flight) else return
-    @far.receive(packet, (_, _) => panic("another pair's packet was played"))
+    arrival = @far.receive(packet, (_, _) => panic("another pair's packet was played"))
+    expect arrival == :other_session
     return
   }
 
@@ -166,14 +167,14 @@ fn overhead(frame_size: Size, interval: Duration) -> F64 {
 }
 
 test "when many frames fill each packet, overhead is near two bytes a frame" {
-  expect overhead(10, 10ms) < 2.25  // G.729
-  expect overhead(20, 20ms) < 2.45  // G.729, two at a time
-  expect overhead(20, 30ms) < 2.45  // G.723.1
+  expect overhead(10, 10ms).to_fixed(3) == "2.256"  // G.729
+  expect overhead(20, 20ms).to_fixed(3) == "2.464"  // G.729, two at a time
+  expect overhead(20, 30ms).to_fixed(3) == "2.497"  // G.723.1
 }
 
 test "every channel at once, at the extremes of the frame and packet sizes" {
   frame_size = each(1, 255)
-  packet_size = each(7, 65_535)
+  packet_size = each(8, 65_535)
   now = Clock.monotonic()
   var near = Sender.new(Settings { line_rate: 100_000_000, packet_size, max_wait: 100ms }, session)
   var far = Receiver.new(packet_size, session), spoken = List<(Call, List<u8>)>()
