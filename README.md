@@ -149,13 +149,19 @@ with packets and signaling that are lost, late, repeated or out of order:
 - A packet delivers every frame that ends in it, unless the frame had a byte in a packet that was
   lost or overtaken, or its call isn't open at the receiver. A packet that's repeated or overtaken
   delivers nothing.
-- `open` returns false exactly when the call has been closed.
+- For one of this Sender's calls, `open` returns false exactly when the call has been closed.
+- Every packet and Call carries its Sender's session. One of another session delivers nothing, and
+  changes nothing at either end. `receive` reports just those packets as `:other_session`, if
+  they're the right size, and `open` returns false for such a Call.
 
 That proof takes four things for granted, which are up to your line and your signaling:
-- Both ends have the same packet size, and the receiver gets only this sender's packets, undamaged.
-- `open` and `close` are given calls just as this sender's `admit` returned them.
+- Both ends have the same packet size and session, and the only packets with that session are this
+  sender's, undamaged.
+- The calls of that session that `open` and `close` are given are just as this sender's `admit`
+  returned them.
 - A call is released only after the far end has closed it.
-- A packet that arrives is less than 2^23 ahead of the one that's expected, and at most that behind.
+- A packet of that session is less than 2^23 ahead of the one that's expected, and at most that
+  behind.
 
 **Packets and their timing:**
 - A packet's bytes are its header, the next bytes of the queued frames, and zeros, as core/wire.stet

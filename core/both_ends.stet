@@ -1,8 +1,9 @@
-// Rules 1 and 3 from end to end. Nothing runs this: it's here to be proved.
+// Rules 1, 3 and 8 from end to end. Nothing runs this: it's here to be proved.
 //
 // It holds a real Sender and Receiver, and has a method for each thing that can happen to them. The
 // type's claims hold after any of those, in any order. A packet or a message may come late, twice
-// or never, and the `proved require` lines are all that's assumed of the line and the signaling.
+// or never, or be another session's, and the `proved require` lines are all that's assumed of the
+// line and the signaling.
 
 import ./channels { Call }
 import ./ledger { Ledger }
@@ -155,6 +156,34 @@ pub fn BothEnds.receive(edit self, packet: [u8], number: ProofOnly<Int>) -> Arri
   @arrived = proof_only(if is_late { @arrived } else { @arrived + [number] })
   arrival
 }
+
+// Rule 8. The line delivers a packet that a Sender of another session has just made.
+pub fn BothEnds.receive_from(edit self, edit other: Sender, edit packet: [u8], now: MonotonicTime) {
+  require packet.size == other.packet_size()
+  proved require other.session() != @near.session()
+  claim identical(self, old self)
+
+  if other.poll(edit packet, now) {
+    @far.receive(packet, (_, _) => {})
+  }
+}
+
+// Rule 8. A Call of another session is given to each method that takes one.
+pub fn BothEnds.misdirect(edit self, call: Call, use: CallUse, frame: [u8], now: MonotonicTime) {
+  proved require call.session != @near.session()
+  claim identical(self, old self)
+  claim fails == (use == :send)
+
+  match use {
+    :open => @far.open(call)
+    :close => @far.close(call)
+    :send => @near.send(call, frame, now)
+    :hang_up => @near.hang_up(call)
+    :release => @near.release(call)
+  }
+}
+
+pub type CallUse = open | close | send | hang_up | release
 
 // The frames that end in this packet, had no byte in one that was lost, and whose call is open.
 spec fn BothEnds.owed_by(self, number: Int) -> [Int] {

@@ -121,14 +121,7 @@ fn World.intrude(edit self, other: World, edit rng: random.Rng) {
 }
 
 // The other pair may be behind or ahead. As a twin, it makes just the same calls and packets.
-test "another pair's traffic changes nothing that the calls hear" (
-  seed: u32,
-  is_twin: Bool,
-  head_start: u8,
-  ours: Session,
-  theirs: Session,
-) {
-  if ours == theirs { return }
+fn expect_undisturbed(seed: u32, is_twin: Bool, head_start: u8, ours: Session, theirs: Session) {
   var alone = World.new(seed, ours), disturbed = World.new(seed, ours), rng = random.new(seed +% 1)
   var other = World.new(if is_twin { seed } else { seed +% 2 }, theirs)
   for _ in 0..head_start { other.step() }
@@ -142,6 +135,26 @@ test "another pair's traffic changes nothing that the calls hear" (
   expect not alone.heard.is_empty() and disturbed.heard == alone.heard
   expect disturbed.spoken == alone.spoken and disturbed.near.counts() == alone.near.counts()
   expect disturbed.far.stray_frames == alone.far.stray_frames
+}
+
+test "another pair's traffic changes nothing that the calls hear" (
+  seed: u32,
+  is_twin: Bool,
+  head_start: u8,
+  ours: Session,
+  theirs: Session,
+) {
+  if ours != theirs { expect_undisturbed(seed, is_twin, head_start, ours, theirs) }
+}
+
+test "sessions that differ in any one bit are told apart" {
+  expect_undisturbed(
+    0,
+    is_twin: each(false, true),
+    head_start: 0,
+    ours: 0,
+    theirs: u8(1 << each(0..8)),
+  )
 }
 
 // The bytes on the line that weren't voice, for each frame, when 40 calls talk for two seconds.
