@@ -63,15 +63,15 @@ fn Trunk.finish(edit self) {
   expect @unheard.is_empty()
 }
 
-// Has each ordinary call send this many frames, `gap` after the call before it.
-fn Trunk.talk(edit self, calls: [Call], frames: Size, gap: Duration) {
+// Has each call send this many frames, `gap` after the call before it.
+fn Trunk.talk(edit self, calls: [Call], frames: Size, gap: Duration, codec: Codec = ordinary) {
   for _ in 0..frames {
     for call in calls {
-      @send(call, ordinary.frame_size)
+      @send(call, codec.frame_size)
       @wait(gap)
     }
 
-    @wait(ordinary.interval - gap * calls.size)
+    @wait(codec.interval - gap * calls.size)
   }
 
   @finish()
@@ -238,4 +238,20 @@ test "packets that are sized as README.md says go full, whenever each call speak
   }
 
   expect line.near.counts().packets > 0 and line.near.counts().padding_bytes == 0
+}
+
+// Admits calls at one moment, until one is refused as busy.
+fn Trunk.fill(edit self, codec: Codec) -> List<Call> {
+  var calls = List<Call>()
+  loop {
+    calls.push(@admit(codec) catch :busy { return calls })
+  }
+}
+
+test "calls that are admitted are heard, though they send at the same moments" {
+  codec = Codec { frame_size: 40, interval: 40ms }
+  var line = Trunk.new(Settings { line_rate: 192_000 })
+  calls = line.fill(codec)
+  line.talk(calls, 2000, 0s, codec)
+  expect not calls.is_empty() and line.heard == calls.size * 2000
 }
