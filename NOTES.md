@@ -29,6 +29,9 @@
 7. If packets are asked for on time, a frame no larger than its call's codec said is never dropped
    when all that's ahead of it is one packet already leaving.
 8. Nothing from another session is delivered, or changes what this session's calls hear.
+9. Of calls that were all admitted at one moment, a frame from each, sent together and no larger
+   than its codec said, is never dropped when all that's ahead of them is one packet already
+   leaving.
 
 ## Other rules
 - Settings can be accepted and yet admit no call: with 8-byte packets and time for just two, even a

@@ -59,7 +59,18 @@ pub fn Timing.time_to_send(self, bytes: Size) -> Duration {
 // Whether a frame that came now would have nothing ahead of it but one packet that's already
 // leaving, or less.
 pub spec fn Line.is_nearly_idle(self, now: MonotonicTime) -> Bool {
-  @packer.backlog() == 0 and @free_at <= max(@now, now) + @timing.packet_time
+  @backlog() == 0 and @is_free_within_a_packet(now)
+}
+
+pub spec fn Line.backlog(self) -> Int { @packer.backlog() }
+
+pub spec fn Line.is_free_within_a_packet(self, now: MonotonicTime) -> Bool {
+  @free_at <= max(@now, now) + @timing.packet_time
+}
+
+// How much of the queue is sure to go within the limit, after waiting for one packet to leave.
+pub spec fn Timing.room_behind_a_packet(self) -> Int {
+  (@max_wait.micros() / @packet_time.micros() - 1) * (@packet_size - 6)
 }
 
 // Whether this frame of the ledger is queued, and would be in time if packets left back to back
@@ -125,6 +136,13 @@ proof fn fewer_bytes_take_less(timing: Timing, more: Int, fewer: Int) {
   }
 }
 
+proof fn room_goes_in_time(timing: Timing, bytes: Int) {
+  require 0 <= bytes
+  claim if bytes <= timing.room_behind_a_packet() {
+    timing.packet_time.micros() + timing.micros_for(bytes) <= timing.max_wait.micros()
+  }
+}
+
 pub fn Line.new(timing: Timing, session: Session) -> Line {
   Line { timing, packer: Packer.new(session) }
 }
@@ -137,6 +155,8 @@ pub fn Line.advance(edit self, now: MonotonicTime) {
   claim @packer.all_joined_in(@next_start() + @timing.packet_time - @timing.max_wait, @now)
   claim if (old self).next_due() is some(due) and @now <= due { @keeps_schedule_of(old self) }
   claim @gave_up_only_late_frames_of(old self)
+
+  claim @backlog() <= (old self).backlog()
 
   // Every frame that's given up is counted.
   claim @counts.frames_expired - old @counts.frames_expired
@@ -176,8 +196,15 @@ pub fn Line.offer(
     if @timing.packet_time + @timing.time_to_send(frame.size + 2) <= @timing.max_wait { result }
   }
 
+  spec most_queued = (old self).backlog() + 2 + frame.size
+  claim @backlog() <= most_queued
+  claim if (old self).is_free_within_a_packet(now) {
+    if most_queued <= @timing.room_behind_a_packet() { result }
+  }
+
   @advance(now)
   backlog = @packer.backlog() + frame_header_size + frame.size
+  proof room_goes_in_time(@timing, backlog)
   if @next_start() + @timing.time_to_send(backlog) > @now + @timing.max_wait {
     @counts.frames_refused += 1
     return false

@@ -31,6 +31,7 @@ pub type Meter {
   claim @average == @talk.average_after(@talk.second_of(@second_began))
   claim @bits_this_second == @talk.bits_in(@talk.second_of(@second_began))
   claim @floor == @talk.least_load()
+  claim 1 <= @talk.frame_size <= max_frame_size
 
 // Whether this time is in the second that's being measured, or after it.
 pub spec fn Meter.has_reached(self, now: MonotonicTime) -> Bool { @second_began <= now }

@@ -104,6 +104,10 @@ pub type Sender {
     timing = @line.timing
     timing.packet_time + timing.time_to_send(@codec_sizes[channel] + 2) <= timing.max_wait
   }
+  // So has a frame from each of the calls that were admitted at any one moment, all together.
+  claim every moment: MonotonicTime {
+    @meters.sum(meter => size_in_round(meter, moment)) <= @line.timing.room_behind_a_packet()
+  }
   claim every pub method {
     @session() == (old self).session()
       and @load_limit == old @load_limit
@@ -147,6 +151,10 @@ internal spec fn Sender.has_admitted(self, call: Call) -> Bool {
 
 internal spec fn Sender.holds_channel(self, call: Call) -> Bool { @pool.is_held_by(call) }
 
+internal spec fn Sender.is_talking(self, call: Call) -> Bool { @pool.is_talking(call) }
+
+internal spec fn Sender.line_state(self) -> Line { @line }
+
 internal spec fn Sender.latest_id(self, channel: u8) -> Int { @pool.latest_id(channel) }
 
 // Whether, on this call's channel, the packets before its first carry only earlier calls' frames,
@@ -162,8 +170,23 @@ internal spec fn first_packet_divides(call: Call, ledger: Ledger) -> Bool {
 }
 
 // All that the call on this channel has said, if one is talking.
-spec fn Sender.talk_on(self, channel: u8) -> Talk? {
+internal spec fn Sender.talk_on(self, channel: u8) -> Talk? {
   if @meters[channel] is some(meter) { some(meter.talk) } else { none }
+}
+
+// For each channel, the size of a frame and its header if its call was admitted at this moment.
+internal spec fn Sender.round_of(self, moment: MonotonicTime) -> [Int] {
+  claim result.sum() <= @line.timing.room_behind_a_packet()
+
+  @meters.map(meter => size_in_round(meter, moment))
+}
+
+spec fn size_in_round(meter: Meter?, moment: MonotonicTime) -> Int {
+  if meter is some(running) and running.talk.began == moment {
+    running.talk.frame_size + 2
+  } else {
+    0
+  }
 }
 
 // Whether the calls on every other channel are measured just as they were.
@@ -340,6 +363,13 @@ pub fn Sender.send(edit self, call: Call, frame: [u8], now: MonotonicTime) -> ig
     if frame.size <= @codec_sizes[call.channel] or frame.size + 2 <= @line.timing.sure_room() {
       result != :dropped
     }
+  }
+
+  // Nor does it cost a frame that fits, with those queued, in the packets that there's time for.
+  spec most_queued = (old @line).backlog() + 2 + frame.size
+  claim @line.backlog() <= most_queued
+  claim if succeeds and (old @line).is_free_within_a_packet(now) {
+    if most_queued <= @line.timing.room_behind_a_packet() { result != :dropped }
   }
 
   // Only a call that this Sender admitted can speak.

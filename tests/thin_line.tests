@@ -255,3 +255,42 @@ test "calls that are admitted are heard, though they send at the same moments" {
   line.talk(calls, 2000, 0s, codec)
   expect not calls.is_empty() and line.heard == calls.size * 2000
 }
+
+type Threshold = Int where 30 <= it <= 100
+type Sizes = List<FrameSize> where 1 <= it.size <= 40
+
+// Leaves a packet on the line that has only just begun to leave.
+fn Trunk.start_a_packet(edit self, call: Call) {
+  expect @send(call, 1) == :queued
+  due = @near.next_due() else panic("a frame is queued")
+  @wait(due - @now)
+  expect @unheard.is_empty() and @wire_free_at == @now + packet_time(@settings)
+}
+
+test "calls that were admitted together can all speak at once, behind a packet that's leaving" (
+  line_rate: Rate,
+  packet_size: SmallPacketSize,
+  limit: Limit,
+  threshold_percent: Threshold,
+  sizes: Sizes,
+  polls_between: Bool,
+) {
+  max_wait = packet_time(Settings { line_rate, packet_size }) * limit / 8
+  var line = Trunk.new(Settings { line_rate, packet_size, max_wait, threshold_percent })
+
+  // The small ones at the end take up whatever room is left. None of them adds much load.
+  var calls = List<(Call, Size)>()
+  for frame_size in sizes + [3, 2, 1, 1] {
+    call = line.admit(Codec { frame_size, interval: 1h }) catch _ { continue }
+    calls.push((call, frame_size))
+  }
+
+  (first, _) = calls.first() else return
+  line.start_a_packet(first)
+  for (call, size) in reverse calls {
+    expect line.send(call, size) == :queued
+    if polls_between { line.wait(0s) }
+  }
+
+  line.finish()
+}
