@@ -1,24 +1,20 @@
 # Notes
 
 ## Open questions
-- **Should the calls share the frames that are dropped?** The newest is dropped, which can be the
-  same call's every time, even under the load limit. At 192,000 bit/s with the defaults, 15 calls of
-  40 bytes every 40 ms are admitted, and if they send at the same moments, 4 are never heard.
-  `admit` could instead refuse a call unless a frame from every call fits in `max_wait`, and so
-  admit fewer.
-- **Should the trunk allow for a caller who polls late?** It plans as if each poll were on time. At
-  512,000 bit/s with 64-byte packets, five calls of 160 bytes every 20 ms lose nothing if they're
-  polled every 2 ms. Every 4 ms they lose 99.6%, since each frame is begun and expires partway. At
-  128,000 bit/s with 240-byte packets, polls up to 1 ms late cost nine calls 3% of their frames. A
-  setting for the timer's error could hand packets out earlier, but the link would buffer more.
+- **Should the burst limit allow for frames left over from the calls' last interval?** It leaves
+  room only for one packet that's leaving, so calls in step can still lose frames, always the last
+  to send. At 256,000 bit/s with 432-byte packets, 18 calls of 10 bytes every 10 ms are admitted,
+  and the last loses 6%. Of some 5,000 choices of line and codec, with the calls admitted together,
+  two lost any at the default threshold, and 101 did at 100%. README.md warns of it.
 
 ## Rules that must always hold
 1. A lost packet damages only the frames that had bytes in it. Those are left out whole, and all the
    others arrive unchanged, once and in order.
 2. No frame is sent after its waiting limit.
 3. Nobody hears a frame of another call, even of one that had the same channel before or after.
-4. A call is refused if it would push the estimated load past the threshold, and a call that there
-   is room for is admitted, unless its frames are too slow for rule 7.
+4. A call is refused if it would push the estimated load past the threshold or, with
+   `calls_in_step`, the burst past the burst limit. A call that there is room for is admitted,
+   unless its frames are too slow for rule 7.
 5. Silence takes no room on the line.
 6. Overhead is two bytes for each frame, plus its share of the packets' five-byte headers and their
    padding. So it's near two (2.5 or less) exactly when packets carry at least two frames for each
@@ -29,9 +25,9 @@
 7. If packets are asked for on time, a frame no larger than its call's codec said is never dropped
    when all that's ahead of it is one packet already leaving.
 8. Nothing from another session is delivered, or changes what this session's calls hear.
-9. Of calls that were all admitted at one moment, a frame from each, sent together and no larger
-   than its codec said, is never dropped when all that's ahead of them is one packet already
-   leaving.
+9. With `calls_in_step`, and calls that were all admitted at one moment, a frame from each, sent
+   together and no larger than its codec said, is never dropped when all that's ahead of them is one
+   packet already leaving.
 
 ## Other rules
 - Settings can be accepted and yet admit no call: with 8-byte packets and time for just two, even a
@@ -42,8 +38,9 @@
 - Under overload it's the newest frames that are dropped, whichever call they're from.
 - A new call counts as always talking. Each second, its estimate moves a sixteenth of the way to
   what it offered in that second, including frames that were dropped.
-- A call may send more than its codec said. That raises the estimate, and isn't refused.
-- Calls in progress are never cut off, even if their estimate rises past the threshold.
+- A call may send more than its codec said. That raises the estimate and the burst, and isn't
+  refused.
+- Calls in progress are never cut off, even if their estimate or burst rises past its limit.
 - A call's queued frames are still sent after it hangs up.
 - Given a Call that differs in any field from those that it admitted, a Sender's `send` fails with
   `:call_ended`, and its `hang_up` and `release` do nothing.

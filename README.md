@@ -48,6 +48,7 @@ of overhead a frame, and under 0.01% of the frames are too late to send.
 | `max_wait` | 30ms | The longest from `send` until a frame's last byte has left, for every call |
 | `threshold_percent` | 70 | How much of the line's capacity the estimated load may take |
 | `min_activity_percent` | 30 | However quiet a call has been, it counts as talking this much |
+| `calls_in_step` | true | Whether calls may send at the same moments. See "Calls in step" |
 
 - **Two packets have to fit in `max_wait`,** since a frame may come just as one begins to leave. If
   they'd take longer, `Sender.new` fails with `LineTooSlow`. Its message and its
@@ -60,9 +61,6 @@ of overhead a frame, and under 0.01% of the frames are too late to send.
   handed out, and those that the queue would need with this frame in it, counted as above, couldn't
   all leave within `max_wait`. If you poll on time, a frame no larger than its codec said is never
   dropped when all that's ahead of it is one packet already leaving.
-- **Spread your calls' frames over their interval.** If the calls all send at one moment and in one
-  order, it's always the last ones whose frames are dropped. With an interval that's longer than
-  `max_wait`, they may not be heard at all.
 - **Poll when `next_due` says, and not on a tick of your own.** `poll` hands out at most two packets
   at one moment, so if you're more than a packet's time late, a busy line stands idle and frames
   expire. With packets near the largest that's accepted, even a slight delay costs some.
@@ -79,6 +77,31 @@ of overhead a frame, and under 0.01% of the frames are too late to send.
 - **Frames have no timestamps.** Play them through a jitter buffer of at least `max_wait`.
 
 Sending and receiving a 10-byte frame took about 20 ns in all, as timed by bench/main.stet.
+
+### Calls in step
+When one exchange's clock drives the calls, their frames all come at once, and have to fit in
+`max_wait` together. So with `calls_in_step`, `admit` also fails with `:busy` if the call would push
+the burst past `burst_limit`. Both are in bytes, and each division is rounded down:
+
+    burst       = the sum, for each call that hasn't hung up, of
+                  (frame_size + 2) * its estimated load / its load when always talking
+    packets     = max_wait / packet time
+    burst_limit = min(packets * (packet_size - 6) * threshold_percent / 100,
+                      (packets - 1) * (packet_size - 6))
+
+A new call adds its frame size plus two, so one whose frame alone is past the limit is always
+refused. For calls that were all admitted at one moment, a frame from each, sent together and no
+larger than its codec said, is never dropped when all that's ahead is one packet already leaving.
+
+- **Quiet calls that all start talking may still lose frames,** since they counted for less when
+  others were admitted. A higher `min_activity_percent` leaves more room for them.
+- **So may calls whose earlier frames are still queued,** which is likelier with a threshold near
+  100% or large packets. It's the last calls to send that lose them.
+- **A longer `max_wait` admits more such calls.** At 192,000 bit/s with the defaults, the limit is
+  250 bytes, or five calls of 40 bytes every 40 ms. With 60 ms, the load limit's 15 are admitted.
+- **Turn the setting off only if you spread the calls' frames over their interval.** That line then
+  carries all 15 within 30 ms, if they're 2.5 ms apart. If they do send at one moment and in one
+  order, it's always the last ones whose frames are dropped, and they may not be heard at all.
 
 ### Choosing a session number
 Both ends of a pair are made with the same number, from 0 to 255, and the Sender puts it in every
@@ -121,7 +144,8 @@ the largest that's accepted. For calls that send 10 bytes every 10 ms:
    `max_wait`, that means a packet's time is under 10 ms.
 
 Packets then go full so long as all of those calls are talking, or all but one. For another codec,
-put in its own frame size plus two, and its own interval, and check that its frames aren't too slow.
+put in its own frame size plus two, and its own interval, and check that its frames aren't too slow
+and that `burst_limit` has room for one from each call.
 
 These overheads, in bytes a frame, were measured with the calls evenly out of step, each sending
 2,000 frames. "Calls" is how many a new line admits. The sizes in bold come from the steps above.
@@ -182,12 +206,17 @@ That proof takes four things for granted, which are up to your line and your sig
 **Admission:**
 - Settings are refused exactly when two packets would take longer than `max_wait`. The refusal's
   `largest_packet_size` is the largest that would be accepted, and is none only if none would.
-- A call is admitted exactly when the estimated load with it is within the limit, a channel is free,
-  and a frame's packets and one more fit in `max_wait`. It counts at its peak from that moment.
-- The estimated load is what core/talk.stet works out from every frame that each talking call has
-  offered, dropped ones included. That file shares no code with the meters.
-- The limit is the threshold's share of what full packets are sure to carry, rounded down, and is
-  never more than its share of the line.
+- A call is admitted exactly when the estimated load with it is within its limit, so is the burst if
+  `calls_in_step` is on, a channel is free, and a frame's packets and one more fit in `max_wait`. It
+  counts at its peak from that moment.
+- The estimated load and the burst are what core/talk.stet works out from every frame that each
+  talking call has offered, dropped ones included. That file shares no code with the meters.
+- `burst_limit` is as "Calls in step" says.
+- With `calls_in_step`, take any calls that were admitted at one moment, and send a frame from each
+  at one time, in any order, no larger than its codec said. If nothing was queued, and the line is
+  within one packet's time of being free, `send` drops none of them (core/in_step.stet).
+- The load limit is the threshold's share of what full packets are sure to carry, rounded down, and
+  is never more than its share of the line.
 - A channel is free once its call has been released and `max_wait` has passed since it hung up,
   going by the latest time that the sender had then, unless that wait reaches the end of time. None
   of that call's frames is still queued when the channel gets a new one.
@@ -204,6 +233,7 @@ leave later counts as leaving then.
 - The last step of a delivery. A claim can't see your closure being called, so the proofs are about
   a record that `play`, in core/receiver.stet, makes as it calls it.
 - The figures for overhead, and the advice on choosing a packet size.
+- That calls in step lose nothing when you poll between their frames, and the figures for them.
 - That the estimate's rule gives a fair measure of real talk.
 - The wording of `LineTooSlow`'s message, and the count of refused frames.
 - That opening a new call puts the receiver right after 2^23 or more packets in a row are lost.

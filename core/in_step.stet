@@ -12,7 +12,7 @@ pub fn send_together(
   admitted_at: ProofOnly<MonotonicTime>,
   now: MonotonicTime,
 ) {
-  proved require has_different_calls(round)
+  proved require near.calls_in_step and has_different_calls(round)
   proved require every speech in round { is_as_admitted(speech, near, admitted_at) }
   proved require near.line_state().is_nearly_idle(now)
 

@@ -4,6 +4,7 @@
 // time that the line takes over a packet is part of the frame's wait.
 
 import ./ledger { Ledger }
+import ./load { Percent }
 import ./packer { Packer, no_call }
 import ./wire { Session, frame_header_size, max_frame_size, min_packet_size, packet_header_size }
 
@@ -45,6 +46,15 @@ pub fn Timing.sure_room(self) -> Int { @packet_size - packet_header_size - 1 }
 
 // The bits a second of frames, with their headers, that the line is sure to carry.
 pub fn Timing.capacity(self) -> Size { @sure_room() * 8_000_000 / @packet_time.micros() }
+
+// The most bytes that the calls may be expected to send at one moment. One packet is always left
+// out, since one may have just begun to leave. A long enough max_wait takes this past 64 bits.
+pub fn Timing.burst_limit(self, threshold_percent: Percent) -> i128 {
+  claim 0 <= result <= @room_behind_a_packet()
+
+  packets = i128(@max_wait / @packet_time)
+  min(packets * @sure_room() * threshold_percent / 100, (packets - 1) * @sure_room())
+}
 
 // How long a packet waits for more frames. The other half of the slack is kept for late timers.
 fn Timing.fill_wait(self) -> Duration { (@max_wait - @packet_time) / 2 }

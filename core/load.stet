@@ -18,6 +18,7 @@ pub data Codec { frame_size: FrameSize, interval: Duration } where interval > 0s
 const smoothing = 16
 
 pub type Meter {
+  codec: Codec,
   // The average of the seconds that have ended.
   average: Size,
   // The estimate never goes below this, since a call that's on hold will start talking again.
@@ -31,7 +32,8 @@ pub type Meter {
   claim @average == @talk.average_after(@talk.second_of(@second_began))
   claim @bits_this_second == @talk.bits_in(@talk.second_of(@second_began))
   claim @floor == @talk.least_load()
-  claim 1 <= @talk.frame_size <= max_frame_size
+  claim @talk.frame_size == @codec.frame_size and @talk.interval == @codec.interval
+  claim 0 <= @talk.min_activity_percent <= 100
 
 // Whether this time is in the second that's being measured, or after it.
 pub spec fn Meter.has_reached(self, now: MonotonicTime) -> Bool { @second_began <= now }
@@ -59,10 +61,12 @@ pub fn Meter.new(codec: Codec, min_activity: Percent, now: MonotonicTime) -> Met
   claim result.load(now) == codec.peak_load()
   claim result.talk == new_talk(codec, min_activity, now) and result.has_reached(now)
   claim result.talk.estimate(now) == peak(codec.frame_size, codec.interval)
+  claim result.talk.burst(now) == codec.frame_size + 2
 
   average = codec.peak_load()
   floor = (average * min_activity).ceil_div(100)
   Meter {
+    codec,
     average,
     floor,
     second_began: now,
@@ -94,6 +98,17 @@ pub fn Meter.load(self, now: MonotonicTime) -> Size {
   claim if @has_reached(now) { result == @talk.estimate(now) }
 
   max(@floor, @average_at(now))
+}
+
+// The bytes that this call is expected to add to the queue at a moment when every call sends.
+pub fn Meter.burst(self, now: MonotonicTime) -> Int {
+  claim if @has_reached(now) { result == @talk.burst(now) }
+  claim result >= 0
+
+  // A new call counts in full.
+  claim if @has_reached(now) and now == @talk.began { result == @talk.frame_size + 2 }
+
+  (frame_header_size + @codec.frame_size) * @load(now) / @codec.peak_load()
 }
 
 // The average, taking in the seconds that have ended since the last frame.

@@ -20,6 +20,9 @@ pub data Settings {
   threshold_percent: Percent = 70,
   // However quiet a call has been, it's counted as talking this much of the time.
   min_activity_percent: Percent = 30,
+  // Whether calls may send their frames at the same moments, as when one clock drives them all.
+  // If so, a call is also refused if it would push the burst past `burst_limit`.
+  calls_in_step: Bool = true,
 }
 
 // Two packets would take longer to leave than any frame may wait, so a frame that came just after
@@ -42,13 +45,15 @@ LineTooSlow is Shown {
   }
 }
 
-// Why a call wasn't admitted. It's `busy` if the call would push the load past the threshold.
+// Why a call wasn't admitted. It's `busy` if the call would push the load or the burst past its
+// limit.
 pub type Refusal = busy | no_channel | frames_too_slow
 
 Refusal is Shown {
   fn text(self) -> Text {
     match self {
-      :busy => "the call would push the estimated load past threshold_percent"
+      :busy =>
+        "the call would push the estimated load past load_limit, or the burst past burst_limit"
       :no_channel => "every channel has a call, or one that has only just ended or isn't released"
       :frames_too_slow =>
         "this codec's frames couldn't wait for one packet and still go within max_wait"
@@ -80,6 +85,9 @@ pub type Sender {
   min_activity_percent: Percent,
   // The threshold, in the same terms as `estimated_load`.
   pub readonly load_limit: Size,
+  pub readonly calls_in_step: Bool,
+  // The most bytes that the calls may be expected to send at one moment, if they're in step.
+  pub readonly burst_limit: i128,
 }
   claim every channel: u8 { (@meters[channel] is not none) == @pool.has_talker(channel) }
   claim every meter in @meters {
@@ -104,13 +112,18 @@ pub type Sender {
     timing = @line.timing
     timing.packet_time + timing.time_to_send(@codec_sizes[channel] + 2) <= timing.max_wait
   }
-  // So has a frame from each of the calls that were admitted at any one moment, all together.
+  // If calls are in step, so has a frame from each of those that were admitted at any one moment.
   claim every moment: MonotonicTime {
-    @meters.sum(meter => size_in_round(meter, moment)) <= @line.timing.room_behind_a_packet()
+    if @calls_in_step {
+      @meters.sum(meter => size_in_round(meter, moment)) <= @line.timing.room_behind_a_packet()
+    }
   }
+  claim @burst_limit <= @line.timing.room_behind_a_packet()
   claim every pub method {
     @session() == (old self).session()
       and @load_limit == old @load_limit
+      and @calls_in_step == old @calls_in_step
+      and @burst_limit == old @burst_limit
       and @min_activity_percent == old @min_activity_percent
       and @line.timing == old @line.timing
   }
@@ -176,7 +189,7 @@ internal spec fn Sender.talk_on(self, channel: u8) -> Talk? {
 
 // For each channel, the size of a frame and its header if its call was admitted at this moment.
 internal spec fn Sender.round_of(self, moment: MonotonicTime) -> [Int] {
-  claim result.sum() <= @line.timing.room_behind_a_packet()
+  claim if @calls_in_step { result.sum() <= @line.timing.room_behind_a_packet() }
 
   @meters.map(meter => size_in_round(meter, moment))
 }
@@ -210,6 +223,15 @@ spec fn Sender.load_by_rule(self, now: MonotonicTime) -> Int {
 
 spec fn estimate_of(meter: Meter?, now: MonotonicTime) -> Int {
   if meter is some(running) { running.talk.estimate(now) } else { 0 }
+}
+
+// The burst as talk.stet defines it.
+spec fn Sender.burst_by_rule(self, now: MonotonicTime) -> Int {
+  @meters.sum(meter => burst_in_rule(meter, max(now, @line.now)))
+}
+
+spec fn burst_in_rule(meter: Meter?, now: MonotonicTime) -> Int {
+  if meter is some(running) { running.talk.burst(now) } else { 0 }
 }
 
 // Whether two packets of this size can leave within max_wait, if each takes whole microseconds.
@@ -257,13 +279,21 @@ pub fn Sender.new(settings: Settings, session: Session) -> Sender fails LineTooS
   }
 
   claim if succeeds {
+    packets = settings.max_wait.micros() / result.line.timing.packet_time.micros()
+    room = settings.packet_size - 6
+    result.calls_in_step == settings.calls_in_step
+      and result.burst_limit
+        == min(packets * room * settings.threshold_percent / 100, (packets - 1) * room)
+  }
+
+  claim if succeeds {
     result.min_activity_percent == settings.min_activity_percent and every channel: u8 {
       result.talk_on(channel) is none
         and result.pool.is_free_from(channel, MonotonicTime.distant_past())
     }
   }
 
-  Settings { line_rate, packet_size, max_wait, threshold_percent, min_activity_percent } = settings
+  Settings { line_rate, packet_size, max_wait, threshold_percent, .. } = settings
   packet_time = (packet_size * 8_000_000).ceil_div(line_rate) * 1us
   if packet_time * 2 > max_wait {
     // This is fewer bytes than the packet has, so the product can't overflow.
@@ -277,8 +307,10 @@ pub fn Sender.new(settings: Settings, session: Session) -> Sender fails LineTooS
     pool: Pool.new(session),
     meters: [none; channel_count],
     codec_sizes: [proof_only(0); channel_count],
-    min_activity_percent,
+    min_activity_percent: settings.min_activity_percent,
     load_limit: timing.capacity() * threshold_percent / 100,
+    calls_in_step: settings.calls_in_step,
+    burst_limit: timing.burst_limit(threshold_percent),
   }
 }
 
@@ -297,10 +329,26 @@ fn load_of(meter: Meter?, now: MonotonicTime) -> Size {
   if meter is some(running) { running.load(now) } else { 0 }
 }
 
+// The bytes that the calls are expected to send at one moment, if they're in step.
+fn Sender.burst(self) -> Int {
+  claim result == @burst_by_rule(@line.now)
+
+  // The calls that have only just been admitted count in full.
+  claim result >= @meters.sum(meter => size_in_round(meter, @line.now))
+
+  @meters.sum(meter => burst_of(meter, @line.now))
+}
+
+fn burst_of(meter: Meter?, now: MonotonicTime) -> Int {
+  if meter is some(running) { running.burst(now) } else { 0 }
+}
+
 // Starts a call if there's room for it. Have the far end `open` it before you send its frames.
 pub fn Sender.admit(edit self, codec: Codec, now: MonotonicTime) -> Call fails Refusal {
   spec load_with_call = (old self).load_by_rule(now) + peak(codec.frame_size, codec.interval)
+  spec burst_with_call = (old self).burst_by_rule(now) + codec.frame_size + 2
   spec fits = load_with_call <= (old @load_limit)
+    and (not (old @calls_in_step) or burst_with_call <= (old @burst_limit))
   spec packets = (codec.frame_size + 2).ceil_div(old @line.timing.packet_size - 6)
   spec is_quick = (old @line.timing.packet_time) * (packets + 1) <= old @line.timing.max_wait
 
@@ -312,6 +360,7 @@ pub fn Sender.admit(edit self, codec: Codec, now: MonotonicTime) -> Call fails R
   // Nobody's admission takes the load past the threshold, and the next caller finds it counted.
   claim if succeeds { @load_by_rule(now) <= @load_limit }
   claim if succeeds { @load_by_rule(now) == load_with_call }
+  claim if succeeds { @burst_by_rule(now) == burst_with_call }
   claim if succeeds {
     (old self).talk_on(result.channel) is none
       and @talk_on(result.channel) == new_talk(codec, @min_activity_percent, @line.now)
@@ -344,10 +393,13 @@ pub fn Sender.admit(edit self, codec: Codec, now: MonotonicTime) -> Call fails R
 
   // A frame may come just as a packet begins to leave, and have to wait for it.
   timing = @line.timing
-  frame_time = timing.time_to_send(frame_header_size + codec.frame_size)
-  if timing.packet_time + frame_time > timing.max_wait { fail :frames_too_slow }
+  frame_bytes = frame_header_size + codec.frame_size
+  if timing.packet_time + timing.time_to_send(frame_bytes) > timing.max_wait {
+    fail :frames_too_slow
+  }
 
   if @estimated_load(now) + codec.peak_load() > @load_limit { fail :busy }
+  if @calls_in_step and @burst() + frame_bytes > @burst_limit { fail :busy }
   call = @pool.start(@line.next_packet_number(), @line.now) else fail :no_channel
   @meters[call.channel] = Meter.new(codec, @min_activity_percent, @line.now)
   @codec_sizes[call.channel] = proof_only(u8(codec.frame_size))

@@ -1,5 +1,5 @@
-// What a call's estimated load has to be, given all that it has said. Only proofs use this, and it
-// shares no code with load.stet, which keeps just a running average.
+// What a call's estimated load and burst have to be, given all that it has said. Only proofs use
+// this, and it shares no code with load.stet, which keeps just a running average.
 
 // A voice frame that a call offered, whether or not it was sent.
 pub spec data Offer { size: Int, at: MonotonicTime }
@@ -47,6 +47,13 @@ pub spec fn Talk.least_load(self) -> Int {
 
 pub spec fn Talk.estimate(self, now: MonotonicTime) -> Int {
   max(@least_load(), @average_after(@second_of(now)))
+}
+
+// A frame and its header, in the proportion of the call's estimate to its peak.
+pub spec fn Talk.burst(self, now: MonotonicTime) -> Int {
+  opaque
+  always_talking = peak(@frame_size, @interval)
+  if always_talking > 0 { (@frame_size + 2) * @estimate(now) / always_talking } else { 0 }
 }
 
 pub proof fn offer_leaves_the_past(talk: Talk, offer: Offer, seconds: Int) {

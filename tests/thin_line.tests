@@ -111,7 +111,8 @@ test "a call with large frames is heard beside another, or else it's refused" {
 }
 
 test "a frame that comes just after a packet has begun to leave is heard in time" {
-  var line = Trunk.new(Settings { line_rate: 256_000, packet_size: 32, max_wait: 3ms })
+  settings = Settings { line_rate: 256_000, packet_size: 32, max_wait: 3ms, calls_in_step: false }
+  var line = Trunk.new(settings)
   first = line.admit(Codec { frame_size: 24, interval: 1s })
   second = line.admit(Codec { frame_size: 50, interval: 1s })
   line.send(first, 24)
@@ -156,7 +157,8 @@ test "a frame that its codec allows is heard if at most a leaving packet is ahea
   steps: Steps,
 ) {
   time = packet_time(Settings { line_rate, packet_size })
-  var line = Trunk.new(Settings { line_rate, packet_size, max_wait: time * limit / 8 })
+  max_wait = time * limit / 8
+  var line = Trunk.new(Settings { line_rate, packet_size, max_wait, calls_in_step: false })
   (call, largest) = line.admit_largest()
   for step in steps {
     match step {
@@ -200,7 +202,8 @@ test "the overheads in README.md's table" {
   )
 
   settings = Settings { line_rate, packet_size, max_wait }
-  expect Sender.new(settings, session).load_limit / 9600 == calls
+  var line = Trunk.new(settings)
+  expect line.near.load_limit / 9600 == calls and line.fill(ordinary).size == calls
   for (talkers, expected) in [(calls, all), (calls - 1, one_fewer), (calls / 2, half)] {
     expect overhead(settings, talkers, ordinary.interval / talkers) == expected
   }
@@ -249,11 +252,20 @@ fn Trunk.fill(edit self, codec: Codec) -> List<Call> {
 }
 
 test "calls that are admitted are heard, though they send at the same moments" {
-  codec = Codec { frame_size: 40, interval: 40ms }
-  var line = Trunk.new(Settings { line_rate: 192_000 })
+  (frame_size, max_wait, count) = each((40, 30ms, 5), (20, 30ms, 11), (40, 60ms, 15))
+  codec = Codec { frame_size, interval: frame_size * 1ms }
+  var line = Trunk.new(Settings { line_rate: 192_000, max_wait })
   calls = line.fill(codec)
   line.talk(calls, 2000, 0s, codec)
-  expect not calls.is_empty() and line.heard == calls.size * 2000
+  expect calls.size == count and line.heard == count * 2000
+}
+
+test "more calls are admitted if they aren't in step, and they're heard if they're spread out" {
+  codec = Codec { frame_size: 40, interval: 40ms }
+  var line = Trunk.new(Settings { line_rate: 192_000, calls_in_step: false })
+  calls = line.fill(codec)
+  line.talk(calls, 2000, 2500us, codec)
+  expect calls.size == 15 and line.heard == 30_000
 }
 
 type Threshold = Int where 30 <= it <= 100

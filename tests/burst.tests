@@ -1,0 +1,100 @@
+// Which calls are admitted when they may send at the same moments.
+
+import trunk { Call, Codec, Sender, Settings }
+
+const session = 7
+
+// A packet takes 4 ms, and is sure to carry 186 bytes.
+const office = Settings { line_rate: 384_000, packet_size: 192 }
+const large = Codec { frame_size: 60, interval: 60ms }
+
+fn admit_some(edit near: Sender, count: Size, codec: Codec, now: MonotonicTime) -> List<Call> {
+  List.filled_by(count, _ => near.admit(codec, now))
+}
+
+// Expects a call with frames of this size to be the largest that there's room for, and admits it.
+fn expect_room_for_just(edit near: Sender, frame_size: Int, now: MonotonicTime) {
+  load = near.estimated_load(now)
+  expect near.admit(Codec { ..large, frame_size: frame_size + 1 }, now) fails :busy
+  expect near.estimated_load(now) == load
+  expect near.admit(Codec { ..large, frame_size }, now) succeeds
+}
+
+test "the burst limit is the threshold's share of the packets, or all but one of them" {
+  expect Sender.new(office, session).burst_limit == 911
+  expect Sender.new(Settings { ..office, threshold_percent: 100 }, session).burst_limit == 1116
+  expect Sender.new(Settings { ..office, max_wait: 31_999us }, session).burst_limit == 911
+  expect Sender.new(Settings { ..office, max_wait: 32ms }, session).burst_limit == 1041
+  expect Sender.new(Settings { line_rate: 192_000 }, session).burst_limit == 250
+}
+
+test "the burst limit doesn't overflow on the fastest line with the longest wait" {
+  max_wait = Duration.from_ms(Int.max_value())
+  settings = Settings { line_rate: 1_000_000_000_000, packet_size: 65_535, max_wait }
+  var near = Sender.new(settings, session)
+  expect near.burst_limit > Int.max_value()
+  expect near.admit(large, Clock.monotonic()) succeeds
+}
+
+test "a call may reach the burst limit, but not pass it" {
+  now = Clock.monotonic()
+  var near = Sender.new(office, session)
+  _ = admit_some(edit near, 14, large, now)
+  expect near.estimated_load(now) == 115_738
+  expect_room_for_just(edit near, 41, now)
+}
+
+test "calls with small frames are still held to the load limit" {
+  now = Clock.monotonic()
+  small = Codec { frame_size: 10, interval: 10ms }
+  var near = Sender.new(office, session)
+  _ = admit_some(edit near, 27, small, now)
+  expect near.load_limit == 260_400 and near.admit(small, now) fails :busy
+}
+
+test "a quiet call adds less to the burst" {
+  start = Clock.monotonic()
+  var near = Sender.new(office, session)
+  _ = admit_some(edit near, 14, large, start)
+  now = start + 60s
+  expect near.estimated_load(now) == 14 * 2481
+  _ = admit_some(edit near, 10, large, now)
+  expect near.admit(large, now) fails :busy
+  expect_room_for_just(edit near, 911 - 14 * 18 - 10 * 62 - 2, now)
+}
+
+test "a call that sends more than its codec said adds more to the burst" {
+  start = Clock.monotonic()
+  var near = Sender.new(Settings { line_rate: 192_000 }, session)
+  call = near.admit(Codec { frame_size: 8, interval: 100ms }, start)
+
+  // That's 17 times its peak of 800 bit/s, which doubles its estimate.
+  for i in 0..10 { near.send(call, [u8(1); 168], start + i * 100ms) }
+  expect near.estimated_load(start + 1s) == 1600
+  expect_room_for_just(edit near, 250 - 20 - 2, start + 1s)
+}
+
+test "a call leaves the burst when it hangs up" {
+  now = Clock.monotonic()
+  var near = Sender.new(office, session)
+  calls = admit_some(edit near, 14, large, now)
+  near.hang_up(calls[0])
+  expect_room_for_just(edit near, 911 - 13 * 62 - 2, now)
+}
+
+test "a call whose one frame is past the burst limit is refused even on an idle line" {
+  now = Clock.monotonic()
+  var near = Sender.new(Settings { line_rate: 256_000, packet_size: 32, max_wait: 10ms }, session)
+  expect near.burst_limit == 182
+  expect near.admit(Codec { ..large, frame_size: 233 }, now) fails :frames_too_slow
+  expect near.admit(Codec { ..large, frame_size: 232 }, now) fails :busy
+  expect_room_for_just(edit near, 180, now)
+}
+
+test "too large a burst is refused as busy before the channels are looked at" {
+  now = Clock.monotonic()
+  var near = Sender.new(office, session)
+  _ = admit_some(edit near, 256, Codec { frame_size: 1, interval: 1s }, now)
+  expect near.admit(Codec { ..large, frame_size: 911 - 256 * 3 - 1 }, now) fails :busy
+  expect near.admit(Codec { ..large, frame_size: 911 - 256 * 3 - 2 }, now) fails :no_channel
+}
