@@ -23,7 +23,6 @@ pub fn send_together(
   proof some_add_up_to_less(round, sizes)
   for at, speech in round {
     invariant every other in round { is_as_admitted(other, near, admitted_at) }
-    invariant near.line_state().timing == (old near).line_state().timing
     invariant near.line_state().is_free_within_a_packet(now)
     invariant near.line_state().backlog() <= size_of(round[..at])
     invariant near.ledger().frames.size == (old near).ledger().frames.size + voices_in(round[..at])

@@ -146,13 +146,6 @@ proof fn fewer_bytes_take_less(timing: Timing, more: Int, fewer: Int) {
   }
 }
 
-proof fn room_goes_in_time(timing: Timing, bytes: Int) {
-  require 0 <= bytes
-  claim if bytes <= timing.room_behind_a_packet() {
-    timing.packet_time.micros() + timing.micros_for(bytes) <= timing.max_wait.micros()
-  }
-}
-
 pub fn Line.new(timing: Timing, session: Session) -> Line {
   Line { timing, packer: Packer.new(session) }
 }
@@ -214,7 +207,6 @@ pub fn Line.offer(
 
   @advance(now)
   backlog = @packer.backlog() + frame_header_size + frame.size
-  proof room_goes_in_time(@timing, backlog)
   if @next_start() + @timing.time_to_send(backlog) > @now + @timing.max_wait {
     @counts.frames_refused += 1
     return false
