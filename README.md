@@ -63,7 +63,8 @@ of overhead a frame, and under 0.01% of the frames are too late to send.
   dropped when all that's ahead of it is one packet already leaving.
 - **Poll when `next_due` says, and not on a tick of your own.** `poll` hands out at most two packets
   at one moment, so if you're more than a packet's time late, a busy line stands idle and frames
-  expire. With packets near the largest that's accepted, even a slight delay costs some.
+  expire. With packets near the largest that's accepted, even a slight delay costs some. The trunk
+  makes no allowance for late polls.
 - **A Sender and a Receiver carry one direction,** with up to 256 calls and frames of 1 to 255 bytes.
   For a conversation, make a pair for each direction, and admit the call to both. That gives two
   Calls, and each works only with its own pair.
