@@ -1,11 +1,7 @@
 # Notes
 
 ## Open questions
-- **Should the burst limit allow for frames left over from the calls' last interval?** It leaves
-  room only for one packet that's leaving, so calls in step can still lose frames, always the last
-  to send. At 256,000 bit/s with 432-byte packets, 18 calls of 10 bytes every 10 ms are admitted,
-  and the last loses 6%. Of some 5,000 choices of line and codec, with the calls admitted together,
-  two lost any at the default threshold, and 101 did at 100%. README.md warns of it.
+None.
 
 ## Rules that must always hold
 1. A lost packet damages only the frames that had bytes in it. Those are left out whole, and all the
@@ -16,30 +12,38 @@
    `calls_in_step`, the burst past the burst limit. A call that there is room for is admitted,
    unless its frames are too slow for rule 7.
 5. Silence takes no room on the line.
-6. Overhead is two bytes for each frame, plus its share of the packets' five-byte headers and their
-   padding. So it's near two (2.5 or less) exactly when packets carry at least two frames for each
-   byte of header and padding, as with ten frames and no padding. A packet has more than a byte
-   of padding exactly when fewer than `packet_size - 6` bytes are queued by the time that the line
-   is free and its oldest frame has waited half of what `max_wait` leaves after the packet's own
-   time. That can happen on a busy line too.
+6. While no message waits, overhead is two bytes for each frame, plus its share of the packets'
+   five-byte headers and their padding. So it's near two (2.5 or less) exactly when packets carry at
+   least two frames for each byte of header and padding, as with ten frames and no padding. A packet
+   then has more than a byte of padding exactly when fewer than `packet_size - 6` bytes are queued
+   by the time that the line is free and its oldest frame has waited half of what `max_wait` leaves
+   after the packet's own time. That can happen on a busy line too.
 7. If packets are asked for on time, a frame no larger than its call's codec said is never dropped
    when all that's ahead of it is one packet already leaving.
-8. Nothing from another session is delivered, or changes what this session's calls hear.
+8. Nothing from another session is delivered, changes what this session's calls hear, or spoils one
+   of its messages.
 9. With `calls_in_step`, and calls that were all admitted at one moment, a frame from each, sent
    together and no larger than its codec said, is never dropped when all that's ahead of them is one
    packet already leaving.
+10. Voice comes first. A message takes no room that a waiting frame could use, and a packet with a
+    piece of one in it is handed out only when the line is free.
+11. A message arrives unchanged and once, or not at all, in order within its kind, and is never
+    played as voice. The Sender never drops one that it has accepted, and it arrives exactly when
+    every packet from its first piece to its last does.
+12. Rules 1 to 3, 7 and 9 hold however many messages wait.
 
 ## Other rules
 - Settings can be accepted and yet admit no call: with 8-byte packets and time for just two, even a
   one-byte frame is too slow.
-- An idle trunk sends nothing.
-- A full packet may be handed out while the one before is still leaving, so the link has to buffer
-  one packet.
+- A trunk with no frame or message waiting sends nothing.
+- A packet that's full of voice may be handed out while the one before is still leaving, so the link
+  has to buffer one packet.
 - Under overload it's the newest frames that are dropped, whichever call they're from.
 - A new call counts as always talking. Each second, its estimate moves a sixteenth of the way to
   what it offered in that second, including frames that were dropped.
 - A call may send more than its codec said. That raises the estimate and the burst, and isn't
   refused.
+- The burst limit makes no allowance for frames left over from the calls' last interval.
 - Calls in progress are never cut off, even if their estimate or burst rises past its limit.
 - A call's queued frames are still sent after it hangs up.
 - Given a Call that differs in any field from those that it admitted, a Sender's `send` fails with
@@ -47,12 +51,21 @@
 - A channel is never reused if its call hung up within `max_wait` of
   `MonotonicTime.distant_future()`, since its frames might never expire.
 - A time that's earlier than one the sender has seen is taken as that later one. It doesn't see the
-  time of a `send` that's silent or fails, or of `estimated_load`.
+  time of a `send` that's silent or fails, of a message that's refused, or of `estimated_load`.
 - A repeated packet is ignored. One that has been overtaken counts as lost, as does one that comes
   after the opening of a call whose first packet is more than 2^22 later.
 - Frames for a call that isn't open at the receiver are dropped, and counted in `stray_frames`.
-- Packets carry 24 bits of their number, so rules 1 and 3 take it that fewer than 2^23 in a row are
-  lost, and that none comes more than 2^23 packets late. That's nine hours of a full line at 250
+- Packets carry 24 bits of their number, so rules 1, 3 and 11 take it that fewer than 2^23 in a row
+  are lost, and that none comes more than 2^23 packets late. That's nine hours of a full line at 250
   packets a second. After a longer outage, the receiver may ignore every packet until it opens a
   call that was admitted since then.
 - `:after_loss` doesn't count lost packets that are more than 2^22 before an opened call's first.
+- A message has 1 to 1,500 bytes, and needs packets of at least 9. Any other is refused as the wrong
+  size, before it's asked whether the waiting bytes of its kind would pass `max_waiting_bytes`.
+- Messages go in the room that voice leaves, in pieces that cost three bytes each and are as large
+  as fits. One that has begun is finished first, and then urgent ones go before ordinary ones.
+- While a message waits, a packet is due as soon as the line is free, or sooner if it's full of
+  voice.
+- A message is handed over after the frames of the packet that has its last piece, whether or not
+  any call is open.
+- Messages count in neither the estimated load nor the burst, and their pieces aren't padding.
