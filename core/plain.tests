@@ -1,7 +1,10 @@
-// A slow and obvious version of the format, for tests to compare with. It shares no code with the
-// package.
+// A slow and obvious version of the format, for tests to compare with. It shares only a type with
+// the package.
+
+import ./wire { MessageKind }
 
 pub type FrameSize = Int where 1 <= it <= 255
+pub type MessageSize = Int where 1 <= it <= 1500
 pub type PacketSize = Int where 8 <= it <= 301
 
 pub const session: u8 = 77
@@ -46,4 +49,44 @@ pub fn lay_out(frames: [Frame], packet_size: Int, first: Int = 0) -> Layout {
 
 fn header(number: Int, offset: Int) -> List<u8> {
   [u8(number / 65_536 % 256), u8(number / 256 % 256), u8(number % 256), u8(offset), session]
+}
+
+pub data Message { kind: MessageKind, bytes: List<u8> }
+
+// Makes a message whose contents differ from those of the ones with nearby numbers.
+pub fn message_of(number: Int, kind: MessageKind, size: Int) -> Message {
+  Message { kind, bytes: List.filled_by(size, at => u8.wrap(number * 37 + at * 11)) }
+}
+
+// The messages that wait, in one list. Only the first can have begun, and `sent` is how far.
+pub data Post { waiting: List<Message> = [], sent: Int = 0 }
+
+pub fn Post.waiting_bytes(self, kind: MessageKind) -> Int {
+  total = @waiting.filter(message => message.kind == kind).sum(message => message.bytes.size)
+  if @waiting.first()?.kind == kind { total - @sent } else { total }
+}
+
+// The pieces that go in this much room, laid out one byte at a time.
+pub fn Post.pieces_for(edit self, room: Int) -> List<u8> {
+  var out = List<u8>()
+  while room - out.size >= 4 and not @waiting.is_empty() {
+    if @sent == 0 { @waiting.sort_by(message => message.kind != :urgent) }
+    message = @waiting[0]
+    var piece = List<u8>(), flags = if @sent == 0 { 0x4000 } else { 0 }
+    while out.size + 3 + piece.size < room and @sent < message.bytes.size {
+      piece.push(message.bytes[@sent])
+      @sent += 1
+    }
+
+    if message.kind == :urgent { flags += 0x8000 }
+    if @sent == message.bytes.size {
+      flags += 0x2000
+      _ = @waiting.remove(0)
+      @sent = 0
+    }
+
+    out.extend(concat([[u8(0)], u16(flags + piece.size).be_bytes(), piece]))
+  }
+
+  out
 }

@@ -12,8 +12,17 @@
 //   1 byte    its call's channel
 //   the rest  the frame, which runs on into the next packet if it doesn't fit
 //
-// A size of 0 says that the rest of the packet is padding. A frame's two header bytes are never
-// split, so a single byte that's left over is padding too.
+// A frame's two header bytes are never split. Pieces of messages go in any room that's left:
+//
+//   1 byte    0, which no frame begins with
+//   1 bit     whether the message is urgent
+//   1 bit     whether this is its first piece
+//   1 bit     whether this is its last piece
+//   13 bits   the piece's size, from 1 to 1,500, big-endian
+//   the rest  the piece, which always ends in this packet
+//
+// All of one message's pieces come before any of the next one's. The rest of the packet is padding,
+// which is zeros.
 
 must not panic
 
@@ -21,6 +30,8 @@ pub const packet_header_size = 5
 pub const frame_header_size = 2
 pub const max_frame_size = 255
 pub const channel_count = 256
+pub const piece_header_size = 3
+pub const max_message_size = 1500
 
 // How many packets go by before the number in the header repeats.
 pub const number_cycle = 1 << 24
@@ -33,6 +44,8 @@ pub type PacketSize = Int where min_packet_size <= it <= 65_535
 
 // Tells one pair of a Sender and a Receiver from the others, such as the one before a restart.
 pub type Session = u8
+
+pub type MessageKind = urgent | ordinary
 
 pub data Header { low_number: Int, offset: u8, session: Session }
   where 0 <= low_number < number_cycle
@@ -56,4 +69,16 @@ pub fn read_header(packet: [u8]) -> Header {
     and result.session == packet[4]
 
   Header { low_number: Int(packet.load_be32(0) >> 8), offset: packet[3], session: packet[4] }
+}
+
+pub data PieceHeader { kind: MessageKind, is_first: Bool, is_last: Bool, size: Int }
+  where 1 <= size <= max_message_size
+
+pub fn write_piece_header(edit room: [u8], header: PieceHeader) {
+  require room.size >= piece_header_size
+
+  PieceHeader { kind, is_first, is_last, size } = header
+  room[0] = 0
+  room[1] = u8(Int(kind == :urgent) * 128 + Int(is_first) * 64 + Int(is_last) * 32 + size / 256)
+  room[2] = u8(size % 256)
 }
