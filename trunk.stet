@@ -19,6 +19,7 @@ pub type Codec = load.Codec
 pub type Call = channels.Call
 pub type Outcome = sender.Outcome
 pub type Counts = line.Counts
+pub type MessageKind = wire.MessageKind
 
 pub type Receiver = receiver.Receiver
 pub type Arrival = unpacker.Arrival

@@ -47,7 +47,7 @@ pub fn lay_out(frames: [Frame], packet_size: Int, first: Int = 0) -> Layout {
   Layout { packets, spans }
 }
 
-fn header(number: Int, offset: Int) -> List<u8> {
+pub fn header(number: Int, offset: Int) -> List<u8> {
   [u8(number / 65_536 % 256), u8(number / 256 % 256), u8(number % 256), u8(offset), session]
 }
 

@@ -1,12 +1,14 @@
-// The end of the trunk that takes packets and hands each frame to its call.
+// The end of the trunk that takes packets and hands each frame to its call. It hands over
+// messages too.
 
 // Packets come from outside, so every index and sum that handles one has to be proved safe.
 must only panic explicitly
 
 import ./channels { Call, Directory }
+import ./inbox { ignore_message }
 import ./reading { Found, Reader }
 import ./unpacker { Arrival, Unpacker, found_at }
-import ./wire { PacketSize, Session }
+import ./wire { MessageKind, PacketSize, Session }
 
 pub data WrongSize { size: Size, expected: Size }
 
@@ -83,8 +85,13 @@ pub fn Receiver.close(edit self, call: Call) {
 }
 
 // Calls `deliver` with each whole frame that ends in this packet, and the open call that it's for.
-pub fn Receiver.receive(edit self, packet: [u8], deliver: fn(Call, [u8])) -> ignorable Arrival
-    fails WrongSize {
+// Then calls `deliver_message`, if it's given, with each whole message that ends there.
+pub fn Receiver.receive(
+  edit self,
+  packet: [u8],
+  deliver: fn(Call, [u8]),
+  deliver_message: fn(MessageKind, [u8]) = ignore_message,
+) -> ignorable Arrival fails WrongSize {
   spec is_ours = packet.get(4) == old @session
 
   claim fails == (packet.size != @packet_size)
@@ -123,7 +130,7 @@ pub fn Receiver.receive(edit self, packet: [u8], deliver: fn(Call, [u8])) -> ign
     } else {
       @stray_frames += 1
     }
-  })
+  }, deliver_message)
 }
 
 // A claim can't see the calls of a closure, so `deliver` is called only here, and each is recorded.

@@ -1,10 +1,11 @@
-// Takes frames out of packets, and finds its place again after a loss.
+// Takes frames and messages out of packets, and finds its place again after a loss.
 
 must only panic explicitly
 
+import ./inbox { Inbox, ignore_message }
 import ./reading { Found, Reader, Unfinished, cut_frame, first_header, whole_frames }
 import ./wire {
-  frame_header_size, max_frame_size, min_packet_size, number_cycle, packet_header_size,
+  MessageKind, frame_header_size, max_frame_size, min_packet_size, number_cycle, packet_header_size,
 }
 
 // How a packet stood to the ones before it.
@@ -31,7 +32,11 @@ type Straddler {
   missing: u8 = 0,
 } where missing <= size
 
-pub type Unpacker { next_number: PacketNumber = 0, straddler: Straddler = Straddler {} }
+pub type Unpacker {
+  next_number: PacketNumber = 0,
+  straddler: Straddler = Straddler {},
+  inbox: Inbox = Inbox.new(),
+}
 
 pub spec fn Unpacker.reader(self) -> Reader {
   Reader {
@@ -59,12 +64,19 @@ pub fn Unpacker.catch_up(edit self, number: Size) {
   if number - @next_number > number_cycle / 4 {
     @next_number = number - number_cycle / 4
     @straddler.missing = 0
+    @inbox.forget()
   }
 }
 
 // Calls `deliver` with each whole frame that ends in this packet, and with how many came before it
-// there. That count lets a caller's proof say which frames are done.
-pub fn Unpacker.unpack(edit self, packet: [u8], deliver: fn(Int, Source, [u8])) -> Arrival {
+// there. That count lets a caller's proof say which frames are done. Then it calls
+// `deliver_message` with each whole message that ends there.
+pub fn Unpacker.unpack(
+  edit self,
+  packet: [u8],
+  deliver: fn(Int, Source, [u8]),
+  deliver_message: fn(MessageKind, [u8]) = ignore_message,
+) -> Arrival {
   require packet.size >= min_packet_size
   spec reader = (old self).reader()
   spec frames = reader.frames_in(packet)
@@ -109,6 +121,7 @@ pub fn Unpacker.unpack(edit self, packet: [u8], deliver: fn(Int, Source, [u8])) 
     if size > rest.size {
       @straddler.begin(source, size)
       @straddler.add(rest)
+      at = payload.size
       break
     }
 
@@ -118,6 +131,8 @@ pub fn Unpacker.unpack(edit self, packet: [u8], deliver: fn(Int, Source, [u8])) 
     at += frame_header_size + Int(size)
   }
 
+  if lost > 0 { @inbox.forget() }
+  @inbox.read(payload[at..], deliver_message)
   if lost == 0 { :in_order } else { :after_loss(lost) }
 }
 

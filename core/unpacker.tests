@@ -1,4 +1,4 @@
-import ./plain { Frame, FrameSize, PacketSize, session }
+import ./plain { Frame, FrameSize, Message, MessageSize, PacketSize, Post, session }
 
 type Fate = arrives | is_lost | arrives_twice
 
@@ -91,4 +91,74 @@ test "any bytes can be unpacked" (payloads: List<(u8, [u8; 8])>) {
     packet = concat([u32(number * 256 + Int(offset)).be_bytes(), [session], payload])
     expect unpacker.unpack(packet, (_, _, bytes) => { expect bytes.size > 0 }) == :in_order
   }
+}
+
+fn Unpacker.messages_in(edit self, number: Int, payload: [u8]) -> List<Message> {
+  var messages = List<Message>()
+  _ = @unpack(
+    plain.header(number, 0) + payload,
+    (_, _, _) => panic("a piece was played"),
+    (kind, bytes) => { messages.push(Message { kind, bytes }) },
+  )
+
+  messages
+}
+
+type Room = Int where 4 <= it <= 2000
+
+test "a loss damages only the messages that it touches" (
+  shapes: List<(MessageKind, MessageSize)>,
+  room: Room,
+  fates: List<Fate>,
+) {
+  var post = Post {}, unpacker = Unpacker.new(), number = 0, is_intact = true
+  for i, (kind, size) in shapes { post.waiting.push(plain.message_of(i, kind, size)) }
+  post.waiting.sort_by(message => message.kind != :urgent)
+  while not post.waiting.is_empty() {
+    before = post
+    var payload = post.pieces_for(room)
+    payload.grow_to(room, 0)
+    ended = before.waiting[..before.waiting.size - post.waiting.size]
+    fate = fates.get(number) else :arrives
+    if fate != :is_lost {
+      expect unpacker.messages_in(number, payload)
+        == if is_intact { ended } else { ended.last_items(max(ended.size - 1, 0)) }
+    }
+
+    if fate == :arrives_twice { expect unpacker.messages_in(number, payload).is_empty() }
+    is_intact = post.sent == 0 or fate != :is_lost and (is_intact or not ended.is_empty())
+    number += 1
+  }
+}
+
+test "packets that are skipped by catching up count as lost to a message" {
+  var unpacker = Unpacker.new()
+  expect unpacker.messages_in(0, [0, 0x40, 1, 10]).is_empty()
+  unpacker.catch_up((1 << 22) + 5)
+  expect unpacker.next_number == 5 and unpacker.messages_in(5, [0, 0x20, 1, 20]).is_empty()
+}
+
+test "a frame's voice isn't taken for a piece" {
+  var unpacker = Unpacker.new(), messages = 0
+  piece: List<u8> = [0, 0x60, 1, 10]
+  packets =
+    plain.lay_out([Frame { channel: 0, bytes: piece + piece + piece + piece }], each(9..24)).packets
+  for packet in packets[each(0, packets.size - 1)..] {
+    _ = unpacker.unpack(packet, (_, _, _) => {}, (_, _) => { messages += 1 })
+  }
+
+  expect messages == 0
+}
+
+test "pieces that no Sender makes deliver nothing, and don't harm the next message" {
+  var unpacker = Unpacker.new()
+  bad: List<u8> = match each(0..4) {
+    0 => [0, 0x60, 2, 10]  // It runs past the end of the packet.
+    1 => [0, 0x60, 0, 0]
+    2 => concat([[u8(0), 0x65, 0xdd], [u8(7); 1501]])
+    else => concat([[u8(0), 0x45, 0xdc], [u8(7); 1500], [u8(0), 0x20, 1, 7]])
+  }
+
+  expect unpacker.messages_in(0, bad).is_empty()
+  expect unpacker.messages_in(1, [0, 0xe0, 1, 10]) == [Message { kind: :urgent, bytes: [10] }]
 }

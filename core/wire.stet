@@ -82,3 +82,13 @@ pub fn write_piece_header(edit room: [u8], header: PieceHeader) {
   room[1] = u8(Int(kind == :urgent) * 128 + Int(is_first) * 64 + Int(is_last) * 32 + size / 256)
   room[2] = u8(size % 256)
 }
+
+// The header that these bytes begin with, if they begin with a whole piece.
+pub fn read_piece_header(room: [u8]) -> PieceHeader? {
+  if room.size < piece_header_size or room[0] != 0 { return none }
+  flags = room[1] / 32
+  size = Int(room[1] % 32) * 256 + Int(room[2])
+  if not 1 <= size <= min(max_message_size, room.size - piece_header_size) { return none }
+  kind: MessageKind = if flags >= 4 { :urgent } else { :ordinary }
+  PieceHeader { kind, is_first: flags % 4 >= 2, is_last: flags % 2 == 1, size }
+}
