@@ -35,4 +35,5 @@ pub type Percent = load.Percent
 pub type LineTooSlow = sender.LineTooSlow
 pub type Refusal = sender.Refusal
 pub type SendError = sender.SendError
+pub type MessageRefusal = sender.MessageRefusal
 pub type WrongSize = receiver.WrongSize

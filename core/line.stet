@@ -6,12 +6,15 @@
 import ./ledger { Ledger }
 import ./load { Percent }
 import ./packer { Packer, no_call }
-import ./wire { Session, frame_header_size, max_frame_size, min_packet_size, packet_header_size }
+import ./wire {
+  MessageKind, Session, frame_header_size, max_frame_size, max_message_size, min_packet_size,
+  packet_header_size,
+}
 
 pub data Timing { packet_size: Size, packet_time: Duration, max_wait: Duration }
   where packet_size >= min_packet_size and 0s < packet_time <= max_wait
 
-// What has happened to the voice frames so far.
+// What has happened to the voice frames and the messages so far.
 pub data Counts {
   frames_queued: Size = 0,
   // Turned away, because the queue was too long for them to go in time.
@@ -20,6 +23,11 @@ pub data Counts {
   frames_expired: Size = 0,
   packets: Size = 0,
   padding_bytes: Size = 0,
+  messages_queued: Size = 0,
+  // Turned away, because too many bytes of their kind were waiting.
+  messages_refused: Size = 0,
+  // What pieces of messages took in packets, counting their headers.
+  piece_bytes: Size = 0,
 }
 
 pub type Line {
@@ -217,24 +225,56 @@ pub fn Line.offer(
   true
 }
 
+// Queues a message, unless it would take the waiting bytes of its kind past the limit.
+pub fn Line.offer_message(
+  edit self,
+  kind: MessageKind,
+  message: [u8],
+  limit: Size,
+  now: MonotonicTime,
+) -> Bool {
+  require 1 <= message.size <= max_message_size
+
+  if @waiting_bytes(kind) + message.size > limit {
+    @counts.messages_refused += 1
+    return false
+  }
+
+  @advance(now)
+  @packer.push_message(kind, message)
+  @counts.messages_queued += 1
+  true
+}
+
+pub fn Line.waiting_bytes(self, kind: MessageKind) -> Size { @packer.outbox.waiting_bytes(kind) }
+
+pub fn Line.has_messages(self) -> Bool { not @packer.outbox.is_empty() }
+
 // When the next packet should go, or none if nothing is waiting.
 pub fn Line.next_due(self) -> MonotonicTime? {
   spec ledger = @ledger()
-  claim (result is none) == (ledger.front.frame == ledger.frames.size)
+  claim (result is none) == (ledger.front.frame == ledger.frames.size and not @has_messages())
   claim if result is some(due) {
-    is_full = ledger.stream.size - ledger.front.at >= @timing.packet_size - 6
-    filled_at =
-      ledger.frames[ledger.front.frame].since + (@timing.max_wait - @timing.packet_time) / 2
-    due
-      == max(@now, if is_full { @free_at - @timing.packet_time } else { max(@free_at, filled_at) })
+    if ledger.stream.size - ledger.front.at >= @timing.packet_size - 6 {
+      due == max(@now, @free_at - @timing.packet_time)
+    } else if @has_messages() {
+      due == max(@now, @free_at)
+    } else {
+      filled_at =
+        ledger.frames[ledger.front.frame].since + (@timing.max_wait - @timing.packet_time) / 2
+      due == max(@now, max(@free_at, filled_at))
+    }
   }
 
-  since = try @packer.waiting_since()
   if @packer.backlog() >= @timing.sure_room() {
     // A full packet may be handed over while the one before is still leaving, so that a late timer
     // doesn't leave a busy line idle.
     max(@now, @free_at - @timing.packet_time)
+  } else if @has_messages() {
+    // One with room for a piece never is, or a frame could find two packets ahead of it.
+    @next_start()
   } else {
+    since = try @packer.waiting_since()
     max(@now, max(@free_at, since + @timing.fill_wait()))
   }
 }
@@ -274,7 +314,9 @@ pub fn Line.poll(edit self, edit packet: [u8], now: MonotonicTime) -> Bool {
   }
 
   prove every i in 0..@ledger().front.frame { @ledger().frames[i].end() <= @ledger().front.at }
-  @counts.padding_bytes += @packer.pack(edit packet)
+  leftover = @packer.pack(edit packet)
+  @counts.piece_bytes += leftover.piece_bytes
+  @counts.padding_bytes += leftover.padding_bytes
   @counts.packets += 1
   @free_at = @next_start() + @timing.packet_time
   true

@@ -1,9 +1,14 @@
-// The queue of frames that wait for the line, and the cutting of it into packets.
+// The queue of frames that wait for the line, and the cutting of it into packets. Messages get the
+// room that's left.
 
 must only panic explicitly
 
 import ./ledger { Ledger, Packet, Place }
-import ./wire { Session, frame_header_size, max_frame_size, min_packet_size, packet_header_size }
+import ./outbox { Outbox }
+import ./wire {
+  MessageKind, Session, frame_header_size, max_frame_size, max_message_size, min_packet_size,
+  packet_header_size,
+}
 
 // A frame in the queue. `size` is how many of its bytes are still there, counting its header.
 type Waiting { size: Size, since: MonotonicTime }
@@ -17,6 +22,7 @@ pub type Packer {
   frames: Deque<Waiting> = Deque(),
   // Whether the first frame began in an earlier packet.
   is_mid_frame: Bool = false,
+  pub readonly outbox: Outbox = Outbox.new(),
   pub readonly next_number: Size = 0,
   pub readonly ledger: ProofOnly<Ledger>,
 }
@@ -96,6 +102,12 @@ pub fn Packer.push(
   @ledger = proof_only(@ledger.with_frame(call, channel, frame, now))
 }
 
+pub fn Packer.push_message(edit self, kind: MessageKind, message: [u8]) {
+  require 1 <= message.size <= max_message_size
+
+  @outbox.push(kind, message)
+}
+
 // No call has this id.
 pub fn no_call() -> ProofOnly<Size> { proof_only(0) }
 
@@ -129,15 +141,18 @@ pub fn Packer.drop_older_than(edit self, cutoff: MonotonicTime) -> Size {
   dropped
 }
 
-// Writes the next packet, and returns how many of its bytes are padding.
-pub fn Packer.pack(edit self, edit packet: [u8]) -> Size {
-  require packet.size >= min_packet_size
-  proved require @backlog() > 0
-  claim @ledger == (old @ledger).with_packet(packet, @ledger.front)
-  claim result == packet.size - 5 - (@ledger.front.at - old @ledger.front.at)
+// What became of the room that voice left in a packet.
+pub data Leftover { piece_bytes: Size, padding_bytes: Size }
 
-  // A packet has more than a byte of padding only if it empties the queue.
-  claim result <= 1 or @backlog() == 0
+// Writes the next packet.
+pub fn Packer.pack(edit self, edit packet: [u8]) -> Leftover {
+  require packet.size >= min_packet_size
+  claim @ledger == (old @ledger).with_packet(packet, @ledger.front)
+  claim result.piece_bytes + result.padding_bytes
+    == packet.size - 5 - (@ledger.front.at - old @ledger.front.at)
+
+  // Voice leaves more than a byte of a packet only if it empties the queue.
+  claim result.piece_bytes + result.padding_bytes <= 1 or @backlog() == 0
 
   offset = if @is_mid_frame { u8(@frames[0].size) } else { 0 }
   wire.write_header(edit packet, @next_number, offset, @session)
@@ -147,14 +162,14 @@ pub fn Packer.pack(edit self, edit packet: [u8]) -> Size {
   used = take_up_to(room, edit @frames, edit @is_mid_frame, @ledger)
   edit payload = packet[packet_header_size..]
   payload[..used].copy_from(@bytes[@start..@start + used])
-  payload[used..].fill(0)
+  piece_bytes = @outbox.fill(edit payload[used..])
   @start += used
   spec to = place_after(used, @ledger, @frames)
 
   // The bytes that were written are in the wire's format, which keeps the ledger sound.
   prove @ledger.is_packet(@ledger.packets.size, Packet { bytes: packet, from: @ledger.front, to })
   @ledger = proof_only(@ledger.with_packet(packet, to))
-  room - used
+  Leftover { piece_bytes, padding_bytes: room - used - piece_bytes }
 }
 
 // Takes as many frames as fit in the room, and the start of one more. Returns their total size.

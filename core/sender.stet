@@ -5,7 +5,10 @@ import ./ledger { Frame, Ledger, Packet }
 import ./line { Counts, Line, Timing }
 import ./load { Codec, Meter, Percent, new_talk }
 import ./talk { Offer, Talk, peak }
-import ./wire { PacketSize, Session, channel_count, frame_header_size, max_frame_size }
+import ./wire {
+  MessageKind, PacketSize, Session, channel_count, frame_header_size, max_frame_size,
+  max_message_size, min_packet_size_for_messages,
+}
 
 pub type LineRate = Int where it >= 1
 
@@ -23,6 +26,8 @@ pub data Settings {
   // Whether calls may send their frames at the same moments, as when one clock drives them all.
   // If so, a call is also refused if it would push the burst past `burst_limit`.
   calls_in_step: Bool = true,
+  // How many bytes of urgent messages may wait for the line, and how many of ordinary ones.
+  max_waiting_bytes: Size = 16_384,
 }
 
 // Two packets would take longer to leave than any frame may wait, so a frame that came just after
@@ -75,6 +80,19 @@ SendError is Shown {
   }
 }
 
+// Why a message wasn't accepted. One that's refused as `full` can be sent again later.
+pub type MessageRefusal = wrong_size | full
+
+MessageRefusal is Shown {
+  fn text(self) -> Text {
+    match self {
+      :wrong_size => "a message has to have from 1 to {max_message_size} bytes, "
+        + "and needs a packet_size of at least {min_packet_size_for_messages}"
+      :full => "the message would take the waiting bytes of its kind past max_waiting_bytes"
+    }
+  }
+}
+
 pub type Sender {
   line: Line,
   pool: Pool,
@@ -88,6 +106,7 @@ pub type Sender {
   pub readonly calls_in_step: Bool,
   // The most bytes that the calls may be expected to send at one moment, if they're in step.
   pub readonly burst_limit: i128,
+  max_waiting_bytes: Size,
 }
   claim every channel: u8 { (@meters[channel] is not none) == @pool.has_talker(channel) }
   claim every meter in @meters {
@@ -125,6 +144,7 @@ pub type Sender {
       and @calls_in_step == old @calls_in_step
       and @burst_limit == old @burst_limit
       and @min_activity_percent == old @min_activity_percent
+      and @max_waiting_bytes == old @max_waiting_bytes
       and @line.timing == old @line.timing
   }
   // Only `send` adds a frame, and only `poll` a packet.
@@ -138,7 +158,7 @@ pub type Sender {
     every call in (old self).calls() { @holds_channel(call) == (old self).holds_channel(call) }
   }
   claim every pub method except [admit, hang_up, release] { identical(@pool, old @pool) }
-  claim every pub method except [admit, send, poll] { @line.now == old @line.now }
+  claim every pub method except [admit, send, send_message, poll] { @line.now == old @line.now }
   claim every pub method except [poll] { @line.free_at == old @line.free_at }
   // A frame that's on schedule stays so until it's sent, unless a call comes after `next_due`.
   claim every pub method {
@@ -311,6 +331,7 @@ pub fn Sender.new(settings: Settings, session: Session) -> Sender fails LineTooS
     load_limit: timing.capacity() * threshold_percent / 100,
     calls_in_step: settings.calls_in_step,
     burst_limit: timing.burst_limit(threshold_percent),
+    max_waiting_bytes: settings.max_waiting_bytes,
   }
 }
 
@@ -463,7 +484,31 @@ pub fn Sender.send(edit self, call: Call, frame: [u8], now: MonotonicTime) -> ig
   if is_queued { :queued } else { :dropped }
 }
 
-// When to `poll` next, or none if nothing is waiting. A `send` can bring it forward.
+// Queues a message, which goes in the room that voice leaves, however long that takes.
+pub fn Sender.send_message(edit self, kind: MessageKind, message: [u8], now: MonotonicTime)
+    fails MessageRefusal {
+  spec is_right_size = 1 <= message.size <= 1500 and (old self).packet_size() >= 9
+  spec waiting = (old self).waiting_bytes(kind) + message.size
+
+  claim (fails :wrong_size) == not is_right_size
+  claim (fails :full) == (is_right_size and waiting > old @max_waiting_bytes)
+  claim @line.now == if succeeds { max(now, old @line.now) } else { old @line.now }
+  claim every other: MessageKind {
+    @waiting_bytes(other)
+      == if succeeds and other == kind { waiting } else { (old self).waiting_bytes(other) }
+  }
+
+  if not 1 <= message.size <= max_message_size or @packet_size() < min_packet_size_for_messages {
+    fail :wrong_size
+  }
+
+  if not @line.offer_message(kind, message, @max_waiting_bytes, now) { fail :full }
+}
+
+// How many bytes of this kind's messages aren't yet in a packet.
+pub fn Sender.waiting_bytes(self, kind: MessageKind) -> Size { @line.waiting_bytes(kind) }
+
+// When to `poll` next, or none if nothing is waiting. A frame or a message can bring it forward.
 pub fn Sender.next_due(self) -> MonotonicTime? { @line.next_due() }
 
 // If a packet is due, writes it into a buffer of the packet size and returns true. Put it on the
@@ -494,8 +539,9 @@ pub fn Sender.poll(edit self, edit packet: [u8], now: MonotonicTime) -> Bool {
   claim @line.free_at == if result { left_at } else { old @line.free_at }
   claim if result { @ledger().is_in_time(left_at, @line.timing.max_wait) }
 
-  // A packet has more than a byte of padding only for want of frames, and after waiting for them.
-  claim if result {
+  // While no message waits, a packet has more than a byte of padding only for want of frames, and
+  // after waiting for them.
+  claim if result and not (old @line).has_messages() {
     Packet { from, to, .. } = @ledger().packets[@ledger().packets.size - 1]
     padding = packet.size - 5 - (to.at - from.at)
     waited_until =
@@ -506,7 +552,9 @@ pub fn Sender.poll(edit self, edit packet: [u8], now: MonotonicTime) -> Bool {
   }
 
   // An idle trunk sends nothing.
-  claim if (old self).ledger().front.frame == (old self).ledger().frames.size { not result }
+  claim if (old self).ledger().front.frame == (old self).ledger().frames.size {
+    (old @line).has_messages() or not result
+  }
 
   @line.poll(edit packet, now)
 }

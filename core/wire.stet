@@ -39,6 +39,9 @@ pub const number_cycle = 1 << 24
 // A packet has room for at least one byte of voice.
 pub const min_packet_size = packet_header_size + frame_header_size + 1
 
+// To carry messages, it needs room for a piece of one byte.
+pub const min_packet_size_for_messages = packet_header_size + piece_header_size + 1
+
 // The upper limit is the most that an IP datagram or most link layers could carry.
 pub type PacketSize = Int where min_packet_size <= it <= 65_535
 

@@ -1,0 +1,256 @@
+// Messages, one packet at a time. A packet takes 1 ms, and has 27 bytes after its header.
+
+import trunk { Call, Codec, Counts, MessageKind, Receiver, Sender, Settings }
+
+const session = 7
+const small = Settings { line_rate: 256_000, packet_size: 32 }
+
+// When a packet was due, how many of the messages' own bytes it had, and how many of padding.
+data Shape { due: Duration, carried: Int, padding: Int }
+
+type Pair {
+  near: Sender,
+  far: Receiver,
+  start: MonotonicTime,
+  packets: List<List<u8>> = [],
+  shapes: List<Shape> = [],
+}
+
+fn Pair.new(settings: Settings = small, number: u8 = session) -> Pair {
+  far = Receiver.new(settings.packet_size, number)
+  Pair { near: Sender.new(settings, number), far, start: Clock.monotonic() }
+}
+
+// Each message and frame is one letter, repeated.
+fn Pair.post(edit self, letter: Str, size: Size, at: Duration = 0s, kind: MessageKind = :ordinary) {
+  @near.send_message(kind, letter.repeat(size), @start + at)
+}
+
+fn Pair.speak(edit self, size: Size, at: Duration) {
+  call = @near.admit(Codec { frame_size: size, interval: 1s }, @start + at)
+  expect @far.open(call) and @near.send(call, "v".repeat(size), @start + at) == :queued
+}
+
+fn Pair.waiting(self) -> Int {
+  @near.waiting_bytes(:urgent) + @near.waiting_bytes(:ordinary)
+}
+
+fn Pair.poll(edit self) {
+  due = @near.next_due() else panic("nothing is due")
+  waiting = @waiting()
+  padding = @near.counts().padding_bytes
+  var packet = List.filled(@near.packet_size(), u8(0xee))
+  expect @near.poll(edit packet, due)
+  @packets.push(packet)
+  @shapes.push(Shape {
+    due: due - @start,
+    carried: waiting - @waiting(),
+    padding: @near.counts().padding_bytes - padding,
+  })
+}
+
+fn Pair.drain(edit self) {
+  while @near.next_due() is not none { @poll() }
+}
+
+fn describe(bytes: [u8]) -> Text {
+  expect bytes.all(byte => byte == bytes[0])
+  "{bytes.size} {Char(bytes[0])}"
+}
+
+// The frames that a packet delivers, and its messages.
+fn hear(edit far: Receiver, packet: [u8]) -> List<Text> {
+  var frames = List<Text>(), messages = List<Text>()
+  far.receive(
+    packet,
+    (_, frame) => frames.push("frame {describe(frame)}"),
+    (kind, message) => messages.push("{kind.name} {describe(message)}"),
+  )
+
+  frames + messages
+}
+
+// What each packet delivers, if all arrive but the one at this position.
+fn Pair.deliveries(edit self, lost: Int? = none) -> List<List<Text>> {
+  List.filled_by(@packets.size, i => if i == lost { [] } else { hear(edit @far, @packets[i]) })
+}
+
+test "a message goes without any call, in as many packets as it needs" {
+  var pair = Pair.new()
+  pair.post("A", 50)
+  pair.drain()
+  expect pair.shapes.map(shape => (shape.due, shape.carried)) == [(0ms, 24), (1ms, 24), (2ms, 2)]
+  expect pair.deliveries() == [[], [], ["ordinary 50 A"]]
+  expect pair.near.counts()
+    == Counts { packets: 3, messages_queued: 1, piece_bytes: 59, padding_bytes: 22 }
+  expect pair.near.estimated_load(pair.start + 3ms) == 0
+}
+
+test "a message brings a packet forward, and takes only the room that voice leaves" {
+  frame_size = each(10, 21, 22)
+  var pair = Pair.new()
+  pair.speak(frame_size, at: 0ms)
+  expect pair.near.next_due() == pair.start + 14_500us
+  pair.post("A", 12, at: 1ms)
+  pair.drain()
+  match frame_size {
+    10 => {
+      expect pair.shapes == [Shape { due: 1ms, carried: 12, padding: 0 }]
+      expect pair.deliveries() == [["frame 10 v", "ordinary 12 A"]]
+    }
+    21 => {
+      expect pair.shapes == [
+        Shape { due: 1ms, carried: 1, padding: 0 },
+        Shape { due: 2ms, carried: 11, padding: 13 },
+      ]
+      expect pair.deliveries() == [["frame 21 v"], ["ordinary 12 A"]]
+    }
+    else => {
+      expect pair.shapes == [
+        Shape { due: 1ms, carried: 0, padding: 3 },
+        Shape { due: 2ms, carried: 12, padding: 12 },
+      ]
+      expect pair.deliveries() == [["frame 22 v"], ["ordinary 12 A"]]
+    }
+  }
+}
+
+port Journal {
+  note(what: Str)
+}
+
+test "a packet's messages are handed over after its frames" {
+  var pair = Pair.new()
+  pair.post("A", 5)
+  pair.speak(3, at: 0s)
+  pair.post("B", 5)
+  pair.speak(3, at: 0s)
+  pair.poll()
+  pair.far.receive(
+    pair.packets[0],
+    (_, _) => Journal.note("frame"),
+    (_, _) => Journal.note("message"),
+  )
+  expect Journal.note.calls.map(call => call.args.what) == ["frame", "frame", "message", "message"]
+}
+
+test "an urgent message waits only for one that has begun" {
+  has_begun = each(true, false)
+  var pair = Pair.new()
+  pair.post("A", 50)
+  pair.post("B", 10)
+  if has_begun { pair.poll() }
+  pair.post("U", 10, if has_begun { 500us } else { 0s }, :urgent)
+  pair.drain()
+  if has_begun {
+    expect pair.deliveries() == [[], [], ["ordinary 50 A", "urgent 10 U"], ["ordinary 10 B"]]
+  } else {
+    expect pair.deliveries() == [["urgent 10 U"], [], ["ordinary 50 A"], ["ordinary 10 B"]]
+  }
+}
+
+fn two_messages(number: u8 = session) -> Pair {
+  var pair = Pair.new(small, number)
+  pair.post("A", 50)
+  pair.post("B", 50)
+  pair.drain()
+  expect pair.packets.size == 5
+  pair
+}
+
+test "a lost packet costs the messages that it falls within" {
+  (lost, expected) = each((1, "ordinary 50 B"), (2, ""), (3, "ordinary 50 A"))
+  var pair = two_messages()
+  expect pair.deliveries(lost).flat_map(lines => lines).join(", ") == expected
+}
+
+test "repeated packets and another session's deliver no message, and spoil none" {
+  var pair = two_messages(), lines = List<Text>()
+  other = two_messages(session + 1)
+  for i, packet in pair.packets {
+    for _ in 0..2 {
+      lines += hear(edit pair.far, packet)
+      expect hear(edit pair.far, other.packets[i]).is_empty()
+    }
+  }
+
+  expect lines == ["ordinary 50 A", "ordinary 50 B"]
+}
+
+test "voice interrupts a message, which is lost even with a packet that has none of it" {
+  var pair = Pair.new()
+  pair.post("A", 50)
+  pair.poll()
+  pair.speak(60, at: 500us)
+  pair.drain()
+  expect pair.shapes[1..].map(shape => (shape.due, shape.carried))
+    == [(500us, 0), (1ms, 0), (3ms, 16), (4ms, 10)]
+  if each(false, true) {
+    expect pair.deliveries() == [[], [], [], ["frame 60 v"], ["ordinary 50 A"]]
+  } else {
+    expect pair.deliveries(lost: 2).all(lines => lines.is_empty())
+  }
+}
+
+fn with_eleven_waiting() -> Pair {
+  var pair = Pair.new()
+  for _ in 0..10 { pair.post("A", 1500) }
+  pair.post("B", 1384)
+  pair
+}
+
+test "each kind's waiting bytes may reach the limit, but not pass it" {
+  var pair = with_eleven_waiting()
+  expect pair.post("C", 0) fails :wrong_size
+  expect pair.post("C", 1501) fails :wrong_size
+  expect pair.post("C", 1) fails :full
+  pair.post("U", 1500, kind: :urgent)
+  expect pair.near.waiting_bytes(:ordinary) == 16_384 and pair.near.waiting_bytes(:urgent) == 1500
+  expect pair.near.counts() == Counts { messages_queued: 12, messages_refused: 1 }
+}
+
+test "bytes stop waiting once they're in a packet" {
+  var pair = with_eleven_waiting()
+  pair.poll()
+  expect pair.near.waiting_bytes(:ordinary) == 16_360
+  expect pair.post("C", 25) fails :full
+  expect pair.post("C", 24) succeeds
+}
+
+test "messages need packets of nine bytes" {
+  var tiny = Pair.new(Settings { ..small, packet_size: 8, max_waiting_bytes: each(0, 16_384) })
+  expect tiny.post("A", 1) fails :wrong_size
+  expect tiny.near.next_due() is none and tiny.near.counts() == Counts {}
+
+  var pair = Pair.new(Settings { ..small, packet_size: 9 })
+  pair.post("A", 3)
+  pair.drain()
+  expect pair.deliveries() == [[], [], ["ordinary 3 A"]]
+}
+
+test "a message outlasts a late poll that a frame doesn't" {
+  var pair = Pair.new()
+  pair.speak(60, at: 0s)
+  pair.post("A", 20)
+  pair.poll()
+  pair.post("B", 1, at: 1h)
+  pair.drain()
+  expect pair.near.counts().frames_expired == 1
+  expect pair.deliveries() == [[], ["ordinary 20 A", "ordinary 1 B"]]
+}
+
+test "a refused message doesn't move the Sender's clock" {
+  var pair = Pair.new(Settings { ..small, max_waiting_bytes: 0 })
+  pair.speak(10, at: 0s)
+  expect pair.post("A", each(0, 1), at: 1h) fails _
+  expect pair.near.next_due() == pair.start + 14_500us
+}
+
+test "a program that doesn't ask for messages still hears its frames" {
+  var pair = Pair.new(), frames = List<Text>()
+  pair.speak(10, at: 0s)
+  pair.post("A", 12)
+  pair.poll()
+  pair.far.receive(pair.packets[0], (_, frame) => frames.push(describe(frame)))
+  expect frames == ["10 v"] and pair.far.stray_frames == 0
+}
