@@ -6,7 +6,7 @@ const session = 7
 const ordinary = Codec { frame_size: 10, interval: 10ms }
 
 // Both ends, with its own account of the wire's time. It expects every frame that's queued to be
-// heard within its limit.
+// heard within its limit, and messages to give way to voice and to arrive in order.
 type Trunk {
   settings: Settings,
   near: Sender,
@@ -16,6 +16,9 @@ type Trunk {
   // When each frame that's yet to be heard was sent.
   unheard: Deque<MonotonicTime> = Deque(),
   heard: Int = 0,
+  // If this is set, messages of this size are kept waiting.
+  flood_size: Size? = none,
+  messages_heard: Int = 0,
 }
 
 fn Trunk.new(settings: Settings) -> Trunk {
@@ -41,18 +44,49 @@ fn Trunk.send(edit self, call: Call, size: Size) -> ignorable Outcome {
   outcome
 }
 
+// The ordinary message that has this number.
+fn record(number: Int, size: Size) -> List<u8> { List.filled_by(size, at => u8.wrap(number + at)) }
+
+fn Trunk.post(edit self, size: Size) {
+  @near.send_message(:ordinary, record(@near.counts().messages_queued, size), @now)
+}
+
+fn Trunk.start_flood(edit self, size: Size) {
+  @flood_size = size
+  @flood()
+}
+
+// Tops the messages up to more than a packet could take.
+fn Trunk.flood(edit self) {
+  size = @flood_size else return
+  while @near.waiting_bytes(:ordinary) <= @settings.packet_size { @post(size) }
+}
+
 // Lets time go by, and carries each packet at the moment that it's due.
 fn Trunk.wait(edit self, time: Duration) {
   end = @now + time
   while @near.next_due() is some(due) and due <= end {
     @now = max(@now, due)
     var packet = List.filled(@settings.packet_size, u8(0))
+    piece_bytes = @near.counts().piece_bytes
     expect @near.poll(edit packet, @now)
+    has_piece = @near.counts().piece_bytes > piece_bytes
+    if has_piece { expect @wire_free_at <= @now }
     @wire_free_at = max(@wire_free_at, @now) + packet_time(@settings)
-    @far.receive(packet, (_, _) => {
-      expect @unheard.pop_front() is some(sent) and @wire_free_at <= sent + @settings.max_wait
-      @heard += 1
-    })
+    @far.receive(
+      packet,
+      (_, _) => {
+        expect @unheard.pop_front() is some(sent) and @wire_free_at <= sent + @settings.max_wait
+        @heard += 1
+      },
+      (kind, message) => {
+        expect kind == :ordinary and message == record(@messages_heard, message.size)
+        @messages_heard += 1
+      },
+    )
+
+    if has_piece { expect @unheard.is_empty() }
+    @flood()
   }
 
   @now = end
@@ -65,16 +99,17 @@ fn Trunk.finish(edit self) {
 
 // Has each call send this many frames, `gap` after the call before it.
 fn Trunk.talk(edit self, calls: [Call], frames: Size, gap: Duration, codec: Codec = ordinary) {
-  for _ in 0..frames {
-    for call in calls {
-      @send(call, codec.frame_size)
-      @wait(gap)
-    }
+  for _ in 0..frames { @talk_once(calls, gap, codec) }
+  @finish()
+}
 
-    @wait(codec.interval - gap * calls.size)
+fn Trunk.talk_once(edit self, calls: [Call], gap: Duration, codec: Codec = ordinary) {
+  for call in calls {
+    @send(call, codec.frame_size)
+    @wait(gap)
   }
 
-  @finish()
+  @wait(codec.interval - gap * calls.size)
 }
 
 test "one call alone is heard in full, or else the settings are refused" {
@@ -131,6 +166,7 @@ test "a frame that finds another queued ahead of it may be dropped, even the sam
   line.finish()
 }
 
+type MessageSize = Int where 1 <= it <= 1500
 type Rate = Int where 1000 <= it <= 2_000_000
 type SmallPacketSize = Int where 9 <= it <= 301
 
@@ -155,10 +191,12 @@ test "a frame that its codec allows is heard if at most a leaving packet is ahea
   packet_size: SmallPacketSize,
   limit: Limit,
   steps: Steps,
+  message_size: MessageSize,
 ) {
   time = packet_time(Settings { line_rate, packet_size })
   max_wait = time * limit / 8
   var line = Trunk.new(Settings { line_rate, packet_size, max_wait, calls_in_step: false })
+  if each(false, true) { line.start_flood(message_size) }
   (call, largest) = line.admit_largest()
   for step in steps {
     match step {
@@ -286,9 +324,11 @@ test "calls that were admitted together can all speak at once, behind a packet t
   threshold_percent: Threshold,
   sizes: Sizes,
   polls_between: Bool,
+  message_size: MessageSize,
 ) {
   max_wait = packet_time(Settings { line_rate, packet_size }) * limit / 8
   var line = Trunk.new(Settings { line_rate, packet_size, max_wait, threshold_percent })
+  if each(false, true) { line.start_flood(message_size) }
 
   // The small ones at the end take up whatever room is left. None of them adds much load.
   var calls = List<(Call, Size)>()
@@ -305,4 +345,26 @@ test "calls that were admitted together can all speak at once, behind a packet t
   }
 
   line.finish()
+}
+
+test "a backlog of messages goes between thirteen calls' frames, and costs them none" {
+  settings = Settings { line_rate: 192_000, packet_size: 161, max_waiting_bytes: 135_000 }
+  var line = Trunk.new(settings)
+  start = line.now
+  for _ in 0..90 { line.post(1500) }
+  calls = line.fill(ordinary)
+  expect calls.size == 13
+  for _ in 0..2000 { line.talk_once(calls, 750us) }
+  expect line.now == start + 20s and line.messages_heard == 90
+  line.finish()
+  expect line.heard == 26_000
+}
+
+test "calls in step are all heard while messages are kept waiting" {
+  codec = Codec { frame_size: 60, interval: 60ms }
+  var line = Trunk.new(Settings { line_rate: 384_000, packet_size: 192 })
+  line.start_flood(1500)
+  calls = line.fill(codec)
+  line.talk(calls, 2000, 0s, codec)
+  expect calls.size == 14 and line.heard == 28_000 and line.messages_heard > 0
 }
