@@ -2,11 +2,20 @@
 // with signaling that's late, repeated and out of order.
 
 import random
-import trunk { Call, Codec, Receiver, Sender, Session, Settings }
+import trunk { Call, Codec, MessageKind, Receiver, Sender, Session, Settings }
 
 const session = 7
 
-type Message = open(Call) | close(Call) | closed(Call)
+type Signal = open(Call) | close(Call) | closed(Call)
+
+// A message that was accepted, and the numbers of the first and last packets that had any of it.
+data Letter {
+  kind: MessageKind,
+  bytes: List<u8>,
+  packed: Int = 0,
+  first: Int = 0,
+  last: Int? = none,
+}
 
 type World {
   rng: random.Rng,
@@ -14,7 +23,7 @@ type World {
   near: Sender,
   far: Receiver,
   talking: List<Call> = [],
-  messages: List<Message> = [],
+  signals: List<Signal> = [],
   in_flight: List<List<u8>> = [],
   // Each frame begins with its position in this list, beside which is its call.
   spoken: List<(Call, List<u8>)> = [],
@@ -22,18 +31,26 @@ type World {
   heard: List<Int> = [],
   first_call_on: Map<u8, Call> = Map(),
   heard_on_reused_channel: Int = 0,
+  sends_messages: Bool,
+  letters: List<Letter> = [],
+  // The numbers of the packets that came before they were overtaken.
+  arrived: Set<Int> = Set(),
+  handed_over: List<(MessageKind, List<u8>)> = [],
 }
 
-fn World.new(seed: u32, number: Session = session) -> World {
-  near = Sender.new(Settings { line_rate: 232_000, packet_size: 29, max_wait: 5ms }, number)
-  World { rng: random.new(seed), now: Clock.monotonic(), near, far: Receiver.new(29, number) }
+fn World.new(seed: u32, sends_messages: Bool, number: Session = session) -> World {
+  settings = Settings { line_rate: 232_000, packet_size: 29, max_wait: 5ms, max_waiting_bytes: 100 }
+  near = Sender.new(settings, number)
+  far = Receiver.new(29, number)
+  World { rng: random.new(seed), now: Clock.monotonic(), near, far, sends_messages }
 }
 
 fn World.step(edit self) {
+  if @sends_messages and @rng.chance(0.03) { @post() }
   match @rng.below(20) {
     0 => @start_call()
     1 => @end_call()
-    2..=5 => @pass_message()
+    2..=5 => @pass_signal()
     6..=11 => @speak()
     12..=15 => @poll()
     else => @pass_packet()
@@ -44,24 +61,24 @@ fn World.start_call(edit self) {
   if @talking.size == 3 { return }
   call = @near.admit(Codec { frame_size: 10, interval: 10ms }, @now)
   @talking.push(call)
-  @messages.push(:open(call))
+  @signals.push(:open(call))
 }
 
 fn World.end_call(edit self) {
   if @talking.is_empty() { return }
   call = @talking.remove(@rng.below(@talking.size))
   @near.hang_up(call)
-  @messages.push(:close(call))
+  @signals.push(:close(call))
 }
 
-fn World.pass_message(edit self) {
-  if @messages.is_empty() { return }
-  at = @rng.below(@messages.size)
-  match if @rng.chance(0.2) { @messages[at] } else { @messages.remove(at) } {
+fn World.pass_signal(edit self) {
+  if @signals.is_empty() { return }
+  at = @rng.below(@signals.size)
+  match if @rng.chance(0.2) { @signals[at] } else { @signals.remove(at) } {
     :open(call) => _ = @far.open(call)
     :close(call) => {
       @far.close(call)
-      @messages.push(:closed(call))
+      @signals.push(:closed(call))
     }
     :closed(call) => @near.release(call)
   }
@@ -75,10 +92,53 @@ fn World.speak(edit self) {
   @spoken.push((call, frame))
 }
 
+fn World.post(edit self) {
+  kind: MessageKind = if @rng.chance(0.5) { :urgent } else { :ordinary }
+  bytes = @rng.bytes(1 + @rng.below(if @rng.chance(0.5) { 8 } else { 80 }))
+  if @waiting_bytes(kind) + bytes.size > 100 {
+    expect @near.send_message(kind, bytes, @now) fails :full
+  } else {
+    @near.send_message(kind, bytes, @now)
+    @letters.push(Letter { kind, bytes })
+  }
+}
+
+fn World.waiting_bytes(self, kind: MessageKind) -> Int {
+  @letters.sum(letter => if letter.kind == kind { letter.bytes.size - letter.packed } else { 0 })
+}
+
+// Works out which messages the newest packet has bytes of, from how many have stopped waiting.
+fn World.note_pieces(edit self) {
+  number = @near.counts().packets - 1
+  for kind in MessageKind.all {
+    var gone = @waiting_bytes(kind) - @near.waiting_bytes(kind)
+    for edit letter in @letters {
+      size = min(gone, letter.bytes.size - letter.packed)
+      if letter.kind != kind or size == 0 { continue }
+      if letter.packed == 0 { letter.first = number }
+      letter.packed += size
+      gone -= size
+      if letter.packed == letter.bytes.size { letter.last = number }
+    }
+  }
+}
+
+// The messages that end in this packet, and lost no packet since they began.
+fn World.owed_by(self, number: Int) -> List<(MessageKind, List<u8>)> {
+  @letters
+    .filter(
+      letter => letter.last == number and every at in letter.first..number { @arrived.has(at) }
+    )
+    .map(letter => (letter.kind, letter.bytes))
+}
+
 fn World.poll(edit self) {
   @now += @rng.below(3000) * 1us
   var packet = List.filled(@near.packet_size(), u8(0))
-  while @near.poll(edit packet, @now) { @in_flight.push(packet) }
+  while @near.poll(edit packet, @now) {
+    @in_flight.push(packet)
+    @note_pieces()
+  }
 }
 
 fn World.pass_packet(edit self) {
@@ -86,26 +146,48 @@ fn World.pass_packet(edit self) {
   at = if @rng.chance(0.05) { @rng.below(@in_flight.size) } else { 0 }
   packet = if @rng.chance(0.05) { @in_flight[at] } else { @in_flight.remove(at) }
   if @rng.chance(0.1) { return }
-  @far.receive(packet, (call, frame) => {
-    position = Int(frame.load_be16(0))
-    (speaker, bytes) = @spoken[position]
-    expect call == speaker and frame == bytes and position > (@heard.last() else -1)
-    @heard.push(position)
-    if @first_call_on.get_or_insert(call.channel, call) != call { @heard_on_reused_channel += 1 }
-  })
+  var messages = List<(MessageKind, List<u8>)>()
+  arrival = @far.receive(
+    packet,
+    (call, frame) => {
+      position = Int(frame.load_be16(0))
+      (speaker, bytes) = @spoken[position]
+      expect call == speaker and frame == bytes and position > (@heard.last() else -1)
+      @heard.push(position)
+      if @first_call_on.get_or_insert(call.channel, call) != call { @heard_on_reused_channel += 1 }
+    },
+    (kind, message) => messages.push((kind, copy message)),
+  )
+
+  number = Int(packet.load_be32(0) >> 8)
+  owed = if arrival == :stale { [] } else { @owed_by(number) }
+  expect messages.sorted_by(((kind, _)) => kind.name) == owed.sorted_by(((kind, _)) => kind.name)
+  if arrival != :stale { @arrived.add(number) }
+  @handed_over += messages
 }
 
 test "a call hears only its own frames, whole, once and in order" (seed: u32) {
-  var world = World.new(seed)
+  var world = World.new(seed, sends_messages: false)
   for _ in 0..3000 { world.step() }
   expect world.heard_on_reused_channel > 20
+}
+
+test "messages arrive exactly when all their packets do, and no call hears them" (seed: u32) {
+  var world = World.new(seed, sends_messages: true)
+  for _ in 0..3000 { world.step() }
+  expect not world.heard.is_empty() and not world.handed_over.is_empty()
 }
 
 // Gives one of another pair's packets or Calls to this pair.
 fn World.intrude(edit self, other: World, edit rng: random.Rng) {
   if rng.chance(0.5) {
     packet = rng.choice(other.in_flight) else return
-    arrival = @far.receive(packet, (_, _) => panic("another pair's packet was played"))
+    arrival = @far.receive(
+      packet,
+      (_, _) => panic("another pair's packet was played"),
+      (_, _) => panic("another pair's message was handed over"),
+    )
+
     expect arrival == :other_session
     return
   }
@@ -122,8 +204,10 @@ fn World.intrude(edit self, other: World, edit rng: random.Rng) {
 
 // The other pair may be behind or ahead. As a twin, it makes just the same calls and packets.
 fn expect_undisturbed(seed: u32, is_twin: Bool, head_start: u8, ours: Session, theirs: Session) {
-  var alone = World.new(seed, ours), disturbed = World.new(seed, ours), rng = random.new(seed +% 1)
-  var other = World.new(if is_twin { seed } else { seed +% 2 }, theirs)
+  sends_messages = each(false, true)
+  var alone = World.new(seed, sends_messages, ours), rng = random.new(seed +% 1)
+  var disturbed = World.new(seed, sends_messages, ours)
+  var other = World.new(if is_twin { seed } else { seed +% 2 }, sends_messages, theirs)
   for _ in 0..head_start { other.step() }
   for _ in 0..1000 {
     alone.step()
@@ -135,6 +219,7 @@ fn expect_undisturbed(seed: u32, is_twin: Bool, head_start: u8, ours: Session, t
   expect not alone.heard.is_empty() and disturbed.heard == alone.heard
   expect disturbed.spoken == alone.spoken and disturbed.near.counts() == alone.near.counts()
   expect disturbed.far.stray_frames == alone.far.stray_frames
+  expect disturbed.handed_over == alone.handed_over
 }
 
 test "another pair's traffic changes nothing that the calls hear" (
