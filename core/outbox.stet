@@ -38,6 +38,9 @@ pub fn Outbox.push(edit self, kind: MessageKind, message: [u8]) {
 
 // Fills the room with as many pieces as fit, and then with zeros. Returns what the pieces took.
 pub fn Outbox.fill(edit self, edit room: [u8]) -> Size {
+  // Voice fills most packets of a busy line.
+  if room.is_empty() { return 0 }
+
   var used = 0
   while room.size - used > piece_header_size and not @is_empty() {
     // A message that has begun is finished first, so that the far end only ever has one to keep.
