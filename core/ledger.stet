@@ -14,6 +14,9 @@ pub spec data Place { at: Int, frame: Int }
 
 pub spec data Packet { bytes: [u8], from: Place, to: Place }
 
+// Where its stretch of the stream ends. message_ledger.stet says what comes after that.
+pub spec fn Packet.voice_end(self) -> Int { 5 + @to.at - @from.at }
+
 // Whether any byte of this frame, or of its header, is in the packet.
 pub spec fn Packet.carries(self, frame: Frame) -> Bool {
   frame.start < @to.at and @from.at < frame.end()
@@ -74,20 +77,20 @@ spec fn Ledger.has_sound_packets(self) -> Bool {
   every number, packet in @packets { @is_packet(number, packet) and @follows(number, packet.from) }
 }
 
-// Whether a packet has the right header, then its stretch of the stream, and then only padding.
+// Whether a packet has the right header, then its stretch of the stream, and then no more frames.
 pub spec fn Ledger.is_packet(self, number: Int, packet: Packet) -> Bool {
   Packet { bytes, from, to } = packet
-  end = 5 + to.at - from.at
+  end = packet.voice_end()
   @has_place(from)
     and @has_place(to)
     and from.frame <= to.frame
-    and 5 < end <= bytes.size
+    and 5 <= end <= bytes.size
     and bytes[0] * 65_536 + bytes[1] * 256 + bytes[2] == number % (1 << 24)
     and bytes[3] == if @is_mid_frame(from) { @frames[from.frame].end() - from.at } else { 0 }
     and bytes[4] == @session
     and bytes[5..end] == @stream[from.at..to.at]
-    and (end == bytes.size or not @is_mid_frame(to))
-    and every at in end..bytes.size { bytes[at] == 0 }
+    and (end == bytes.size or not @is_mid_frame(to) and bytes[end] == 0)
+    and 8 <= bytes.size
 }
 
 // Whether the packet with this number may begin here. No byte is sent twice, and a frame may be

@@ -5,7 +5,8 @@
 
 import ./ledger { Ledger }
 import ./load { Percent }
-import ./packer { Packer, no_call }
+import ./message_ledger { MessageLedger }
+import ./packer { Packer, no_call, shares_packets }
 import ./wire {
   MessageKind, Session, frame_header_size, max_frame_size, max_message_size, min_packet_size,
   packet_header_size,
@@ -42,11 +43,19 @@ pub type Line {
   claim @packer.all_joined_in(MonotonicTime.distant_past(), @now)
   claim @counts.frames_queued == @packer.ledger.frames.size
     and @counts.packets == @packer.ledger.packets.size
+  claim @counts.messages_queued
+    == @packer.outbox.ledger.urgent.size + @packer.outbox.ledger.ordinary.size
 
 pub spec fn Line.ledger(self) -> Ledger {
   claim result.is_sound()
 
   @packer.ledger
+}
+
+pub spec fn Line.message_ledger(self) -> MessageLedger {
+  claim result.is_sound() and result.is_settled() and shares_packets(@ledger(), result)
+
+  @packer.outbox.ledger
 }
 
 // How many bytes of the queue a full packet is sure to take. Its last byte may be padding.

@@ -4,6 +4,7 @@
 must only panic explicitly
 
 import ./ledger { Ledger, Packet, Place }
+import ./message_ledger { MessageLedger }
 import ./outbox { Outbox }
 import ./wire {
   MessageKind, Session, frame_header_size, max_frame_size, max_message_size, min_packet_size,
@@ -30,6 +31,15 @@ pub type Packer {
   claim @ledger.is_sound() and @next_number == @ledger.packets.size and @session == @ledger.session
   claim @start <= @bytes.size and @bytes[@start..] == @ledger.stream[@ledger.front.at..]
   claim is_queue_from(@ledger.front, @ledger, @frames, @is_mid_frame)
+  claim @outbox.ledger.is_settled() and shares_packets(@ledger, @outbox.ledger)
+
+// Whether each packet's room for messages is just what its voice left.
+pub spec fn shares_packets(voice: Ledger, messages: MessageLedger) -> Bool {
+  messages.rooms.size == voice.packets.size and every number, packet in voice.packets {
+    0 <= packet.voice_end() <= packet.bytes.size
+      and messages.rooms[number].bytes == packet.bytes[packet.voice_end()..]
+  }
+}
 
 // Whether the queue has just the ledger's frames from this place on.
 spec fn is_queue_from(

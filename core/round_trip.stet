@@ -117,12 +117,12 @@ pub proof fn packet_is_read(reader: Reader, ledger: Ledger, arrived: [Int], numb
   number_is_read(reader, ledger, number)
   prove ledger.is_packet(number, packet) and ledger.follows(number, packet.from)
   rest = packet.bytes[first_header(packet.bytes)..]
-  frame = ledger.frames[packet.from.frame]
   if not ledger.is_mid_frame(packet.from) {
     rest_is_read(ledger, number, packet.from.frame, rest)
   } else {
     // The packet before this one cut the frame, so the reader resumes it just if none of it was
     // lost.
+    frame = ledger.frames[packet.from.frame]
     prove ledger.packets[number - 1].carries(frame)
     prove (reader.resumed(packet.bytes) is not none) == is_spared(frame, ledger, arrived, number)
 

@@ -4,6 +4,7 @@ import ./channels { Call, Pool }
 import ./ledger { Frame, Ledger, Packet }
 import ./line { Counts, Line, Timing }
 import ./load { Codec, Meter, Percent, new_talk }
+import ./message_ledger { MessageLedger }
 import ./talk { Offer, Talk, peak }
 import ./wire {
   MessageKind, PacketSize, Session, channel_count, frame_header_size, max_frame_size,
@@ -138,6 +139,10 @@ pub type Sender {
     }
   }
   claim @burst_limit <= @line.timing.room_behind_a_packet()
+  // No message is passed over. Those of each kind go whole, in the order that they were accepted.
+  claim every kind: MessageKind {
+    @message_ledger().finished(kind).is_prefix_of(@message_ledger().accepted(kind))
+  }
   claim every pub method {
     @session() == (old self).session()
       and @load_limit == old @load_limit
@@ -149,6 +154,10 @@ pub type Sender {
   }
   // Only `send` adds a frame, and only `poll` a packet.
   claim every pub method except [send, poll] { @ledger().has_same_entries((old self).ledger()) }
+  // Only `send_message` adds a message, and only `poll` takes any of one.
+  claim every pub method except [send_message, poll] {
+    @message_ledger() == (old self).message_ledger()
+  }
   claim every pub method except [admit] { @calls() == (old self).calls() }
   // A call talks until it hangs up, and has its channel until it's released.
   claim every pub method except [hang_up, release] {
@@ -174,6 +183,9 @@ pub type Sender {
 
 // Every frame that has been queued, and every packet that has been made.
 internal spec fn Sender.ledger(self) -> Ledger { @line.ledger() }
+
+// Every message that has been accepted, and every piece that has been cut.
+internal spec fn Sender.message_ledger(self) -> MessageLedger { @line.message_ledger() }
 
 // Every call that has been admitted.
 internal spec fn Sender.calls(self) -> [Call] { @pool.calls }
@@ -263,6 +275,10 @@ spec fn Settings.allows(self, packet_size: Int) -> Bool {
 pub fn Sender.new(settings: Settings, session: Session) -> Sender fails LineTooSlow {
   claim succeeds == settings.allows(settings.packet_size)
   claim if succeeds { result.session() == session }
+  claim if succeeds {
+    result.max_waiting_bytes == settings.max_waiting_bytes
+      and result.message_ledger() == MessageLedger {}
+  }
 
   // The refusal's advice is right: the sizes up to the one that it gives are accepted, and no
   // other.
@@ -493,6 +509,11 @@ pub fn Sender.send_message(edit self, kind: MessageKind, message: [u8], now: Mon
   claim (fails :wrong_size) == not is_right_size
   claim (fails :full) == (is_right_size and waiting > old @max_waiting_bytes)
   claim @line.now == if succeeds { max(now, old @line.now) } else { old @line.now }
+  claim @line.counts.messages_refused == old @line.counts.messages_refused + Int(fails :full)
+
+  // A message is queued as it was given, behind the others of its kind.
+  spec earlier = (old self).message_ledger()
+  claim @message_ledger() == if succeeds { earlier.with_message(kind, message) } else { earlier }
   claim every other: MessageKind {
     @waiting_bytes(other)
       == if succeeds and other == kind { waiting } else { (old self).waiting_bytes(other) }
@@ -506,7 +527,13 @@ pub fn Sender.send_message(edit self, kind: MessageKind, message: [u8], now: Mon
 }
 
 // How many bytes of this kind's messages aren't yet in a packet.
-pub fn Sender.waiting_bytes(self, kind: MessageKind) -> Size { @line.waiting_bytes(kind) }
+pub fn Sender.waiting_bytes(self, kind: MessageKind) -> Size {
+  spec ledger = @message_ledger()
+  claim result == ledger.bytes_waiting(kind)
+  claim (result == 0) == (ledger.finished(kind) == ledger.accepted(kind))
+
+  @line.waiting_bytes(kind)
+}
 
 // When to `poll` next, or none if nothing is waiting. A frame or a message can bring it forward.
 pub fn Sender.next_due(self) -> MonotonicTime? { @line.next_due() }
@@ -549,6 +576,29 @@ pub fn Sender.poll(edit self, edit packet: [u8], now: MonotonicTime) -> Bool {
     (padding > 1) == (@ledger().stream.size - from.at < packet.size - 6)
       and (padding <= 1 or @line.now >= max(old @line.free_at, waited_until))
       and @line.counts.padding_bytes == old @line.counts.padding_bytes + padding
+  }
+
+  spec messages = (old self).message_ledger()
+  claim if result { @message_ledger().adds_room(messages) } else { @message_ledger() == messages }
+
+  // Voice comes first. A packet with a piece leaves no frame waiting, and finds the line free.
+  claim if @message_ledger().pieces.size > messages.pieces.size {
+    @line.backlog() == 0 and old @line.free_at <= @line.now
+  }
+
+  // Whatever messages wait, voice fills a packet if there's enough, and only then does the packet
+  // go ahead of the line. What voice leaves is pieces, until less than four bytes or no message is
+  // left, and then padding.
+  claim if result {
+    made = @ledger().packets[@ledger().packets.size - 1]
+    left = packet.size - made.voice_end()
+    room = @message_ledger().rooms[messages.rooms.size]
+    pieces = @message_ledger().used(room, room.to)
+    (left > 1) == (@ledger().stream.size - made.from.at < packet.size - 6)
+      and (left <= 1 or @line.backlog() == 0 and old @line.free_at <= @line.now)
+      and (left - pieces < 4 or not @line.has_messages())
+      and @line.counts.piece_bytes == old @line.counts.piece_bytes + pieces
+      and @line.counts.padding_bytes == old @line.counts.padding_bytes + left - pieces
   }
 
   // An idle trunk sends nothing.
