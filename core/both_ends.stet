@@ -1,21 +1,30 @@
-// Rules 1, 3 and 8 from end to end. Nothing runs this: it's here to be proved.
+// Rules 1, 3, 8 and 11 from end to end. Nothing runs this: it's here to be proved.
 //
 // It holds a real Sender and Receiver, and has a method for each thing that can happen to them. The
-// type's claims hold after any of those, in any order. A packet or a message may come late, twice
+// type's claims hold after any of those, in any order. A packet or a signal may come late, twice
 // or never, or be another session's, and the `proved require` lines are all that's assumed of the
 // line and the signaling.
 
 import ./channels { Call }
 import ./ledger { Ledger }
 import ./load { Codec }
+import ./message_ledger { Message, MessageLedger }
+import ./message_trip {
+  a_new_room_changes_nothing, are_endings, catching_up_keeps_up, endings_from,
+  endings_stay_in_order, is_keeping_up, messages_are_read,
+}
 import ./reading { Found }
 import ./receiver { Played, Receiver, playable }
 import ./round_trip {
-  are_frames_from, first_spared, is_in_step, is_spared, is_start_of, number_is_read, packet_is_read,
+  are_frames_from, catching_up_stays_in_step, first_spared, is_in_step, is_spared, is_start_of,
+  number_is_read, packet_is_read,
 }
 import ./sender { Outcome, Sender, Settings }
 import ./unpacker { Arrival }
-import ./wire { Session, number_cycle }
+import ./wire { MessageKind, Session, number_cycle }
+
+// A plain list of Ints in a field would have to be proved to fit in 64 bits.
+spec data Endings { positions: [Int] = [] }
 
 pub type BothEnds {
   near: Sender,
@@ -27,6 +36,8 @@ pub type BothEnds {
   arrived: ProofOnly<[Int]>,
   // For each frame that was delivered, its position among those that were queued.
   heard: ProofOnly<[Int]>,
+  // For each message that was handed over, the position of its last piece.
+  endings: ProofOnly<Endings>,
 }
   // What's delivered is a frame that was sent, unchanged, and it goes to the call that sent it.
   claim @far.all_played() == @heard.map(frame => as_sent(frame, @near.ledger(), @near.calls()))
@@ -35,8 +46,13 @@ pub type BothEnds {
   }
   // Frames are delivered once, and in order.
   claim every i in 1..@heard.size { @heard[i - 1] < @heard[i] }
+  // What's handed over is a message that the Sender finished, unchanged, once and in order.
+  claim @far.handed_over()
+    == @endings.positions.map(ending => message_at(ending, @near.message_ledger()))
+  claim are_endings(@endings.positions, @near.message_ledger(), @far.reader().next_number)
   // The rest say how the two ends stand to each other.
   claim is_in_step(@far.reader(), @near.ledger(), @arrived)
+  claim is_keeping_up(@far.reader(), @near.message_ledger(), @arrived)
   claim @far.packet_size == @near.packet_size() and @far.session == @near.session()
   claim every packet in @near.ledger().packets { packet.bytes.size == @far.packet_size }
   claim every call in @opened { @near.has_admitted(call) }
@@ -62,7 +78,9 @@ pub type BothEnds {
     }
   }
   // Only a packet delivers anything, and only one, or a call's first, makes earlier ones late.
-  claim every pub method except [receive] { @heard == old @heard and @arrived == old @arrived }
+  claim every pub method except [receive] {
+    @heard == old @heard and @endings == old @endings and @arrived == old @arrived
+  }
   claim every pub method except [receive, open] { @expected() == (old self).expected() }
 
 spec fn BothEnds.expected(self) -> Int { @far.reader().next_number }
@@ -73,6 +91,10 @@ spec fn as_sent(frame: Int, ledger: Ledger, calls: [Call]) -> Played {
   sent = ledger.frames.get(frame) else return nobody
   call = calls.get(sent.call - 1) else return nobody
   Played { call, voice: sent.voice }
+}
+
+spec fn message_at(position: Int, ledger: MessageLedger) -> Message {
+  ledger.pieces.get(position)?.message else Message { kind: :ordinary, bytes: [] }
 }
 
 // How many frames had ended, or been given up, before this packet.
@@ -88,6 +110,7 @@ pub fn BothEnds.new(settings: Settings, session: Session) -> BothEnds {
     closed: proof_only([]),
     arrived: proof_only([]),
     heard: proof_only([]),
+    endings: proof_only(Endings {}),
   }
 }
 
@@ -99,10 +122,17 @@ pub fn BothEnds.send(edit self, call: Call, frame: [u8], now: MonotonicTime) -> 
   @near.send(call, frame, now)
 }
 
+pub fn BothEnds.send_message(edit self, kind: MessageKind, message: [u8], now: MonotonicTime) {
+  @near.send_message(kind, message, now)
+}
+
 pub fn BothEnds.poll(edit self, edit packet: [u8], now: MonotonicTime) -> Bool {
   require packet.size == @near.packet_size()
 
-  @near.poll(edit packet, now)
+  spec earlier = @near.message_ledger()
+  is_due = @near.poll(edit packet, now)
+  proof a_new_room_changes_nothing(@far.reader(), earlier, @near.message_ledger(), @arrived)
+  is_due
 }
 
 pub fn BothEnds.hang_up(edit self, call: Call) { @near.hang_up(call) }
@@ -118,6 +148,15 @@ pub fn BothEnds.open(edit self, call: Call) -> Bool {
   claim result == not @closed.has(call)
   claim @expected() == max((old self).expected(), call.first_packet - number_cycle / 4)
 
+  proof later_packets_pass_more(@near.ledger(), @expected(), call.first_packet - number_cycle / 4)
+  proof catching_up_stays_in_step(@far.reader(), @near.ledger(), @arrived, call.first_packet)
+  proof catching_up_keeps_up(
+    @far.reader(),
+    @near.message_ledger(),
+    @arrived,
+    @endings.positions,
+    call.first_packet,
+  )
   is_open = @far.open(call)
   @opened = proof_only(@opened + [call])
   is_open
@@ -143,16 +182,31 @@ pub fn BothEnds.receive(edit self, packet: [u8], number: ProofOnly<Int>) -> Arri
   // Rule 1. A packet delivers all that it owes, whatever became of the others.
   claim @heard == if is_late { old @heard } else { old @heard + (old self).owed_by(number) }
 
+  // Rule 11. It hands over each message that ends in it, unless a packet was lost since that began.
+  claim @endings.positions
+    == if is_late {
+      old @endings.positions
+    } else {
+      old @endings.positions + (old self).endings_in(number)
+    }
+
+  spec ended = if is_late { [] } else { @endings_in(number) }
   spec owed = if is_late { [] } else { @owed_by(number) }
   proof number_is_read(@far.reader(), @near.ledger(), number)
   proof if not is_late {
     packet_is_read(@far.reader(), @near.ledger(), @arrived, number)
     packet_plays_what_it_owes(self, number)
+    packet_hands_over_what_it_owes(self, number)
+    endings_stay_in_order(@endings.positions, @near.message_ledger(), @arrived, @expected(), number)
     prove frames_passed(@expected(), @near.ledger()) <= @near.ledger().packets[number].from.frame
+    prove every i in 1..owed.size { owed[i - 1] < owed[i] }
+    prove every frame in owed { frame >= @near.ledger().packets[number].from.frame }
+    prove every i in 1..(@heard + owed).size { (@heard + owed)[i - 1] < (@heard + owed)[i] }
   }
 
   arrival = @far.receive(packet, (_, _) => {})
   @heard = proof_only(@heard + owed)
+  @endings = proof_only(Endings { positions: @endings.positions + ended })
   @arrived = proof_only(if is_late { @arrived } else { @arrived + [number] })
   arrival
 }
@@ -194,6 +248,12 @@ spec fn BothEnds.owed_by(self, number: Int) -> [Int] {
   })
 }
 
+// The last pieces in this packet, of the messages that have lost no packet since their first.
+spec fn BothEnds.endings_in(self, number: Int) -> [Int] {
+  room = @near.message_ledger().rooms.get(number) else return []
+  endings_from(room.from, @near.message_ledger(), @arrived, number)
+}
+
 spec fn BothEnds.is_open(self, call: Call) -> Bool { @opened.has(call) and not @closed.has(call) }
 
 spec fn BothEnds.sent(self, frame: Int) -> Played { as_sent(frame, @near.ledger(), @near.calls()) }
@@ -204,6 +264,14 @@ spec fn BothEnds.routes_rightly(self, found: Found, frame: Int) -> Bool {
   call = @sent(frame).call
   @far.listings().listener(found.channel, found.began_in)
     == if @is_open(call) { some(call) } else { none }
+}
+
+proof fn later_packets_pass_more(ledger: Ledger, earlier: Int, later: Int) {
+  require ledger.is_sound()
+
+  claim if 0 <= earlier <= later <= ledger.packets.size {
+    frames_passed(earlier, ledger) <= frames_passed(later, ledger)
+  }
 }
 
 // Rule 3.
@@ -251,4 +319,20 @@ proof fn packet_plays_what_it_owes(ends: BothEnds, number: Int) {
     == range_list(packet.from.frame, first) + range_list(first, packet.to.frame)
   prove ends.owed_by(number)
     == range_list(first, packet.to.frame).filter(frame => ends.is_open(ends.sent(frame).call))
+}
+
+proof fn packet_hands_over_what_it_owes(ends: BothEnds, number: Int) {
+  spec ledger = ends.near.message_ledger()
+
+  require ends.expected() <= number < ends.near.ledger().packets.size
+    and number - ends.expected() < number_cycle / 2
+
+  spec packet = ends.near.ledger().packets[number].bytes
+  claim ends.far.reader().messages_in(packet)
+    == ends.endings_in(number).map(ending => message_at(ending, ledger))
+  claim is_keeping_up(ends.far.reader().after(packet), ledger, ends.arrived + [number])
+
+  number_is_read(ends.far.reader(), ends.near.ledger(), number)
+  packet_is_read(ends.far.reader(), ends.near.ledger(), ends.arrived, number)
+  messages_are_read(ends.far.reader(), packet, ledger, ends.arrived, number)
 }

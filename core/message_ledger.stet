@@ -56,6 +56,7 @@ pub spec fn MessageLedger.pieces_before(self, number: Int) -> Int {
 }
 
 pub spec fn MessageLedger.is_sound(self) -> Bool {
+  opaque
   every i, piece in @pieces { @follows(i, piece) and piece.began_in <= @rooms.size }
     and every number, room in @rooms { @is_room(number, room) }
 }

@@ -35,6 +35,7 @@ pub type Packer {
 
 // Whether each packet's room for messages is just what its voice left.
 pub spec fn shares_packets(voice: Ledger, messages: MessageLedger) -> Bool {
+  opaque
   messages.rooms.size == voice.packets.size and every number, packet in voice.packets {
     0 <= packet.voice_end() <= packet.bytes.size
       and messages.rooms[number].bytes == packet.bytes[packet.voice_end()..]

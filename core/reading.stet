@@ -1,6 +1,7 @@
 // What a receiver has to make of any packet, written plainly. Only proofs use this.
 
-import ./wire { number_cycle }
+import ./message_ledger { Message }
+import ./wire { MessageKind, number_cycle }
 
 // A frame as a receiver finds it, or as much of one as it has so far.
 pub spec data Found { channel: u8, began_in: Int, voice: [u8] }
@@ -26,8 +27,56 @@ pub spec fn cut_frame(bytes: [u8], number: Int) -> Unfinished? {
   Unfinished { found, missing: 2 + bytes[0] - bytes.size }
 }
 
-// All that a receiver keeps from one packet to the next.
-pub spec data Reader { next_number: Int = 0, unfinished: Unfinished? = none }
+// What follows all of those frames.
+pub spec fn after_frames(bytes: [u8]) -> [u8] {
+  decreases bytes.size
+
+  if bytes.size < 2 or bytes[0] == 0 { return bytes }
+  if bytes.size < 2 + bytes[0] { [] } else { after_frames(bytes[2 + bytes[0]..]) }
+}
+
+pub spec data FoundPiece { kind: MessageKind, is_first: Bool, is_last: Bool, bytes: [u8] }
+
+// The piece that these bytes begin with, if they have a whole one.
+pub spec fn first_piece(bytes: [u8]) -> FoundPiece? {
+  if bytes.size < 3 or bytes[0] != 0 { return none }
+  size = bytes[1] % 32 * 256 + bytes[2]
+  if size == 0 or size > 1500 or bytes.size < 3 + size { return none }
+  FoundPiece {
+    kind: if bytes[1] >= 128 { :urgent } else { :ordinary },
+    is_first: bytes[1] % 128 >= 64,
+    is_last: bytes[1] % 64 >= 32,
+    bytes: bytes[3..3 + size],
+  }
+}
+
+// A message as far as this piece, or nothing if its start is missing or it's too large.
+pub spec fn joined(begun: [u8], piece: FoundPiece) -> [u8] {
+  if piece.is_first { return piece.bytes }
+  if begun.is_empty() or begun.size + piece.bytes.size > 1500 { [] } else { begun + piece.bytes }
+}
+
+// The messages that end in these bytes, if this much of one came before them.
+pub spec fn messages_in(bytes: [u8], begun: [u8]) -> [Message] {
+  decreases bytes.size
+
+  piece = first_piece(bytes) else return []
+  rest = bytes[3 + piece.bytes.size..]
+  so_far = joined(begun, piece)
+  if not piece.is_last or so_far.is_empty() { return messages_in(rest, so_far) }
+  [Message { kind: piece.kind, bytes: so_far }] + messages_in(rest, [])
+}
+
+// What there is of the message after those, if it runs on into a later packet.
+pub spec fn begun_after(bytes: [u8], begun: [u8]) -> [u8] {
+  decreases bytes.size
+
+  piece = first_piece(bytes) else return begun
+  begun_after(bytes[3 + piece.bytes.size..], if piece.is_last { [] } else { joined(begun, piece) })
+}
+
+// All that a receiver keeps from one packet to the next. `begun` is the start of a message.
+pub spec data Reader { next_number: Int = 0, unfinished: Unfinished? = none, begun: [u8] = [] }
 
 // A packet's number is the nearest to the expected one that has the header's 24 bits.
 pub spec fn Reader.number_of(self, packet: [u8]) -> Int {
@@ -64,6 +113,28 @@ pub spec fn Reader.frames_in(self, packet: [u8]) -> [Found] {
   if @resumed(packet) is some(frame) and frame.missing == 0 { [frame.found] + whole } else { whole }
 }
 
+// What voice leaves of a packet.
+pub spec fn room_in(packet: [u8]) -> [u8] {
+  require packet.size >= 5
+
+  after_frames(packet[first_header(packet)..])
+}
+
+// The start of a message, unless a packet is missing before this one.
+pub spec fn Reader.kept_for(self, packet: [u8]) -> [u8] {
+  require packet.size >= 5
+
+  if @number_of(packet) == @next_number { @begun } else { [] }
+}
+
+// The messages that end in this packet.
+pub spec fn Reader.messages_in(self, packet: [u8]) -> [Message] {
+  require packet.size >= 5
+
+  if @number_of(packet) < @next_number { return [] }
+  messages_in(room_in(packet), @kept_for(packet))
+}
+
 pub spec fn Reader.after(self, packet: [u8]) -> Reader {
   require packet.size >= 5
 
@@ -75,7 +146,8 @@ pub spec fn Reader.after(self, packet: [u8]) -> Reader {
     cut_frame(packet[first_header(packet)..], number)
   }
 
-  Reader { next_number: number + 1, unfinished }
+  begun = begun_after(room_in(packet), @kept_for(packet))
+  Reader { next_number: number + 1, unfinished, begun }
 }
 
 // The reader once it knows that the sender has got as far as this packet.

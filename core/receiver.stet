@@ -6,6 +6,7 @@ must only panic explicitly
 
 import ./channels { Call, Directory }
 import ./inbox { ignore_message }
+import ./message_ledger { Message }
 import ./reading { Found, Reader }
 import ./unpacker { Arrival, Unpacker, found_at }
 import ./wire { MessageKind, PacketSize, Session }
@@ -34,6 +35,9 @@ internal spec data Played { call: Call, voice: [u8] }
 
 // Everything that has been delivered, in order.
 internal spec fn Receiver.all_played(self) -> [Played] { @played }
+
+// Every message that has been handed over, in order.
+internal spec fn Receiver.handed_over(self) -> [Message] { @unpacker.handed_over() }
 
 internal spec fn Receiver.reader(self) -> Reader { @unpacker.reader() }
 
@@ -113,6 +117,7 @@ pub fn Receiver.receive(
     played = playable(frames, @directory)
     @reader() == (old self).reader().after(packet)
       and @played == old @played + played
+      and @handed_over() == (old self).handed_over() + (old self).reader().messages_in(packet)
       and @stray_frames == old @stray_frames + frames.size - played.size
   }
 

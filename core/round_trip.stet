@@ -2,7 +2,9 @@
 // other.
 
 import ./ledger { Frame, Ledger, Packet, Place }
-import ./reading { Found, Reader, Unfinished, cut_frame, first_header, whole_frames }
+import ./reading {
+  Found, Reader, Unfinished, after_frames, cut_frame, first_header, room_in, whole_frames,
+}
 import ./wire { number_cycle }
 
 // Whether none of this frame's bytes were in a packet before this number that didn't arrive.
@@ -87,6 +89,7 @@ proof fn rest_is_read(ledger: Ledger, number: Int, first: Int, rest: [u8]) {
 
   claim whole_frames(rest, number).size == packet.to.frame - first
   claim are_frames_from(first, whole_frames(rest, number), ledger)
+  claim after_frames(rest) == packet.bytes[packet.voice_end()..]
   claim if cut_frame(rest, number) is some(unfinished) {
     ledger.is_mid_frame(packet.to) and is_cut_at(packet.to, unfinished, ledger)
   } else {
@@ -111,6 +114,7 @@ pub proof fn packet_is_read(reader: Reader, ledger: Ledger, arrived: [Int], numb
   spec first = first_spared(ledger, arrived, number)
   claim reader.frames_in(packet.bytes).size == packet.to.frame - first
   claim are_frames_from(first, reader.frames_in(packet.bytes), ledger)
+  claim room_in(packet.bytes) == packet.bytes[packet.voice_end()..]
   claim reader.after(packet.bytes).next_number == number + 1
   claim is_in_step(reader.after(packet.bytes), ledger, arrived + [number])
 
@@ -130,4 +134,16 @@ pub proof fn packet_is_read(reader: Reader, ledger: Ledger, arrived: [Int], numb
       rest_is_read(ledger, number, packet.from.frame + 1, rest)
     }
   }
+}
+
+pub proof fn catching_up_stays_in_step(
+  reader: Reader,
+  ledger: Ledger,
+  arrived: [Int],
+  number: Int,
+) {
+  require ledger.is_sound() and is_in_step(reader, ledger, arrived)
+  require number <= ledger.packets.size
+
+  claim is_in_step(reader.caught_up_to(number), ledger, arrived)
 }

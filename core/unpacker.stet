@@ -3,7 +3,10 @@
 must only panic explicitly
 
 import ./inbox { Inbox, ignore_message }
-import ./reading { Found, Reader, Unfinished, cut_frame, first_header, whole_frames }
+import ./message_ledger { Message }
+import ./reading {
+  Found, Reader, Unfinished, after_frames, cut_frame, first_header, room_in, whole_frames,
+}
 import ./wire {
   MessageKind, frame_header_size, max_frame_size, min_packet_size, number_cycle, packet_header_size,
 }
@@ -42,8 +45,11 @@ pub spec fn Unpacker.reader(self) -> Reader {
   Reader {
     next_number: @next_number,
     unfinished: if @straddler.missing > 0 { some(@straddler.so_far()) } else { none },
+    begun: @inbox.begun,
   }
 }
+
+pub spec fn Unpacker.handed_over(self) -> [Message] { @inbox.handed_over }
 
 spec fn Straddler.so_far(self) -> Unfinished {
   Unfinished { found: found_at(@source, @bytes[..@size - @missing]), missing: @missing }
@@ -60,6 +66,7 @@ pub fn Unpacker.new() -> Unpacker { Unpacker {} }
 // again. It stops well short, since earlier packets may still be on their way.
 pub fn Unpacker.catch_up(edit self, number: Size) {
   claim @reader() == (old self).reader().caught_up_to(number)
+  claim @handed_over() == (old self).handed_over()
 
   if number - @next_number > number_cycle / 4 {
     @next_number = number - number_cycle / 4
@@ -81,6 +88,7 @@ pub fn Unpacker.unpack(
   spec reader = (old self).reader()
   spec frames = reader.frames_in(packet)
   claim @reader() == reader.after(packet)
+  claim @handed_over() == (old self).handed_over() + reader.messages_in(packet)
   claim (result == :stale) == (reader.number_of(packet) < reader.next_number)
   claim (result == :in_order) == (reader.number_of(packet) == reader.next_number)
   claim if result is :after_loss(lost) { lost == reader.number_of(packet) - reader.next_number }
@@ -113,6 +121,7 @@ pub fn Unpacker.unpack(
     invariant 0 <= at <= payload.size and identical(@straddler, straddler)
     invariant 0 <= count <= frames.size and frames[count..] == whole_frames(payload[at..], number)
     invariant cut_frame(payload[at..], number) == cut_frame(packet[first_header(packet)..], number)
+    invariant after_frames(payload[at..]) == room_in(packet)
     invariant count <= at + 1 and (@straddler.missing == 0 or at == payload.size)
 
     size = payload[at]
@@ -131,6 +140,7 @@ pub fn Unpacker.unpack(
     at += frame_header_size + Int(size)
   }
 
+  prove payload[at..] == room_in(packet)
   if lost > 0 { @inbox.forget() }
   @inbox.read(payload[at..], deliver_message)
   if lost == 0 { :in_order } else { :after_loss(lost) }

@@ -1,4 +1,4 @@
-import ./plain { Frame, FrameSize, Message, MessageSize, PacketSize, Post, session }
+import ./plain { Frame, FrameSize, MessageSize, PacketSize, Post, session }
 
 type Fate = arrives | is_lost | arrives_twice
 
@@ -93,12 +93,12 @@ test "any bytes can be unpacked" (payloads: List<(u8, [u8; 8])>) {
   }
 }
 
-fn Unpacker.messages_in(edit self, number: Int, payload: [u8]) -> List<Message> {
-  var messages = List<Message>()
+fn Unpacker.messages_in(edit self, number: Int, payload: [u8]) -> List<plain.Message> {
+  var messages = List<plain.Message>()
   _ = @unpack(
     plain.header(number, 0) + payload,
     (_, _, _) => panic("a piece was played"),
-    (kind, bytes) => { messages.push(Message { kind, bytes }) },
+    (kind, bytes) => { messages.push(plain.Message { kind, bytes }) },
   )
 
   messages
@@ -160,5 +160,5 @@ test "pieces that no Sender makes deliver nothing, and don't harm the next messa
   }
 
   expect unpacker.messages_in(0, bad).is_empty()
-  expect unpacker.messages_in(1, [0, 0xe0, 1, 10]) == [Message { kind: :urgent, bytes: [10] }]
+  expect unpacker.messages_in(1, [0, 0xe0, 1, 10]) == [plain.Message { kind: :urgent, bytes: [10] }]
 }
