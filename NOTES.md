@@ -1,7 +1,10 @@
 # Notes
 
 ## Open questions
-None.
+- **If all signaling goes by messages, how do the ends agree on a session after a restart?** Another
+  session's packets deliver no message, so the new number can't be sent as one. Nor may the `open`
+  that puts a receiver right after 2^23 lost packets get through. README.md says that both need some
+  way besides the trunk's messages.
 
 ## Rules that must always hold
 1. A lost packet damages only the frames that had bytes in it. Those are left out whole, and all the
@@ -43,7 +46,6 @@ None.
   what it offered in that second, including frames that were dropped.
 - A call may send more than its codec said. That raises the estimate and the burst, and isn't
   refused.
-- The burst limit makes no allowance for frames left over from the calls' last interval.
 - Calls in progress are never cut off, even if their estimate or burst rises past its limit.
 - A call's queued frames are still sent after it hangs up.
 - Given a Call that differs in any field from those that it admitted, a Sender's `send` fails with
@@ -60,12 +62,3 @@ None.
   packets a second. After a longer outage, the receiver may ignore every packet until it opens a
   call that was admitted since then.
 - `:after_loss` doesn't count lost packets that are more than 2^22 before an opened call's first.
-- A message has 1 to 1,500 bytes, and needs packets of at least 9. Any other is refused as the wrong
-  size, before it's asked whether the waiting bytes of its kind would pass `max_waiting_bytes`.
-- Messages go in the room that voice leaves, in pieces that cost three bytes each and are as large
-  as fits. One that has begun is finished first, and then urgent ones go before ordinary ones.
-- While a message waits, a packet is due as soon as the line is free, or sooner if it's full of
-  voice.
-- A message is handed over after the frames of the packet that has its last piece, whether or not
-  any call is open.
-- Messages count in neither the estimated load nor the burst, and their pieces aren't padding.

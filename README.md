@@ -1,8 +1,9 @@
 # trunk
 
 A voice trunk that packs tiny frames from many calls into shared packets of one size, leaves out
-silence, and admits a new call only when there is room. It reads no clock and does no I/O: you pass
-in the time, and move the packets.
+silence, and admits a new call only when there is room. Messages, such as signaling and bookings, go
+in the room that voice leaves. It reads no clock and does no I/O: you pass in the time, and move the
+packets.
 
 Add it with `stet add PATH/TO/trunk hotel/trunk`.
 
@@ -49,6 +50,7 @@ of overhead a frame, and under 0.01% of the frames are too late to send.
 | `threshold_percent` | 70 | How much of the line's capacity the estimated load may take |
 | `min_activity_percent` | 30 | However quiet a call has been, it counts as talking this much |
 | `calls_in_step` | true | Whether calls may send at the same moments. See "Calls in step" |
+| `max_waiting_bytes` | 16,384 | How many bytes of messages of each kind may wait. See "Messages" |
 
 - **Two packets have to fit in `max_wait`,** since a frame may come just as one begins to leave. If
   they'd take longer, `Sender.new` fails with `LineTooSlow`. Its message and its
@@ -70,7 +72,8 @@ of overhead a frame, and under 0.01% of the frames are too late to send.
   Calls, and each works only with its own pair.
 - **The link has to drop damaged packets,** as HDLC, Ethernet and UDP do. There's no checksum.
 - **Your signaling carries `open`, `close` and the answer to `close`,** each with all four
-  fields of the Call. It may delay, repeat or reorder them.
+  fields of the Call. It may delay, repeat or reorder them. "Signaling by messages" shows how
+  to carry them on the trunk.
 - **If either end restarts,** end the calls and make both ends anew, with a new session number.
 - **Your codec decides what is silence,** since frames are opaque.
 - **Losses are reported.** `send` returns `:dropped` for a frame that couldn't go in time,
@@ -114,14 +117,146 @@ packet and Call. Anything that has another number changes nothing: `receive` ret
 - **After a restart of either end, move on to the next,** by adding 2 and wrapping round after 255.
   Have one end choose, save the number where it will outlast a restart before using it, and tell
   the other end by your signaling. A number that's random, or from the clock, will sometimes repeat.
-- **Two pairs with the same number still can't be told apart.** One packet or message of the other's
+- **Two pairs with the same number still can't be told apart.** One packet or Call of the other's
   can then be played to the wrong call, or silence the trunk for hours. So don't come back to a
-  number while its Sender may still be running, or its packets or messages may still arrive.
+  number while its Sender may still be running, or its packets or Calls may still arrive.
 - If every packet is `:other_session`, the two ends disagree about the number.
 
+## Messages
+A message is 1 to 1,500 opaque bytes that belong to no call, and is `:urgent` or `:ordinary`. Send
+one with `send_message(kind, bytes, now)`, and then ask `next_due` again. `receive` takes a second
+closure, which it calls after the packet's frames with each message that ends there, whether or not
+any call is open. Without that closure, messages are thrown away.
+
+- **Lost messages are yours to repeat.** A message arrives, unchanged and once, exactly when every
+  packet from its first piece to its last does, even those with none of its bytes. Nothing is sent
+  again, and neither end is told which messages were lost. So have the far end answer each one that
+  matters, and repeat it until it does. A long one is likelier to be lost than a short one.
+- **Messages wait while voice fills every packet,** even urgent ones, for as long as that lasts.
+  They have no waiting limit, and the Sender never drops one that it has accepted. They count in
+  neither the estimated load nor the burst, so admission keeps no room for them.
+- **A message that has begun is finished first.** Then urgent ones go before ordinary ones, each
+  kind in the order sent. So an urgent one may wait for up to 1,500 ordinary bytes, and a steady
+  stream of urgent ones holds all the ordinary ones up.
+- **`send_message` fails with `:wrong_size`** if the message is empty or over 1,500 bytes, or if
+  `packet_size` is under 9. Otherwise **it fails with `:full`** if the message would take
+  `waiting_bytes(kind)` past `max_waiting_bytes`. Those are the messages' own bytes that aren't yet
+  in a packet. One that's larger than the setting is always refused.
+- **Voice comes first.** While a message waits, a packet is due as soon as the line is free, and
+  takes all the voice that it can. Pieces of messages go in the rest, while four bytes are left. So
+  a frame finds at most one packet with a piece ahead of it, which admission already allows for.
+  But it finds one more often, so calls that "Using it" and "Calls in step" say may lose frames,
+  as with a threshold near 100%, may lose more.
+- **`counts()`** has `messages_queued`, `messages_refused` for those refused as full, and
+  `piece_bytes`, which includes the pieces' headers and isn't part of `padding_bytes`.
+
+These rates, in bytes of messages a second, were measured over 20 seconds with 1,500-byte messages
+kept waiting, except in the last column. The calls were all that a new line admits, each sending 10
+bytes every 10 ms, evenly out of step, and every frame arrived in time. Polls were on time. A packet
+with a piece is never handed out early, so late ones leave the line idle and lower these rates.
+
+| `line_rate` | `packet_size` | Calls | All talking | Half, rounded down | None | All, with 20-byte messages |
+|-|-|-|-|-|-|-|
+| 64,000 | 53 | 4 | 1,950 | 4,350 | 6,750 | 1,774 |
+| 128,000 | 101 | 8 | 5,100 | 9,900 | 14,700 | 4,609 |
+| 192,000 | 161 | 13 | 7,125 | 15,525 | 22,725 | 6,306 |
+| 384,000 | 192 | 27 | 13,575 | 30,300 | 45,900 | 11,896 |
+
+### Signaling by messages
+This opens, closes and releases a call by urgent messages alone, with one pair in each direction.
+For the resort to talk back, it admits a call to its own Sender in just the same way.
+
+```stet
+import bytes { Bytes }
+import hotel/trunk { Call, Codec, Receiver, Sender, Session, Settings }
+import tasks
+
+const settings = Settings { line_rate: 192_000, packet_size: 161 }
+
+type Signal = open(Call) | opened(Call) | close(Call) | closed(Call)
+Signal is Bytes
+
+// Each end has the Sender of one pair, and the Receiver of the other.
+type End { sender: Sender, receiver: Receiver }
+
+fn End.new(outgoing: Session, incoming: Session) -> End {
+  receiver = Receiver.new(settings.packet_size, incoming)
+  End { sender: Sender.new(settings, outgoing), receiver }
+}
+
+// A real line loses some, so repeat each `open` and `close` until it's answered.
+fn End.signal(edit self, signal: Signal) {
+  @sender.send_message(:urgent, bytes.encode(signal), Clock.monotonic()) catch :full {
+    Log.line("a signal wasn't sent, since too many are waiting")
+  }
+}
+
+fn End.receive(edit self, packet: [u8]) {
+  // The Receiver is in use until `receive` returns, so the signals are acted on afterward.
+  var signals = List<Signal?>()
+  @receiver.receive(
+    packet,
+    (call, frame) => Console.print("call {call.id}: {frame.utf8_lossy()}"),
+    (kind, message) => match kind {
+      :urgent => signals.push(bytes.try_decode<Signal>(message))
+      :ordinary => Console.print("booking: {message.utf8_lossy()}")
+    },
+  )
+
+  for signal in signals {
+    match signal {
+      some(:open(call)) => if @receiver.open(call) { @signal(:opened(call)) }
+      some(:opened(call)) => Console.print("call {call.id} is open")
+      some(:close(call)) => {
+        @receiver.close(call)
+        @signal(:closed(call))
+      }
+      some(:closed(call)) => {
+        @sender.release(call)
+        Console.print("call {call.id} is released")
+      }
+      none => Log.line("an urgent message wasn't a signal")
+    }
+  }
+}
+
+// This stands for the line in one direction.
+fn carry(edit from: End, edit to: End) {
+  var packet = List.filled(settings.packet_size, u8(0))
+  while from.sender.next_due() is some(due) {
+    if tasks.sleep(due - Clock.monotonic()) is not :woke { break }
+    if from.sender.poll(edit packet, Clock.monotonic()) { to.receive(packet) }
+  }
+}
+
+fn main() {
+  var office = End.new(outgoing: 0, incoming: 1), resort = End.new(outgoing: 1, incoming: 0)
+
+  // Voice goes ahead of messages, so a frame that's sent before `opened` comes may not be heard.
+  call = office.sender.admit(Codec { frame_size: 10, interval: 10ms }, Clock.monotonic())
+  office.signal(:open(call))
+  carry(edit office, edit resort)
+  carry(edit resort, edit office)
+
+  office.sender.send(call, "Buenos dia", Clock.monotonic())
+  office.sender.send_message(:ordinary, "two nights in Tulum", Clock.monotonic())
+  carry(edit office, edit resort)
+
+  office.sender.hang_up(call)
+  office.signal(:close(call))
+  carry(edit office, edit resort)
+  carry(edit resort, edit office)
+}
+```
+
+**Messages can't announce a new session,** since a Receiver ignores another session's packets. So
+after a restart, the ends need some other way to agree on the number. They need it too if 2^23
+packets in a row are lost, since the `open` that would put the Receiver right may be ignored as
+stale.
+
 ## Overhead
-A frame costs two bytes, and its share of each packet's five-byte header and padding (core/wire.stet
-has the format):
+While no message waits, a frame costs two bytes, and its share of each packet's five-byte header and
+padding (core/wire.stet has the format):
 
     overhead = 2 + (5 + padding in a packet) / frames in a packet, on average
 
@@ -134,6 +269,12 @@ byte of padding, when `packet_size - 6` bytes are queued, counting two for each 
 it isn't, it goes padded once the line is free and its oldest frame has waited
 `(max_wait - packet time) / 2`. A packet's time is `packet_size * 8 / line_rate` seconds, rounded
 up to a whole microsecond.
+
+**Messages add to overhead.** Each piece costs three bytes, and while a message waits, packets don't
+wait to fill with voice. So there are more headers, and the packet that ends the last message is
+padded, which on an idle line makes even one byte cost a whole packet. Take 13 calls talking at
+192,000 bit/s, in 161-byte packets. The bytes that are neither voice nor message go from 2.38 a
+frame to 2.42 with a 20-byte message each second, and to 2.51 with a 1,500-byte one.
 
 ### Choosing a packet size for a thin line
 The default is too large for a thin line, and so is the size that `LineTooSlow` gives, which is only
@@ -174,6 +315,10 @@ with packets and signaling that are lost, late, repeated or out of order:
 - A packet delivers every frame that ends in it, unless the frame had a byte in a packet that was
   lost or overtaken, or its call isn't open at the receiver. A packet that's repeated or overtaken
   delivers nothing.
+- Each message that's handed over is one that `send_message` accepted. It's unchanged, it has its
+  kind, and it comes once and in order within that kind.
+- A packet hands over every message that ends in it, unless a packet from the message's first piece
+  on was lost or overtaken.
 - For one of this Sender's calls, `open` returns false exactly when the call has been closed.
 - Every packet and Call carries its Sender's session. One of another session delivers nothing, and
   changes nothing at either end. `receive` reports just those packets as `:other_session`, if
@@ -188,9 +333,10 @@ That proof takes four things for granted, which are up to your line and your sig
 - A packet of that session is less than 2^23 ahead of the one that's expected, and at most that
   behind.
 
-**Packets and their timing:**
-- A packet's bytes are its header, the next bytes of the queued frames, and zeros, as core/wire.stet
-  describes. Each frame has a two-byte header.
+**Packets and their timing,** however many messages wait:
+- A packet's bytes are its header, the next bytes of the queued frames, the next pieces of messages,
+  and zeros, as core/wire.stet describes. Each frame has a two-byte header, and each piece has
+  three.
 - Every frame with a byte in a packet is within `max_wait` of its `send` when that packet has left.
   This goes by the times that you pass in, and supposes that you put each packet on the line at
   once.
@@ -200,9 +346,23 @@ That proof takes four things for granted, which are up to your line and your sig
 - A frame that's queued stays queued until it's sent, provided that meanwhile you pass the sender no
   time later than `next_due`. If you're later, it expires only when even the next packet would leave
   too late for it. A packet goes when it's due, unless frames have just expired.
-- An empty frame changes nothing, and an empty queue makes no packet.
-- A packet has more than a byte of padding exactly when fewer than `packet_size - 6` bytes were
-  queued, and then it has waited for the line and for more frames, as "Overhead" says.
+- An empty frame changes nothing, and no packet is made unless a frame or a message waits.
+- Voice leaves more than a byte of a packet exactly when fewer than `packet_size - 6` bytes were
+  queued, and then the packet has waited for the line. If no message waited, what's left is padding,
+  and it has waited for more frames too, as "Overhead" says.
+
+**Sending messages:**
+- A message is refused exactly as "Messages" says, and `waiting_bytes` is the accepted bytes that
+  are in no piece. A message changes neither the estimated load nor the burst.
+- No message is dropped or passed over by a later one of its kind. One that has begun is finished
+  before another begins, and no ordinary one begins while an urgent one waits.
+- While a message waits, a packet is due when the line is free, or a packet's time sooner if it's
+  full of voice.
+- A packet with a piece leaves no frame queued, and is handed out only when the line is free.
+- Each piece is as large as fits, and a packet has four or more bytes of padding only if it leaves
+  no message waiting.
+- Each message that's accepted or refused as full is counted. So are the bytes of a packet's pieces,
+  apart from its padding.
 
 **Admission:**
 - Settings are refused exactly when two packets would take longer than `max_wait`. The refusal's
@@ -223,17 +383,19 @@ That proof takes four things for granted, which are up to your line and your sig
   of that call's frames is still queued when the channel gets a new one.
 
 **Bad input.** No packet can make the receiver index out of range or overflow, short of a counter
-running out. Whatever the messages say, its directory of calls keeps a closed one closed. The
-indexes in the sender's queue are always in range. `send` fails, and `hang_up` and `release` do
-nothing, unless the Call is equal to one that this Sender admitted.
+running out. It keeps at most 1,500 bytes of a message. Whatever your signaling says, its directory
+of calls keeps a closed one closed. The indexes in the sender's queues are always in range. `send`
+fails, and `hang_up` and `release` do nothing, unless the Call is equal to one that this Sender
+admitted.
 
 Times stop at `MonotonicTime.distant_future()`, in the claims as in the code, so a packet that would
 leave later counts as leaving then.
 
 ## What's only tested
 - The last step of a delivery. A claim can't see your closure being called, so the proofs are about
-  a record that `play`, in core/receiver.stet, makes as it calls it.
-- The figures for overhead, and the advice on choosing a packet size.
+  records that `play` in core/receiver.stet and `hand_over` in core/inbox.stet make as they call it.
+- That a packet's messages are handed over after its frames.
+- The figures for overhead and for messages' rates, and the advice on choosing a packet size.
 - That calls in step lose nothing when you poll between their frames, and the figures for them.
 - That the estimate's rule gives a fair measure of real talk.
 - The wording of `LineTooSlow`'s message, and the count of refused frames.

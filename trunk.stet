@@ -1,4 +1,5 @@
-// A voice trunk, which carries many calls over one thin line.
+// A voice trunk, which carries many calls over one thin line, and messages in the room that they
+// leave.
 //
 // A Sender and a Receiver carry one direction. Neither reads a clock or touches the line: you pass
 // in the time, and move the packets. core/wire.stet describes the format.

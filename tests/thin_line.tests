@@ -1,5 +1,6 @@
 // What the calls hear on a thin line that loses nothing, when packets are asked for on time.
 
+import random
 import trunk { Call, Codec, FrameSize, LineTooSlow, Outcome, Receiver, Sender, Settings }
 
 const session = 7
@@ -367,4 +368,59 @@ test "calls in step are all heard while messages are kept waiting" {
   calls = line.fill(codec)
   line.talk(calls, 2000, 0s, codec)
   expect calls.size == 14 and line.heard == 28_000 and line.messages_heard > 0
+}
+
+// The bytes a second of whole messages that arrive, when this many ordinary calls talk.
+fn message_rate(settings: Settings, talkers: Size, message_size: Size) -> Int {
+  var line = Trunk.new(settings)
+  calls = List.filled_by(talkers, _ => line.admit(ordinary))
+  line.start_flood(message_size)
+  for _ in 0..2000 { line.talk_once(calls, ordinary.interval / max(talkers, 1)) }
+  rate = line.messages_heard * message_size / 20
+  line.finish()
+  expect line.heard == talkers * 2000
+  rate
+}
+
+test "the rates for messages in README.md's table" {
+  (line_rate, packet_size, calls, all, half, idle, small) = each(
+    (64_000, 53, 4, 1950, 4350, 6750, 1774),
+    (128_000, 101, 8, 5100, 9900, 14_700, 4609),
+    (192_000, 161, 13, 7125, 15_525, 22_725, 6306),
+    (384_000, 192, 27, 13_575, 30_300, 45_900, 11_896),
+  )
+
+  settings = Settings { line_rate, packet_size }
+  expect Trunk.new(settings).near.load_limit / 9600 == calls
+  expect [calls, calls / 2, 0].map(talkers => message_rate(settings, talkers, 1500))
+    == [all, half, idle]
+  expect message_rate(settings, calls, 20) == small
+}
+
+test "what a message each second does to thirteen calls' overhead, as README.md says" {
+  (size, expected) = each((20, "2.42"), (1500, "2.51"))
+  var line = Trunk.new(Settings { line_rate: 192_000, packet_size: 161 })
+  calls = line.fill(ordinary)
+  for tick in 0..2000 {
+    if tick % 100 == 0 { line.post(size) }
+    line.talk_once(calls, 750us)
+  }
+
+  line.finish()
+  expect line.heard == 26_000 and line.messages_heard == 20
+  extra_bytes = line.near.counts().packets * 161 - 26_000 * 10 - 20 * size
+  expect (F64(extra_bytes) / 26_000.0).to_fixed(2) == expected
+}
+
+test "a record each second delays no frame of calls that talk 40% of the time" (seed: u32) {
+  var line = Trunk.new(Settings { line_rate: 192_000, packet_size: 161 }), rng = random.new(seed)
+  calls = line.fill(ordinary)
+  for _ in 0..5 {
+    line.post(1500)
+    talkers = calls.filter(_ => rng.chance(0.4))
+    for _ in 0..100 { line.talk_once(talkers, 750us) }
+  }
+
+  line.finish()
+  expect line.near.counts().frames_refused == 0 and line.messages_heard == 5
 }
