@@ -141,7 +141,8 @@ any call is open. Without that closure, messages are thrown away.
 - **`send_message` fails with `:wrong_size`** if the message is empty or over 1,500 bytes, or if
   `packet_size` is under 9. Otherwise **it fails with `:full`** if the message would take
   `waiting_bytes(kind)` past `max_waiting_bytes`. Those are the messages' own bytes that aren't yet
-  in a packet. One that's larger than the setting is always refused.
+  in a packet. One that's larger than the setting is always refused. Each waiting message takes
+  about 40 bytes of memory besides its own.
 - **Voice comes first.** While a message waits, a packet is due as soon as the line is free, and
   takes all the voice that it can. Pieces of messages go in the rest, while four bytes are left. So
   a frame finds at most one packet with a piece ahead of it, which admission already allows for.
