@@ -120,7 +120,6 @@ pub proof fn endings_stay_in_order(
   claim are_endings(endings + more, ledger, number + 1)
 
   prove ledger.is_room(number, ledger.rooms[number])
-  prove ledger.pieces_before(expected) <= ledger.rooms[number].from
 }
 
 // The packets that a reader skips count as lost.
@@ -139,10 +138,7 @@ pub proof fn catching_up_keeps_up(
   spec later = reader.caught_up_to(number)
   claim is_keeping_up(later, ledger, arrived) and are_endings(endings, ledger, later.next_number)
 
-  if later.next_number > reader.next_number {
-    prove not arrived.has(later.next_number - 1)
-    prove ledger.is_room(later.next_number - 1, ledger.rooms[later.next_number - 1])
-  }
+  if later.next_number > reader.next_number { prove not arrived.has(later.next_number - 1) }
 }
 
 pub proof fn a_new_room_changes_nothing(
@@ -155,8 +151,4 @@ pub proof fn a_new_room_changes_nothing(
   require ledger.is_sound() and (ledger == earlier or ledger.adds_room(earlier))
 
   claim is_keeping_up(reader, ledger, arrived)
-
-  position = earlier.pieces_before(reader.next_number)
-  prove ledger.pieces_before(reader.next_number) == position and position <= earlier.pieces.size
-  prove ledger.unfinished_at(position) == earlier.unfinished_at(position)
 }
