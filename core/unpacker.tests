@@ -114,11 +114,12 @@ test "a loss damages only the messages that it touches" (
   var post = Post {}, unpacker = Unpacker.new(), number = 0, is_intact = true
   for i, (kind, size) in shapes { post.waiting.push(plain.message_of(i, kind, size)) }
   post.waiting.sort_by(message => message.kind != :urgent)
+  all = post.waiting
   while not post.waiting.is_empty() {
-    before = post
+    first = all.size - post.waiting.size
     var payload = post.pieces_for(room)
     payload.grow_to(room, 0)
-    ended = before.waiting[..before.waiting.size - post.waiting.size]
+    ended = all[first..all.size - post.waiting.size]
     fate = fates.get(number) else :arrives
     if fate != :is_lost {
       expect unpacker.messages_in(number, payload)
