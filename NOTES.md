@@ -1,10 +1,9 @@
 # Notes
 
 ## Open questions
-- **If all signaling goes by messages, how do the ends agree on a session after a restart?** Another
-  session's packets deliver no message, so the new number can't be sent as one. Nor may the `open`
-  that puts a receiver right after 2^23 lost packets get through. README.md says that both need some
-  way besides the trunk's messages.
+- **Which changes of codec can't be made?** The ticket names only a call that has ended. Rules 4, 7
+  and 9 still have to hold, so a change is also refused if it would break one of them, and otherwise
+  it's made. So a fax can be refused on a busy line, and then its call keeps its old codec.
 
 ## Rules that must always hold
 1. A lost packet damages only the frames that had bytes in it. Those are left out whole, and all the
@@ -13,7 +12,8 @@
 3. Nobody hears a frame of another call, even of one that had the same channel before or after.
 4. A call is refused if it would push the estimated load past the threshold or, with
    `calls_in_step`, the burst past the burst limit. A call that there is room for is admitted,
-   unless its frames are too slow for rule 7.
+   unless its frames are too slow for rule 7. A change of codec is refused if it would raise the
+   load, or that burst, and leave it past its limit.
 5. Silence takes no room on the line.
 6. While no message waits, overhead is two bytes for each frame, plus its share of the packets'
    five-byte headers and their padding. So it's near two (2.5 or less) exactly when packets carry at
@@ -22,18 +22,22 @@
    by the time that the line is free and its oldest frame has waited half of what `max_wait` leaves
    after the packet's own time. That can happen on a busy line too.
 7. If packets are asked for on time, a frame no larger than its call's codec said is never dropped
-   when all that's ahead of it is one packet already leaving.
+   when all that's ahead of it is one packet already leaving. That holds after a change of codec
+   too.
 8. Nothing from another session is delivered, changes what this session's calls hear, or spoils one
    of its messages.
 9. With `calls_in_step`, and calls that were all admitted at one moment, a frame from each, sent
    together and no larger than its codec said, is never dropped when all that's ahead of them is one
-   packet already leaving.
+   packet already leaving. That holds whichever of them have changed codec since.
 10. Voice comes first. A message takes no room that a waiting frame could use, and a packet with a
     piece of one in it is handed out only when the line is free.
 11. A message arrives unchanged and once, or not at all, in order within its kind, and is never
     played as voice. The Sender never drops one that it has accepted, and it arrives exactly when
     every packet from its first piece to its last does.
 12. Rules 1 to 3, 7 and 9 hold however many messages wait.
+13. A change of codec never loses, repeats or reorders a frame that's queued.
+14. A change that fails leaves the call as it was, with its old codec and its measurement.
+15. A change to one call never alters how another is measured.
 
 ## Other rules
 - Settings can be accepted and yet admit no call: with 8-byte packets and time for just two, even a
@@ -44,16 +48,19 @@
 - Under overload it's the newest frames that are dropped, whichever call they're from.
 - A new call counts as always talking. Each second, its estimate moves a sixteenth of the way to
   what it offered in that second, including frames that were dropped.
+- A call may change its codec any number of times. It keeps its Call, and nothing goes on the line.
+  It's measured afresh from then, as a new call is, even if the codec is the same.
 - A call may send more than its codec said. That raises the estimate and the burst, and isn't
   refused.
 - Calls in progress are never cut off, even if their estimate or burst rises past its limit.
 - A call's queued frames are still sent after it hangs up.
-- Given a Call that differs in any field from those that it admitted, a Sender's `send` fails with
-  `:call_ended`, and its `hang_up` and `release` do nothing.
+- Given a Call that differs in any field from those that it admitted, a Sender's `send` and
+  `change_codec` fail with `:call_ended`, and its `hang_up` and `release` do nothing.
 - A channel is never reused if its call hung up within `max_wait` of
   `MonotonicTime.distant_future()`, since its frames might never expire.
 - A time that's earlier than one the sender has seen is taken as that later one. It doesn't see the
-  time of a `send` that's silent or fails, of a message that's refused, or of `estimated_load`.
+  time of a `send` that's silent or fails, of a message or a change of codec that's refused, or of
+  `estimated_load`.
 - A repeated packet is ignored. One that has been overtaken counts as lost, as does one that comes
   after the opening of a call whose first packet is more than 2^22 later.
 - Frames for a call that isn't open at the receiver are dropped, and counted in `stray_frames`.
