@@ -35,6 +35,7 @@ pub type Percent = load.Percent
 // The failures.
 pub type LineTooSlow = sender.LineTooSlow
 pub type Refusal = sender.Refusal
+pub type ChangeRefusal = sender.ChangeRefusal
 pub type SendError = sender.SendError
 pub type MessageRefusal = sender.MessageRefusal
 pub type WrongSize = receiver.WrongSize

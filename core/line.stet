@@ -83,6 +83,11 @@ pub fn Timing.time_to_send(self, bytes: Size) -> Duration {
   @packet_time * bytes.ceil_div(@sure_room())
 }
 
+// Whether this much of the queue goes in time, even if it comes just as a packet begins to leave.
+pub fn Timing.fits_behind_a_packet(self, bytes: Size) -> Bool {
+  @packet_time + @time_to_send(bytes) <= @max_wait
+}
+
 // Whether a frame that came now would have nothing ahead of it but one packet that's already
 // leaving, or less.
 pub spec fn Line.is_nearly_idle(self, now: MonotonicTime) -> Bool {
@@ -167,8 +172,11 @@ pub fn Line.new(timing: Timing, session: Session) -> Line {
   Line { timing, packer: Packer.new(session) }
 }
 
-// Moves the clock on, and drops the frames that even the next packet would be too late for. Two
-// callers can read a clock in one order and get here in the other, so an earlier time is let pass.
+// Two callers can read a clock in one order and get here in the other, so an earlier time is let
+// pass.
+pub fn Line.move_clock(edit self, now: MonotonicTime) { @now = max(@now, now) }
+
+// Moves the clock on, and drops the frames that even the next packet would be too late for.
 pub fn Line.advance(edit self, now: MonotonicTime) {
   claim @now == max(old @now, now) and @timing == old @timing
   claim @ledger().has_same_entries((old self).ledger()) and @free_at == old @free_at
@@ -182,7 +190,7 @@ pub fn Line.advance(edit self, now: MonotonicTime) {
   claim @counts.frames_expired - old @counts.frames_expired
     == @ledger().front.frame - (old self).ledger().front.frame
 
-  @now = max(@now, now)
+  @move_clock(now)
   cutoff = @next_start() + @timing.packet_time - @timing.max_wait
   @counts.frames_expired += @packer.drop_older_than(cutoff)
 }

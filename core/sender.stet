@@ -67,6 +67,19 @@ Refusal is Shown {
   }
 }
 
+// Why a call keeps its old codec.
+pub type ChangeRefusal = call_ended | busy | frames_too_slow
+
+ChangeRefusal is Shown {
+  fn text(self) -> Text {
+    match self {
+      :call_ended => SendError.call_ended.text()
+      :busy => Refusal.busy.text()
+      :frames_too_slow => Refusal.frames_too_slow.text()
+    }
+  }
+}
+
 // What became of a frame. It's `dropped` if the queue was too long for it to go in time.
 pub type Outcome = queued | silent | dropped
 
@@ -99,7 +112,7 @@ pub type Sender {
   pool: Pool,
   // A meter for each channel whose call is talking.
   meters: [Meter?; channel_count],
-  // The frame size that each channel's latest call was admitted with.
+  // The frame size of each channel's latest codec.
   codec_sizes: [ProofOnly<u8>; channel_count],
   min_activity_percent: Percent,
   // The threshold, in the same terms as `estimated_load`.
@@ -167,7 +180,9 @@ pub type Sender {
     every call in (old self).calls() { @holds_channel(call) == (old self).holds_channel(call) }
   }
   claim every pub method except [admit, hang_up, release] { identical(@pool, old @pool) }
-  claim every pub method except [admit, send, send_message, poll] { @line.now == old @line.now }
+  claim every pub method except [admit, change_codec, send, send_message, poll] {
+    @line.now == old @line.now
+  }
   claim every pub method except [poll] { @line.free_at == old @line.free_at }
   // A frame that's on schedule stays so until it's sent, unless a call comes after `next_due`.
   claim every pub method {
@@ -177,7 +192,7 @@ pub type Sender {
   }
   // However late a call comes, it costs only the frames that no packet could now carry in time.
   claim every pub method { @line.gave_up_only_late_frames_of(old @line) }
-  claim every pub method except [admit, send, hang_up, release] {
+  claim every pub method except [admit, change_codec, send, hang_up, release] {
     every channel: u8 { @talk_on(channel) == (old self).talk_on(channel) }
   }
 
@@ -367,13 +382,14 @@ fn load_of(meter: Meter?, now: MonotonicTime) -> Size {
 }
 
 // The bytes that the calls are expected to send at one moment, if they're in step.
-fn Sender.burst(self) -> Int {
-  claim result == @burst_by_rule(@line.now)
+fn Sender.burst(self, now: MonotonicTime) -> Int {
+  proved require now >= @line.now
+  claim result == @burst_by_rule(now)
 
   // The calls that have only just been admitted count in full.
-  claim result >= @meters.sum(meter => size_in_round(meter, @line.now))
+  claim result >= @meters.sum(meter => size_in_round(meter, now))
 
-  @meters.sum(meter => burst_of(meter, @line.now))
+  @meters.sum(meter => burst_of(meter, now))
 }
 
 fn burst_of(meter: Meter?, now: MonotonicTime) -> Int {
@@ -427,21 +443,41 @@ pub fn Sender.admit(edit self, codec: Codec, now: MonotonicTime) -> Call fails R
   }
 
   @line.advance(now)
-
-  // A frame may come just as a packet begins to leave, and have to wait for it.
-  timing = @line.timing
   frame_bytes = frame_header_size + codec.frame_size
-  if timing.packet_time + timing.time_to_send(frame_bytes) > timing.max_wait {
-    fail :frames_too_slow
-  }
-
+  if not @line.timing.fits_behind_a_packet(frame_bytes) { fail :frames_too_slow }
   if @estimated_load(now) + codec.peak_load() > @load_limit { fail :busy }
-  if @calls_in_step and @burst() + frame_bytes > @burst_limit { fail :busy }
+  if @calls_in_step and @burst(@line.now) + frame_bytes > @burst_limit { fail :busy }
   call = @pool.start(@line.next_packet_number(), @line.now) else fail :no_channel
   @meters[call.channel] = Meter.new(codec, @min_activity_percent, @line.now)
   @codec_sizes[call.channel] = proof_only(u8(codec.frame_size))
   call
 }
+
+// Gives a call a new codec if there's room for it, and measures the call afresh. The far end needs
+// no telling. If this fails, the call carries on with its old codec.
+pub fn Sender.change_codec(edit self, call: Call, codec: Codec, now: MonotonicTime)
+    fails ChangeRefusal {
+  if not @pool.is_talking(call) { fail :call_ended }
+  frame_bytes = frame_header_size + codec.frame_size
+  if not @line.timing.fits_behind_a_packet(frame_bytes) { fail :frames_too_slow }
+
+  at = max(now, @line.now)
+  meter = @meters[call.channel] else panic("a call that's talking has a meter")
+  if pushes_past(@estimated_load(at), codec.peak_load() - meter.load(at), @load_limit) {
+    fail :busy
+  }
+
+  if @calls_in_step and pushes_past(@burst(at), frame_bytes - meter.burst(at), @burst_limit) {
+    fail :busy
+  }
+
+  @line.move_clock(at)
+  @meters[call.channel] = Meter.new(codec, @min_activity_percent, at)
+  @codec_sizes[call.channel] = proof_only(u8(codec.frame_size))
+}
+
+// A total may be past its limit already, and then a fax still has to be able to go back to voice.
+fn pushes_past(total: Int, rise: Int, limit: i128) -> Bool { rise > 0 and total + rise > limit }
 
 // Queues a call's next frame. For silence, pass an empty frame or don't call this at all.
 pub fn Sender.send(edit self, call: Call, frame: [u8], now: MonotonicTime) -> ignorable Outcome

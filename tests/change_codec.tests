@@ -1,0 +1,213 @@
+// Calls that change their codec without hanging up.
+
+import trunk { Call, Codec, Receiver, Sender, Settings }
+
+const session = 7
+const voice = Codec { frame_size: 10, interval: 10ms }
+const fax = Codec { frame_size: 80, interval: 10ms }
+const large = Codec { frame_size: 60, interval: 60ms }
+
+// The load limit is 129,378 bit/s.
+const thin = Settings { line_rate: 192_000, packet_size: 161 }
+
+// The burst limit is 911 bytes.
+const office = Settings { line_rate: 384_000, packet_size: 192 }
+
+// Admits calls at one moment, until one is refused as busy.
+fn fill(edit near: Sender, codec: Codec, now: MonotonicTime) -> List<Call> {
+  var calls = List<Call>()
+  loop {
+    calls.push(near.admit(codec, now) catch :busy { return calls })
+  }
+}
+
+// Polls on time until the queue is empty, and returns each packet with the time that it was due.
+fn drain(edit near: Sender) -> List<(MonotonicTime, List<u8>)> {
+  var packets = List<(MonotonicTime, List<u8>)>(), packet = List.filled(near.packet_size(), u8(0))
+  while near.next_due() is some(due) {
+    if near.poll(edit packet, due) { packets.push((due, packet)) }
+  }
+
+  packets
+}
+
+test "a fax takes room from new calls, and gives it back" {
+  start = Clock.monotonic()
+  var near = Sender.new(thin, session)
+  call = near.admit(voice, start)
+  expect near.estimated_load(start) == 9600
+  near.change_codec(call, fax, start + 500ms)
+  expect near.estimated_load(start + 500ms) == 65_600 and near.next_due() is none
+  expect fill(edit near, voice, start + 500ms).size == 6
+  near.change_codec(call, voice, start + 750ms)
+  expect near.estimated_load(start + 750ms) == 67_200
+  expect fill(edit near, voice, start + 750ms).size == 6
+}
+
+test "a call is measured afresh from its change, even to the same codec" {
+  (codec, loads) = each((fax, [65_600, 65_600, 61_500, 19_680]), (voice, [9600, 9600, 9000, 2880]))
+  start = Clock.monotonic()
+  var near = Sender.new(thin, session)
+  call = near.admit(voice, start)
+  expect near.estimated_load(start + 60.5s) == 2880
+  near.change_codec(call, codec, start + 60.5s)
+  expect [60.5s, 61.4s, 61.5s, 120s].map(time => near.estimated_load(start + time)) == loads
+}
+
+test "a change forgets what its call sent, and leaves another's seconds alone" {
+  start = Clock.monotonic()
+  var near = Sender.new(thin, session)
+  first = near.admit(voice, start)
+  _ = near.admit(voice, start)
+  near.send(first, [u8(1); 10], start + 250ms)
+  expect drain(edit near).size == 1
+  near.change_codec(first, fax, start + 500ms)
+  expect near.estimated_load(start + 1s) == 74_600 and near.estimated_load(start + 1.5s) == 70_500
+}
+
+test "a change puts nothing on the line, and the same Call hears the frames on both sides of it" {
+  start = Clock.monotonic()
+  var near = Sender.new(thin, session), far = Receiver.new(161, session)
+  call = near.admit(voice, start)
+  far.open(call)
+  words = List.filled(10, u8(1))
+  page = List.filled(80, u8(2))
+  near.send(call, words, start)
+  var unchanged = copy near
+  near.change_codec(call, fax, start + 1ms)
+  near.send(call, page, start + 2ms)
+  unchanged.send(call, page, start + 2ms)
+
+  packets = drain(edit near)
+  expect packets == drain(edit unchanged)
+  [(due, packet)] = packets else panic("there wasn't just one packet")
+  expect due == start + 11_645us
+  var heard = List<(Call, List<u8>)>()
+  far.receive(packet, (to, frame) => heard.push((to, copy frame)))
+  expect heard == [(call, words), (call, page)]
+}
+
+test "the burst counts a call's new frame size" {
+  start = Clock.monotonic()
+  var near = Sender.new(office, session)
+  calls = fill(edit near, large, start)
+  expect calls.size == 14
+  near.change_codec(calls[0], Codec { frame_size: 20, interval: 20ms }, start + 500ms)
+  expect near.estimated_load(start + 500ms) == 116_271
+  expect fill(edit near, large, start + 500ms).size == 1
+}
+
+test "a call that has ended, or isn't this Sender's, can't change" {
+  start = Clock.monotonic()
+  var near = Sender.new(thin, session)
+  first = near.admit(voice, start)
+  near.hang_up(first)
+  expect near.change_codec(first, fax, start) fails :call_ended
+  near.release(first)
+  expect near.change_codec(first, fax, start) fails :call_ended
+
+  now = start + 1s
+  second = near.admit(voice, now)
+  expect second.channel == first.channel
+  expect near.change_codec(first, fax, now) fails :call_ended
+  expect near.change_codec(Call { ..second, session: session + 1 }, fax, now) fails :call_ended
+  expect near.estimated_load(now) == 9600
+}
+
+test "a change may take the load to its limit, but not past it" {
+  now = Clock.monotonic()
+  var near =
+    Sender.new(Settings { line_rate: 264_000, packet_size: 33, threshold_percent: 40 }, session)
+  calls = fill(edit near, voice, now)
+  near.hang_up(calls[1])
+  expect near.change_codec(calls[0], Codec { ..voice, interval: 4999us }, now) fails :busy
+  expect near.estimated_load(now) == 86_400 - 9600
+  near.change_codec(calls[0], Codec { ..voice, interval: 5ms }, now)
+  expect near.estimated_load(now) == 86_400 and near.load_limit == 86_400
+}
+
+test "a change may take the burst to its limit, but not past it, if calls are in step" {
+  now = Clock.monotonic()
+  calls_in_step = each(true, false)
+  var near = Sender.new(Settings { ..office, calls_in_step }, session)
+  calls = List.filled_by(14, _ => near.admit(large, now))
+  frame_size = 911 - 13 * 62 - 2
+  too_large = Codec { ..large, frame_size: frame_size + 1 }
+  if calls_in_step {
+    expect near.change_codec(calls[0], too_large, now) fails :busy
+  } else {
+    expect near.change_codec(calls[0], too_large, now) succeeds
+  }
+
+  expect near.change_codec(calls[0], Codec { ..large, frame_size }, now) succeeds
+}
+
+test "a quiet call whose room has been taken can't start afresh" {
+  start = Clock.monotonic()
+  var near = Sender.new(thin, session)
+  quiet = near.admit(voice, start)
+  expect fill(edit near, voice, start + 1m).size == 13
+  expect near.change_codec(quiet, voice, start + 1m) fails :busy
+}
+
+test "on a line that's past its limits, a change is made unless it adds to them" {
+  start = Clock.monotonic()
+  var near = Sender.new(thin, session)
+  loud = near.admit(voice, start)
+  call = near.admit(fax, start)
+  for _ in 0..5000 { near.send(loud, [u8(1); 255], start) }
+
+  // The fax starts afresh, so that it still counts in full when the loud call's second ends.
+  near.change_codec(call, fax, start + 500ms)
+  now = start + 1s
+  expect near.estimated_load(now) == 651_500 + 65_600
+  expect near.change_codec(call, Codec { ..fax, interval: 9999us }, now) fails :busy
+  expect near.change_codec(call, Codec { frame_size: 81, interval: 1s }, now) fails :busy
+  near.change_codec(call, fax, now)
+  near.change_codec(call, voice, now)
+  expect near.estimated_load(now) == 651_500 + 9600
+}
+
+test "a change to frames that are too slow is refused, after ended and before busy" {
+  now = Clock.monotonic()
+  settings = Settings { line_rate: 256_000, packet_size: 32, max_wait: 3ms, calls_in_step: false }
+  var near = Sender.new(settings, session)
+  call = near.admit(voice, now)
+  too_slow = Codec { frame_size: 51, interval: each(1s, 1us) }
+  expect near.change_codec(call, too_slow, now) fails :frames_too_slow
+  expect near.change_codec(call, Codec { frame_size: 50, interval: 1s }, now) succeeds
+  near.hang_up(call)
+  expect near.change_codec(call, too_slow, now) fails :call_ended
+}
+
+test "a refused change leaves the call's measurement, the queue and the clock as they were" {
+  start = Clock.monotonic()
+  var near = Sender.new(thin, session)
+  call = near.admit(voice, start)
+  near.send(call, [u8(1); 10], start + 250ms)
+  expect near.change_codec(call, Codec { ..fax, interval: 1ms }, start + 1h) fails :busy
+  expect near.next_due() == start + 261_645us and drain(edit near).size == 1
+  expect near.estimated_load(start + 999ms) == 9600 and near.estimated_load(start + 1s) == 9006
+}
+
+test "a change's time is seen by the Sender, and an earlier one is taken as the latest" {
+  start = Clock.monotonic()
+  var near = Sender.new(thin, session)
+  first = near.admit(voice, start)
+  second = near.admit(voice, start)
+  near.change_codec(first, voice, start + 1m)
+  near.change_codec(second, fax, start)
+  expect near.estimated_load(start + 60.9s) == 9600 + 65_600
+  expect near.estimated_load(start + 61s) == 9000 + 61_500
+}
+
+test "a change that comes late gives up no frame, and saves none from a late poll" {
+  start = Clock.monotonic()
+  var near = Sender.new(thin, session)
+  call = near.admit(voice, start)
+  near.send(call, [u8(1); 10], start)
+  counts = near.counts()
+  near.change_codec(call, fax, each(start + 1s, MonotonicTime.distant_future() - 1s))
+  expect near.counts() == counts
+  expect drain(edit near).is_empty() and near.counts().frames_expired == 1
+}
