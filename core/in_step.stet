@@ -38,11 +38,11 @@ spec fn has_different_calls(round: [Speech]) -> Bool {
   }
 }
 
-// Whether the call was admitted at this moment, hasn't hung up, and keeps to its codec's size.
+// Whether the call was admitted at this moment, hasn't hung up, and keeps to its latest codec.
 spec fn is_as_admitted(speech: Speech, near: Sender, admitted_at: MonotonicTime) -> Bool {
   near.is_talking(speech.call)
     and near.talk_on(speech.call.channel) is some(talk)
-    and talk.began == admitted_at
+    and talk.admitted_at == admitted_at
     and speech.frame.size <= talk.frame_size
 }
 

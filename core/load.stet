@@ -18,7 +18,9 @@ pub data Codec { frame_size: FrameSize, interval: Duration } where interval > 0s
 const smoothing = 16
 
 pub type Meter {
-  codec: Codec,
+  pub readonly codec: Codec,
+  // A change of codec replaces all of a meter but this.
+  pub readonly admitted_at: MonotonicTime,
   // The average of the seconds that have ended.
   average: Size,
   // The estimate never goes below this, since a call that's on hold will start talking again.
@@ -34,6 +36,7 @@ pub type Meter {
   claim @floor == @talk.least_load()
   claim @talk.frame_size == @codec.frame_size and @talk.interval == @codec.interval
   claim 0 <= @talk.min_activity_percent <= 100
+  claim @admitted_at == @talk.admitted_at <= @talk.began
 
 // Whether this time is in the second that's being measured, or after it.
 pub spec fn Meter.has_reached(self, now: MonotonicTime) -> Bool { @second_began <= now }
@@ -50,16 +53,28 @@ pub fn Codec.peak_load(self) -> Size {
   ((frame_header_size + @frame_size) * 8_000_000).ceil_div(@interval.micros())
 }
 
-// A call that has yet to say anything.
-pub spec fn new_talk(codec: Codec, min_activity_percent: Int, began: MonotonicTime) -> Talk {
-  Talk { frame_size: codec.frame_size, interval: codec.interval, min_activity_percent, began }
+// A call that has yet to say anything in this codec.
+pub spec fn new_talk(
+  codec: Codec,
+  min_activity_percent: Int,
+  admitted_at: MonotonicTime,
+  began: MonotonicTime,
+) -> Talk {
+  Codec { frame_size, interval } = codec
+  Talk { frame_size, interval, min_activity_percent, admitted_at, began }
 }
 
-// Nothing has been measured of a new call, so it starts at its peak. Otherwise a rush of calls
-// could all be admitted before any of them counted.
-pub fn Meter.new(codec: Codec, min_activity: Percent, now: MonotonicTime) -> Meter {
+// Nothing has been measured of a new call or codec, so it starts at its peak. Otherwise a rush of
+// calls could all be admitted before any of them counted.
+pub fn Meter.new(
+  codec: Codec,
+  min_activity: Percent,
+  admitted_at: MonotonicTime,
+  now: MonotonicTime,
+) -> Meter {
+  proved require admitted_at <= now
   claim result.load(now) == codec.peak_load()
-  claim result.talk == new_talk(codec, min_activity, now) and result.has_reached(now)
+  claim result.talk == new_talk(codec, min_activity, admitted_at, now) and result.has_reached(now)
   claim result.talk.estimate(now) == peak(codec.frame_size, codec.interval)
   claim result.talk.burst(now) == codec.frame_size + 2
 
@@ -67,11 +82,12 @@ pub fn Meter.new(codec: Codec, min_activity: Percent, now: MonotonicTime) -> Met
   floor = (average * min_activity).ceil_div(100)
   Meter {
     codec,
+    admitted_at,
     average,
     floor,
     second_began: now,
     bits_this_second: 0,
-    talk: proof_only(new_talk(codec, min_activity, now)),
+    talk: proof_only(new_talk(codec, min_activity, admitted_at, now)),
   }
 }
 

@@ -74,7 +74,8 @@ ChangeRefusal is Shown {
   fn text(self) -> Text {
     match self {
       :call_ended => SendError.call_ended.text()
-      :busy => Refusal.busy.text()
+      :busy => "the codec would push the estimated load past load_limit or the burst past "
+        + "burst_limit, or be too large to send with the calls that were admitted with this one"
       :frames_too_slow => Refusal.frames_too_slow.text()
     }
   }
@@ -242,7 +243,7 @@ internal spec fn Sender.round_of(self, moment: MonotonicTime) -> [Int] {
 }
 
 spec fn size_in_round(meter: Meter?, moment: MonotonicTime) -> Int {
-  if meter is some(running) and running.talk.began == moment {
+  if meter is some(running) and running.talk.admitted_at == moment {
     running.talk.frame_size + 2
   } else {
     0
@@ -396,6 +397,19 @@ fn burst_of(meter: Meter?, now: MonotonicTime) -> Int {
   if meter is some(running) { running.burst(now) } else { 0 }
 }
 
+// The bytes of a frame from each of the calls that were admitted at this moment.
+fn Sender.round_size(self, moment: MonotonicTime) -> Int {
+  @meters.sum(meter => round_share_of(meter, moment))
+}
+
+fn round_share_of(meter: Meter?, moment: MonotonicTime) -> Int {
+  if meter is some(running) and running.admitted_at == moment {
+    frame_header_size + running.codec.frame_size
+  } else {
+    0
+  }
+}
+
 // Starts a call if there's room for it. Have the far end `open` it before you send its frames.
 pub fn Sender.admit(edit self, codec: Codec, now: MonotonicTime) -> Call fails Refusal {
   spec load_with_call = (old self).load_by_rule(now) + peak(codec.frame_size, codec.interval)
@@ -416,7 +430,7 @@ pub fn Sender.admit(edit self, codec: Codec, now: MonotonicTime) -> Call fails R
   claim if succeeds { @burst_by_rule(now) == burst_with_call }
   claim if succeeds {
     (old self).talk_on(result.channel) is none
-      and @talk_on(result.channel) == new_talk(codec, @min_activity_percent, @line.now)
+      and @talk_on(result.channel) == new_talk(codec, @min_activity_percent, @line.now, @line.now)
       and @keeps_talk_of(old self, but: result.channel)
   } else {
     every channel: u8 { @talk_on(channel) == (old self).talk_on(channel) }
@@ -448,7 +462,7 @@ pub fn Sender.admit(edit self, codec: Codec, now: MonotonicTime) -> Call fails R
   if @estimated_load(now) + codec.peak_load() > @load_limit { fail :busy }
   if @calls_in_step and @burst(@line.now) + frame_bytes > @burst_limit { fail :busy }
   call = @pool.start(@line.next_packet_number(), @line.now) else fail :no_channel
-  @meters[call.channel] = Meter.new(codec, @min_activity_percent, @line.now)
+  @meters[call.channel] = Meter.new(codec, @min_activity_percent, @line.now, @line.now)
   @codec_sizes[call.channel] = proof_only(u8(codec.frame_size))
   call
 }
@@ -467,12 +481,17 @@ pub fn Sender.change_codec(edit self, call: Call, codec: Codec, now: MonotonicTi
     fail :busy
   }
 
-  if @calls_in_step and pushes_past(@burst(at), frame_bytes - meter.burst(at), @burst_limit) {
-    fail :busy
+  if @calls_in_step {
+    if pushes_past(@burst(at), frame_bytes - meter.burst(at), @burst_limit) { fail :busy }
+
+    // Calls that were admitted together can always all speak at once. The burst doesn't see to that
+    // here, since by now it counts the quiet ones for less.
+    round = @round_size(meter.admitted_at) + codec.frame_size - meter.codec.frame_size
+    if round > @line.timing.burst_limit(threshold_percent: 100) { fail :busy }
   }
 
   @line.move_clock(at)
-  @meters[call.channel] = Meter.new(codec, @min_activity_percent, at)
+  @meters[call.channel] = Meter.new(codec, @min_activity_percent, meter.admitted_at, at)
   @codec_sizes[call.channel] = proof_only(u8(codec.frame_size))
 }
 

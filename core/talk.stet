@@ -4,11 +4,12 @@
 // A voice frame that a call offered, whether or not it was sent.
 pub spec data Offer { size: Int, at: MonotonicTime }
 
-// A call since it was admitted, with its codec's frame size and interval.
+// A call since it `began` to use its codec, with that codec's frame size and interval.
 pub spec data Talk {
   frame_size: Int,
   interval: Duration,
   min_activity_percent: Int,
+  admitted_at: MonotonicTime,
   began: MonotonicTime,
   offers: [Offer] = [],
 }

@@ -211,3 +211,42 @@ test "a change that comes late gives up no frame, and saves none from a late pol
   expect near.counts() == counts
   expect drain(edit near).is_empty() and near.counts().frames_expired == 1
 }
+
+// Fourteen calls that were admitted together. They've been quiet for a minute, so their burst is
+// far under its limit, and a frame from each now takes all 1,116 bytes that can follow a packet.
+fn crowded_round(edit near: Sender, start: MonotonicTime) -> List<Call> {
+  calls = List.filled_by(14, _ => near.admit(large, start))
+  near.change_codec(calls[0], Codec { ..large, frame_size: 255 }, start + 1m)
+  near.change_codec(calls[1], Codec { ..large, frame_size: 113 }, start + 1m)
+  calls
+}
+
+test "calls that were admitted together can't change to more than they could all send at once" {
+  start = Clock.monotonic()
+  var near = Sender.new(office, session)
+  calls = crowded_round(edit near, start)
+  now = start + 2m
+  (at, frame_size) = each((1, 114), (2, 61))
+  expect near.change_codec(calls[at], Codec { ..large, frame_size }, now) fails :busy
+
+  // This packet has only just begun to leave when they all speak.
+  near.send(calls[0], [u8(1); 184], now)
+  expect drain(edit near).size == 1
+  for i, size in concat([[255, 113], List.filled(12, u8(60))]) {
+    expect near.send(calls[i], List.filled(size, u8(1)), now) == :queued
+  }
+
+  expect near.send(calls[0], [1], now) == :dropped
+}
+
+test "that limit leaves out calls that have hung up, came at another moment or aren't in step" {
+  start = Clock.monotonic()
+  calls_in_step = each(true, false)
+  var near = Sender.new(Settings { ..office, calls_in_step }, session)
+  earlier = near.admit(voice, start - 1us)
+  calls = crowded_round(edit near, start)
+  now = start + 2m
+  expect near.change_codec(earlier, fax, now) succeeds
+  if calls_in_step { near.hang_up(calls[13]) }
+  expect near.change_codec(calls[2], Codec { ..large, frame_size: 122 }, now) succeeds
+}
