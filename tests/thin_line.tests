@@ -6,16 +6,18 @@ import trunk { Call, Codec, FrameSize, LineTooSlow, Outcome, Receiver, Sender, S
 const session = 7
 const ordinary = Codec { frame_size: 10, interval: 10ms }
 
+data Spoken { call: Call, frame: List<u8>, at: MonotonicTime }
+
 // Both ends, with its own account of the wire's time. It expects every frame that's queued to be
-// heard within its limit, and messages to give way to voice and to arrive in order.
+// heard by its call, in order and within its limit, and messages to give way to voice and to arrive
+// in order.
 type Trunk {
   settings: Settings,
   near: Sender,
   far: Receiver,
   now: MonotonicTime,
   wire_free_at: MonotonicTime,
-  // When each frame that's yet to be heard was sent.
-  unheard: Deque<MonotonicTime> = Deque(),
+  unheard: Deque<Spoken> = Deque(),
   heard: Int = 0,
   // If this is set, messages of this size are kept waiting.
   flood_size: Size? = none,
@@ -40,8 +42,9 @@ fn Trunk.admit(edit self, codec: Codec) -> Call {
 }
 
 fn Trunk.send(edit self, call: Call, size: Size) -> ignorable Outcome {
-  outcome = @near.send(call, List.filled(size, u8(1)), @now)
-  if outcome == :queued { @unheard.push_back(@now) }
+  frame = List.filled(size, u8.wrap(@near.counts().frames_queued))
+  outcome = @near.send(call, frame, @now)
+  if outcome == :queued { @unheard.push_back(Spoken { call, frame, at: @now }) }
   outcome
 }
 
@@ -76,8 +79,10 @@ fn Trunk.wait(edit self, time: Duration) {
     @wire_free_at = max(@wire_free_at, @now) + packet_time(@settings)
     @far.receive(
       packet,
-      (_, _) => {
-        expect @unheard.pop_front() is some(sent) and @wire_free_at <= sent + @settings.max_wait
+      (call, frame) => {
+        sent = @unheard.pop_front() else panic("a frame was heard that nobody sent")
+        expect call == sent.call and frame == sent.frame
+        expect @wire_free_at <= sent.at + @settings.max_wait
         @heard += 1
       },
       (kind, message) => {
@@ -346,6 +351,53 @@ test "calls that were admitted together can all speak at once, behind a packet t
   }
 
   line.finish()
+}
+
+test "calls that were admitted together can all speak at once, whatever they've changed to" (
+  line_rate: Rate,
+  packet_size: SmallPacketSize,
+  limit: Limit,
+  threshold_percent: Threshold,
+  new_sizes: Sizes,
+) {
+  max_wait = packet_time(Settings { line_rate, packet_size }) * limit / 8
+  var line = Trunk.new(Settings { line_rate, packet_size, max_wait, threshold_percent })
+  var calls = List<(Call, Size)>()
+  for _ in new_sizes {
+    call = line.admit(Codec { frame_size: 1, interval: 1s }) catch _ { break }
+    calls.push((call, 1))
+  }
+
+  for i, frame_size in new_sizes[..calls.size] {
+    line.wait(1m)
+    line.near.change_codec(calls[i].0, Codec { frame_size, interval: 1s }, line.now) catch _ {
+      continue
+    }
+
+    calls[i].1 = frame_size
+  }
+
+  (first, _) = calls.first() else return
+  line.start_a_packet(first)
+  for (call, size) in calls { expect line.send(call, size) == :queued }
+  line.finish()
+}
+
+test "five calls lose nothing while one turns into a fax and back, with messages kept waiting" {
+  fax = Codec { frame_size: 80, interval: 10ms }
+  var line = Trunk.new(Settings { line_rate: 192_000, packet_size: 161 })
+  calls = List.filled_by(5, _ => line.admit(ordinary))
+  line.start_flood(1500)
+  for tick in 0..2000 {
+    codec = if 500 <= tick < 1500 { fax } else { ordinary }
+    if tick is 500 | 1500 { line.near.change_codec(calls[0], codec, line.now) }
+    line.send(calls[0], codec.frame_size)
+    for call in calls[1..] { line.send(call, ordinary.frame_size) }
+    line.wait(10ms)
+  }
+
+  line.finish()
+  expect line.heard == 10_000 and line.messages_heard > 0
 }
 
 test "a backlog of messages goes between thirteen calls' frames, and costs them none" {

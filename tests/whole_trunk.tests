@@ -178,6 +178,28 @@ test "messages arrive exactly when all their packets do, and no call hears them"
   expect not world.heard.is_empty() and not world.handed_over.is_empty()
 }
 
+// Two calls with one of these always leave room for a new call, but three may not fit.
+fn random_codec(edit rng: random.Rng) -> Codec {
+  Codec { frame_size: 1 + rng.below(32), interval: 10ms }
+}
+
+test "changes of codec alter nothing that goes on the line, or that the calls hear" (seed: u32) {
+  sends_messages = each(false, true)
+  var steady = World.new(seed, sends_messages), changing = World.new(seed, sends_messages)
+  var rng = random.new(seed +% 1), changes = 0
+  for _ in 0..1000 {
+    steady.step()
+    changing.step()
+    expect changing.in_flight == steady.in_flight
+    call = rng.choice(changing.talking) else continue
+    changing.near.change_codec(call, random_codec(edit rng), changing.now) catch :busy { continue }
+    changes += 1
+  }
+
+  expect changes > 0 and not steady.heard.is_empty() and changing.heard == steady.heard
+  expect changing.spoken == steady.spoken and changing.near.counts() == steady.near.counts()
+}
+
 // Gives one of another pair's packets or Calls to this pair.
 fn World.intrude(edit self, other: World, edit rng: random.Rng) {
   if rng.chance(0.5) {
@@ -193,11 +215,12 @@ fn World.intrude(edit self, other: World, edit rng: random.Rng) {
   }
 
   call = rng.choice(other.talking) else return
-  match rng.below(5) {
+  match rng.below(6) {
     0 => expect not @far.open(call)
     1 => @far.close(call)
     2 => expect @near.send(call, "not ours", other.now) fails :call_ended
     3 => @near.hang_up(call)
+    4 => expect @near.change_codec(call, random_codec(edit rng), other.now) fails :call_ended
     else => @near.release(call)
   }
 }
