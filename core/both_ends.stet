@@ -118,6 +118,10 @@ pub fn BothEnds.admit(edit self, codec: Codec, now: MonotonicTime) -> Call {
   @near.admit(codec, now)
 }
 
+pub fn BothEnds.change_codec(edit self, call: Call, codec: Codec, now: MonotonicTime) {
+  @near.change_codec(call, codec, now)
+}
+
 pub fn BothEnds.send(edit self, call: Call, frame: [u8], now: MonotonicTime) -> Outcome {
   @near.send(call, frame, now)
 }
@@ -223,21 +227,29 @@ pub fn BothEnds.receive_from(edit self, edit other: Sender, edit packet: [u8], n
 }
 
 // Rule 8. A Call of another session is given to each method that takes one.
-pub fn BothEnds.misdirect(edit self, call: Call, use: CallUse, frame: [u8], now: MonotonicTime) {
+pub fn BothEnds.misdirect(
+  edit self,
+  call: Call,
+  use: CallUse,
+  codec: Codec,
+  frame: [u8],
+  now: MonotonicTime,
+) {
   proved require call.session != @near.session()
   claim identical(self, old self)
-  claim fails == (use == :send)
+  claim fails == (use is :send | :change_codec)
 
   match use {
     :open => @far.open(call)
     :close => @far.close(call)
     :send => @near.send(call, frame, now)
+    :change_codec => @near.change_codec(call, codec, now)
     :hang_up => @near.hang_up(call)
     :release => @near.release(call)
   }
 }
 
-pub type CallUse = open | close | send | hang_up | release
+pub type CallUse = open | close | send | change_codec | hang_up | release
 
 // The frames that end in this packet, had no byte in one that was lost, and whose call is open.
 spec fn BothEnds.owed_by(self, number: Int) -> [Int] {

@@ -68,6 +68,7 @@ pub fn Timing.capacity(self) -> Size { @sure_room() * 8_000_000 / @packet_time.m
 // out, since one may have just begun to leave. A long enough max_wait takes this past 64 bits.
 pub fn Timing.burst_limit(self, threshold_percent: Percent) -> i128 {
   claim 0 <= result <= @room_behind_a_packet()
+  claim if threshold_percent == 100 { result == @room_behind_a_packet() }
 
   packets = i128(@max_wait / @packet_time)
   min(packets * @sure_room() * threshold_percent / 100, (packets - 1) * @sure_room())

@@ -282,6 +282,21 @@ spec fn burst_in_rule(meter: Meter?, now: MonotonicTime) -> Int {
   if meter is some(running) { running.talk.burst(now) } else { 0 }
 }
 
+// Whether this codec would leave the load and the burst within their limits, or no higher than they
+// are, and a frame from each of the calls that were admitted with this one would still go in time.
+spec fn Sender.has_room_to_change(self, channel: u8, codec: Codec, now: MonotonicTime) -> Bool {
+  talk = @talk_on(channel) else return false
+  at = max(now, @line.now)
+  load = @load_by_rule(now) - talk.estimate(at) + peak(codec.frame_size, codec.interval)
+  burst = @burst_by_rule(now) - talk.burst(at) + codec.frame_size + 2
+  round = @meters.sum(meter => size_in_round(meter, talk.admitted_at))
+    - talk.frame_size
+    + codec.frame_size
+  fits_in_step =
+    burst <= max(@burst_limit, @burst_by_rule(now)) and round <= @line.timing.room_behind_a_packet()
+  load <= max(@load_limit, @load_by_rule(now)) and (fits_in_step or not @calls_in_step)
+}
+
 // Whether two packets of this size can leave within max_wait, if each takes whole microseconds.
 spec fn Settings.allows(self, packet_size: Int) -> Bool {
   2 * (packet_size * 8_000_000).ceil_div(@line_rate) <= @max_wait.micros()
@@ -399,6 +414,8 @@ fn burst_of(meter: Meter?, now: MonotonicTime) -> Int {
 
 // The bytes of a frame from each of the calls that were admitted at this moment.
 fn Sender.round_size(self, moment: MonotonicTime) -> Int {
+  claim result == @meters.sum(meter => size_in_round(meter, moment))
+
   @meters.sum(meter => round_share_of(meter, moment))
 }
 
@@ -471,6 +488,45 @@ pub fn Sender.admit(edit self, codec: Codec, now: MonotonicTime) -> Call fails R
 // no telling. If this fails, the call carries on with its old codec.
 pub fn Sender.change_codec(edit self, call: Call, codec: Codec, now: MonotonicTime)
     fails ChangeRefusal {
+  spec earlier = old self
+  spec timing = earlier.line.timing
+  spec is_quick = timing.packet_time * ((codec.frame_size + 2).ceil_div(timing.packet_size - 6) + 1)
+    <= timing.max_wait
+
+  // A change is made exactly when the call is talking and there's room for its new codec.
+  claim (fails :call_ended) == not earlier.is_talking(call)
+  claim (fails :frames_too_slow) == (earlier.is_talking(call) and not is_quick)
+  claim succeeds
+    == (earlier.is_talking(call)
+      and is_quick
+      and earlier.has_room_to_change(call.channel, codec, now))
+  claim if succeeds { earlier.has_admitted(call) } else { identical(self, earlier) }
+
+  // Nobody's change takes the load or the burst past its limit, or any further past it.
+  claim @load_by_rule(now) <= max(@load_limit, earlier.load_by_rule(now))
+  claim if @calls_in_step {
+    @burst_by_rule(now) <= max(@burst_limit, earlier.burst_by_rule(now))
+  }
+
+  // The call is measured as a new one is, its frames are judged by its new codec, and no other
+  // call is touched.
+  claim if succeeds {
+    earlier.talk_on(call.channel) is some(talk)
+      and @talk_on(call.channel)
+        == new_talk(codec, @min_activity_percent, talk.admitted_at, @line.now)
+      and @codec_sizes[call.channel] == codec.frame_size
+  }
+
+  claim @keeps_talk_of(earlier, but: call.channel)
+  claim every channel: u8 {
+    channel == call.channel or @codec_sizes[channel] == earlier.codec_sizes[channel]
+  }
+
+  // Only the clock moves. No frame joins the queue or leaves it, and no packet is made.
+  claim if succeeds { @line.now == max(now, earlier.line.now) }
+  claim @ledger() == earlier.ledger() and @counts() == earlier.counts()
+  claim @next_due() == earlier.next_due().map(due => max(due, @line.now))
+
   if not @pool.is_talking(call) { fail :call_ended }
   frame_bytes = frame_header_size + codec.frame_size
   if not @line.timing.fits_behind_a_packet(frame_bytes) { fail :frames_too_slow }
