@@ -3,7 +3,9 @@
 ## Open questions
 - **Which changes of codec can't be made?** The ticket names only a call that has ended. Rules 4, 7
   and 9 still have to hold, so a change is also refused if it would break one of them, and otherwise
-  it's made. So a fax can be refused on a busy line, and then its call keeps its old codec.
+  it's made. So a fax can be refused on a busy line, and then its call keeps its old codec. A change
+  that raises neither the load nor the burst isn't refused for them, even if they're past their
+  limits. README.md has the exact rule.
 
 ## Rules that must always hold
 1. A lost packet damages only the frames that had bytes in it. Those are left out whole, and all the
@@ -48,8 +50,7 @@
 - Under overload it's the newest frames that are dropped, whichever call they're from.
 - A new call counts as always talking. Each second, its estimate moves a sixteenth of the way to
   what it offered in that second, including frames that were dropped.
-- A call may change its codec any number of times. It keeps its Call, and nothing goes on the line.
-  It's measured afresh from then, as a new call is, even if the codec is the same.
+- A call may change its codec any number of times.
 - A call may send more than its codec said. That raises the estimate and the burst, and isn't
   refused.
 - Calls in progress are never cut off, even if their estimate or burst rises past its limit.

@@ -96,6 +96,7 @@ the burst past `burst_limit`. Both are in bytes, and each division is rounded do
 A new call adds its frame size plus two, so one whose frame alone is past the limit is always
 refused. For calls that were all admitted at one moment, a frame from each, sent together and no
 larger than its codec said, is never dropped when all that's ahead is one packet already leaving.
+That holds even if some of them have changed codec since.
 
 - **Quiet calls that all start talking may still lose frames,** since they counted for less when
   others were admitted. A higher `min_activity_percent` leaves more room for them.
@@ -107,11 +108,79 @@ larger than its codec said, is never dropped when all that's ahead is one packet
   carries all 15 within 30 ms, if they're 2.5 ms apart. If they do send at one moment and in one
   order, it's always the last ones whose frames are dropped, and they may not be heard at all.
 
+### Changing a call's codec
+`change_codec(call, codec, now)` gives a call a new codec without hanging up. The Call stays the
+same, nothing goes on the line, and the far end needs no telling. This call turns into a fax and
+back:
+
+```stet
+import hotel/trunk { Codec, Receiver, Sender, Settings }
+import tasks
+
+const voice = Codec { frame_size: 10, interval: 10ms }
+const fax = Codec { frame_size: 80, interval: 10ms }
+
+// This stands for the line.
+fn carry(edit office: Sender, edit resort: Receiver) {
+  var packet = List.filled(office.packet_size(), u8(0))
+  while office.next_due() is some(due) {
+    if tasks.sleep(due - Clock.monotonic()) is not :woke { break }
+    if office.poll(edit packet, Clock.monotonic()) {
+      resort.receive(packet, (to, frame) => Console.print("call {to.id}: {frame.size} bytes"))
+    }
+  }
+}
+
+fn main() {
+  settings = Settings { line_rate: 192_000, packet_size: 161 }
+  var office = Sender.new(settings, 0), resort = Receiver.new(settings.packet_size, 0)
+  call = office.admit(voice, Clock.monotonic())
+  resort.open(call)
+  office.send(call, "Le mando..", Clock.monotonic())
+
+  // We hear a fax tone. The voice frame that's queued still goes first.
+  office.change_codec(call, fax, Clock.monotonic()) catch :busy {
+    Console.print("there's no room for a fax, so it's still a voice call")
+    return
+  }
+
+  Console.print("load: {office.estimated_load(Clock.monotonic())}")  // 65600
+  office.send(call, List.filled(80, u8(0xff)), Clock.monotonic())
+  carry(edit office, edit resort)
+
+  // The last page has gone.
+  office.change_codec(call, voice, Clock.monotonic())
+  Console.print("load: {office.estimated_load(Clock.monotonic())}")  // 9600
+  office.send(call, "Ya llego?", Clock.monotonic())
+  carry(edit office, edit resort)
+}
+```
+
+The call is measured afresh, as a new one is, even if the codec is the same as before. It starts as
+always talking, its seconds count from the change, and what it sent before is forgotten. Frames that
+are already queued go as they would have. For a conversation, change each direction's Call.
+
+A change that fails changes nothing, and the call carries on with its old codec. Its `ChangeRefusal`
+is the first of these that applies:
+- **`:call_ended`,** if the call has hung up or isn't this Sender's.
+- **`:frames_too_slow`,** if `admit` would say that of the codec.
+- **`:busy`,** if the change would raise the estimated load and leave it past `load_limit`. With
+  `calls_in_step`, the same goes for the burst and `burst_limit`. The new codec counts in full, in
+  place of what the call counts for now. So a change that raises neither is allowed even on a line
+  that's past its limits, while a quiet call can be refused even the codec that it has.
+- **`:busy`** too, with `calls_in_step`, if a frame from each of the calls that were admitted at the
+  same moment as this one, and haven't hung up, would then take over
+  `(packets - 1) * (packet_size - 6)` bytes, with two for each header. They couldn't all speak at
+  once, however quiet they've been.
+
+Admission keeps no room for a change. On the line above, a fax fits beside six voice calls that are
+always talking, and is refused beside seven.
+
 ### Choosing a session number
 Both ends of a pair are made with the same number, from 0 to 255, and the Sender puts it in every
 packet and Call. Anything that has another number changes nothing: `receive` returns
-`:other_session`, `open` returns false, `send` fails with `:call_ended`, and `close`, `hang_up` and
-`release` do nothing. So an old pair and a new one can share a line.
+`:other_session`, `open` returns false, `send` and `change_codec` fail with `:call_ended`, and
+`close`, `hang_up` and `release` do nothing. So an old pair and a new one can share a line.
 
 - **Give each direction its own numbers,** such as even ones from the office and odd ones back.
 - **After a restart of either end, move on to the next,** by adding 2 and wrapping round after 255.
@@ -310,7 +379,7 @@ packets also lower `load_limit`, which at 128,000 bit/s costs the ninth call.
 
 ## What's proved
 **From end to end** (core/both_ends.stet), for a Sender and a Receiver that are called in any order,
-with packets and signaling that are lost, late, repeated or out of order:
+with any changes of codec, and packets and signaling that are lost, late, repeated or out of order:
 - Each frame that's delivered is one that `send` queued. It's unchanged, it goes to the call that
   sent it, and it comes once and in order.
 - A packet delivers every frame that ends in it, unless the frame had a byte in a packet that was
@@ -372,22 +441,33 @@ That proof takes four things for granted, which are up to your line and your sig
   `calls_in_step` is on, a channel is free, and a frame's packets and one more fit in `max_wait`. It
   counts at its peak from that moment.
 - The estimated load and the burst are what core/talk.stet works out from every frame that each
-  talking call has offered, dropped ones included. That file shares no code with the meters.
+  talking call has offered since it was admitted or last changed codec, dropped ones included. That
+  file shares no code with the meters.
 - `burst_limit` is as "Calls in step" says.
 - With `calls_in_step`, take any calls that were admitted at one moment, and send a frame from each
-  at one time, in any order, no larger than its codec said. If nothing was queued, and the line is
-  within one packet's time of being free, `send` drops none of them (core/in_step.stet).
+  at one time, in any order, no larger than its latest codec said. If nothing was queued, and the
+  line is within one packet's time of being free, `send` drops none of them (core/in_step.stet).
 - The load limit is the threshold's share of what full packets are sure to carry, rounded down, and
   is never more than its share of the line.
 - A channel is free once its call has been released and `max_wait` has passed since it hung up,
   going by the latest time that the sender had then, unless that wait reaches the end of time. None
   of that call's frames is still queued when the channel gets a new one.
 
+**Changing codec:**
+- A change is refused exactly as "Changing a call's codec" says, and then the Sender is just as it
+  was. No change takes the load past its limit or any further past it, nor the burst if
+  `calls_in_step` is on.
+- After a change, the call is measured as a new one with that codec would be, and what's proved
+  above of a frame no larger than its codec said holds for the new codec. No other call's codec or
+  measurement is touched.
+- A change adds no frame to the queue, takes none out, makes no packet and alters no count. The next
+  packet is due when it was, or at the time of the change if that's later.
+
 **Bad input.** No packet can make the receiver index out of range or overflow, short of a counter
 running out. It keeps at most 1,500 bytes of a message. Whatever your signaling says, its directory
 of calls keeps a closed one closed. The indexes in the sender's queues are always in range. `send`
-fails, and `hang_up` and `release` do nothing, unless the Call is equal to one that this Sender
-admitted.
+and `change_codec` fail, and `hang_up` and `release` do nothing, unless the Call is equal to one
+that this Sender admitted.
 
 Times stop at `MonotonicTime.distant_future()`, in the claims as in the code, so a packet that would
 leave later counts as leaving then.

@@ -1,13 +1,20 @@
 #!/bin/sh
-# Runs README.md's example of signaling by messages. It's run as a test, so that time is simulated.
+# Runs README.md's examples of signaling by messages and of a fax. They're run as tests, so that
+# time is simulated.
 set -eu
 
 mkdir -p tmp
-trap 'rm -f tmp/signaling.stet' EXIT
-sed -n '/^### Signaling by messages/,/^```$/p' README.md |
-  sed -e '1,/^```stet$/d' -e '$d' -e 's|hotel/trunk|trunk|' > tmp/signaling.stet
+trap 'rm -f tmp/example.stet' EXIT
 
-cat >> tmp/signaling.stet <<'END'
+# Tests the example under this heading, with the test that's on standard input.
+test_example() {
+  sed -n "/^### $1/,/^\`\`\`\$/p" README.md |
+    sed -e '1,/^```stet$/d' -e '$d' -e 's|hotel/trunk|trunk|' > tmp/example.stet
+  cat >> tmp/example.stet
+  stet test tmp/example.stet
+}
+
+test_example "Signaling by messages" <<'END'
 
 test "a call is opened, heard, closed and released" {
   expect main() == 0
@@ -16,4 +23,11 @@ test "a call is opened, heard, closed and released" {
 }
 END
 
-stet test tmp/signaling.stet
+test_example "Changing a call's codec" <<'END'
+
+test "a call turns into a fax and back" {
+  expect main() == 0
+  expect Console.print.calls.map(call => call.args.t)
+    == ["load: 65600", "call 1: 10 bytes", "call 1: 80 bytes", "load: 9600", "call 1: 9 bytes"]
+}
+END

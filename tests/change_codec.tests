@@ -142,6 +142,15 @@ test "a change may take the burst to its limit, but not past it, if calls are in
   expect near.change_codec(calls[0], Codec { ..large, frame_size }, now) succeeds
 }
 
+test "a fax fits beside six voice calls and not seven, as README.md says" {
+  now = Clock.monotonic()
+  var near = Sender.new(thin, session)
+  calls = List.filled_by(8, _ => near.admit(voice, now))
+  expect near.change_codec(calls[0], fax, now) fails :busy
+  near.hang_up(calls[7])
+  expect near.change_codec(calls[0], fax, now) succeeds
+}
+
 test "a quiet call whose room has been taken can't start afresh" {
   start = Clock.monotonic()
   var near = Sender.new(thin, session)
