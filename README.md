@@ -378,6 +378,11 @@ At 64,000 bit/s, four calls can't put ten frames in a packet unless `max_wait` i
 packets also lower `load_limit`, which at 128,000 bit/s costs the ninth call.
 
 ## What's proved
+**Every time here is by the Sender's clock,** which is the latest time that it has seen. An earlier
+`now` counts as that time. So never pass a time that's still to come, even to `change_codec`: every
+call's queued frames may expire, and new ones may wait until then. The clock stops at
+`MonotonicTime.distant_future()`.
+
 **From end to end** (core/both_ends.stet), for a Sender and a Receiver that are called in any order,
 with any changes of codec, and packets and signaling that are lost, late, repeated or out of order:
 - Each frame that's delivered is one that `send` queued. It's unchanged, it goes to the call that
@@ -408,22 +413,23 @@ That proof takes four things for granted, which are up to your line and your sig
   and zeros, as core/wire.stet describes. Each frame has a two-byte header, and each piece has
   three.
 - Every frame with a byte in a packet is within `max_wait` of its `send` when that packet has left.
-  This goes by the times that you pass in, and supposes that you put each packet on the line at
-  once.
+  This supposes that you put each packet on the line at once.
 - `send` drops a frame exactly when it couldn't go in time, with packets counted as in "Using it".
   So it never drops one that's no larger than its call's codec said, when nothing is queued and the
   line is within one packet's time of being free.
-- A frame that's queued stays queued until it's sent, provided that meanwhile you pass the sender no
-  time later than `next_due`. If you're later, it expires only when even the next packet would leave
-  too late for it. A packet goes when it's due, unless frames have just expired.
+- A frame that's queued stays queued until it's sent, provided that meanwhile you pass no time later
+  than `next_due` to any method. If you're later, it expires only when even the next packet would
+  leave too late for it.
+- `poll` hands out a packet exactly when one is due, unless that poll counts a frame as expired.
+  The count of expired frames is only tested.
 - An empty frame changes nothing, and no packet is made unless a frame or a message waits.
-- Voice leaves more than a byte of a packet exactly when fewer than `packet_size - 6` bytes were
-  queued, and then the packet has waited for the line. If no message waited, what's left is padding,
-  and it has waited for more frames too, as "Overhead" says.
+- Voice fills a packet, to within a byte, exactly when at least `packet_size - 6` bytes are queued.
+  Any other packet waits until the line is free. If no message is waiting, it also waits for more
+  frames, as "Overhead" says, and the rest of it is padding.
 
 **Sending messages:**
 - A message is refused exactly as "Messages" says, and `waiting_bytes` is the accepted bytes that
-  are in no piece. A message changes neither the estimated load nor the burst.
+  aren't yet in a packet. A message changes neither the estimated load nor the burst.
 - No message is dropped or passed over by a later one of its kind. One that has begun is finished
   before another begins, and no ordinary one begins while an urgent one waits.
 - While a message waits, a packet is due when the line is free, or a packet's time sooner if it's
@@ -440,18 +446,20 @@ That proof takes four things for granted, which are up to your line and your sig
 - A call is admitted exactly when the estimated load with it is within its limit, so is the burst if
   `calls_in_step` is on, a channel is free, and a frame's packets and one more fit in `max_wait`. It
   counts at its peak from that moment.
-- The estimated load and the burst are what core/talk.stet works out from every frame that each
-  talking call has offered since it was admitted or last changed codec, dropped ones included. That
-  file shares no code with the meters.
+- The estimated load and the burst follow the rule in core/talk.stet. It counts each call that
+  hasn't hung up, by every frame that you've sent on it since it was admitted or last changed codec,
+  dropped ones included.
 - `burst_limit` is as "Calls in step" says.
-- With `calls_in_step`, take any calls that were admitted at one moment, and send a frame from each
-  at one time, in any order, no larger than its latest codec said. If nothing was queued, and the
-  line is within one packet's time of being free, `send` drops none of them (core/in_step.stet).
+- With `calls_in_step`, calls that were admitted in the same microsecond can all send a frame at
+  once, in any order, and `send` drops none (core/in_step.stet). That's so if nothing was queued,
+  the line is within one packet's time of being free, and no frame is larger than its latest codec
+  said. Calls that were admitted at different times have no such promise, even when the load and the
+  burst are within their limits.
 - The load limit is the threshold's share of what full packets are sure to carry, rounded down, and
   is never more than its share of the line.
-- A channel is free once its call has been released and `max_wait` has passed since it hung up,
-  going by the latest time that the sender had then, unless that wait reaches the end of time. None
-  of that call's frames is still queued when the channel gets a new one.
+- A channel is free once its call has been released and `max_wait` has passed since it hung up. If
+  that wait runs to where the clock stops, it's never free again. None of the old call's frames is
+  still queued when the channel gets a new call.
 
 **Changing codec:**
 - A change is refused exactly as "Changing a call's codec" says, and then the Sender is just as it
@@ -461,16 +469,14 @@ That proof takes four things for granted, which are up to your line and your sig
   above of a frame no larger than its codec said holds for the new codec. No other call's codec or
   measurement is touched.
 - A change adds no frame to the queue, takes none out, makes no packet and alters no count. The next
-  packet is due when it was, or at the time of the change if that's later.
+  packet is due when it was, or at the time of the change if that's later. In that case the next
+  poll is late, and frames may expire, so poll for what's due before you make a change.
 
 **Bad input.** No packet can make the receiver index out of range or overflow, short of a counter
 running out. It keeps at most 1,500 bytes of a message. Whatever your signaling says, its directory
 of calls keeps a closed one closed. The indexes in the sender's queues are always in range. `send`
 and `change_codec` fail, and `hang_up` and `release` do nothing, unless the Call is equal to one
 that this Sender admitted.
-
-Times stop at `MonotonicTime.distant_future()`, in the claims as in the code, so a packet that would
-leave later counts as leaving then.
 
 ## What's only tested
 - The last step of a delivery. A claim can't see your closure being called, so the proofs are about
@@ -479,8 +485,8 @@ leave later counts as leaving then.
 - The figures for overhead and for messages' rates, and the advice on choosing a packet size.
 - That calls in step lose nothing when you poll between their frames, and the figures for them.
 - That the estimate's rule gives a fair measure of real talk.
-- The wording of `LineTooSlow`'s message, and the count of refused frames.
+- The wording of `LineTooSlow`'s message, and the counts of refused and expired frames.
 - That opening a new call puts the receiver right after 2^23 or more packets in a row are lost.
 
-The size of the buffer that you give `poll` is checked at run time. So are the counters, and the
-sender's sums of loads and sizes, for overflow.
+`poll` panics if the buffer that you give it isn't of the packet size. The counters, and the
+sender's sums of loads and sizes, are checked for overflow as the program runs.
