@@ -5,6 +5,7 @@ import trunk { Call, Codec, Receiver, Sender, Settings }
 const session = 7
 const voice = Codec { frame_size: 10, interval: 10ms }
 const fax = Codec { frame_size: 80, interval: 10ms }
+const small_call = Codec { frame_size: 24, interval: 30ms }
 const large = Codec { frame_size: 60, interval: 60ms }
 
 // The load limit is 129,378 bit/s.
@@ -258,4 +259,16 @@ test "that limit leaves out calls that have hung up, came at another moment or a
   expect near.change_codec(earlier, fax, now) succeeds
   if calls_in_step { near.hang_up(calls[13]) }
   expect near.change_codec(calls[2], Codec { ..large, frame_size: 122 }, now) succeeds
+}
+
+test "a change is refused if the calls' next frames would pile up" {
+  now = Clock.monotonic()
+  var near = Sender.new(Settings { line_rate: 128_000, packet_size: 240 }, session)
+  call = near.admit(voice, now)
+  others = List.filled_by(3, _ => near.admit(small_call, now))
+  expect near.change_codec(call, fax, now) fails :busy
+  expect near.estimated_load(now) == 30_402
+  near.hang_up(others[0])
+  expect near.change_codec(call, fax, now) succeeds
+  expect near.change_codec(call, voice, now) succeeds
 }

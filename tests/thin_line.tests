@@ -5,6 +5,9 @@ import trunk { Call, Codec, FrameSize, LineTooSlow, Outcome, Receiver, Sender, S
 
 const session = 7
 const ordinary = Codec { frame_size: 10, interval: 10ms }
+const fax = Codec { frame_size: 80, interval: 10ms }
+const wide = Codec { frame_size: 40, interval: 10ms }
+const small_call = Codec { frame_size: 24, interval: 30ms }
 
 data Spoken { call: Call, frame: List<u8>, at: MonotonicTime }
 
@@ -384,7 +387,6 @@ test "calls that were admitted together can all speak at once, whatever they've 
 }
 
 test "five calls lose nothing while one turns into a fax and back, with messages kept waiting" {
-  fax = Codec { frame_size: 80, interval: 10ms }
   var line = Trunk.new(Settings { line_rate: 192_000, packet_size: 161 })
   calls = List.filled_by(5, _ => line.admit(ordinary))
   line.start_flood(1500)
@@ -475,4 +477,66 @@ test "a record each second delays no frame of calls that talk 40% of the time" (
 
   line.finish()
   expect line.near.counts().frames_refused == 0 and line.messages_heard == 5
+}
+
+data Talker { call: Call, codec: Codec, next_at: MonotonicTime }
+
+// Admits a call whose first frame comes at once.
+fn Trunk.admit_talker(edit self, codec: Codec) -> Talker {
+  Talker { call: @admit(codec), codec, next_at: @now }
+}
+
+// Admits a call for each of these codecs that there's room for.
+fn Trunk.admit_talkers(edit self, codecs: [Codec]) -> List<Talker> {
+  var talkers = List<Talker>()
+  for codec in codecs {
+    talkers.push(@admit_talker(codec) catch :busy { continue })
+  }
+
+  talkers
+}
+
+// Has each call send a frame at each of its intervals, and expects none to be dropped.
+fn Trunk.keep_talking(edit self, edit talkers: [Talker], time: Duration) {
+  end = @now + time
+  while talkers.min_by(talker => talker.next_at)?.next_at is some(next) and next < end {
+    @wait(next - @now)
+    for edit talker in talkers {
+      if talker.next_at > @now { continue }
+      expect @send(talker.call, talker.codec.frame_size) == :queued
+      talker.next_at += talker.codec.interval
+    }
+  }
+
+  @wait(end - @now)
+}
+
+test "calls whose next frames would pile up are refused, and the rest lose nothing" {
+  (line_rate, packet_size, codecs, count) = each(
+    (144_000, 256, [wide] + List.filled(8, small_call), 7),
+    (128_000, 240, [fax] + List.filled(3, small_call), 3),
+    (100_000, 168, List.filled(1, fax), 0),
+    (100_000, 150, List.filled(1, fax), 1),
+    (256_000, 432, List.filled(18, ordinary), 17),
+  )
+
+  var line = Trunk.new(Settings { line_rate, packet_size })
+  if each(false, true) { line.start_flood(1500) }
+  var talkers = line.admit_talkers(codecs)
+  line.keep_talking(edit talkers, 20s)
+  line.finish()
+  expect talkers.map(talker => talker.codec) == codecs[..count]
+}
+
+test "they're refused too if the calls come one by one, and talk from then on" {
+  gap = each(1us, 3s)
+  var line = Trunk.new(Settings { line_rate: 144_000 })
+  var talkers = line.admit_talkers([wide])
+  for _ in 0..6 {
+    line.keep_talking(edit talkers, gap)
+    talkers.push(line.admit_talker(small_call))
+  }
+
+  line.keep_talking(edit talkers, gap)
+  expect line.admit(small_call) fails :busy
 }
