@@ -540,3 +540,45 @@ test "they're refused too if the calls come one by one, and talk from then on" {
   line.keep_talking(edit talkers, gap)
   expect line.admit(small_call) fails :busy
 }
+
+// A line whose packets take from half of max_wait to a tenth. Its threshold is often 100%.
+fn random_settings(edit rng: random.Rng) -> Settings {
+  line = Settings { line_rate: 32_000 + rng.below(400_000), packet_size: 9 + rng.below(400) }
+  max_wait = packet_time(line) * (200 + rng.below(if rng.chance(0.7) { 200 } else { 800 })) / 100
+  threshold_percent = if rng.chance(0.5) { 100 } else { 50 + rng.below(50) }
+  Settings { ..line, max_wait, threshold_percent }
+}
+
+// Enough calls to fill the line, of up to three codecs whose intervals are near a packet's time.
+fn random_codecs(edit rng: random.Rng, settings: Settings) -> List<Codec> {
+  kinds = List.filled_by(1 + rng.below(3), _ => Codec {
+    frame_size: 1 + rng.below(min(settings.packet_size - 8, 255)) / (1 + rng.below(6)),
+    interval: packet_time(settings) * (20 + rng.below(400)) / 100,
+  })
+
+  List.filled_by(40, _ => kinds[rng.below(kinds.size)])
+}
+
+test "calls that a new line admits in under a second lose no frame, whenever they talk" (
+  seed: u32,
+  message_size: MessageSize,
+) {
+  var rng = random.new(seed)
+  settings = random_settings(edit rng)
+  var line = Trunk.new(settings), talkers = List<Talker>()
+  if each(false, true) { line.start_flood(message_size) }
+  for codec in random_codecs(edit rng, settings) {
+    talkers += line.admit_talkers([codec])
+    line.keep_talking(edit talkers, rng.below(1000) * 1us)
+  }
+
+  // They all pause, and start again together, or each at a moment of its own.
+  time = packet_time(settings)
+  for spread in [0s, time / 10, time * 3, 0s] {
+    restart = line.now + time * 5 + rng.below(time.micros()) * 1us
+    for edit talker in talkers { talker.next_at = restart + spread * rng.below(100) / 100 }
+    line.keep_talking(edit talkers, time * 30)
+  }
+
+  line.finish()
+}
