@@ -2,6 +2,7 @@
 //
 // A load is in bits a second, and counts each frame's header.
 
+import ./demand { Demand }
 import ./talk {
   Offer, Talk, nothing_is_offered_after, offer_leaves_the_past, peak, silence_stays_at_zero,
 }
@@ -51,6 +52,11 @@ pub fn Codec.peak_load(self) -> Size {
     <= result * @interval.micros()
 
   ((frame_header_size + @frame_size) * 8_000_000).ceil_div(@interval.micros())
+}
+
+// What a call that never pauses sends.
+internal fn Codec.demand(self) -> Demand {
+  Demand { part: frame_header_size + @frame_size, interval: @interval, load: @peak_load() }
 }
 
 // A call that has yet to say anything in this codec.
@@ -125,6 +131,10 @@ pub fn Meter.burst(self, now: MonotonicTime) -> Int {
   claim if @has_reached(now) and now == @talk.began { result == @talk.frame_size + 2 }
 
   (frame_header_size + @codec.frame_size) * @load(now) / @codec.peak_load()
+}
+
+pub fn Meter.demand(self, now: MonotonicTime) -> Demand {
+  Demand { part: @burst(now), interval: @codec.interval, load: @load(now) }
 }
 
 // The average, taking in the seconds that have ended since the last frame.

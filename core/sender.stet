@@ -1,6 +1,7 @@
 // The end of the trunk that admits calls and makes packets.
 
 import ./channels { Call, Pool }
+import ./demand { Demand, keeps_up, pushes_past }
 import ./ledger { Frame, Ledger, Packet }
 import ./line { Counts, Line, Timing }
 import ./load { Codec, Meter, Percent, new_talk }
@@ -25,7 +26,8 @@ pub data Settings {
   // However quiet a call has been, it's counted as talking this much of the time.
   min_activity_percent: Percent = 30,
   // Whether calls may send their frames at the same moments, as when one clock drives them all.
-  // If so, a call is also refused if it would push the burst past `burst_limit`.
+  // If so, a call is also refused if it would push the burst past `burst_limit`, or if the line
+  // couldn't keep up with the frames that follow.
   calls_in_step: Bool = true,
   // How many bytes of urgent messages may wait for the line, and how many of ordinary ones.
   max_waiting_bytes: Size = 16_384,
@@ -52,14 +54,14 @@ LineTooSlow is Shown {
 }
 
 // Why a call wasn't admitted. It's `busy` if the call would push the load or the burst past its
-// limit.
+// limit, or the line couldn't keep up with it.
 pub type Refusal = busy | no_channel | frames_too_slow
 
 Refusal is Shown {
   fn text(self) -> Text {
     match self {
-      :busy =>
-        "the call would push the estimated load past load_limit, or the burst past burst_limit"
+      :busy => "the call would push the estimated load past load_limit or the burst past "
+        + "burst_limit, or the line couldn't keep up with it"
       :no_channel => "every channel has a call, or one that has only just ended or isn't released"
       :frames_too_slow =>
         "this codec's frames couldn't wait for one packet and still go within max_wait"
@@ -75,7 +77,8 @@ ChangeRefusal is Shown {
     match self {
       :call_ended => SendError.call_ended.text()
       :busy => "the codec would push the estimated load past load_limit or the burst past "
-        + "burst_limit, or be too large to send with the calls that were admitted with this one"
+        + "burst_limit, be more than the line could keep up with, or be too large to send with the "
+        + "calls that were admitted with this one"
       :frames_too_slow => Refusal.frames_too_slow.text()
     }
   }
@@ -412,6 +415,11 @@ fn burst_of(meter: Meter?, now: MonotonicTime) -> Int {
   if meter is some(running) { running.burst(now) } else { 0 }
 }
 
+// What each call that's talking is expected to send.
+fn Sender.demands(self, now: MonotonicTime) -> List<Demand> {
+  @meters.filter_map(meter => meter.map(running => running.demand(now)))
+}
+
 // The bytes of a frame from each of the calls that were admitted at this moment.
 fn Sender.round_size(self, moment: MonotonicTime) -> Int {
   claim result == @meters.sum(meter => size_in_round(meter, moment))
@@ -477,7 +485,11 @@ pub fn Sender.admit(edit self, codec: Codec, now: MonotonicTime) -> Call fails R
   frame_bytes = frame_header_size + codec.frame_size
   if not @line.timing.fits_behind_a_packet(frame_bytes) { fail :frames_too_slow }
   if @estimated_load(now) + codec.peak_load() > @load_limit { fail :busy }
-  if @calls_in_step and @burst(@line.now) + frame_bytes > @burst_limit { fail :busy }
+  if @calls_in_step {
+    if @burst(@line.now) + frame_bytes > @burst_limit { fail :busy }
+    if not keeps_up(@line.timing, @demands(@line.now), codec.demand()) { fail :busy }
+  }
+
   call = @pool.start(@line.next_packet_number(), @line.now) else fail :no_channel
   @meters[call.channel] = Meter.new(codec, @min_activity_percent, @line.now, @line.now)
   @codec_sizes[call.channel] = proof_only(u8(codec.frame_size))
@@ -539,6 +551,7 @@ pub fn Sender.change_codec(edit self, call: Call, codec: Codec, now: MonotonicTi
 
   if @calls_in_step {
     if pushes_past(@burst(at), frame_bytes - meter.burst(at), @burst_limit) { fail :busy }
+    if not keeps_up(@line.timing, @demands(at), codec.demand(), meter.demand(at)) { fail :busy }
 
     // Calls that were admitted together can always all speak at once. The burst doesn't see to that
     // here, since by now it counts the quiet ones for less.
@@ -550,9 +563,6 @@ pub fn Sender.change_codec(edit self, call: Call, codec: Codec, now: MonotonicTi
   @meters[call.channel] = Meter.new(codec, @min_activity_percent, meter.admitted_at, at)
   @codec_sizes[call.channel] = proof_only(u8(codec.frame_size))
 }
-
-// A total may be past its limit already, and then a fax still has to be able to go back to voice.
-fn pushes_past(total: Int, rise: Int, limit: i128) -> Bool { rise > 0 and total + rise > limit }
 
 // Queues a call's next frame. For silence, pass an empty frame or don't call this at all.
 pub fn Sender.send(edit self, call: Call, frame: [u8], now: MonotonicTime) -> ignorable Outcome

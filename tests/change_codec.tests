@@ -272,3 +272,26 @@ test "a change is refused if the calls' next frames would pile up" {
   expect near.change_codec(call, fax, now) succeeds
   expect near.change_codec(call, voice, now) succeeds
 }
+
+test "on a line that can't keep up, a change is made unless it adds to a span that overflows" {
+  start = Clock.monotonic()
+  var near = Sender.new(Settings { line_rate: 128_000, packet_size: 240 }, session)
+  call = near.admit(fax, start)
+  others = List.filled_by(5, _ => near.admit(small_call, start + 1m))
+
+  // The fax was quiet, and now all talk. Two of its frames and one of each other's are 60 bytes
+  // past the first span's 234, though the burst is only 212.
+  for tick in 0..12_000 {
+    at = start + 1m + tick * 10ms
+    near.send(call, [u8(1); 80], at)
+    if tick % 3 != 0 { continue }
+    for other in others { near.send(other, [u8(1); 24], at) }
+  }
+
+  now = start + 3m
+  expect near.change_codec(call, Codec { frame_size: 55, interval: 7400us }, now) fails :busy
+  expect near.change_codec(call, Codec { frame_size: 52, interval: 7400us }, now) succeeds
+  expect near.change_codec(call, Codec { frame_size: 52, interval: 7400us }, now) succeeds
+  expect near.change_codec(call, Codec { frame_size: 70, interval: 10ms }, now) succeeds
+  expect near.change_codec(call, voice, now) succeeds
+}

@@ -582,3 +582,45 @@ test "calls that a new line admits in under a second lose no frame, whenever the
 
   line.finish()
 }
+
+// Whether every frame would go in time, if the calls all began just as a packet did. This takes the
+// frames one by one, for longer than a load of 99% could keep the line busy.
+fn would_keep_up(settings: Settings, codecs: [Codec]) -> Bool {
+  time = packet_time(settings)
+  frames = codecs.flat_map(codec => {
+    List.filled_by(time * 120 / codec.interval + 1, i => (codec.interval * i, codec.frame_size + 2))
+  })
+
+  var bytes = 0
+  for (at, size) in frames.sorted() {
+    bytes += size
+    left_at = time * (1 + bytes.ceil_div(settings.packet_size - 6))
+    if left_at > at + settings.max_wait { return false }
+  }
+
+  true
+}
+
+test "a call that's within both limits is refused only if frames would pile up" (seed: u32) {
+  var rng = random.new(seed)
+  drawn = random_settings(edit rng)
+  settings = Settings { ..drawn, threshold_percent: min(drawn.threshold_percent, 99) }
+  var line = Trunk.new(settings), admitted = List<Codec>()
+  for codec in random_codecs(edit rng, settings) {
+    codecs = admitted + [codec]
+    has_room = codecs.sum(each => each.peak_load()) <= line.near.load_limit
+      and codecs.sum(each => each.frame_size + 2) <= line.near.burst_limit
+      and would_keep_up(settings, codecs)
+    expect line.admit_talkers([codec]).size == Int(has_room)
+    if has_room { admitted = codecs }
+  }
+}
+
+test "calls may take all of a line, if some number of packets carry all that comes meanwhile" {
+  var line = Trunk.new(Settings { line_rate: 64_000, packet_size: 48, threshold_percent: 100 })
+  if each(false, true) { line.start_flood(1500) }
+  var talkers = line.admit_talkers(List.filled(5, Codec { frame_size: 33, interval: 20ms }))
+  expect talkers.size == 4 and line.near.estimated_load(line.now) == line.near.load_limit
+  line.keep_talking(edit talkers, 20s)
+  line.finish()
+}
