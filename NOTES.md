@@ -1,11 +1,13 @@
 # Notes
 
 ## Open questions
-- **Which changes of codec can't be made?** The ticket names only a call that has ended. Rules 4, 7
-  and 9 still have to hold, so a change is also refused if it would break one of them, and otherwise
-  it's made. So a fax can be refused on a busy line, and then its call keeps its old codec. A change
-  that raises neither the load nor the burst isn't refused for them, even if they're past their
-  limits. README.md has the exact rule.
+- **Does rule 16 outlast a later admission?** The ticket ends it only when a call hangs up or
+  changes codec. But it also has quiet calls make room for new ones, and then they can't all talk.
+  So the rule is taken to end when a call is admitted after that first second, too.
+- **May a call be refused for the last 1% of a line?** To tell exactly whether a line that full
+  keeps up could take `admit` any length of time. So with `threshold_percent` at 100, a call that
+  takes the load past 99% is judged by the bounds in README.md, which now and then refuse one that
+  would fit.
 
 ## Rules that must always hold
 1. A lost packet damages only the frames that had bytes in it. Those are left out whole, and all the
@@ -13,9 +15,10 @@
 2. No frame is sent after its waiting limit.
 3. Nobody hears a frame of another call, even of one that had the same channel before or after.
 4. A call is refused if it would push the estimated load past the threshold or, with
-   `calls_in_step`, the burst past the burst limit. A call that there is room for is admitted,
-   unless its frames are too slow for rule 7. A change of codec is refused if it would raise the
-   load, or that burst, and leave it past its limit.
+   `calls_in_step`, the burst past the burst limit or the frames of a span past its room, as
+   README.md counts them. A call that there is room for is admitted, unless its frames are too slow
+   for rule 7. A change of codec is refused if it would raise any of those and leave it past its
+   limit, or break rule 7 or 9, and otherwise it's made.
 5. Silence takes no room on the line.
 6. While no message waits, overhead is two bytes for each frame, plus its share of the packets'
    five-byte headers and their padding. So it's near two (2.5 or less) exactly when packets carry at
@@ -40,6 +43,10 @@
 13. A change of codec never loses, repeats or reorders a frame that's queued.
 14. A change that fails leaves the call as it was, with its old codec and its measurement.
 15. A change to one call never alters how another is measured.
+16. With `calls_in_step`, and packets asked for on time, calls that a new line admits in under a
+    second lose no frame, however many messages wait. That's so if each one's frames are no larger
+    and no closer together than its codec said, and until a call hangs up, changes codec or is
+    admitted later.
 
 ## Other rules
 - Settings can be accepted and yet admit no call: with 8-byte packets and time for just two, even a

@@ -67,9 +67,9 @@ of overhead a frame, and under 0.01% of the frames are too late to send.
   at one moment, so if you're more than a packet's time late, a busy line stands idle and frames
   expire. With packets near the largest that's accepted, even a slight delay costs some. The trunk
   makes no allowance for late polls.
-- **A Sender and a Receiver carry one direction,** with up to 256 calls and frames of 1 to 255 bytes.
-  For a conversation, make a pair for each direction, and admit the call to both. That gives two
-  Calls, and each works only with its own pair.
+- **A Sender and a Receiver carry one direction,** with up to 256 calls and frames of 1 to 255
+  bytes. For a conversation, make a pair for each direction, and admit the call to both. That gives
+  two Calls, and each works only with its own pair.
 - **The link has to drop damaged packets,** as HDLC, Ethernet and UDP do. There's no checksum.
 - **Your signaling carries `open`, `close` and the answer to `close`,** each with all four
   fields of the Call. It may delay, repeat or reorder them. "Signaling by messages" shows how
@@ -87,8 +87,8 @@ When one exchange's clock drives the calls, their frames all come at once, and h
 `max_wait` together. So with `calls_in_step`, `admit` also fails with `:busy` if the call would push
 the burst past `burst_limit`. Both are in bytes, and each division is rounded down:
 
-    burst       = the sum, for each call that hasn't hung up, of
-                  (frame_size + 2) * its estimated load / its load when always talking
+    part        = (frame_size + 2) * the call's estimated load / its load when always talking
+    burst       = the sum of the parts of the calls that haven't hung up
     packets     = max_wait / packet time
     burst_limit = min(packets * (packet_size - 6) * threshold_percent / 100,
                       (packets - 1) * (packet_size - 6))
@@ -98,10 +98,31 @@ refused. For calls that were all admitted at one moment, a frame from each, sent
 larger than its codec said, is never dropped when all that's ahead is one packet already leaving.
 That holds even if some of them have changed codec since.
 
+**The line also has to keep up with the frames that follow.** At worst, every call sends just as a
+packet begins to leave, and again at each of its intervals. A later frame has a later deadline, and
+gains one more packet for each packet's time. So `admit` fails with `:busy` unless, counting the new
+call, `demand(span(n)) <= room(n)` for each `n` from 1 to 100:
+
+    span(n)      = n * packet time - the remainder of max_wait / packet time
+    room(n)      = (packets - 2 + n) * (packet_size - 6)
+    demand(time) = the sum, for each call, of its part * (time / its interval, rounded up)
+
+At 144,000 bit/s with the defaults, the first span is 12.669 ms and has room for 250 bytes. A call
+of 40 bytes every 10 ms takes 84 of them, which leaves room for six calls of 24 bytes every 30 ms.
+
+The longer spans aren't counted. Instead, one of these has to hold as well, or the call is `:busy`:
+- `burst + estimated load * span(100) / 8 <= room(100)`, with the span in seconds and no rounding.
+  That's always so if `threshold_percent` is 99 or less.
+- `demand(n * packet time) <= n * (packet_size - 6)`, for some `n` from 1 to 100.
+
+So if you poll on time, **calls that a new line admits in under a second lose no frame,** whenever
+they talk and however many messages wait. That's so if each one's frames are no larger and no closer
+together than its codec said, and for as long as no call hangs up, changes codec or is admitted
+later.
+
 - **Quiet calls that all start talking may still lose frames,** since they counted for less when
-  others were admitted. A higher `min_activity_percent` leaves more room for them.
-- **So may calls whose earlier frames are still queued,** which is likelier with a threshold near
-  100% or large packets. It's the last calls to send that lose them.
+  others were admitted or changed codec. It's the last calls to send that lose them. A higher
+  `min_activity_percent` leaves more room for them.
 - **A longer `max_wait` admits more such calls.** At 192,000 bit/s with the defaults, the limit is
   250 bytes, or five calls of 40 bytes every 40 ms. With 60 ms, the load limit's 15 are admitted.
 - **Turn the setting off only if you spread the calls' frames over their interval.** That line then
@@ -166,8 +187,12 @@ is the first of these that applies:
 - **`:frames_too_slow`,** if `admit` would say that of the codec.
 - **`:busy`,** if the change would raise the estimated load and leave it past `load_limit`. With
   `calls_in_step`, the same goes for the burst and `burst_limit`. The new codec counts in full, in
-  place of what the call counts for now. So a change that raises neither is allowed even on a line
-  that's past its limits, while a quiet call can be refused even the codec that it has.
+  place of what the call counts for now. So a change that raises neither isn't refused for them even
+  if they're past their limits, while a quiet call can be refused even the codec that it has.
+- **`:busy`** too, with `calls_in_step`, if the line couldn't keep up, by the test in "Calls in
+  step". A span counts against the change only if the change raises its demand, and so does the sum
+  of the burst and the load that stands for the longer spans. So a change that raises none of those
+  that are past their room is allowed.
 - **`:busy`** too, with `calls_in_step`, if a frame from each of the calls that were admitted at the
   same moment as this one, and haven't hung up, would then take over
   `(packets - 1) * (packet_size - 6)` bytes, with two for each header. They couldn't all speak at
@@ -215,8 +240,8 @@ any call is open. Without that closure, messages are thrown away.
 - **Voice comes first.** While a message waits, a packet is due as soon as the line is free, and
   takes all the voice that it can. Pieces of messages go in the rest, while four bytes are left. So
   a frame finds at most one packet with a piece ahead of it, which admission already allows for.
-  But it finds one more often, so calls that "Using it" and "Calls in step" say may lose frames,
-  as with a threshold near 100%, may lose more.
+  But it finds one more often, so calls that "Using it" and "Calls in step" say may lose frames may
+  lose more.
 - **`counts()`** has `messages_queued`, `messages_refused` for those refused as full, and
   `piece_bytes`, which includes the pieces' headers and isn't part of `padding_bytes`.
 
@@ -357,7 +382,7 @@ the largest that's accepted. For calls that send 10 bytes every 10 ms:
 
 Packets then go full so long as all of those calls are talking, or all but one. For another codec,
 put in its own frame size plus two, and its own interval, and check that its frames aren't too slow
-and that `burst_limit` has room for one from each call.
+and that "Calls in step" admits them all.
 
 These overheads, in bytes a frame, were measured with the calls evenly out of step, each sending
 2,000 frames. "Calls" is how many a new line admits. The sizes in bold come from the steps above.
