@@ -624,3 +624,13 @@ test "calls may take all of a line, if some number of packets carry all that com
   line.keep_talking(edit talkers, 20s)
   line.finish()
 }
+
+test "one frame of silence from each of five calls doesn't make room for a sixth" {
+  codec = Codec { frame_size: 40, interval: 40ms }
+  var line = Trunk.new(Settings { line_rate: 144_000 })
+  var talkers = line.admit_talkers(List.filled(5, codec))
+  for edit talker in talkers { talker.next_at += codec.interval }
+  line.keep_talking(edit talkers, 200s)
+  expect line.near.estimated_load(line.now) == 41_925
+  expect line.admit(codec) fails :busy
+}
