@@ -127,6 +127,11 @@ pub fn Meter.burst(self, now: MonotonicTime) -> Int {
   claim if @has_reached(now) { result == @talk.burst(now) }
   claim result >= 0
 
+  // It's within half a byte of the call's share of a frame, and a tie counts against the call.
+  spec always_talking = peak(@codec.frame_size, @codec.interval)
+  spec excess = result * always_talking - (@codec.frame_size + 2) * @load(now)
+  claim -always_talking < 2 * excess <= always_talking
+
   // A new call counts in full.
   claim if @has_reached(now) and now == @talk.began { result == @talk.frame_size + 2 }
 

@@ -53,3 +53,16 @@ test "a meter agrees with a list of seconds" (frames: List<(u16, FrameSize)>, la
   for bits in seconds[..ms / 1000] { average = (average * 15 + bits) / 16 }
   expect meter.load(start + ms * 1ms) == max(average, 960)
 }
+
+type Pause = Int where 1 <= it <= 100
+
+test "a call that has talked steadily since a pause counts in full again" (
+  frame_size: FrameSize,
+  skipped_frames: Pause,
+) {
+  interval = each(20ms, 40ms, 250ms)
+  start = Clock.monotonic()
+  var meter = Meter.new(Codec { frame_size, interval }, 30, start, start)
+  for i in skipped_frames..200s / interval { meter.record(frame_size, start + interval * i) }
+  expect meter.burst(start + 200s) == frame_size + 2
+}
