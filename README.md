@@ -85,7 +85,8 @@ Sending and receiving a 10-byte frame took about 20 ns in all, as timed by bench
 ### Calls in step
 When one exchange's clock drives the calls, their frames all come at once, and have to fit in
 `max_wait` together. So with `calls_in_step`, `admit` also fails with `:busy` if the call would push
-the burst past `burst_limit`. Both are in bytes, and each division is rounded down:
+the burst past `burst_limit`. Both are in bytes. Each call's part is rounded to the nearest byte,
+with halves going up, and the other divisions are rounded down:
 
     part        = (frame_size + 2) * the call's estimated load / its load when always talking
     burst       = the sum of the parts of the calls that haven't hung up

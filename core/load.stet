@@ -135,7 +135,9 @@ pub fn Meter.burst(self, now: MonotonicTime) -> Int {
   // A new call counts in full.
   claim if @has_reached(now) and now == @talk.began { result == @talk.frame_size + 2 }
 
-  (frame_header_size + @codec.frame_size) * @load(now) / @codec.peak_load()
+  // After any pause, the average stops just short of the peak, so this mustn't be rounded down.
+  full_load = @codec.peak_load()
+  ((frame_header_size + @codec.frame_size) * @load(now) + full_load / 2) / full_load
 }
 
 pub fn Meter.demand(self, now: MonotonicTime) -> Demand {

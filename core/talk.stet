@@ -50,11 +50,14 @@ pub spec fn Talk.estimate(self, now: MonotonicTime) -> Int {
   max(@least_load(), @average_after(@second_of(now)))
 }
 
-// A frame and its header, in the proportion of the call's estimate to its peak.
+// A frame and its header, in the proportion of the call's estimate to its peak. It's rounded to the
+// nearest byte, with halves going up.
 pub spec fn Talk.burst(self, now: MonotonicTime) -> Int {
   opaque
   always_talking = peak(@frame_size, @interval)
-  if always_talking > 0 { (@frame_size + 2) * @estimate(now) / always_talking } else { 0 }
+  if always_talking <= 0 { return 0 }
+  half_bytes = 2 * (@frame_size + 2) * @estimate(now) / always_talking
+  (half_bytes + 1) / 2
 }
 
 pub proof fn offer_leaves_the_past(talk: Talk, offer: Offer, seconds: Int) {

@@ -60,7 +60,26 @@ test "a quiet call adds less to the burst" {
   expect near.estimated_load(now) == 14 * 2481
   _ = admit_some(edit near, 10, large, now)
   expect near.admit(large, now) fails :busy
-  expect_room_for_just(edit near, 911 - 14 * 18 - 10 * 62 - 2, now)
+  expect_room_for_just(edit near, 911 - 14 * 19 - 10 * 62 - 2, now)
+}
+
+test "a quiet call's part is rounded to the nearest byte, with halves going up" {
+  (min_activity_percent, part) = each((24, 10), (25, 11), (27, 11))
+  start = Clock.monotonic()
+  var near = Sender.new(Settings { line_rate: 192_000, min_activity_percent }, session)
+  _ = near.admit(Codec { frame_size: 40, interval: 40ms }, start)
+  expect_room_for_just(edit near, 250 - part - 2, start + 1m)
+}
+
+test "calls that have said nothing for a minute leave room for more" {
+  (line_rate, packet_size, frame_size, quiet, more) =
+    each((144_000, 256, 40, 5, 4), (192_000, 161, 10, 13, 9))
+  codec = Codec { frame_size, interval: frame_size * 1ms }
+  start = Clock.monotonic()
+  var near = Sender.new(Settings { line_rate, packet_size }, session)
+  _ = admit_some(edit near, quiet, codec, start)
+  _ = admit_some(edit near, more, codec, start + 1m)
+  expect near.admit(codec, start + 1m) fails :busy
 }
 
 test "a call that sends more than its codec said adds more to the burst" {
