@@ -209,6 +209,16 @@ test "each kind's waiting bytes may reach the limit, but not pass it" {
   expect pair.near.counts() == Counts { messages_queued: 12, messages_refused: 1 }
 }
 
+test "a message that's larger than the limit is the wrong size, and isn't counted as full" {
+  var pair = Pair.new(Settings { line_rate: 192_000, packet_size: 161, max_waiting_bytes: 1000 })
+  expect pair.post("A", 1001) fails :wrong_size
+  expect pair.near.counts().messages_refused == 0
+  expect pair.post("B", 1000) succeeds
+  expect pair.post("C", 1) fails :full
+  expect pair.post("A", 1001) fails :wrong_size
+  expect pair.near.counts().messages_refused == 1
+}
+
 test "bytes stop waiting once they're in a packet" {
   var pair = with_eleven_waiting()
   pair.poll()
