@@ -632,6 +632,9 @@ pub fn Sender.send_message(edit self, kind: MessageKind, message: [u8], now: Mon
   claim @line.now == if succeeds { max(now, old @line.now) } else { old @line.now }
   claim @line.counts.messages_refused == old @line.counts.messages_refused + Int(fails :full)
 
+  // Waiting always cures `:full`, since whether a message is the right size never changes.
+  claim if fails :full { (old self).waiting_bytes(kind) > 0 }
+
   // A message is queued as it was given, behind the others of its kind.
   spec earlier = (old self).message_ledger()
   claim @message_ledger() == if succeeds { earlier.with_message(kind, message) } else { earlier }
