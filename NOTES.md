@@ -47,6 +47,7 @@
     second lose no frame, however many messages wait. That's so if each one's frames are no larger
     and no closer together than its codec said, and until a call hangs up, changes codec or is
     admitted later.
+17. A message that's refused as full would be accepted if none of its kind were waiting.
 
 ## Other rules
 - Settings can be accepted and yet admit no call: with 8-byte packets and time for just two, even a

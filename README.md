@@ -233,11 +233,11 @@ any call is open. Without that closure, messages are thrown away.
 - **A message that has begun is finished first.** Then urgent ones go before ordinary ones, each
   kind in the order sent. So an urgent one may wait for up to 1,500 ordinary bytes, and a steady
   stream of urgent ones holds all the ordinary ones up.
-- **`send_message` fails with `:wrong_size`** if the message is empty or over 1,500 bytes, or if
-  `packet_size` is under 9. Otherwise **it fails with `:full`** if the message would take
-  `waiting_bytes(kind)` past `max_waiting_bytes`. Those are the messages' own bytes that aren't yet
-  in a packet. One that's larger than the setting is always refused. Each waiting message takes
-  about 40 bytes of memory besides its own.
+- **`send_message` fails with `:wrong_size`** if the message is empty, over 1,500 bytes or over
+  `max_waiting_bytes`, or if `packet_size` is under 9. Otherwise **it fails with `:full`** if the
+  message would take `waiting_bytes(kind)` past `max_waiting_bytes`. Those are the messages' own
+  bytes that aren't yet in a packet. So one that's refused as full is accepted once none of its kind
+  is waiting. Each waiting message takes about 40 bytes of memory besides its own.
 - **Voice comes first.** While a message waits, a packet is due as soon as the line is free, and
   takes all the voice that it can. Pieces of messages go in the rest, while four bytes are left. So
   a frame finds at most one packet with a piece ahead of it, which admission already allows for.
@@ -455,7 +455,8 @@ That proof takes four things for granted, which are up to your line and your sig
 
 **Sending messages:**
 - A message is refused exactly as "Messages" says, and `waiting_bytes` is the accepted bytes that
-  aren't yet in a packet. A message changes neither the estimated load nor the burst.
+  aren't yet in a packet. One that's refused as full would be accepted if none of its kind were
+  waiting. A message changes neither the estimated load nor the burst.
 - No message is dropped or passed over by a later one of its kind. One that has begun is finished
   before another begins, and no ordinary one begins while an urgent one waits.
 - While a message waits, a packet is due when the line is free, or a packet's time sooner if it's

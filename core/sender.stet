@@ -104,8 +104,8 @@ pub type MessageRefusal = wrong_size | full
 MessageRefusal is Shown {
   fn text(self) -> Text {
     match self {
-      :wrong_size => "a message has to have from 1 to {max_message_size} bytes, "
-        + "and needs a packet_size of at least {min_packet_size_for_messages}"
+      :wrong_size => "a message has to have from 1 to {max_message_size} bytes and no more than "
+        + "max_waiting_bytes, and needs a packet_size of at least {min_packet_size_for_messages}"
       :full => "the message would take the waiting bytes of its kind past max_waiting_bytes"
     }
   }
@@ -624,7 +624,8 @@ pub fn Sender.send(edit self, call: Call, frame: [u8], now: MonotonicTime) -> ig
 // Queues a message, which goes in the room that voice leaves, however long that takes.
 pub fn Sender.send_message(edit self, kind: MessageKind, message: [u8], now: MonotonicTime)
     fails MessageRefusal {
-  spec is_right_size = 1 <= message.size <= 1500 and (old self).packet_size() >= 9
+  spec is_right_size =
+    1 <= message.size <= min(1500, old @max_waiting_bytes) and (old self).packet_size() >= 9
   spec waiting = (old self).waiting_bytes(kind) + message.size
 
   claim (fails :wrong_size) == not is_right_size
@@ -643,7 +644,8 @@ pub fn Sender.send_message(edit self, kind: MessageKind, message: [u8], now: Mon
       == if succeeds and other == kind { waiting } else { (old self).waiting_bytes(other) }
   }
 
-  if not 1 <= message.size <= max_message_size or @packet_size() < min_packet_size_for_messages {
+  largest = min(max_message_size, @max_waiting_bytes)
+  if not 1 <= message.size <= largest or @packet_size() < min_packet_size_for_messages {
     fail :wrong_size
   }
 

@@ -256,6 +256,13 @@ test "a refused message doesn't move the Sender's clock" {
   expect pair.near.next_due() == pair.start + 14_500us
 }
 
+test "one that's refused as full doesn't move it either" {
+  var pair = Pair.new(Settings { ..small, max_waiting_bytes: 1 })
+  pair.post("A", 1)
+  expect pair.post("B", 1, at: 1h) fails :full
+  expect pair.near.next_due() == pair.start
+}
+
 test "a program that doesn't ask for messages still hears its frames" {
   var pair = Pair.new(), frames = List<Text>()
   pair.speak(10, at: 0s)
