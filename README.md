@@ -44,7 +44,7 @@ of overhead a frame, and under 0.01% of the frames are too late to send.
 ## Using it
 | Setting | Default | What it is |
 |-|-|-|
-| `line_rate` | | Bits a second, after the link's own framing |
+| `line_rate` | | Bits a second that the link is sure to carry. See "Choosing a line rate" |
 | `packet_size` | 256 | From 8 to 65,535 bytes, the same at both ends |
 | `max_wait` | 30ms | The longest from `send` until a frame's last byte has left, for every call |
 | `threshold_percent` | 70 | How much of the line's capacity the estimated load may take |
@@ -81,6 +81,22 @@ of overhead a frame, and under 0.01% of the frames are too late to send.
 - **Frames have no timestamps.** Play them through a jitter buffer of at least `max_wait`.
 
 Sending and receiving a 10-byte frame took about 20 ns in all, as timed by bench/main.stet.
+
+### Choosing a line rate
+**Set `line_rate` no higher than the link's worst case,** after its framing, its bit stuffing and
+the error of both its clock and yours. The trunk can't see the link, and while messages wait it
+hands out packets at the full `line_rate`. If the link is any slower and buffers them, **voice is
+delayed without limit, and no count shows it.** On one that's 0.1% slow, frames take 67 ms after a
+minute, and 553 ms after ten. If the link drops them instead, their frames and messages are lost.
+
+On HDLC, stuffing adds a bit after every five ones. That's about 1.6% of random bytes, but 20% of a
+run of ones, which a frame or a message may well be. So **allow 20% for stuffing,** besides the
+framing and the clocks. With four bytes for the address, control and checksum, and one flag:
+
+    line_rate <= link's rate * (1 - clock error) * packet_size / (1.2 * (packet_size + 4) + 1)
+
+For a 192,000 bit/s link with 161-byte packets, and clocks that differ by up to 0.01%, set 155,000.
+Asynchronous HDLC escapes whole bytes, and can double a packet, so there put 2 in place of 1.2.
 
 ### Calls in step
 When one exchange's clock drives the calls, their frames all come at once, and have to fit in
@@ -439,7 +455,8 @@ That proof takes four things for granted, which are up to your line and your sig
   and zeros, as core/wire.stet describes. Each frame has a two-byte header, and each piece has
   three.
 - Every frame with a byte in a packet is within `max_wait` of its `send` when that packet has left.
-  This supposes that you put each packet on the line at once.
+  This supposes that you put each packet on the line at once, and that the link is never slower than
+  `line_rate`.
 - `send` drops a frame exactly when it couldn't go in time, with packets counted as in "Using it".
   So it never drops one that's no larger than its call's codec said, when nothing is queued and the
   line is within one packet's time of being free.
@@ -509,7 +526,8 @@ that this Sender admitted.
 - The last step of a delivery. A claim can't see your closure being called, so the proofs are about
   records that `play` in core/receiver.stet and `hand_over` in core/inbox.stet make as they call it.
 - That a packet's messages are handed over after its frames.
-- The figures for overhead and for messages' rates, and the advice on choosing a packet size.
+- The figures for overhead and for messages' rates, and the advice on choosing a line rate and a
+  packet size.
 - That calls in step lose nothing when you poll between their frames, and the figures for them.
 - That the estimate's rule gives a fair measure of real talk.
 - The wording of `LineTooSlow`'s message, and the counts of refused and expired frames.

@@ -15,7 +15,8 @@ import ./wire {
 pub type LineRate = Int where it >= 1
 
 pub data Settings {
-  // The bits a second that the line has for these packets, after any framing of its own.
+  // The bits a second that the line has for these packets at worst, after its own framing, bit
+  // stuffing and clock error. Any more than that can delay voice without limit.
   line_rate: LineRate,
   packet_size: PacketSize = 256,
   // The longest time from `send` until a frame's last byte has left.
