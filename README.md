@@ -142,9 +142,13 @@ later.
   `min_activity_percent` leaves more room for them.
 - **A longer `max_wait` admits more such calls.** At 192,000 bit/s with the defaults, the limit is
   250 bytes, or five calls of 40 bytes every 40 ms. With 60 ms, the load limit's 15 are admitted.
-- **Turn the setting off only if you spread the calls' frames over their interval.** That line then
-  carries all 15 within 30 ms, if they're 2.5 ms apart. If they do send at one moment and in one
-  order, it's always the last ones whose frames are dropped, and they may not be heard at all.
+- **With the setting off, spreading the calls promises nothing.** The trunk isn't told when they'll
+  send, so it looks at neither the burst nor the spans. Spread them over their interval, and try
+  your own line. The one above carries all 15 within 30 ms, if they're 2.5 ms apart. But at 64,000
+  bit/s with 120-byte packets, five calls of 60 bytes every 60 ms that are 12 ms apart each lose 25%
+  of their frames. **A `packet_size` of 80 carries those five** with no loss, even while messages
+  wait. If calls do send at one moment and in one order, it's always the last ones whose frames are
+  dropped, and they may not be heard at all.
 
 ### Changing a call's codec
 `change_codec(call, codec, now)` gives a call a new codec without hanging up. The Call stays the

@@ -315,6 +315,16 @@ test "more calls are admitted if they aren't in step, and they're heard if they'
   expect calls.size == 15 and line.heard == 30_000
 }
 
+test "five calls that are spread out lose a quarter in 120-byte packets, and none in 80-byte ones" {
+  (packet_size, has_messages, heard) = each((120, false, 1253), (80, false, 1670), (80, true, 1670))
+  codec = Codec { frame_size: 60, interval: 60ms }
+  var line = Trunk.new(Settings { line_rate: 64_000, packet_size, calls_in_step: false })
+  if has_messages { line.start_flood(1500) }
+  calls = line.fill(codec)
+  line.talk(calls, 334, 12ms, codec)
+  expect calls.size == 5 and line.heard == heard
+}
+
 type Threshold = Int where 30 <= it <= 100
 type Sizes = List<FrameSize> where 1 <= it.size <= 40
 
