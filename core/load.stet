@@ -3,6 +3,7 @@
 // A load is in bits a second, and counts each frame's header.
 
 import ./demand { Demand }
+import ./spans { pace_of }
 import ./talk {
   Offer, Talk, nothing_is_offered_after, offer_leaves_the_past, peak, silence_stays_at_zero,
 }
@@ -141,6 +142,8 @@ pub fn Meter.burst(self, now: MonotonicTime) -> Int {
 }
 
 pub fn Meter.demand(self, now: MonotonicTime) -> Demand {
+  claim if @has_reached(now) { result.pace() == pace_of(@talk, now) }
+
   Demand { part: @burst(now), interval: @codec.interval, load: @load(now) }
 }
 

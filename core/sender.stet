@@ -1,11 +1,12 @@
 // The end of the trunk that admits calls and makes packets.
 
 import ./channels { Call, Pool }
-import ./demand { Demand, keeps_up, pushes_past }
+import ./demand { Demand, keeps_up, paces, pushes_past }
 import ./ledger { Frame, Ledger, Packet }
 import ./line { Counts, Line, Timing }
 import ./load { Codec, Meter, Percent, new_talk }
 import ./message_ledger { MessageLedger }
+import ./spans { Pace, keeps_up_by_rule, pace_of, paces_of }
 import ./talk { Offer, Talk, peak }
 import ./wire {
   MessageKind, PacketSize, Session, channel_count, frame_header_size, max_frame_size,
@@ -239,6 +240,10 @@ internal spec fn Sender.talk_on(self, channel: u8) -> Talk? {
   if @meters[channel] is some(meter) { some(meter.talk) } else { none }
 }
 
+internal spec fn Sender.talks(self) -> [Talk?] {
+  @meters.map(meter => meter.map(running => running.talk))
+}
+
 // For each channel, the size of a frame and its header if its call was admitted at this moment.
 internal spec fn Sender.round_of(self, moment: MonotonicTime) -> [Int] {
   claim if @calls_in_step { result.sum() <= @line.timing.room_behind_a_packet() }
@@ -286,8 +291,21 @@ spec fn burst_in_rule(meter: Meter?, now: MonotonicTime) -> Int {
   if meter is some(running) { running.talk.burst(now) } else { 0 }
 }
 
+// Whether the line would keep up with a call in this codec, in place of what one counts for now.
+internal spec fn Sender.keeps_up_with(
+  self,
+  codec: Codec,
+  replaced: Pace,
+  now: MonotonicTime,
+) -> Bool {
+  Codec { frame_size, interval } = codec
+  added = Pace { part: frame_size + 2, interval, load: peak(frame_size, interval) }
+  keeps_up_by_rule(@line.timing, paces_of(@talks(), max(now, @line.now)), added, replaced)
+}
+
 // Whether this codec would leave the load and the burst within their limits, or no higher than they
-// are, and a frame from each of the calls that were admitted with this one would still go in time.
+// are, the line would keep up, and a frame from each of the calls that were admitted with this one
+// would still go in time.
 spec fn Sender.has_room_to_change(self, channel: u8, codec: Codec, now: MonotonicTime) -> Bool {
   talk = @talk_on(channel) else return false
   at = max(now, @line.now)
@@ -296,8 +314,9 @@ spec fn Sender.has_room_to_change(self, channel: u8, codec: Codec, now: Monotoni
   round = @meters.sum(meter => size_in_round(meter, talk.admitted_at))
     - talk.frame_size
     + codec.frame_size
-  fits_in_step =
-    burst <= max(@burst_limit, @burst_by_rule(now)) and round <= @line.timing.room_behind_a_packet()
+  fits_in_step = burst <= max(@burst_limit, @burst_by_rule(now))
+    and @keeps_up_with(codec, pace_of(talk, at), now)
+    and round <= @line.timing.room_behind_a_packet()
   load <= max(@load_limit, @load_by_rule(now)) and (fits_in_step or not @calls_in_step)
 }
 
@@ -418,7 +437,17 @@ fn burst_of(meter: Meter?, now: MonotonicTime) -> Int {
 
 // What each call that's talking is expected to send.
 fn Sender.demands(self, now: MonotonicTime) -> List<Demand> {
-  @meters.filter_map(meter => meter.map(running => running.demand(now)))
+  proved require now >= @line.now
+  claim paces(result) == paces_of(@talks(), now)
+
+  var demands = List<Demand>()
+  for channel, meter in @meters {
+    invariant paces(demands) == paces_of(@talks()[..channel], now)
+
+    if meter is some(running) { demands.push(running.demand(now)) }
+  }
+
+  demands
 }
 
 // The bytes of a frame from each of the calls that were admitted at this moment.
@@ -440,8 +469,9 @@ fn round_share_of(meter: Meter?, moment: MonotonicTime) -> Int {
 pub fn Sender.admit(edit self, codec: Codec, now: MonotonicTime) -> Call fails Refusal {
   spec load_with_call = (old self).load_by_rule(now) + peak(codec.frame_size, codec.interval)
   spec burst_with_call = (old self).burst_by_rule(now) + codec.frame_size + 2
-  spec fits = load_with_call <= (old @load_limit)
-    and (not (old @calls_in_step) or burst_with_call <= (old @burst_limit))
+  spec fits_in_step =
+    burst_with_call <= (old @burst_limit) and (old self).keeps_up_with(codec, Pace {}, now)
+  spec fits = load_with_call <= (old @load_limit) and (fits_in_step or not (old @calls_in_step))
   spec packets = (codec.frame_size + 2).ceil_div(old @line.timing.packet_size - 6)
   spec is_quick = (old @line.timing.packet_time) * (packets + 1) <= old @line.timing.max_wait
 
