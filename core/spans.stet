@@ -68,3 +68,93 @@ pub spec fn catches_up_in(
   demand_in(time, calls) - replaced.bytes_in(time) + added.bytes_in(time)
     <= n * (timing.packet_size - 6)
 }
+
+// Whether every span has room for what the calls may send in it, however long it is.
+pub spec fn fits_every_span(timing: Timing, calls: [Pace]) -> Bool {
+  opaque
+  every n: Int {
+    if n >= 1 { demand_in(span(n, timing), calls) <= room(n, timing) }
+  }
+}
+
+// Whether the load is enough for a part at each interval, as it is for a new call.
+pub spec fn Pace.is_within_its_load(self) -> Bool {
+  @interval > 0s and 0 <= @part and @part * 8_000_000 <= @load * @interval.micros()
+}
+
+// The rule counts only a hundred spans, and that's enough for them all.
+pub proof fn rule_covers_span(timing: Timing, calls: [Pace], added: Pace, n: Int) {
+  require keeps_up_by_rule(timing, calls, added, Pace {}) and n >= 1
+  require every call in calls + [added] { call.is_within_its_load() }
+  require added.part > 0
+  require (calls.sum(call => call.load) + added.load) * timing.packet_time.micros()
+    <= (timing.packet_size - 6) * 8_000_000
+  decreases n
+  claim demand_in(span(n, timing), calls + [added]) <= room(n, timing)
+
+  all = calls + [added]
+  if n <= 100 {
+    prove fits_span(n, timing, calls, added, Pace {})
+    prove span(n, timing) > 0
+    prove added.bytes_in(span(n, timing)) > 0
+  } else if fits_by_load(timing, calls, added, Pace {}) {
+    prove span(100, timing) > 0
+    prove added.most_microbits_in(span(100, timing)) > 0
+    prove all.sum(call => call.most_microbits_in(span(100, timing)))
+      <= room(100, timing) * 8_000_000
+    later = (n - 100) * timing.packet_time.micros()
+    load_bounds_demand(all, span(100, timing), later)
+    prove all.sum(call => call.load) * later <= (n - 100) * (timing.packet_size - 6) * 8_000_000
+  } else {
+    prove every packets in 1..101 {
+      if catches_up_in(packets, timing, calls, added, Pace {}) {
+        demand_in(span(n, timing), all) <= room(n, timing)
+      }
+    } by {
+      rule_covers_span(timing, calls, added, n - packets)
+      demand_splits(all, span(n - packets, timing), packets * timing.packet_time.micros())
+    }
+  }
+}
+
+proof fn load_bounds_demand(calls: [Pace], time: Int, later: Int) {
+  require time + later >= 0 and every call in calls { call.is_within_its_load() }
+  decreases calls.size
+  claim demand_in(time + later, calls) * 8_000_000
+    <= calls.sum(call => call.most_microbits_in(time)) + calls.sum(call => call.load) * later
+
+  if calls.last() is some(call) {
+    load_bounds_demand(calls[..calls.size - 1], time, later)
+    load_bounds_bytes(call, time + later)
+  }
+}
+
+proof fn load_bounds_bytes(call: Pace, time: Int) {
+  require time >= 0 and call.is_within_its_load()
+  claim call.bytes_in(time) * 8_000_000 <= call.most_microbits_in(time)
+
+  repeats = time / call.interval.micros()
+  prove call.bytes_in(time) <= call.part * (repeats + 1)
+  prove call.part * 8_000_000 * repeats <= call.load * call.interval.micros() * repeats
+  prove call.load >= 0
+  prove call.load * (call.interval.micros() * repeats) <= call.load * time
+}
+
+proof fn demand_splits(calls: [Pace], first: Int, second: Int) {
+  require first >= 0 and second >= 0 and every call in calls { call.is_within_its_load() }
+  decreases calls.size
+  claim demand_in(first + second, calls) <= demand_in(first, calls) + demand_in(second, calls)
+
+  if calls.last() is some(call) {
+    demand_splits(calls[..calls.size - 1], first, second)
+    bytes_split(call, first, second)
+  }
+}
+
+proof fn bytes_split(call: Pace, first: Int, second: Int) {
+  require first >= 0 and second >= 0 and call.is_within_its_load()
+  claim call.bytes_in(first + second) <= call.bytes_in(first) + call.bytes_in(second)
+
+  interval = call.interval.micros()
+  prove (first + second).ceil_div(interval) <= first.ceil_div(interval) + second.ceil_div(interval)
+}
