@@ -169,6 +169,19 @@ proof fn fewer_bytes_take_less(timing: Timing, more: Int, fewer: Int) {
   }
 }
 
+// There's time for a frame if this many packets would carry it and the queue, and leave in time.
+pub proof fn has_time_for_packets(line: Line, frame_size: Int, packets: Int) {
+  spec timing = line.timing
+
+  require line.backlog() + 2 + frame_size <= packets * (timing.packet_size - 6)
+  require (max(line.now, line.free_at) - line.now).micros() + packets * timing.packet_time.micros()
+    <= timing.max_wait.micros()
+
+  claim line.has_time_for(frame_size)
+
+  prove timing.micros_for(line.backlog() + 2 + frame_size) <= packets * timing.packet_time.micros()
+}
+
 pub fn Line.new(timing: Timing, session: Session) -> Line {
   Line { timing, packer: Packer.new(session) }
 }

@@ -241,6 +241,12 @@ internal spec fn Sender.talk_on(self, channel: u8) -> Talk? {
 }
 
 internal spec fn Sender.talks(self) -> [Talk?] {
+  claim every channel in result {
+    if channel is some(talk) {
+      talk.began <= @line.now and 0 <= talk.min_activity_percent <= 100
+    }
+  }
+
   @meters.map(meter => meter.map(running => running.talk))
 }
 
@@ -274,7 +280,7 @@ spec fn Sender.has_stopped_measuring(self, call: Call, earlier: Sender) -> Bool 
 }
 
 // The load as talk.stet defines it.
-spec fn Sender.load_by_rule(self, now: MonotonicTime) -> Int {
+internal spec fn Sender.load_by_rule(self, now: MonotonicTime) -> Int {
   @meters.sum(meter => estimate_of(meter, max(now, @line.now)))
 }
 
@@ -756,6 +762,13 @@ pub fn Sender.poll(edit self, edit packet: [u8], now: MonotonicTime) -> Bool {
       and (left - pieces < 4 or not @line.has_messages())
       and @line.counts.piece_bytes == old @line.counts.piece_bytes + pieces
       and @line.counts.padding_bytes == old @line.counts.padding_bytes + left - pieces
+  }
+
+  // A packet takes a full load from the queue, or else empties it and finds the line free.
+  claim @line.backlog() <= (old @line).backlog()
+  claim if result {
+    @line.backlog() + packet.size - 6 <= (old @line).backlog()
+      or @line.backlog() == 0 and old @line.free_at <= @line.now
   }
 
   // An idle trunk sends nothing.

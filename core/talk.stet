@@ -60,6 +60,13 @@ pub spec fn Talk.burst(self, now: MonotonicTime) -> Int {
   (half_bytes + 1) / 2
 }
 
+pub proof fn first_second_counts_in_full(talk: Talk, now: MonotonicTime) {
+  require 0s <= now - talk.began < 1s and 0 <= talk.min_activity_percent <= 100
+  require talk.frame_size + 2 > 0 and talk.interval > 0s
+  claim talk.estimate(now) == peak(talk.frame_size, talk.interval)
+  claim talk.burst(now) == talk.frame_size + 2
+}
+
 pub proof fn offer_leaves_the_past(talk: Talk, offer: Offer, seconds: Int) {
   require seconds <= talk.second_of(offer.at)
   decreases seconds
