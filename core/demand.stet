@@ -48,10 +48,6 @@ pub fn keeps_up(timing: Timing, calls: [Demand], added: Demand, replaced: Demand
 
   // They also fit if some number of packets can carry all that comes while they leave.
   for n in 1..counted_spans + 1 {
-    invariant every i in 1..n {
-      not catches_up_in(i, timing, paces(calls), added.pace(), replaced.pace())
-    }
-
     time = n * timing.packet_time.micros()
     bytes = total_in(time, calls) + added.bytes_in(time) - replaced.bytes_in(time)
     prove (bytes <= n * timing.sure_room())

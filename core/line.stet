@@ -178,8 +178,6 @@ pub proof fn has_time_for_packets(line: Line, frame_size: Int, packets: Int) {
     <= timing.max_wait.micros()
 
   claim line.has_time_for(frame_size)
-
-  prove timing.micros_for(line.backlog() + 2 + frame_size) <= packets * timing.packet_time.micros()
 }
 
 pub fn Line.new(timing: Timing, session: Session) -> Line {

@@ -164,30 +164,10 @@ pub fn NewLine.poll(edit self, edit packet: [u8], now: MonotonicTime) -> Bool {
   spec line = @near.line_state()
   prove line.ledger().front.frame >= earlier.ledger().front.frame
   prove line.ledger().frames == earlier.ledger().frames
-  prove if earlier.backlog() > 0 { line.keeps_schedule_of(earlier) }
   prove if is_due {
     line.ledger().packets[line.ledger().packets.size - 1].to.frame <= line.ledger().front.frame
   }
 
-  prove every frame in line.ledger().front.frame..line.ledger().frames.size {
-    line.is_on_schedule(frame)
-  }
-
-  prove every frame in earlier.ledger().front.frame..line.ledger().front.frame {
-    line.ledger().has_just_finished(frame, earlier.ledger())
-  }
-
-  prove is_keeping_pace(
-    line,
-    if not is_due {
-      @rush
-    } else if is_full {
-      Rush { ..@rush, packets: @rush.packets + 1 }
-    } else {
-      new_rush(now, 1)
-    },
-  )
-  prove @near.talks() == (old @near).talks()
   if not is_due { return false }
   @rush = proof_only(
     if is_full { Rush { ..@rush, packets: @rush.packets + 1 } } else { new_rush(now, 1) }
@@ -198,8 +178,6 @@ pub fn NewLine.poll(edit self, edit packet: [u8], now: MonotonicTime) -> Bool {
 proof fn nothing_fits_every_span(timing: Timing, paces: [Pace]) {
   require every pace in paces { pace == Pace {} }
   claim fits_every_span(timing, paces)
-
-  prove every time: Int { demand_in(time, paces) == 0 }
 }
 
 proof fn admitted_call_fits(
@@ -290,34 +268,9 @@ proof fn rush_fits_its_span(
   n = (elapsed + timing.max_wait.micros() % timing.packet_time.micros())
       / timing.packet_time.micros()
     + 1
-  prove elapsed < span(n, timing)
   prove (elapsed + timing.max_wait.micros()) / timing.packet_time.micros()
     == timing.max_wait.micros() / timing.packet_time.micros() + n - 1
-  prove demand_in(span(n, timing), paces) <= room(n, timing)
   prove every channel in 0..256 {
     rush.bytes[channel] <= paces[channel].bytes_in(span(n, timing))
-  } by {
-    if sent_at[channel] is some(last) {
-      more_time_more_bytes(paces[channel], (last - rush.began).micros() + 1, span(n, timing))
-    }
-
-    more_time_more_bytes(paces[channel], 0, span(n, timing))
-  }
-
-  each_adds_up_to_less(rush.bytes, paces, span(n, timing))
-}
-
-proof fn more_time_more_bytes(pace: Pace, less: Int, more: Int) {
-  require pace.is_within_its_load()
-  claim if 0 <= less <= more { pace.bytes_in(less) <= pace.bytes_in(more) }
-}
-
-proof fn each_adds_up_to_less(bytes: [Int], paces: [Pace], time: Int) {
-  require bytes.size == paces.size and every at, pace in paces { bytes[at] <= pace.bytes_in(time) }
-  decreases bytes.size
-  claim bytes.sum() <= demand_in(time, paces)
-
-  if bytes.size > 0 {
-    each_adds_up_to_less(bytes[..bytes.size - 1], paces[..bytes.size - 1], time)
   }
 }

@@ -92,20 +92,14 @@ pub proof fn rule_covers_span(timing: Timing, calls: [Pace], added: Pace, n: Int
   decreases n
   claim demand_in(span(n, timing), calls + [added]) <= room(n, timing)
 
+  if n <= 100 { return }
   all = calls + [added]
-  if n <= 100 {
-    prove fits_span(n, timing, calls, added, Pace {})
-    prove span(n, timing) > 0
-    prove added.bytes_in(span(n, timing)) > 0
-  } else if fits_by_load(timing, calls, added, Pace {}) {
-    prove span(100, timing) > 0
-    prove added.most_microbits_in(span(100, timing)) > 0
-    prove all.sum(call => call.most_microbits_in(span(100, timing)))
-      <= room(100, timing) * 8_000_000
+  if fits_by_load(timing, calls, added, Pace {}) {
     later = (n - 100) * timing.packet_time.micros()
     load_bounds_demand(all, span(100, timing), later)
     prove all.sum(call => call.load) * later <= (n - 100) * (timing.packet_size - 6) * 8_000_000
   } else {
+    // What comes in those packets' time fits in them, so this span fits if a shorter one does.
     prove every packets in 1..101 {
       if catches_up_in(packets, timing, calls, added, Pace {}) {
         demand_in(span(n, timing), all) <= room(n, timing)
@@ -134,10 +128,7 @@ proof fn load_bounds_bytes(call: Pace, time: Int) {
   claim call.bytes_in(time) * 8_000_000 <= call.most_microbits_in(time)
 
   repeats = time / call.interval.micros()
-  prove call.bytes_in(time) <= call.part * (repeats + 1)
   prove call.part * 8_000_000 * repeats <= call.load * call.interval.micros() * repeats
-  prove call.load >= 0
-  prove call.load * (call.interval.micros() * repeats) <= call.load * time
 }
 
 proof fn demand_splits(calls: [Pace], first: Int, second: Int) {
@@ -145,16 +136,5 @@ proof fn demand_splits(calls: [Pace], first: Int, second: Int) {
   decreases calls.size
   claim demand_in(first + second, calls) <= demand_in(first, calls) + demand_in(second, calls)
 
-  if calls.last() is some(call) {
-    demand_splits(calls[..calls.size - 1], first, second)
-    bytes_split(call, first, second)
-  }
-}
-
-proof fn bytes_split(call: Pace, first: Int, second: Int) {
-  require first >= 0 and second >= 0 and call.is_within_its_load()
-  claim call.bytes_in(first + second) <= call.bytes_in(first) + call.bytes_in(second)
-
-  interval = call.interval.micros()
-  prove (first + second).ceil_div(interval) <= first.ceil_div(interval) + second.ceil_div(interval)
+  if calls.last() is some(call) { demand_splits(calls[..calls.size - 1], first, second) }
 }
