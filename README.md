@@ -80,7 +80,8 @@ of overhead a frame, and under 0.01% of the frames are too late to send.
   `counts()` has those that expired because `poll` was late, and `receive` returns `:after_loss(n)`.
 - **Frames have no timestamps.** Play them through a jitter buffer of at least `max_wait`.
 
-Sending and receiving a 10-byte frame took about 20 ns in all, as timed by bench/main.stet.
+Sending and receiving a 10-byte frame took about 20 ns in all, as timed by bench/main.stet. With 256
+calls, `admit` and `change_codec` took under 0.2 ms.
 
 ### Choosing a line rate
 **Set `line_rate` no higher than the link's worst case,** after its framing, its bit stuffing and
@@ -491,18 +492,23 @@ That proof takes four things for granted, which are up to your line and your sig
 **Admission:**
 - Settings are refused exactly when two packets would take longer than `max_wait`. The refusal's
   `largest_packet_size` is the largest that would be accepted, and is none only if none would.
-- A call is admitted exactly when the estimated load with it is within its limit, so is the burst if
-  `calls_in_step` is on, a channel is free, and a frame's packets and one more fit in `max_wait`. It
-  counts at its peak from that moment.
+- A call is admitted exactly when the estimated load with it is within its limit, a channel is free,
+  a frame's packets and one more fit in `max_wait` and, if `calls_in_step` is on, the burst is
+  within its limit and the line keeps up, as "Calls in step" says. It counts at its peak from that
+  moment.
+- With `calls_in_step`, calls that a new line admits in under a second lose no frame, however many
+  messages wait (core/new_line.stet). `send` queues each one, and none leaves the queue unsent.
+  That's so if each call's frames are no larger and no closer together than its codec said, your
+  times never go back or past `next_due`, and no call hangs up, changes codec or is admitted later.
 - The estimated load and the burst follow the rule in core/talk.stet. It counts each call that
   hasn't hung up, by every frame that you've sent on it since it was admitted or last changed codec,
-  dropped ones included.
+  dropped ones included. A call's part of the burst is rounded to the nearest byte.
 - `burst_limit` is as "Calls in step" says.
 - With `calls_in_step`, calls that were admitted in the same microsecond can all send a frame at
   once, in any order, and `send` drops none (core/in_step.stet). That's so if nothing was queued,
   the line is within one packet's time of being free, and no frame is larger than its latest codec
-  said. Calls that were admitted at different times have no such promise, even when the load and the
-  burst are within their limits.
+  said. Calls that were admitted at different times have only the promise for a new line, even when
+  the load and the burst are within their limits.
 - The load limit is the threshold's share of what full packets are sure to carry, rounded down, and
   is never more than its share of the line.
 - A channel is free once its call has been released and `max_wait` has passed since it hung up. If
@@ -532,7 +538,14 @@ that this Sender admitted.
 - That a packet's messages are handed over after its frames.
 - The figures for overhead and for messages' rates, and the advice on choosing a line rate and a
   packet size.
-- That calls in step lose nothing when you poll between their frames, and the figures for them.
+- That five calls on the line in "Changing a call's codec" lose nothing while one turns into a fax
+  and back.
+- The figures for calls in step, for calls that are spread out, and for a link that's slow.
+- That a call isn't refused needlessly. With `threshold_percent` at 99 or less, new calls that are
+  within both limits are refused only if a frame could miss its limit, with packets counted as in
+  "Using it".
+- That a call which talks steadily after a pause counts in full again. That's for intervals of up to
+  250 ms that divide a second. With others, its part may be a little over or under.
 - That the estimate's rule gives a fair measure of real talk.
 - The wording of `LineTooSlow`'s message, and the counts of refused and expired frames.
 - That opening a new call puts the receiver right after 2^23 or more packets in a row are lost.
