@@ -1,4 +1,5 @@
-// Rule 9, for a real Sender in any state. Nothing runs this: it's here to be proved.
+// Rule 7 for calls in step, and a real Sender in any state. Nothing runs this: it's here to be
+// proved.
 
 import ./channels { Call }
 import ./sender { Sender }

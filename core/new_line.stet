@@ -1,4 +1,4 @@
-// Rule 16, for a real Sender. Nothing runs this: it's here to be proved.
+// Rule 9, for a real Sender. Nothing runs this: it's here to be proved.
 //
 // It has a method for each thing that can happen on a new line while no call hangs up or changes
 // codec. The claims hold after any of those, in any order, and the `proved require` lines are all
