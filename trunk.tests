@@ -1,43 +1,31 @@
-const session = 7
-const g729 = Codec { frame_size: 10, interval: 10ms }
+import ./test/helpers { Sent, drain, fill, roomier_line, session, small_line, voice }
 
-// A packet takes 1 ms.
-const small = Settings { line_rate: 256_000, packet_size: 32 }
-
-// Polls on time until the queue is empty.
-fn drain(edit near: Sender) -> List<List<u8>> {
-  var packets = List<List<u8>>(), packet = List.filled(near.packet_size(), u8(0))
-  while near.next_due() is some(due) {
-    if near.poll(edit packet, due) { packets.push(packet) }
-  }
-
-  packets
+// Each frame that a packet delivers, as its call's id and its text.
+fn heard_in(edit far: Receiver, packet: [u8]) -> List<Text> {
+  var lines = List<Text>()
+  far.receive(packet, (call, frame) => lines.push("{call.id}: {frame.utf8_lossy()}"))
+  lines
 }
 
-// Each frame that's delivered, as its call's id and its text.
-fn heard(edit far: Receiver, packets: [List<u8>]) -> List<Text> {
-  var lines = List<Text>()
-  for packet in packets {
-    far.receive(packet, (call, frame) => lines.push("{call.id}: {frame.utf8_lossy()}"))
-  }
-
-  lines
+fn heard(edit far: Receiver, packets: [Sent]) -> List<Text> {
+  packets.flat_map(sent => heard_in(edit far, sent.packet))
 }
 
 test "a packet's header ends with its session" {
   now = Clock.monotonic()
   var near = Sender.new(Settings { line_rate: 64_000, packet_size: 16 }, 7)
-  call = near.admit(g729, now)
+  call = near.admit(voice, now)
   expect call.session == 7
   near.send(call, "Hola", now)
-  expect drain(edit near) == [[0, 0, 0, 0, 7, 4, 0, 0x48, 0x6f, 0x6c, 0x61, 0, 0, 0, 0, 0]]
+  expect drain(edit near).map(sent => sent.packet)
+    == [[0, 0, 0, 0, 7, 4, 0, 0x48, 0x6f, 0x6c, 0x61, 0, 0, 0, 0, 0]]
 }
 
 test "calls share packets, and a lost one costs only the frames in it" {
   now = Clock.monotonic()
-  var near = Sender.new(small, session), far = Receiver.new(32, session)
-  cancun = near.admit(g729, now)
-  tulum = near.admit(g729, now)
+  var near = Sender.new(small_line, session), far = Receiver.new(32, session)
+  cancun = near.admit(voice, now)
+  tulum = near.admit(voice, now)
   expect far.open(cancun) and far.open(tulum)
   for i in 0..4 {
     expect near.send(cancun, "Cancun {i}", now) == :queued
@@ -52,16 +40,16 @@ test "calls share packets, and a lost one costs only the frames in it" {
 
 test "silence sends nothing" {
   now = Clock.monotonic()
-  var near = Sender.new(small, session)
-  call = near.admit(g729, now)
+  var near = Sender.new(small_line, session)
+  call = near.admit(voice, now)
   for i in 0..100 { expect near.send(call, [], now + i * 10ms) == :silent }
   expect drain(edit near).is_empty()
 }
 
 test "a call's last words are sent after it hangs up" {
   now = Clock.monotonic()
-  var near = Sender.new(small, session), far = Receiver.new(32, session)
-  call = near.admit(g729, now)
+  var near = Sender.new(small_line, session), far = Receiver.new(32, session)
+  call = near.admit(voice, now)
   far.open(call)
   near.send(call, "adios", now)
   near.hang_up(call)
@@ -71,15 +59,15 @@ test "a call's last words are sent after it hangs up" {
 
 test "a channel's new call doesn't hear frames that were still on their way" {
   now = Clock.monotonic()
-  var near = Sender.new(small, session), far = Receiver.new(32, session)
-  first = near.admit(g729, now)
+  var near = Sender.new(small_line, session), far = Receiver.new(32, session)
+  first = near.admit(voice, now)
   far.open(first)
   near.send(first, "my card number is", now)
   slow_packets = drain(edit near)
   far.close(first)
   near.release(first)
 
-  second = near.admit(g729, now + 1s)
+  second = near.admit(voice, now + 1s)
   expect second.channel == first.channel
   far.open(second)
   near.send(second, "hola", now + 1s)
@@ -89,24 +77,25 @@ test "a channel's new call doesn't hear frames that were still on their way" {
 
 test "a channel isn't reused while the old call's frames are queued" {
   now = Clock.monotonic()
-  var near = Sender.new(small, session)
-  first = near.admit(g729, now)
+  var near = Sender.new(small_line, session)
+  first = near.admit(voice, now)
   near.send(first, "adios", now)
   near.release(first)
-  expect near.admit(g729, now + 29ms).channel != first.channel
+  expect near.admit(voice, now + 29ms).channel != first.channel
 }
 
 test "a channel's new call doesn't hear the old one's queued frames, even at the end of time" {
   end = MonotonicTime.distant_future()
   (spoken_at, max_wait) =
     each((end, 30ms), (end - 1ms, 30ms), (Clock.monotonic(), Duration.from_ms(Int.max_value())))
-  var near = Sender.new(Settings { ..small, max_wait }, session), far = Receiver.new(32, session)
-  first = near.admit(g729, spoken_at)
+  var near = Sender.new(Settings { ..small_line, max_wait }, session)
+  var far = Receiver.new(32, session)
+  first = near.admit(voice, spoken_at)
   near.send(first, "my card number is", spoken_at)
   far.close(first)
   near.release(first)
 
-  second = near.admit(g729, end)
+  second = near.admit(voice, end)
   far.open(second)
   near.send(second, "hola", end)
   expect heard(edit far, drain(edit near)) == ["2: hola"]
@@ -114,18 +103,18 @@ test "a channel's new call doesn't hear the old one's queued frames, even at the
 
 test "a call from the other direction can't speak in one of this direction's, or end it" {
   now = Clock.monotonic()
-  var near = Sender.new(small, session)
-  var back = Sender.new(small, session)
+  var near = Sender.new(small_line, session)
+  var back = Sender.new(small_line, session)
   var far = Receiver.new(32, session)
-  ana = near.admit(g729, now)
+  ana = near.admit(voice, now)
   near.send(ana, "hola", now)
   _ = drain(edit near)
-  ben = near.admit(g729, now)
+  ben = near.admit(voice, now)
   far.open(ben)
 
   // The other direction admits them in the other order, so there Ana has Ben's id and channel.
-  _ = back.admit(g729, now)
-  ana_back = back.admit(g729, now)
+  _ = back.admit(voice, now)
+  ana_back = back.admit(voice, now)
   expect ana_back.id == ben.id and ana_back.channel == ben.channel
 
   match each(0..3) {
@@ -145,7 +134,7 @@ test "what can't be carried is refused" {
     ..,
   }
 
-  var near = Sender.new(Settings { ..small, max_wait: 2ms }, session)
+  var near = Sender.new(Settings { ..small_line, max_wait: 2ms }, session)
   var far = Receiver.new(32, session)
   expect near.admit(Codec { frame_size: 25, interval: 1s }, now) fails :frames_too_slow
   call = near.admit(Codec { frame_size: 24, interval: 1s }, now)
@@ -170,8 +159,8 @@ test "a line that's too slow is refused, with the largest packet size that would
 }
 
 test "two packets may take all of the waiting limit" {
-  expect refusal_of(Settings { ..small, max_wait: 2ms }) is none
-  expect refusal_of(Settings { ..small, max_wait: 1999us })?.largest_packet_size == 31
+  expect refusal_of(Settings { ..small_line, max_wait: 2ms }) is none
+  expect refusal_of(Settings { ..small_line, max_wait: 1999us })?.largest_packet_size == 31
   expect refusal_of(Settings { line_rate: 4267, packet_size: 8 }) is none
   expect refusal_of(Settings { line_rate: 4267, packet_size: 9 })?.largest_packet_size == 8
 }
@@ -199,7 +188,7 @@ test "no packet size would do without time to wait, at any rate" {
 test "a frame's packets and one more may take all of the waiting limit" {
   (max_wait, largest) = each((3ms, 50), (2ms, 24))
   now = Clock.monotonic()
-  var near = Sender.new(Settings { ..small, max_wait }, session)
+  var near = Sender.new(Settings { ..small_line, max_wait }, session)
   expect near.admit(Codec { frame_size: largest + 1, interval: 1s }, now) fails :frames_too_slow
   expect near.admit(Codec { frame_size: largest, interval: 1s }, now) succeeds
 }
@@ -208,45 +197,34 @@ test "frames that are too slow add no load, and that refusal comes before busy" 
   now = Clock.monotonic()
   var near = Sender.new(Settings { line_rate: 64_000, packet_size: 80 }, session)
   large = Codec { frame_size: 160, interval: 100ms }
-  _ = near.admit(g729, now)
+  _ = near.admit(voice, now)
   expect near.admit(large, now) fails :frames_too_slow
   expect near.estimated_load(now) == 9600
-  _ = fill(edit near, now)
+  _ = fill(edit near, voice, now)
   expect near.admit(large, now) fails :frames_too_slow
-}
-
-// A packet takes 1 ms, and is sure to carry 27 bytes.
-const roomier = Settings { line_rate: 264_000, packet_size: 33 }
-
-// Admits calls until one is refused for the load.
-fn fill(edit near: Sender, now: MonotonicTime) -> List<Call> {
-  var calls = List<Call>()
-  loop {
-    calls.push(near.admit(g729, now) catch :busy { return calls })
-  }
 }
 
 test "a call may reach the threshold, but not pass it" {
   now = Clock.monotonic()
 
   // 27 bytes of each packet are sure to be frames, and 40% of that is nine calls at 9,600 bit/s.
-  var near = Sender.new(Settings { ..roomier, threshold_percent: 40 }, session)
-  calls = fill(edit near, now)
+  var near = Sender.new(Settings { ..roomier_line, threshold_percent: 40 }, session)
+  calls = fill(edit near, voice, now)
   expect calls.size == 9 and near.estimated_load(now) == 86_400 and near.load_limit == 86_400
   expect near.admit(Codec { frame_size: 1, interval: 1h }, now) fails :busy
 
   // Hanging up makes room for one more, however often it's repeated.
   near.release(calls[0])
-  expect fill(edit near, now + 500ms).size == 1
+  expect fill(edit near, voice, now + 500ms).size == 1
   near.hang_up(calls[0])
-  expect fill(edit near, now + 500ms).is_empty()
+  expect fill(edit near, voice, now + 500ms).is_empty()
 }
 
 test "the less that calls talk, the more are admitted" {
   (talk, extra) = each((1s, 0), (600ms, 6), (400ms, 9), (0s, 11))
   start = Clock.monotonic()
-  var near = Sender.new(roomier, session)
-  calls = fill(edit near, start)
+  var near = Sender.new(roomier_line, session)
+  calls = fill(edit near, voice, start)
   expect calls.size == 15
 
   // Nothing polls, so many of the frames are dropped, and they count all the same.
@@ -255,13 +233,13 @@ test "the less that calls talk, the more are admitted" {
     for call in calls { near.send(call, [u8(1); 10], start + tick * 10ms) }
   }
 
-  expect fill(edit near, start + 1m).size == extra
+  expect fill(edit near, voice, start + 1m).size == extra
 }
 
 test "calls on hold don't make the line look empty" {
   start = Clock.monotonic()
-  var near = Sender.new(roomier, session), count = 0
-  for minute in 0..60 { count += fill(edit near, start + minute * 1m).size }
+  var near = Sender.new(roomier_line, session), count = 0
+  for minute in 0..60 { count += fill(edit near, voice, start + minute * 1m).size }
 
   // At 30% of 9,600 bit/s each, 50 calls leave no room under 151,200 for a new one.
   expect count == 50
@@ -270,13 +248,13 @@ test "calls on hold don't make the line look empty" {
 test "a call is refused when the channels run out" {
   now = Clock.monotonic()
   var near = Sender.new(Settings { line_rate: 10_000_000 }, session)
-  for _ in 0..256 { _ = near.admit(g729, now) }
-  expect near.admit(g729, now) fails :no_channel
+  for _ in 0..256 { _ = near.admit(voice, now) }
+  expect near.admit(voice, now) fails :no_channel
   expect near.estimated_load(now) == 256 * 9600
 }
 
 test "a call with the largest packet number doesn't crash the receiver" {
   var far = Receiver.new(9, session)
   far.open(Call { session, id: 1, channel: 0, first_packet: 1 << 56 })
-  expect heard(edit far, [[0, 0, 0, 0, session, 2, 0, 's', 'i']]) == ["1: si"]
+  expect heard_in(edit far, [0, 0, 0, 0, session, 2, 0, 's', 'i']) == ["1: si"]
 }

@@ -1,9 +1,9 @@
-const g729 = Codec { frame_size: 10, interval: 10ms }
+import /test/helpers { voice }
 
 // The load after two minutes of a call that talks for this much of every 2.5 seconds.
 fn load_of(talk: Duration, frame_size: FrameSize = 10) -> Int {
   start = Clock.monotonic()
-  var meter = Meter.new(g729, 25, start, start)
+  var meter = Meter.new(voice, 25, start, start)
   for tick in 0..12_000 {
     if tick * 10ms % 2500ms < talk { meter.record(frame_size, start + tick * 10ms) }
   }
@@ -13,13 +13,13 @@ fn load_of(talk: Duration, frame_size: FrameSize = 10) -> Int {
 
 test "a new call counts in full" {
   now = Clock.monotonic()
-  expect g729.peak_load() == 9600
-  expect Meter.new(g729, 25, now, now).load(now + 999ms) == 9600
+  expect voice.peak_load() == 9600
+  expect Meter.new(voice, 25, now, now).load(now + 999ms) == 9600
 }
 
 test "a new call counts in full even at the end of time" {
   end = MonotonicTime.distant_future()
-  expect Meter.new(g729, 25, end, end).load(end) == 9600
+  expect Meter.new(voice, 25, end, end).load(end) == 9600
 }
 
 test "the estimate follows the talk" {
@@ -34,12 +34,12 @@ test "a call that sends more than its codec said is measured as it is" {
 
 test "a silence of any length is quick to measure" {
   now = Clock.monotonic()
-  expect Meter.new(g729, 0, now, now).load(MonotonicTime.distant_future()) == 0
+  expect Meter.new(voice, 0, now, now).load(MonotonicTime.distant_future()) == 0
 }
 
 test "a meter agrees with a list of seconds" (frames: List<(u16, FrameSize)>, last_pause: u16) {
   start = Clock.monotonic()
-  var meter = Meter.new(g729, 10, start, start), ms = 0, seconds = List<Int>()
+  var meter = Meter.new(voice, 10, start, start), ms = 0, seconds = List<Int>()
   for (pause, size) in frames {
     ms += pause
     meter.record(size, start + ms * 1ms)

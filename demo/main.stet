@@ -6,7 +6,7 @@ import trunk { Call, Codec, Receiver, Sender, Settings }
 
 const settings = Settings { line_rate: 384_000, packet_size: 192 }
 const session = 0
-const g729 = Codec { frame_size: 10, interval: 10ms }
+const voice = Codec { frame_size: 10, interval: 10ms }
 
 type Guest { call: Call, is_talking: Bool }
 
@@ -34,7 +34,7 @@ fn Office.start_and_end_calls(edit self, now: MonotonicTime) {
 }
 
 fn Office.start_call(edit self, now: MonotonicTime) {
-  call = @near.admit(g729, now) catch _ {
+  call = @near.admit(voice, now) catch _ {
     @refused += 1
     return
   }
@@ -46,9 +46,9 @@ fn Office.start_call(edit self, now: MonotonicTime) {
 
 // Each codec gives a frame, or nothing for silence. Talk lasts a second, and a pause 1.5 seconds.
 fn Office.talk(edit self, now: MonotonicTime) {
-  voice = [u8(0x5a); 10]
+  frame = [u8(0x5a); 10]
   for edit guest in @guests {
-    @near.send(guest.call, voice[..if guest.is_talking { 10 } else { 0 }], now)
+    @near.send(guest.call, frame[..if guest.is_talking { 10 } else { 0 }], now)
     if @rng.below(if guest.is_talking { 100 } else { 150 }) == 0 {
       guest.is_talking = not guest.is_talking
     }
@@ -73,7 +73,7 @@ fn Office.print_totals(self) {
   counts = @near.counts()
   frames = counts.frames_queued
   spoken = frames + counts.frames_refused
-  overhead = F64(counts.packets * settings.packet_size - frames * g729.frame_size) / F64(frames)
+  overhead = F64(counts.packets * settings.packet_size - frames * voice.frame_size) / F64(frames)
   Console.print("calls: {@admitted} admitted, {@refused} refused")
   Console.print("frames: {spoken.with_commas()} spoken")
   Console.print(
@@ -87,11 +87,11 @@ fn main() {
   near = Sender.new(settings, session)
   var office = Office { near, far: Receiver.new(settings.packet_size, session), rng: random.new(1) }
   start = Clock.monotonic()
-  for tick in 1..=1h / g729.interval {
-    now = start + g729.interval * tick
+  for tick in 1..=1h / voice.interval {
+    now = start + voice.interval * tick
     office.start_and_end_calls(now)
     office.talk(now)
-    office.carry_packets(now + g729.interval)
+    office.carry_packets(now + voice.interval)
     if (now - start) % 10m == 0s {
       load = percent(office.near.estimated_load(now), office.near.load_limit)
       Console.print(

@@ -1,30 +1,23 @@
 // Which calls are admitted when they may send at the same moments.
 
 import trunk { Call, Codec, Sender, Settings }
-
-const session = 7
-
-// A packet takes 4 ms, and is sure to carry 186 bytes.
-const office = Settings { line_rate: 384_000, packet_size: 192 }
-const large = Codec { frame_size: 60, interval: 60ms }
-
-fn admit_some(edit near: Sender, count: Size, codec: Codec, now: MonotonicTime) -> List<Call> {
-  List.filled_by(count, _ => near.admit(codec, now))
+import ./helpers {
+  admit_some, large_call, office_line, resort_line, session, small_call, small_line, voice, wide,
 }
 
 // Expects a call with frames of this size to be the largest that there's room for, and admits it.
 fn expect_room_for_just(edit near: Sender, frame_size: Int, now: MonotonicTime) {
   load = near.estimated_load(now)
-  expect near.admit(Codec { ..large, frame_size: frame_size + 1 }, now) fails :busy
+  expect near.admit(Codec { ..large_call, frame_size: frame_size + 1 }, now) fails :busy
   expect near.estimated_load(now) == load
-  expect near.admit(Codec { ..large, frame_size }, now) succeeds
+  expect near.admit(Codec { ..large_call, frame_size }, now) succeeds
 }
 
 test "the burst limit is the threshold's share of the packets, or all but one of them" {
-  expect Sender.new(office, session).burst_limit == 911
-  expect Sender.new(Settings { ..office, threshold_percent: 100 }, session).burst_limit == 1116
-  expect Sender.new(Settings { ..office, max_wait: 31_999us }, session).burst_limit == 911
-  expect Sender.new(Settings { ..office, max_wait: 32ms }, session).burst_limit == 1041
+  expect Sender.new(office_line, session).burst_limit == 911
+  expect Sender.new(Settings { ..office_line, threshold_percent: 100 }, session).burst_limit == 1116
+  expect Sender.new(Settings { ..office_line, max_wait: 31_999us }, session).burst_limit == 911
+  expect Sender.new(Settings { ..office_line, max_wait: 32ms }, session).burst_limit == 1041
   expect Sender.new(Settings { line_rate: 192_000 }, session).burst_limit == 250
 }
 
@@ -33,33 +26,32 @@ test "the burst limit doesn't overflow on the fastest line with the longest wait
   settings = Settings { line_rate: 1_000_000_000_000, packet_size: 65_535, max_wait }
   var near = Sender.new(settings, session)
   expect near.burst_limit > Int.max_value()
-  expect near.admit(large, Clock.monotonic()) succeeds
+  expect near.admit(large_call, Clock.monotonic()) succeeds
 }
 
 test "a call may reach the burst limit, but not pass it" {
   now = Clock.monotonic()
-  var near = Sender.new(office, session)
-  _ = admit_some(edit near, 14, large, now)
+  var near = Sender.new(office_line, session)
+  _ = admit_some(edit near, 14, large_call, now)
   expect near.estimated_load(now) == 115_738
   expect_room_for_just(edit near, 41, now)
 }
 
 test "calls with small frames are still held to the load limit" {
   now = Clock.monotonic()
-  small = Codec { frame_size: 10, interval: 10ms }
-  var near = Sender.new(office, session)
-  _ = admit_some(edit near, 27, small, now)
-  expect near.load_limit == 260_400 and near.admit(small, now) fails :busy
+  var near = Sender.new(office_line, session)
+  _ = admit_some(edit near, 27, voice, now)
+  expect near.load_limit == 260_400 and near.admit(voice, now) fails :busy
 }
 
 test "a quiet call adds less to the burst" {
   start = Clock.monotonic()
-  var near = Sender.new(office, session)
-  _ = admit_some(edit near, 14, large, start)
+  var near = Sender.new(office_line, session)
+  _ = admit_some(edit near, 14, large_call, start)
   now = start + 60s
   expect near.estimated_load(now) == 14 * 2481
-  _ = admit_some(edit near, 10, large, now)
-  expect near.admit(large, now) fails :busy
+  _ = admit_some(edit near, 10, large_call, now)
+  expect near.admit(large_call, now) fails :busy
   expect_room_for_just(edit near, 911 - 14 * 19 - 10 * 62 - 2, now)
 }
 
@@ -95,38 +87,33 @@ test "a call that sends more than its codec said adds more to the burst" {
 
 test "a call leaves the burst when it hangs up" {
   now = Clock.monotonic()
-  var near = Sender.new(office, session)
-  calls = admit_some(edit near, 14, large, now)
+  var near = Sender.new(office_line, session)
+  calls = admit_some(edit near, 14, large_call, now)
   near.hang_up(calls[0])
   expect_room_for_just(edit near, 911 - 13 * 62 - 2, now)
 }
 
 test "a call whose one frame is past the burst limit is refused even on an idle line" {
   now = Clock.monotonic()
-  var near = Sender.new(Settings { line_rate: 256_000, packet_size: 32, max_wait: 10ms }, session)
+  var near = Sender.new(Settings { ..small_line, max_wait: 10ms }, session)
   expect near.burst_limit == 182
-  expect near.admit(Codec { ..large, frame_size: 233 }, now) fails :frames_too_slow
-  expect near.admit(Codec { ..large, frame_size: 232 }, now) fails :busy
+  expect near.admit(Codec { ..large_call, frame_size: 233 }, now) fails :frames_too_slow
+  expect near.admit(Codec { ..large_call, frame_size: 232 }, now) fails :busy
   expect_room_for_just(edit near, 180, now)
 }
 
 test "too large a burst is refused as busy before the channels are looked at" {
   now = Clock.monotonic()
-  var near = Sender.new(office, session)
+  var near = Sender.new(office_line, session)
   _ = admit_some(edit near, 256, Codec { frame_size: 1, interval: 1s }, now)
-  expect near.admit(Codec { ..large, frame_size: 911 - 256 * 3 - 1 }, now) fails :busy
-  expect near.admit(Codec { ..large, frame_size: 911 - 256 * 3 - 2 }, now) fails :no_channel
+  expect near.admit(Codec { ..large_call, frame_size: 911 - 256 * 3 - 1 }, now) fails :busy
+  expect near.admit(Codec { ..large_call, frame_size: 911 - 256 * 3 - 2 }, now) fails :no_channel
 }
 
-const wide = Codec { frame_size: 40, interval: 10ms }
-const small_call = Codec { frame_size: 24, interval: 30ms }
-
 // Two of the wide call's frames and one of each other's have to fit in 250 bytes.
-const resort = Settings { line_rate: 144_000 }
-
 test "the frames that come before another packet is gained may fill the room, but not pass it" {
   now = Clock.monotonic()
-  var near = Sender.new(resort, session)
+  var near = Sender.new(resort_line, session)
   _ = near.admit(wide, now)
   _ = admit_some(edit near, 6, small_call, now)
   expect_room_for_just(edit near, 250 - 2 * 42 - 6 * 26 - 2, now)
@@ -134,7 +121,7 @@ test "the frames that come before another packet is gained may fill the room, bu
 
 test "a frame that comes just as a packet is gained has that packet too" {
   now = Clock.monotonic()
-  var near = Sender.new(resort, session)
+  var near = Sender.new(resort_line, session)
 
   // Three packets take 42,669 microseconds.
   expect near.admit(Codec { frame_size: 124, interval: 12_668us }, now) fails :busy
@@ -143,7 +130,7 @@ test "a frame that comes just as a packet is gained has that packet too" {
 
 test "each frame of a quiet call counts for less" {
   start = Clock.monotonic()
-  var near = Sender.new(Settings { ..resort, min_activity_percent: 50 }, session)
+  var near = Sender.new(Settings { ..resort_line, min_activity_percent: 50 }, session)
   _ = near.admit(wide, start)
   _ = admit_some(edit near, 7, small_call, start + 1m)
   expect_room_for_just(edit near, 250 - 2 * 21 - 7 * 26 - 2, start + 1m)
@@ -151,7 +138,7 @@ test "each frame of a quiet call counts for less" {
 
 test "calls that aren't in step are held to the load limit alone" {
   now = Clock.monotonic()
-  var near = Sender.new(Settings { ..resort, calls_in_step: false }, session)
+  var near = Sender.new(Settings { ..resort_line, calls_in_step: false }, session)
   _ = near.admit(wide, now)
   _ = admit_some(edit near, 9, small_call, now)
   expect near.admit(small_call, now) fails :busy

@@ -1,40 +1,14 @@
 // Calls that change their codec without hanging up.
 
 import trunk { Call, Codec, Receiver, Sender, Settings }
-
-const session = 7
-const voice = Codec { frame_size: 10, interval: 10ms }
-const fax = Codec { frame_size: 80, interval: 10ms }
-const small_call = Codec { frame_size: 24, interval: 30ms }
-const large = Codec { frame_size: 60, interval: 60ms }
-
-// The load limit is 129,378 bit/s.
-const thin = Settings { line_rate: 192_000, packet_size: 161 }
-
-// The burst limit is 911 bytes.
-const office = Settings { line_rate: 384_000, packet_size: 192 }
-
-// Admits calls at one moment, until one is refused as busy.
-fn fill(edit near: Sender, codec: Codec, now: MonotonicTime) -> List<Call> {
-  var calls = List<Call>()
-  loop {
-    calls.push(near.admit(codec, now) catch :busy { return calls })
-  }
-}
-
-// Polls on time until the queue is empty, and returns each packet with the time that it was due.
-fn drain(edit near: Sender) -> List<(MonotonicTime, List<u8>)> {
-  var packets = List<(MonotonicTime, List<u8>)>(), packet = List.filled(near.packet_size(), u8(0))
-  while near.next_due() is some(due) {
-    if near.poll(edit packet, due) { packets.push((due, packet)) }
-  }
-
-  packets
+import ./helpers {
+  admit_some, drain, fax, fill, large_call, office_line, roomier_line, session, small_call,
+  small_line, thin_line, tight_line, voice,
 }
 
 test "a fax takes room from new calls, and gives it back" {
   start = Clock.monotonic()
-  var near = Sender.new(thin, session)
+  var near = Sender.new(thin_line, session)
   call = near.admit(voice, start)
   expect near.estimated_load(start) == 9600
   near.change_codec(call, fax, start + 500ms)
@@ -48,7 +22,7 @@ test "a fax takes room from new calls, and gives it back" {
 test "a call is measured afresh from its change, even to the same codec" {
   (codec, loads) = each((fax, [65_600, 65_600, 61_500, 19_680]), (voice, [9600, 9600, 9000, 2880]))
   start = Clock.monotonic()
-  var near = Sender.new(thin, session)
+  var near = Sender.new(thin_line, session)
   call = near.admit(voice, start)
   expect near.estimated_load(start + 60.5s) == 2880
   near.change_codec(call, codec, start + 60.5s)
@@ -57,7 +31,7 @@ test "a call is measured afresh from its change, even to the same codec" {
 
 test "a change forgets what its call sent, and leaves another's seconds alone" {
   start = Clock.monotonic()
-  var near = Sender.new(thin, session)
+  var near = Sender.new(thin_line, session)
   first = near.admit(voice, start)
   _ = near.admit(voice, start)
   near.send(first, [u8(1); 10], start + 250ms)
@@ -68,7 +42,7 @@ test "a change forgets what its call sent, and leaves another's seconds alone" {
 
 test "a change puts nothing on the line, and the same Call hears the frames on both sides of it" {
   start = Clock.monotonic()
-  var near = Sender.new(thin, session), far = Receiver.new(161, session)
+  var near = Sender.new(thin_line, session), far = Receiver.new(161, session)
   call = near.admit(voice, start)
   far.open(call)
   words = List.filled(10, u8(1))
@@ -81,26 +55,26 @@ test "a change puts nothing on the line, and the same Call hears the frames on b
 
   packets = drain(edit near)
   expect packets == drain(edit unchanged)
-  [(due, packet)] = packets else panic("there wasn't just one packet")
-  expect due == start + 11_645us
+  [sent] = packets else panic("there wasn't just one packet")
+  expect sent.due == start + 11_645us
   var heard = List<(Call, List<u8>)>()
-  far.receive(packet, (to, frame) => heard.push((to, copy frame)))
+  far.receive(sent.packet, (to, frame) => heard.push((to, copy frame)))
   expect heard == [(call, words), (call, page)]
 }
 
 test "the burst counts a call's new frame size" {
   start = Clock.monotonic()
-  var near = Sender.new(office, session)
-  calls = fill(edit near, large, start)
+  var near = Sender.new(office_line, session)
+  calls = fill(edit near, large_call, start)
   expect calls.size == 14
   near.change_codec(calls[0], Codec { frame_size: 20, interval: 20ms }, start + 500ms)
   expect near.estimated_load(start + 500ms) == 116_271
-  expect fill(edit near, large, start + 500ms).size == 1
+  expect fill(edit near, large_call, start + 500ms).size == 1
 }
 
 test "a call that has ended, or isn't this Sender's, can't change" {
   start = Clock.monotonic()
-  var near = Sender.new(thin, session)
+  var near = Sender.new(thin_line, session)
   first = near.admit(voice, start)
   near.hang_up(first)
   expect near.change_codec(first, fax, start) fails :call_ended
@@ -117,8 +91,7 @@ test "a call that has ended, or isn't this Sender's, can't change" {
 
 test "a change may take the load to its limit, but not past it" {
   now = Clock.monotonic()
-  var near =
-    Sender.new(Settings { line_rate: 264_000, packet_size: 33, threshold_percent: 40 }, session)
+  var near = Sender.new(Settings { ..roomier_line, threshold_percent: 40 }, session)
   calls = fill(edit near, voice, now)
   near.hang_up(calls[1])
   expect near.change_codec(calls[0], Codec { ..voice, interval: 4999us }, now) fails :busy
@@ -130,23 +103,23 @@ test "a change may take the load to its limit, but not past it" {
 test "a change may take the burst to its limit, but not past it, if calls are in step" {
   now = Clock.monotonic()
   calls_in_step = each(true, false)
-  var near = Sender.new(Settings { ..office, calls_in_step }, session)
-  calls = List.filled_by(14, _ => near.admit(large, now))
+  var near = Sender.new(Settings { ..office_line, calls_in_step }, session)
+  calls = admit_some(edit near, 14, large_call, now)
   frame_size = 911 - 13 * 62 - 2
-  too_large = Codec { ..large, frame_size: frame_size + 1 }
+  too_large = Codec { ..large_call, frame_size: frame_size + 1 }
   if calls_in_step {
     expect near.change_codec(calls[0], too_large, now) fails :busy
   } else {
     expect near.change_codec(calls[0], too_large, now) succeeds
   }
 
-  expect near.change_codec(calls[0], Codec { ..large, frame_size }, now) succeeds
+  expect near.change_codec(calls[0], Codec { ..large_call, frame_size }, now) succeeds
 }
 
 test "a fax fits beside six voice calls and not seven, as README.md says" {
   now = Clock.monotonic()
-  var near = Sender.new(thin, session)
-  calls = List.filled_by(8, _ => near.admit(voice, now))
+  var near = Sender.new(thin_line, session)
+  calls = admit_some(edit near, 8, voice, now)
   expect near.change_codec(calls[0], fax, now) fails :busy
   near.hang_up(calls[7])
   expect near.change_codec(calls[0], fax, now) succeeds
@@ -154,7 +127,7 @@ test "a fax fits beside six voice calls and not seven, as README.md says" {
 
 test "a quiet call whose room has been taken can't start afresh" {
   start = Clock.monotonic()
-  var near = Sender.new(thin, session)
+  var near = Sender.new(thin_line, session)
   quiet = near.admit(voice, start)
   expect fill(edit near, voice, start + 1m).size == 13
   expect near.change_codec(quiet, voice, start + 1m) fails :busy
@@ -162,7 +135,7 @@ test "a quiet call whose room has been taken can't start afresh" {
 
 test "on a line that's past its limits, a change is made unless it adds to them" {
   start = Clock.monotonic()
-  var near = Sender.new(thin, session)
+  var near = Sender.new(thin_line, session)
   loud = near.admit(voice, start)
   call = near.admit(fax, start)
   for _ in 0..5000 { near.send(loud, [u8(1); 255], start) }
@@ -180,7 +153,7 @@ test "on a line that's past its limits, a change is made unless it adds to them"
 
 test "a change to frames that are too slow is refused, after ended and before busy" {
   now = Clock.monotonic()
-  settings = Settings { line_rate: 256_000, packet_size: 32, max_wait: 3ms, calls_in_step: false }
+  settings = Settings { ..small_line, max_wait: 3ms, calls_in_step: false }
   var near = Sender.new(settings, session)
   call = near.admit(voice, now)
   too_slow = Codec { frame_size: 51, interval: each(1s, 1us) }
@@ -192,7 +165,7 @@ test "a change to frames that are too slow is refused, after ended and before bu
 
 test "a refused change leaves the call's measurement, the queue and the clock as they were" {
   start = Clock.monotonic()
-  var near = Sender.new(thin, session)
+  var near = Sender.new(thin_line, session)
   call = near.admit(voice, start)
   near.send(call, [u8(1); 10], start + 250ms)
   expect near.change_codec(call, Codec { ..fax, interval: 1ms }, start + 1h) fails :busy
@@ -202,7 +175,7 @@ test "a refused change leaves the call's measurement, the queue and the clock as
 
 test "a change's time is seen by the Sender, and an earlier one is taken as the latest" {
   start = Clock.monotonic()
-  var near = Sender.new(thin, session)
+  var near = Sender.new(thin_line, session)
   first = near.admit(voice, start)
   second = near.admit(voice, start)
   near.change_codec(first, voice, start + 1m)
@@ -213,31 +186,34 @@ test "a change's time is seen by the Sender, and an earlier one is taken as the 
 
 test "a change that comes late gives up no frame, and saves none from a late poll" {
   start = Clock.monotonic()
-  var near = Sender.new(thin, session)
+  var near = Sender.new(thin_line, session)
   call = near.admit(voice, start)
   near.send(call, [u8(1); 10], start)
   counts = near.counts()
   near.change_codec(call, fax, each(start + 1s, MonotonicTime.distant_future() - 1s))
   expect near.counts() == counts
-  expect drain(edit near).is_empty() and near.counts().frames_expired == 1
+  due = near.next_due() else panic("the frame is still queued")
+  var packet = List.filled(near.packet_size(), u8(0))
+  expect not near.poll(edit packet, due)
+  expect near.next_due() is none and near.counts().frames_expired == 1
 }
 
 // Fourteen calls that were admitted together. They've been quiet for a minute, so their burst is
 // far under its limit, and a frame from each now takes all 1,116 bytes that can follow a packet.
 fn crowded_round(edit near: Sender, start: MonotonicTime) -> List<Call> {
-  calls = List.filled_by(14, _ => near.admit(large, start))
-  near.change_codec(calls[0], Codec { ..large, frame_size: 255 }, start + 1m)
-  near.change_codec(calls[1], Codec { ..large, frame_size: 113 }, start + 1m)
+  calls = admit_some(edit near, 14, large_call, start)
+  near.change_codec(calls[0], Codec { ..large_call, frame_size: 255 }, start + 1m)
+  near.change_codec(calls[1], Codec { ..large_call, frame_size: 113 }, start + 1m)
   calls
 }
 
 test "calls that were admitted together can't change to more than they could all send at once" {
   start = Clock.monotonic()
-  var near = Sender.new(office, session)
+  var near = Sender.new(office_line, session)
   calls = crowded_round(edit near, start)
   now = start + 2m
   (at, frame_size) = each((1, 114), (2, 61))
-  expect near.change_codec(calls[at], Codec { ..large, frame_size }, now) fails :busy
+  expect near.change_codec(calls[at], Codec { ..large_call, frame_size }, now) fails :busy
 
   // This packet has only just begun to leave when they all speak.
   near.send(calls[0], [u8(1); 184], now)
@@ -252,20 +228,20 @@ test "calls that were admitted together can't change to more than they could all
 test "that limit leaves out calls that have hung up, came at another moment or aren't in step" {
   start = Clock.monotonic()
   calls_in_step = each(true, false)
-  var near = Sender.new(Settings { ..office, calls_in_step }, session)
+  var near = Sender.new(Settings { ..office_line, calls_in_step }, session)
   earlier = near.admit(voice, start - 1us)
   calls = crowded_round(edit near, start)
   now = start + 2m
   expect near.change_codec(earlier, fax, now) succeeds
   if calls_in_step { near.hang_up(calls[13]) }
-  expect near.change_codec(calls[2], Codec { ..large, frame_size: 122 }, now) succeeds
+  expect near.change_codec(calls[2], Codec { ..large_call, frame_size: 122 }, now) succeeds
 }
 
 test "a change is refused if the calls' next frames would pile up" {
   now = Clock.monotonic()
-  var near = Sender.new(Settings { line_rate: 128_000, packet_size: 240 }, session)
+  var near = Sender.new(tight_line, session)
   call = near.admit(voice, now)
-  others = List.filled_by(3, _ => near.admit(small_call, now))
+  others = admit_some(edit near, 3, small_call, now)
   expect near.change_codec(call, fax, now) fails :busy
   expect near.estimated_load(now) == 30_402
   near.hang_up(others[0])
@@ -275,9 +251,9 @@ test "a change is refused if the calls' next frames would pile up" {
 
 test "on a line that can't keep up, a change is made unless it adds to a span that overflows" {
   start = Clock.monotonic()
-  var near = Sender.new(Settings { line_rate: 128_000, packet_size: 240 }, session)
+  var near = Sender.new(tight_line, session)
   call = near.admit(fax, start)
-  others = List.filled_by(5, _ => near.admit(small_call, start + 1m))
+  others = admit_some(edit near, 5, small_call, start + 1m)
 
   // The fax was quiet, and now all talk. Two of its frames and one of each other's are 60 bytes
   // past the first span's 234, though the burst is only 212.

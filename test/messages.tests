@@ -1,22 +1,14 @@
 // Messages, one packet at a time. A packet takes 1 ms, and has 27 bytes after its header.
 
 import trunk { Call, Codec, Counts, MessageKind, Receiver, Sender, Settings }
+import ./helpers { Sent, drain, poll_on_time, session, small_line, thin_line }
 
-const session = 7
-const small = Settings { line_rate: 256_000, packet_size: 32 }
-
-// When a packet was due, how many of the messages' own bytes it had, and how many of padding.
+// What was sent, without its bytes, and timed from the start.
 data Shape { due: Duration, carried: Int, padding: Int }
 
-type Pair {
-  near: Sender,
-  far: Receiver,
-  start: MonotonicTime,
-  packets: List<List<u8>> = [],
-  shapes: List<Shape> = [],
-}
+type Pair { near: Sender, far: Receiver, start: MonotonicTime, sent: List<Sent> = [] }
 
-fn Pair.new(settings: Settings = small, number: u8 = session) -> Pair {
+fn Pair.new(settings: Settings = small_line, number: u8 = session) -> Pair {
   far = Receiver.new(settings.packet_size, number)
   Pair { near: Sender.new(settings, number), far, start: Clock.monotonic() }
 }
@@ -31,26 +23,12 @@ fn Pair.speak(edit self, size: Size, at: Duration) {
   expect @far.open(call) and @near.send(call, "v".repeat(size), @start + at) == :queued
 }
 
-fn Pair.waiting(self) -> Int {
-  @near.waiting_bytes(:urgent) + @near.waiting_bytes(:ordinary)
-}
+fn Pair.poll(edit self) { @sent.push(poll_on_time(edit @near)) }
 
-fn Pair.poll(edit self) {
-  due = @near.next_due() else panic("nothing is due")
-  waiting = @waiting()
-  padding = @near.counts().padding_bytes
-  var packet = List.filled(@near.packet_size(), u8(0xee))
-  expect @near.poll(edit packet, due)
-  @packets.push(packet)
-  @shapes.push(Shape {
-    due: due - @start,
-    carried: waiting - @waiting(),
-    padding: @near.counts().padding_bytes - padding,
-  })
-}
+fn Pair.poll_all(edit self) { @sent += drain(edit @near) }
 
-fn Pair.drain(edit self) {
-  while @near.next_due() is not none { @poll() }
+fn Pair.shapes(self) -> List<Shape> {
+  @sent.map(sent => Shape { due: sent.due - @start, carried: sent.carried, padding: sent.padding })
 }
 
 fn describe(bytes: [u8]) -> Text {
@@ -72,14 +50,14 @@ fn hear(edit far: Receiver, packet: [u8]) -> List<Text> {
 
 // What each packet delivers, if all arrive but the one at this position.
 fn Pair.deliveries(edit self, lost: Int? = none) -> List<List<Text>> {
-  List.filled_by(@packets.size, i => if i == lost { [] } else { hear(edit @far, @packets[i]) })
+  List.filled_by(@sent.size, i => if i == lost { [] } else { hear(edit @far, @sent[i].packet) })
 }
 
 test "a message goes without any call, in as many packets as it needs" {
   var pair = Pair.new()
   pair.post("A", 50)
-  pair.drain()
-  expect pair.shapes.map(shape => (shape.due, shape.carried)) == [(0ms, 24), (1ms, 24), (2ms, 2)]
+  pair.poll_all()
+  expect pair.shapes().map(shape => (shape.due, shape.carried)) == [(0ms, 24), (1ms, 24), (2ms, 2)]
   expect pair.deliveries() == [[], [], ["ordinary 50 A"]]
   expect pair.near.counts()
     == Counts { packets: 3, messages_queued: 1, piece_bytes: 59, padding_bytes: 22 }
@@ -92,21 +70,21 @@ test "a message brings a packet forward, and takes only the room that voice leav
   pair.speak(frame_size, at: 0ms)
   expect pair.near.next_due() == pair.start + 14_500us
   pair.post("A", 12, at: 1ms)
-  pair.drain()
+  pair.poll_all()
   match frame_size {
     10 => {
-      expect pair.shapes == [Shape { due: 1ms, carried: 12, padding: 0 }]
+      expect pair.shapes() == [Shape { due: 1ms, carried: 12, padding: 0 }]
       expect pair.deliveries() == [["frame 10 v", "ordinary 12 A"]]
     }
     21 => {
-      expect pair.shapes == [
+      expect pair.shapes() == [
         Shape { due: 1ms, carried: 1, padding: 0 },
         Shape { due: 2ms, carried: 11, padding: 13 },
       ]
       expect pair.deliveries() == [["frame 21 v"], ["ordinary 12 A"]]
     }
     else => {
-      expect pair.shapes == [
+      expect pair.shapes() == [
         Shape { due: 1ms, carried: 0, padding: 3 },
         Shape { due: 2ms, carried: 12, padding: 12 },
       ]
@@ -127,7 +105,7 @@ test "a packet's messages are handed over after its frames" {
   pair.speak(3, at: 0s)
   pair.poll()
   pair.far.receive(
-    pair.packets[0],
+    pair.sent[0].packet,
     (_, _) => Journal.note("frame"),
     (_, _) => Journal.note("message"),
   )
@@ -141,7 +119,7 @@ test "an urgent message waits only for one that has begun" {
   pair.post("B", 10)
   if has_begun { pair.poll() }
   pair.post("U", 10, if has_begun { 500us } else { 0s }, :urgent)
-  pair.drain()
+  pair.poll_all()
   if has_begun {
     expect pair.deliveries() == [[], [], ["ordinary 50 A", "urgent 10 U"], ["ordinary 10 B"]]
   } else {
@@ -150,11 +128,11 @@ test "an urgent message waits only for one that has begun" {
 }
 
 fn two_messages(number: u8 = session) -> Pair {
-  var pair = Pair.new(small, number)
+  var pair = Pair.new(small_line, number)
   pair.post("A", 50)
   pair.post("B", 50)
-  pair.drain()
-  expect pair.packets.size == 5
+  pair.poll_all()
+  expect pair.sent.size == 5
   pair
 }
 
@@ -167,10 +145,10 @@ test "a lost packet costs the messages that it falls within" {
 test "repeated packets and another session's deliver no message, and spoil none" {
   var pair = two_messages(), lines = List<Text>()
   other = two_messages(session + 1)
-  for i, packet in pair.packets {
+  for i, sent in pair.sent {
     for _ in 0..2 {
-      lines += hear(edit pair.far, packet)
-      expect hear(edit pair.far, other.packets[i]).is_empty()
+      lines += hear(edit pair.far, sent.packet)
+      expect hear(edit pair.far, other.sent[i].packet).is_empty()
     }
   }
 
@@ -182,8 +160,8 @@ test "voice interrupts a message, which is lost even with a packet that has none
   pair.post("A", 50)
   pair.poll()
   pair.speak(60, at: 500us)
-  pair.drain()
-  expect pair.shapes[1..].map(shape => (shape.due, shape.carried))
+  pair.poll_all()
+  expect pair.shapes()[1..].map(shape => (shape.due, shape.carried))
     == [(500us, 0), (1ms, 0), (3ms, 16), (4ms, 10)]
   if each(false, true) {
     expect pair.deliveries() == [[], [], [], ["frame 60 v"], ["ordinary 50 A"]]
@@ -210,7 +188,7 @@ test "each kind's waiting bytes may reach the limit, but not pass it" {
 }
 
 test "a message that's larger than the limit is the wrong size, and isn't counted as full" {
-  var pair = Pair.new(Settings { line_rate: 192_000, packet_size: 161, max_waiting_bytes: 1000 })
+  var pair = Pair.new(Settings { ..thin_line, max_waiting_bytes: 1000 })
   expect pair.post("A", 1001) fails :wrong_size
   expect pair.near.counts().messages_refused == 0
   expect pair.post("B", 1000) succeeds
@@ -228,13 +206,13 @@ test "bytes stop waiting once they're in a packet" {
 }
 
 test "messages need packets of nine bytes" {
-  var tiny = Pair.new(Settings { ..small, packet_size: 8, max_waiting_bytes: each(0, 16_384) })
+  var tiny = Pair.new(Settings { ..small_line, packet_size: 8, max_waiting_bytes: each(0, 16_384) })
   expect tiny.post("A", 1) fails :wrong_size
   expect tiny.near.next_due() is none and tiny.near.counts() == Counts {}
 
-  var pair = Pair.new(Settings { ..small, packet_size: 9 })
+  var pair = Pair.new(Settings { ..small_line, packet_size: 9 })
   pair.post("A", 3)
-  pair.drain()
+  pair.poll_all()
   expect pair.deliveries() == [[], [], ["ordinary 3 A"]]
 }
 
@@ -244,20 +222,20 @@ test "a message outlasts a late poll that a frame doesn't" {
   pair.post("A", 20)
   pair.poll()
   pair.post("B", 1, at: 1h)
-  pair.drain()
+  pair.poll_all()
   expect pair.near.counts().frames_expired == 1
   expect pair.deliveries() == [[], ["ordinary 20 A", "ordinary 1 B"]]
 }
 
 test "a refused message doesn't move the Sender's clock" {
-  var pair = Pair.new(Settings { ..small, max_waiting_bytes: 0 })
+  var pair = Pair.new(Settings { ..small_line, max_waiting_bytes: 0 })
   pair.speak(10, at: 0s)
   expect pair.post("A", each(0, 1), at: 1h) fails _
   expect pair.near.next_due() == pair.start + 14_500us
 }
 
 test "one that's refused as full doesn't move it either" {
-  var pair = Pair.new(Settings { ..small, max_waiting_bytes: 1 })
+  var pair = Pair.new(Settings { ..small_line, max_waiting_bytes: 1 })
   pair.post("A", 1)
   expect pair.post("B", 1, at: 1h) fails :full
   expect pair.near.next_due() == pair.start
@@ -268,6 +246,6 @@ test "a program that doesn't ask for messages still hears its frames" {
   pair.speak(10, at: 0s)
   pair.post("A", 12)
   pair.poll()
-  pair.far.receive(pair.packets[0], (_, frame) => frames.push(describe(frame)))
+  pair.far.receive(pair.sent[0].packet, (_, frame) => frames.push(describe(frame)))
   expect frames == ["10 v"] and pair.far.stray_frames == 0
 }

@@ -2,19 +2,12 @@
 // direction.
 
 import trunk { Arrival, Call, Codec, Receiver, Sender, Settings, WrongSize }
-
-const g729 = Codec { frame_size: 10, interval: 10ms }
-const small = Settings { line_rate: 256_000, packet_size: 32 }
+import ./helpers { drain, office_line, session, small_line, voice }
 
 // Sends a frame, and returns the packets that carry it.
 fn say(edit near: Sender, call: Call, words: Str, now: MonotonicTime) -> List<List<u8>> {
   expect near.send(call, words, now) == :queued
-  var packets = List<List<u8>>(), packet = List.filled(near.packet_size(), u8(0))
-  while near.next_due() is some(due) {
-    if near.poll(edit packet, due) { packets.push(packet) }
-  }
-
-  packets
+  drain(edit near).map(sent => sent.packet)
 }
 
 // How a packet arrived, and the frames that it delivered.
@@ -25,10 +18,9 @@ fn hear(edit far: Receiver, packet: [u8]) -> (Arrival, List<Text>) {
 }
 
 test "the old Sender's packet isn't played to a new call, and doesn't silence it" {
-  settings = Settings { line_rate: 384_000, packet_size: 192 }
   start = Clock.monotonic()
-  var former = Sender.new(settings, 1), last_packet = List<u8>()
-  guest = former.admit(g729, start)
+  var former = Sender.new(office_line, 1), last_packet = List<u8>()
+  guest = former.admit(voice, start)
   for i in 0..5001 {
     last_packet = say(edit former, guest, "my card is", start + i * 20ms)[0]
   }
@@ -36,8 +28,8 @@ test "the old Sender's packet isn't played to a new call, and doesn't silence it
   expect former.counts().packets == 5001
 
   now = start + 2m
-  var near = Sender.new(settings, 2), far = Receiver.new(192, 2)
-  call = near.admit(g729, now)
+  var near = Sender.new(office_line, 2), far = Receiver.new(192, 2)
+  call = near.admit(voice, now)
   expect far.open(call)
   expect hear(edit far, last_packet) == (:other_session, [])
   for i in 0..100 {
@@ -51,7 +43,9 @@ test "the old Sender's packet isn't played to a new call, and doesn't silence it
 test "the old Sender's packet doesn't damage a frame that's half received" {
   now = Clock.monotonic()
   codec = Codec { frame_size: 40, interval: 40ms }
-  var former = Sender.new(small, 1), near = Sender.new(small, 2), far = Receiver.new(32, 2)
+  var former = Sender.new(small_line, 1)
+  var near = Sender.new(small_line, 2)
+  var far = Receiver.new(32, 2)
   guest = former.admit(codec, now)
   call = near.admit(codec, now)
   expect far.open(call)
@@ -67,9 +61,11 @@ test "the old Sender's packet doesn't damage a frame that's half received" {
 
 test "another Sender's Call can't be opened, and closing it closes nothing" {
   now = Clock.monotonic()
-  var former = Sender.new(small, 1), near = Sender.new(small, 2), far = Receiver.new(32, 2)
-  guest = former.admit(g729, now)
-  call = near.admit(g729, now)
+  var former = Sender.new(small_line, 1)
+  var near = Sender.new(small_line, 2)
+  var far = Receiver.new(32, 2)
+  guest = former.admit(voice, now)
+  call = near.admit(voice, now)
 
   far.close(guest)
   expect far.open(call)
@@ -80,8 +76,8 @@ test "another Sender's Call can't be opened, and closing it closes nothing" {
 
 test "opening another Sender's Call doesn't make this one's packets late" {
   now = Clock.monotonic()
-  var near = Sender.new(small, 2), far = Receiver.new(32, 2)
-  call = near.admit(g729, now)
+  var near = Sender.new(small_line, 2), far = Receiver.new(32, 2)
+  call = near.admit(voice, now)
   expect far.open(call)
   expect not far.open(Call { session: 1, id: 9, channel: 0, first_packet: 5_000_000 })
   expect hear(edit far, say(edit near, call, "hola", now)[0]) == (:in_order, ["hola"])
@@ -89,9 +85,9 @@ test "opening another Sender's Call doesn't make this one's packets late" {
 
 test "another Sender's first Call can't speak in this one's first, or end it" {
   now = Clock.monotonic()
-  var back = Sender.new(small, 1), near = Sender.new(small, 2), far = Receiver.new(32, 2)
-  guest = back.admit(g729, now)
-  call = near.admit(g729, now)
+  var back = Sender.new(small_line, 1), near = Sender.new(small_line, 2), far = Receiver.new(32, 2)
+  guest = back.admit(voice, now)
+  call = near.admit(voice, now)
   expect far.open(call)
 
   match each(0..3) {

@@ -2,12 +2,10 @@
 
 import random
 import trunk { Call, Codec, FrameSize, LineTooSlow, Outcome, Receiver, Sender, Settings }
-
-const session = 7
-const ordinary = Codec { frame_size: 10, interval: 10ms }
-const fax = Codec { frame_size: 80, interval: 10ms }
-const wide = Codec { frame_size: 40, interval: 10ms }
-const small_call = Codec { frame_size: 24, interval: 30ms }
+import ./helpers {
+  fax, fill, large_call, office_line, resort_line, session, small_call, small_line, thin_line,
+  tight_line, voice, wide,
+}
 
 data Spoken { call: Call, frame: List<u8>, at: MonotonicTime }
 
@@ -42,6 +40,13 @@ fn Trunk.admit(edit self, codec: Codec) -> Call {
   call = @near.admit(codec, @now)
   expect @far.open(call)
   call
+}
+
+// Admits and opens as many calls as there's room for.
+fn Trunk.admit_all(edit self, codec: Codec) -> List<Call> {
+  calls = fill(edit @near, codec, @now)
+  for call in calls { expect @far.open(call) }
+  calls
 }
 
 fn Trunk.send(edit self, call: Call, size: Size) -> ignorable Outcome {
@@ -107,12 +112,12 @@ fn Trunk.finish(edit self) {
 }
 
 // Has each call send this many frames, `gap` after the call before it.
-fn Trunk.talk(edit self, calls: [Call], frames: Size, gap: Duration, codec: Codec = ordinary) {
+fn Trunk.talk(edit self, calls: [Call], frames: Size, gap: Duration, codec: Codec = voice) {
   for _ in 0..frames { @talk_once(calls, gap, codec) }
   @finish()
 }
 
-fn Trunk.talk_once(edit self, calls: [Call], gap: Duration, codec: Codec = ordinary) {
+fn Trunk.talk_once(edit self, calls: [Call], gap: Duration, codec: Codec = voice) {
   for call in calls {
     @send(call, codec.frame_size)
     @wait(gap)
@@ -124,23 +129,23 @@ fn Trunk.talk_once(edit self, calls: [Call], gap: Duration, codec: Codec = ordin
 test "one call alone is heard in full, or else the settings are refused" {
   settings = Settings { line_rate: each(128_000, 96_000, 192_000) }
   var line = Trunk.new(settings) catch LineTooSlow(_) { return }
-  call = line.admit(ordinary)
+  call = line.admit(voice)
   line.talk([call], 2000, 0s)
   expect line.heard == 2000
 }
 
 test "the largest packets that a line accepts carry every call that it admits" {
   (count, gap) = each((1, 0s), (9, 0s), (9, 1ms))
-  var line = Trunk.new(Settings { line_rate: 128_000, packet_size: 240 })
-  calls = List.filled_by(count, _ => line.admit(ordinary))
-  if count == 9 { expect line.near.admit(ordinary, line.now) fails :busy }
+  var line = Trunk.new(tight_line)
+  calls = List.filled_by(count, _ => line.admit(voice))
+  if count == 9 { expect line.near.admit(voice, line.now) fails :busy }
   line.talk(calls, 2000, gap)
   expect line.heard == count * 2000
 }
 
 test "a call with large frames is heard beside another, or else it's refused" {
   var line = Trunk.new(Settings { line_rate: each(64_000, 128_000), packet_size: 80 })
-  other = line.admit(ordinary)
+  other = line.admit(voice)
   large = line.admit(Codec { frame_size: 160, interval: 100ms }) catch :frames_too_slow { return }
   var dropped = 0
   for tick in 0..2000 {
@@ -155,7 +160,7 @@ test "a call with large frames is heard beside another, or else it's refused" {
 }
 
 test "a frame that comes just after a packet has begun to leave is heard in time" {
-  settings = Settings { line_rate: 256_000, packet_size: 32, max_wait: 3ms, calls_in_step: false }
+  settings = Settings { ..small_line, max_wait: 3ms, calls_in_step: false }
   var line = Trunk.new(settings)
   first = line.admit(Codec { frame_size: 24, interval: 1s })
   second = line.admit(Codec { frame_size: 50, interval: 1s })
@@ -168,7 +173,7 @@ test "a frame that comes just after a packet has begun to leave is heard in time
 }
 
 test "a frame that finds another queued ahead of it may be dropped, even the same call's" {
-  var line = Trunk.new(Settings { line_rate: 256_000, packet_size: 32, max_wait: 3ms })
+  var line = Trunk.new(Settings { ..small_line, max_wait: 3ms })
   call = line.admit(Codec { frame_size: 50, interval: 1s })
   expect line.send(call, 50) == :queued
   expect line.send(call, 25) == :dropped and line.send(call, 24) == :queued
@@ -225,14 +230,14 @@ fn Trunk.speak(edit self, call: Call, size: Size, codec_size: Size) {
   if is_nearly_idle and size <= codec_size { expect outcome == :queued }
 }
 
-// The bytes on the line that weren't voice, for each frame, when this many ordinary calls talk.
+// The bytes on the line that weren't voice, for each frame, when this many voice calls talk.
 fn overhead(settings: Settings, talkers: Size, gap: Duration) -> Text {
   var line = Trunk.new(settings)
-  calls = List.filled_by(talkers, _ => line.admit(ordinary))
+  calls = List.filled_by(talkers, _ => line.admit(voice))
   line.talk(calls, 2000, gap)
   expect line.heard == talkers * 2000
   line_bytes = line.near.counts().packets * settings.packet_size
-  (F64(line_bytes - line.heard * ordinary.frame_size) / F64(line.heard)).to_fixed(2)
+  (F64(line_bytes - line.heard * voice.frame_size) / F64(line.heard)).to_fixed(2)
 }
 
 test "the overheads in README.md's table" {
@@ -250,16 +255,16 @@ test "the overheads in README.md's table" {
 
   settings = Settings { line_rate, packet_size, max_wait }
   var line = Trunk.new(settings)
-  expect line.near.load_limit / 9600 == calls and line.fill(ordinary).size == calls
+  expect line.near.load_limit / 9600 == calls and line.admit_all(voice).size == calls
   for (talkers, expected) in [(calls, all), (calls - 1, one_fewer), (calls / 2, half)] {
-    expect overhead(settings, talkers, ordinary.interval / talkers) == expected
+    expect overhead(settings, talkers, voice.interval / talkers) == expected
   }
 }
 
 test "thirteen calls fill 161-byte packets, where they can't fill the default ones" {
-  var line = Trunk.new(Settings { line_rate: 192_000, packet_size: 161 })
-  calls = List.filled_by(13, _ => line.admit(ordinary))
-  expect line.near.admit(ordinary, line.now) fails :busy
+  var line = Trunk.new(thin_line)
+  calls = List.filled_by(13, _ => line.admit(voice))
+  expect line.near.admit(voice, line.now) fails :busy
   line.talk(calls, 2000, 750us)
   expect line.heard == 26_000
   expect line.near.counts().packets == 2000 and line.near.counts().padding_bytes == 0
@@ -278,31 +283,23 @@ test "packets that are sized as README.md says go full, whenever each call speak
   packet_size = 5 + 12 * (phases.size + Int(has_spare_room))
   line_rate = 16_000 * (phases.size + 1) + Int(spare_rate)
   var line = Trunk.new(Settings { line_rate, packet_size })
-  calls = phases.map(_ => line.admit(ordinary))
+  calls = phases.map(_ => line.admit(voice))
   start = line.now
   for round in 0..30 {
     for i, phase in phases.sorted() {
-      line.wait(start + ordinary.interval * round + phase * 1us - line.now)
-      expect line.send(calls[i], ordinary.frame_size) == :queued
+      line.wait(start + voice.interval * round + phase * 1us - line.now)
+      expect line.send(calls[i], voice.frame_size) == :queued
     }
   }
 
   expect line.near.counts().packets > 0 and line.near.counts().padding_bytes == 0
 }
 
-// Admits calls at one moment, until one is refused as busy.
-fn Trunk.fill(edit self, codec: Codec) -> List<Call> {
-  var calls = List<Call>()
-  loop {
-    calls.push(@admit(codec) catch :busy { return calls })
-  }
-}
-
 test "calls that are admitted are heard, though they send at the same moments" {
   (frame_size, max_wait, count) = each((40, 30ms, 5), (20, 30ms, 11), (40, 60ms, 15))
   codec = Codec { frame_size, interval: frame_size * 1ms }
   var line = Trunk.new(Settings { line_rate: 192_000, max_wait })
-  calls = line.fill(codec)
+  calls = line.admit_all(codec)
   line.talk(calls, 2000, 0s, codec)
   expect calls.size == count and line.heard == count * 2000
 }
@@ -310,17 +307,17 @@ test "calls that are admitted are heard, though they send at the same moments" {
 test "more calls are admitted if they aren't in step, and they're heard if they're spread out" {
   codec = Codec { frame_size: 40, interval: 40ms }
   var line = Trunk.new(Settings { line_rate: 192_000, calls_in_step: false })
-  calls = line.fill(codec)
+  calls = line.admit_all(codec)
   line.talk(calls, 2000, 2500us, codec)
   expect calls.size == 15 and line.heard == 30_000
 }
 
 test "five calls that are spread out lose a quarter in 120-byte packets, and none in 80-byte ones" {
   (packet_size, has_messages, heard) = each((120, false, 1253), (80, false, 1670), (80, true, 1670))
-  codec = Codec { frame_size: 60, interval: 60ms }
+  codec = large_call
   var line = Trunk.new(Settings { line_rate: 64_000, packet_size, calls_in_step: false })
   if has_messages { line.start_flood(1500) }
-  calls = line.fill(codec)
+  calls = line.admit_all(codec)
   line.talk(calls, 334, 12ms, codec)
   expect calls.size == 5 and line.heard == heard
 }
@@ -397,14 +394,14 @@ test "calls that were admitted together can all speak at once, whatever they've 
 }
 
 test "five calls lose nothing while one turns into a fax and back, with messages kept waiting" {
-  var line = Trunk.new(Settings { line_rate: 192_000, packet_size: 161 })
-  calls = List.filled_by(5, _ => line.admit(ordinary))
+  var line = Trunk.new(thin_line)
+  calls = List.filled_by(5, _ => line.admit(voice))
   line.start_flood(1500)
   for tick in 0..2000 {
-    codec = if 500 <= tick < 1500 { fax } else { ordinary }
+    codec = if 500 <= tick < 1500 { fax } else { voice }
     if tick is 500 | 1500 { line.near.change_codec(calls[0], codec, line.now) }
     line.send(calls[0], codec.frame_size)
-    for call in calls[1..] { line.send(call, ordinary.frame_size) }
+    for call in calls[1..] { line.send(call, voice.frame_size) }
     line.wait(10ms)
   }
 
@@ -413,11 +410,11 @@ test "five calls lose nothing while one turns into a fax and back, with messages
 }
 
 test "a backlog of messages goes between thirteen calls' frames, and costs them none" {
-  settings = Settings { line_rate: 192_000, packet_size: 161, max_waiting_bytes: 135_000 }
+  settings = Settings { ..thin_line, max_waiting_bytes: 135_000 }
   var line = Trunk.new(settings)
   start = line.now
   for _ in 0..90 { line.post(1500) }
-  calls = line.fill(ordinary)
+  calls = line.admit_all(voice)
   expect calls.size == 13
   for _ in 0..2000 { line.talk_once(calls, 750us) }
   expect line.now == start + 20s and line.messages_heard == 90
@@ -426,20 +423,20 @@ test "a backlog of messages goes between thirteen calls' frames, and costs them 
 }
 
 test "calls in step are all heard while messages are kept waiting" {
-  codec = Codec { frame_size: 60, interval: 60ms }
-  var line = Trunk.new(Settings { line_rate: 384_000, packet_size: 192 })
+  codec = large_call
+  var line = Trunk.new(office_line)
   line.start_flood(1500)
-  calls = line.fill(codec)
+  calls = line.admit_all(codec)
   line.talk(calls, 2000, 0s, codec)
   expect calls.size == 14 and line.heard == 28_000 and line.messages_heard > 0
 }
 
-// The bytes a second of whole messages that arrive, when this many ordinary calls talk.
+// The bytes a second of whole messages that arrive, when this many voice calls talk.
 fn message_rate(settings: Settings, talkers: Size, message_size: Size) -> Int {
   var line = Trunk.new(settings)
-  calls = List.filled_by(talkers, _ => line.admit(ordinary))
+  calls = List.filled_by(talkers, _ => line.admit(voice))
   line.start_flood(message_size)
-  for _ in 0..2000 { line.talk_once(calls, ordinary.interval / max(talkers, 1)) }
+  for _ in 0..2000 { line.talk_once(calls, voice.interval / max(talkers, 1)) }
   rate = line.messages_heard * message_size / 20
   line.finish()
   expect line.heard == talkers * 2000
@@ -463,8 +460,8 @@ test "the rates for messages in README.md's table" {
 
 test "what a message each second does to thirteen calls' overhead, as README.md says" {
   (size, expected) = each((20, "2.42"), (1500, "2.51"))
-  var line = Trunk.new(Settings { line_rate: 192_000, packet_size: 161 })
-  calls = line.fill(ordinary)
+  var line = Trunk.new(thin_line)
+  calls = line.admit_all(voice)
   for tick in 0..2000 {
     if tick % 100 == 0 { line.post(size) }
     line.talk_once(calls, 750us)
@@ -477,8 +474,8 @@ test "what a message each second does to thirteen calls' overhead, as README.md 
 }
 
 test "a record each second delays no frame of calls that talk 40% of the time" (seed: u32) {
-  var line = Trunk.new(Settings { line_rate: 192_000, packet_size: 161 }), rng = random.new(seed)
-  calls = line.fill(ordinary)
+  var line = Trunk.new(thin_line), rng = random.new(seed)
+  calls = line.admit_all(voice)
   for _ in 0..5 {
     line.post(1500)
     talkers = calls.filter(_ => rng.chance(0.4))
@@ -527,7 +524,7 @@ test "calls whose next frames would pile up are refused, and the rest lose nothi
     (128_000, 240, [fax] + List.filled(3, small_call), 3),
     (100_000, 168, List.filled(1, fax), 0),
     (100_000, 150, List.filled(1, fax), 1),
-    (256_000, 432, List.filled(18, ordinary), 17),
+    (256_000, 432, List.filled(18, voice), 17),
   )
 
   var line = Trunk.new(Settings { line_rate, packet_size })
@@ -540,7 +537,7 @@ test "calls whose next frames would pile up are refused, and the rest lose nothi
 
 test "they're refused too if the calls come one by one, and talk from then on" {
   gap = each(1us, 3s)
-  var line = Trunk.new(Settings { line_rate: 144_000 })
+  var line = Trunk.new(resort_line)
   var talkers = line.admit_talkers([wide])
   for _ in 0..6 {
     line.keep_talking(edit talkers, gap)
@@ -637,7 +634,7 @@ test "calls may take all of a line, if some number of packets carry all that com
 
 test "one frame of silence from each of five calls doesn't make room for a sixth" {
   codec = Codec { frame_size: 40, interval: 40ms }
-  var line = Trunk.new(Settings { line_rate: 144_000 })
+  var line = Trunk.new(resort_line)
   var talkers = line.admit_talkers(List.filled(5, codec))
   for edit talker in talkers { talker.next_at += codec.interval }
   line.keep_talking(edit talkers, 200s)
@@ -657,7 +654,7 @@ fn longest_delay(
   var near = Sender.new(Settings { line_rate, packet_size: 161 }, session)
   var far = Receiver.new(161, session), packet = [u8(0); 161], sent_at = Deque<MonotonicTime>()
   var longest = 0s, busy_since = start, bits = 0
-  call = near.admit(ordinary, start)
+  call = near.admit(voice, start)
   far.open(call)
   for tick in 0..time / 10ms {
     now = start + tick * 10ms

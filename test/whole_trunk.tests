@@ -3,8 +3,7 @@
 
 import random
 import trunk { Call, Codec, MessageKind, Receiver, Sender, Session, Settings }
-
-const session = 7
+import ./helpers { admit_some, drain, session, voice }
 
 type Signal = open(Call) | close(Call) | closed(Call)
 
@@ -59,7 +58,7 @@ fn World.step(edit self) {
 
 fn World.start_call(edit self) {
   if @talking.size == 3 { return }
-  call = @near.admit(Codec { frame_size: 10, interval: 10ms }, @now)
+  call = @near.admit(voice, @now)
   @talking.push(call)
   @signals.push(:open(call))
 }
@@ -269,7 +268,7 @@ test "sessions that differ in any one bit are told apart" {
 fn overhead(frame_size: Size, interval: Duration) -> F64 {
   start = Clock.monotonic()
   var near = Sender.new(Settings { line_rate: 640_000 }, session)
-  calls = List.filled_by(40, _ => near.admit(Codec { frame_size, interval }, start))
+  calls = admit_some(edit near, 40, Codec { frame_size, interval }, start)
   frame = List.filled(frame_size, u8(1))
   var packet = [u8(0); 256], line_bytes = 0
   frames = 40 * (2s / interval)
@@ -279,10 +278,7 @@ fn overhead(frame_size: Size, interval: Duration) -> F64 {
     while near.poll(edit packet, now) { line_bytes += packet.size }
   }
 
-  while near.next_due() is some(due) {
-    if near.poll(edit packet, due) { line_bytes += packet.size }
-  }
-
+  line_bytes += drain(edit near).size * packet.size
   expect near.counts().frames_expired == 0
   F64(line_bytes - frames * frame_size) / F64(frames)
 }
@@ -306,10 +302,9 @@ test "every channel at once, at the extremes of the frame and packet sizes" {
     spoken.push((call, frame))
   }
 
-  var packet = List.filled(packet_size, u8(0)), heard = List<(Call, List<u8>)>()
-  while near.next_due() is some(due) {
-    expect near.poll(edit packet, due)
-    expect far.receive(packet, (call, frame) => heard.push((call, copy frame))) == :in_order
+  var heard = List<(Call, List<u8>)>()
+  for sent in drain(edit near) {
+    expect far.receive(sent.packet, (call, frame) => heard.push((call, copy frame))) == :in_order
   }
 
   expect heard == spoken
