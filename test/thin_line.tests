@@ -126,12 +126,15 @@ fn Trunk.talk_once(edit self, calls: [Call], gap: Duration, codec: Codec = voice
   @wait(codec.interval - gap * calls.size)
 }
 
-test "one call alone is heard in full, or else the settings are refused" {
-  settings = Settings { line_rate: each(128_000, 96_000, 192_000) }
-  var line = Trunk.new(settings) catch LineTooSlow(_) { return }
+test "one call alone is heard in full in the default packets, at 192,000 bit/s" {
+  var line = Trunk.new(Settings { line_rate: 192_000 })
   call = line.admit(voice)
   line.talk([call], 2000, 0s)
   expect line.heard == 2000
+}
+
+test "the default packets are refused at 128,000 and 96,000 bit/s" {
+  expect Sender.new(Settings { line_rate: each(128_000, 96_000) }, session) fails LineTooSlow { .. }
 }
 
 test "the largest packets that a line accepts carry every call that it admits" {
@@ -143,10 +146,18 @@ test "the largest packets that a line accepts carry every call that it admits" {
   expect line.heard == count * 2000
 }
 
-test "a call with large frames is heard beside another, or else it's refused" {
-  var line = Trunk.new(Settings { line_rate: each(64_000, 128_000), packet_size: 80 })
+const large_frames = Codec { frame_size: 160, interval: 100ms }
+
+test "a call with large frames is refused beside another, at 64,000 bit/s" {
+  var line = Trunk.new(Settings { line_rate: 64_000, packet_size: 80 })
+  _ = line.admit(voice)
+  expect line.admit(large_frames) fails :frames_too_slow
+}
+
+test "a call with large frames is heard beside another, at 128,000 bit/s" {
+  var line = Trunk.new(Settings { line_rate: 128_000, packet_size: 80 })
   other = line.admit(voice)
-  large = line.admit(Codec { frame_size: 160, interval: 100ms }) catch :frames_too_slow { return }
+  large = line.admit(large_frames)
   var dropped = 0
   for tick in 0..2000 {
     line.send(other, 10)
