@@ -1,129 +1,13 @@
 // What the calls hear on a thin line that loses nothing, when packets are asked for on time.
 
 import random
-import trunk { Call, Codec, FrameSize, LineTooSlow, Outcome, Receiver, Sender, Settings }
+import trunk { Call, Codec, FrameSize, LineTooSlow, Receiver, Sender, Settings }
 import ./helpers {
-  fax, fill, large_call, office_line, resort_line, session, small_call, small_line, thin_line,
-  tight_line, voice, wide,
+  fax, large_call, office_line, resort_line, session, small_call, small_line, thin_line, tight_line,
+  voice, wide,
 }
-
-data Spoken { call: Call, frame: List<u8>, at: MonotonicTime }
-
-// Both ends, with its own account of the wire's time. It expects every frame that's queued to be
-// heard by its call, in order and within its limit, and messages to give way to voice and to arrive
-// in order.
-type Trunk {
-  settings: Settings,
-  near: Sender,
-  far: Receiver,
-  now: MonotonicTime,
-  wire_free_at: MonotonicTime,
-  unheard: Deque<Spoken> = Deque(),
-  heard: Int = 0,
-  // If this is set, messages of this size are kept waiting.
-  flood_size: Size? = none,
-  messages_heard: Int = 0,
-}
-
-fn Trunk.new(settings: Settings) -> Trunk {
-  now = Clock.monotonic()
-  far = Receiver.new(settings.packet_size, session)
-  Trunk { settings, near: Sender.new(settings, session), far, now, wire_free_at: now }
-}
-
-// A wire's time for a packet, to the next whole microsecond.
-fn packet_time(settings: Settings) -> Duration {
-  (settings.packet_size * 8 * 1_000_000).ceil_div(settings.line_rate) * 1us
-}
-
-fn Trunk.admit(edit self, codec: Codec) -> Call {
-  call = @near.admit(codec, @now)
-  expect @far.open(call)
-  call
-}
-
-// Admits and opens as many calls as there's room for.
-fn Trunk.admit_all(edit self, codec: Codec) -> List<Call> {
-  calls = fill(edit @near, codec, @now)
-  for call in calls { expect @far.open(call) }
-  calls
-}
-
-fn Trunk.send(edit self, call: Call, size: Size) -> ignorable Outcome {
-  frame = List.filled(size, u8.wrap(@near.counts().frames_queued))
-  outcome = @near.send(call, frame, @now)
-  if outcome == :queued { @unheard.push_back(Spoken { call, frame, at: @now }) }
-  outcome
-}
-
-// The ordinary message that has this number.
-fn record(number: Int, size: Size) -> List<u8> { List.filled_by(size, at => u8.wrap(number + at)) }
-
-fn Trunk.post(edit self, size: Size) {
-  @near.send_message(:ordinary, record(@near.counts().messages_queued, size), @now)
-}
-
-fn Trunk.start_flood(edit self, size: Size) {
-  @flood_size = size
-  @flood()
-}
-
-// Tops the messages up to more than a packet could take.
-fn Trunk.flood(edit self) {
-  size = @flood_size else return
-  while @near.waiting_bytes(:ordinary) <= @settings.packet_size { @post(size) }
-}
-
-// Lets time go by, and carries each packet at the moment that it's due.
-fn Trunk.wait(edit self, time: Duration) {
-  end = @now + time
-  while @near.next_due() is some(due) and due <= end {
-    @now = max(@now, due)
-    var packet = List.filled(@settings.packet_size, u8(0))
-    piece_bytes = @near.counts().piece_bytes
-    expect @near.poll(edit packet, @now)
-    has_piece = @near.counts().piece_bytes > piece_bytes
-    if has_piece { expect @wire_free_at <= @now }
-    @wire_free_at = max(@wire_free_at, @now) + packet_time(@settings)
-    @far.receive(
-      packet,
-      (call, frame) => {
-        sent = @unheard.pop_front() else panic("a frame was heard that nobody sent")
-        expect call == sent.call and frame == sent.frame
-        expect @wire_free_at <= sent.at + @settings.max_wait
-        @heard += 1
-      },
-      (kind, message) => {
-        expect kind == :ordinary and message == record(@messages_heard, message.size)
-        @messages_heard += 1
-      },
-    )
-
-    if has_piece { expect @unheard.is_empty() }
-    @flood()
-  }
-
-  @now = end
-}
-
-fn Trunk.finish(edit self) {
-  @wait(@settings.max_wait)
-  expect @unheard.is_empty()
-}
-
-// Has each call send this many frames, `gap` after the call before it.
-fn Trunk.talk(edit self, calls: [Call], frames: Size, gap: Duration, codec: Codec = voice) {
-  for _ in 0..frames { @talk_once(calls, gap, codec) }
-  @finish()
-}
-
-fn Trunk.talk_once(edit self, calls: [Call], gap: Duration, codec: Codec = voice) {
-  for call in calls {
-    @send(call, codec.frame_size)
-    @wait(gap)
-  }
-
-  @wait(codec.interval - gap * calls.size)
+import ./timed_trunk {
+  Limit, MessageSize, Rate, Sizes, SmallPacketSize, Talker, Threshold, Trunk, packet_time,
 }
 
 test "one call alone is heard in full in the default packets, at 192,000 bit/s" {
@@ -191,20 +75,15 @@ test "a frame that finds another queued ahead of it may be dropped, even the sam
   line.finish()
 }
 
-type MessageSize = Int where 1 <= it <= 1500
-type Rate = Int where 1000 <= it <= 2_000_000
-type SmallPacketSize = Int where 9 <= it <= 301
-
 // In eighths of a packet's time.
-type Limit = Int where 16 <= it <= 80
 type Pause = Int where 0 <= it <= 24
 type Step = speak(FrameSize) | speak_largest | wait(Pause) | wait_a_moment
 type Steps = List<Step> where it.size <= 64
 
 // Admits a call with the largest frames that the line allows, and returns it with their size.
-fn Trunk.admit_largest(edit self) -> (Call, Size) {
+fn admit_largest(edit line: Trunk) -> (Call, Size) {
   for frame_size in reverse 1..256 {
-    call = @admit(Codec { frame_size, interval: 1h }) catch :frames_too_slow { continue }
+    call = line.admit(Codec { frame_size, interval: 1h }) catch :frames_too_slow { continue }
     return (call, frame_size)
   }
 
@@ -222,11 +101,11 @@ test "a frame that its codec allows is heard if at most a leaving packet is ahea
   max_wait = time * limit / 8
   var line = Trunk.new(Settings { line_rate, packet_size, max_wait, calls_in_step: false })
   if each(false, true) { line.start_flood(message_size) }
-  (call, largest) = line.admit_largest()
+  (call, largest) = admit_largest(edit line)
   for step in steps {
     match step {
-      :speak(size) => line.speak(call, size, largest)
-      :speak_largest => line.speak(call, largest, largest)
+      :speak(size) => speak(edit line, call, size, largest)
+      :speak_largest => speak(edit line, call, largest, largest)
       :wait(pause) => line.wait(time * pause / 8)
       :wait_a_moment => line.wait(1us)
     }
@@ -235,9 +114,10 @@ test "a frame that its codec allows is heard if at most a leaving packet is ahea
   line.finish()
 }
 
-fn Trunk.speak(edit self, call: Call, size: Size, codec_size: Size) {
-  is_nearly_idle = @unheard.is_empty() and @wire_free_at <= @now + packet_time(@settings)
-  outcome = @send(call, size)
+fn speak(edit line: Trunk, call: Call, size: Size, codec_size: Size) {
+  is_nearly_idle =
+    line.unheard.is_empty() and line.wire_free_at <= line.now + packet_time(line.settings)
+  outcome = line.send(call, size)
   if is_nearly_idle and size <= codec_size { expect outcome == :queued }
 }
 
@@ -331,17 +211,6 @@ test "five calls that are spread out lose a quarter in 120-byte packets, and non
   calls = line.admit_all(codec)
   line.talk(calls, 334, 12ms, codec)
   expect calls.size == 5 and line.heard == heard
-}
-
-type Threshold = Int where 30 <= it <= 100
-type Sizes = List<FrameSize> where 1 <= it.size <= 40
-
-// Leaves a packet on the line that has only just begun to leave.
-fn Trunk.start_a_packet(edit self, call: Call) {
-  expect @send(call, 1) == :queued
-  due = @near.next_due() else panic("a frame is queued")
-  @wait(due - @now)
-  expect @unheard.is_empty() and @wire_free_at == @now + packet_time(@settings)
 }
 
 test "calls that were admitted together can all speak at once, behind a packet that's leaving" (
@@ -495,38 +364,6 @@ test "a record each second delays no frame of calls that talk 40% of the time" (
 
   line.finish()
   expect line.near.counts().frames_refused == 0 and line.messages_heard == 5
-}
-
-data Talker { call: Call, codec: Codec, next_at: MonotonicTime }
-
-// Admits a call whose first frame comes at once.
-fn Trunk.admit_talker(edit self, codec: Codec) -> Talker {
-  Talker { call: @admit(codec), codec, next_at: @now }
-}
-
-// Admits a call for each of these codecs that there's room for.
-fn Trunk.admit_talkers(edit self, codecs: [Codec]) -> List<Talker> {
-  var talkers = List<Talker>()
-  for codec in codecs {
-    talkers.push(@admit_talker(codec) catch :busy { continue })
-  }
-
-  talkers
-}
-
-// Has each call send a frame at each of its intervals, and expects none to be dropped.
-fn Trunk.keep_talking(edit self, edit talkers: [Talker], time: Duration) {
-  end = @now + time
-  while talkers.min_by(talker => talker.next_at)?.next_at is some(next) and next < end {
-    @wait(next - @now)
-    for edit talker in talkers {
-      if talker.next_at > @now { continue }
-      expect @send(talker.call, talker.codec.frame_size) == :queued
-      talker.next_at += talker.codec.interval
-    }
-  }
-
-  @wait(end - @now)
 }
 
 test "calls whose next frames would pile up are refused, and the rest lose nothing" {
