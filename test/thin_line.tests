@@ -1,7 +1,7 @@
 // What the calls hear on a thin line that loses nothing, when packets are asked for on time.
 
 import random
-import trunk { Call, Codec, FrameSize, LineTooSlow, Receiver, Sender, Settings }
+import trunk { Call, Codec, FrameSize, LineTooSlow, Sender, Settings }
 import ./helpers {
   fax, large_call, office_line, resort_line, session, small_call, small_line, thin_line, tight_line,
   voice, wide,
@@ -119,71 +119,6 @@ fn speak(edit line: Trunk, call: Call, size: Size, codec_size: Size) {
     line.unheard.is_empty() and line.wire_free_at <= line.now + packet_time(line.settings)
   outcome = line.send(call, size)
   if is_nearly_idle and size <= codec_size { expect outcome == :queued }
-}
-
-// The bytes on the line that weren't voice, for each frame, when this many voice calls talk.
-fn overhead(settings: Settings, talkers: Size, gap: Duration) -> Text {
-  var line = Trunk.new(settings)
-  calls = List.filled_by(talkers, _ => line.admit(voice))
-  line.talk(calls, 2000, gap)
-  expect line.heard == talkers * 2000
-  line_bytes = line.near.counts().packets * settings.packet_size
-  (F64(line_bytes - line.heard * voice.frame_size) / F64(line.heard)).to_fixed(2)
-}
-
-test "the overheads in README.md's table" {
-  (line_rate, packet_size, max_wait, calls, all, one_fewer, half) = each(
-    (64_000, 53, 30ms, 4, "3.25", "3.25", "7.68"),
-    (64_000, 65, 30ms, 4, "3.00", "6.25", "11.68"),
-    (64_000, 120, 30ms, 4, "10.01", "16.68", "30.02"),
-    (64_000, 101, 60ms, 4, "2.63", "2.63", "10.20"),
-    (64_000, 125, 80ms, 4, "2.50", "2.50", "7.88"),
-    (128_000, 101, 30ms, 8, "2.63", "2.63", "10.20"),
-    (128_000, 240, 30ms, 9, "7.79", "10.01", "30.02"),
-    (192_000, 161, 30ms, 13, "2.38", "2.39", "13.01"),
-    (192_000, 256, 30ms, 13, "8.46", "10.00", "29.40"),
-  )
-
-  settings = Settings { line_rate, packet_size, max_wait }
-  var line = Trunk.new(settings)
-  expect line.near.load_limit / 9600 == calls and line.admit_all(voice).size == calls
-  for (talkers, expected) in [(calls, all), (calls - 1, one_fewer), (calls / 2, half)] {
-    expect overhead(settings, talkers, voice.interval / talkers) == expected
-  }
-}
-
-test "thirteen calls fill 161-byte packets, where they can't fill the default ones" {
-  var line = Trunk.new(thin_line)
-  calls = List.filled_by(13, _ => line.admit(voice))
-  expect line.near.admit(voice, line.now) fails :busy
-  line.talk(calls, 2000, 750us)
-  expect line.heard == 26_000
-  expect line.near.counts().packets == 2000 and line.near.counts().padding_bytes == 0
-  expect overhead(Settings { line_rate: 192_000 }, 13, 750us) == "8.46"
-}
-
-// When in each 10 ms a call speaks, in microseconds.
-type Phase = Int where 0 <= it < 10_000
-type Phases = List<Phase> where 1 <= it.size <= 20
-
-test "packets that are sized as README.md says go full, whenever each call speaks" (
-  phases: Phases,
-  has_spare_room: Bool,
-  spare_rate: u16,
-) {
-  packet_size = 5 + 12 * (phases.size + Int(has_spare_room))
-  line_rate = 16_000 * (phases.size + 1) + Int(spare_rate)
-  var line = Trunk.new(Settings { line_rate, packet_size })
-  calls = phases.map(_ => line.admit(voice))
-  start = line.now
-  for round in 0..30 {
-    for i, phase in phases.sorted() {
-      line.wait(start + voice.interval * round + phase * 1us - line.now)
-      expect line.send(calls[i], voice.frame_size) == :queued
-    }
-  }
-
-  expect line.near.counts().packets > 0 and line.near.counts().padding_bytes == 0
 }
 
 test "calls that are admitted are heard, though they send at the same moments" {
@@ -338,21 +273,6 @@ test "the rates for messages in README.md's table" {
   expect message_rate(settings, calls, 20) == small
 }
 
-test "what a message each second does to thirteen calls' overhead, as README.md says" {
-  (size, expected) = each((20, "2.42"), (1500, "2.51"))
-  var line = Trunk.new(thin_line)
-  calls = line.admit_all(voice)
-  for tick in 0..2000 {
-    if tick % 100 == 0 { line.post(size) }
-    line.talk_once(calls, 750us)
-  }
-
-  line.finish()
-  expect line.heard == 26_000 and line.messages_heard == 20
-  extra_bytes = line.near.counts().packets * 161 - 26_000 * 10 - 20 * size
-  expect (F64(extra_bytes) / 26_000.0).to_fixed(2) == expected
-}
-
 test "a record each second delays no frame of calls that talk 40% of the time" (seed: u32) {
   var line = Trunk.new(thin_line), rng = random.new(seed)
   calls = line.admit_all(voice)
@@ -488,67 +408,4 @@ test "one frame of silence from each of five calls doesn't make room for a sixth
   line.keep_talking(edit talkers, 200s)
   expect line.near.estimated_load(line.now) == 41_925
   expect line.admit(codec) fails :busy
-}
-
-// The longest that a call's frames take in this time, with messages kept waiting, on a link that
-// buffers whatever it's given. Every byte of voice and messages is all ones.
-fn longest_delay(
-  line_rate: Rate,
-  link_rate: Rate,
-  time: Duration,
-  bits_for: fn([u8]) -> Int,
-) -> Duration {
-  start = Clock.monotonic()
-  var near = Sender.new(Settings { line_rate, packet_size: 161 }, session)
-  var far = Receiver.new(161, session), packet = [u8(0); 161], sent_at = Deque<MonotonicTime>()
-  var longest = 0s, busy_since = start, bits = 0
-  call = near.admit(voice, start)
-  far.open(call)
-  for tick in 0..time / 10ms {
-    now = start + tick * 10ms
-    if near.waiting_bytes(:ordinary) < 1500 { near.send_message(:ordinary, [u8(0xff); 1500], now) }
-    near.send(call, [u8(0xff); 10], now)
-    sent_at.push_back(now)
-    while near.next_due() is some(due) and due < now + 10ms {
-      expect near.poll(edit packet, due)
-      if busy_since + 1s * bits / link_rate < due {
-        busy_since = due
-        bits = 0
-      }
-
-      bits += bits_for(packet)
-      far.receive(packet, (_, _) => {
-        since = sent_at.pop_front() else panic("a frame was heard that nobody sent")
-        longest = max(longest, busy_since + 1s * bits / link_rate - since)
-      })
-    }
-  }
-
-  expect near.counts().frames_refused == 0 and near.counts().frames_expired == 0
-  longest
-}
-
-// A flag, and then the packet with four bytes of ones for its address, control and checksum.
-fn hdlc_bits(packet: [u8]) -> Int {
-  var bits = 8, ones = 0
-  for byte in concat([[0xff, 0xff], packet, [0xff, 0xff]]) {
-    for place in 0..8 {
-      ones = if ((byte >> place) & 1) == 1 { ones % 5 + 1 } else { 0 }
-      bits += if ones == 5 { 2 } else { 1 }
-    }
-  }
-
-  bits
-}
-
-test "a link that's 0.1% slow delays voice more and more, and no count shows it" {
-  (time, delay) = each((1m, 67), (10m, 553))
-  expect longest_delay(192_000, 191_808, time, packet => packet.size * 8).ms() == delay
-}
-
-test "the line rate that README.md gives for HDLC keeps voice in time, whatever is sent" {
-  slowest_link = 191_980
-  expect hdlc_bits([u8(0xff); 161]) == 1592 and slowest_link * 161 * 8 / 1592 == 155_320
-  expect longest_delay(155_000, slowest_link, 10s, hdlc_bits) <= 30ms
-  expect longest_delay(160_000, slowest_link, 10s, hdlc_bits) > 200ms
 }

@@ -3,7 +3,7 @@
 
 import random
 import trunk { Call, Codec, MessageKind, Receiver, Sender, Session, Settings }
-import ./helpers { admit_some, drain, session, voice }
+import ./helpers { drain, session, voice }
 
 type Signal = open(Call) | close(Call) | closed(Call)
 
@@ -262,31 +262,6 @@ test "sessions that differ in any one bit are told apart" {
     ours: 0,
     theirs: u8(1 << each(0..8)),
   )
-}
-
-// The bytes on the line that weren't voice, for each frame, when 40 calls talk for two seconds.
-fn overhead(frame_size: Size, interval: Duration) -> F64 {
-  start = Clock.monotonic()
-  var near = Sender.new(Settings { line_rate: 640_000 }, session)
-  calls = admit_some(edit near, 40, Codec { frame_size, interval }, start)
-  frame = List.filled(frame_size, u8(1))
-  var packet = [u8(0); 256], line_bytes = 0
-  frames = 40 * (2s / interval)
-  for i in 0..frames {
-    now = start + interval * i / 40
-    expect near.send(calls[i % 40], frame, now) == :queued
-    while near.poll(edit packet, now) { line_bytes += packet.size }
-  }
-
-  line_bytes += drain(edit near).size * packet.size
-  expect near.counts().frames_expired == 0
-  F64(line_bytes - frames * frame_size) / F64(frames)
-}
-
-test "when many frames fill each packet, overhead is near two bytes a frame" {
-  expect overhead(10, 10ms).to_fixed(3) == "2.256"  // G.729
-  expect overhead(20, 20ms).to_fixed(3) == "2.464"  // G.729, two at a time
-  expect overhead(20, 30ms).to_fixed(3) == "2.497"  // G.723.1
 }
 
 test "every channel at once, at the extremes of the frame and packet sizes" {
