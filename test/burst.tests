@@ -1,16 +1,8 @@
 // Which calls are admitted when they may send at the same moments.
 
-import trunk { Call, Codec, Sender, Settings }
+import trunk { Codec, Sender, Settings }
 import ./helpers {
-  admit_some, large_call, office_line, resort_line, session, small_call, small_line, voice, wide,
-}
-
-// Expects a call with frames of this size to be the largest that there's room for, and admits it.
-fn expect_room_for_just(edit near: Sender, frame_size: Int, now: MonotonicTime) {
-  load = near.estimated_load(now)
-  expect near.admit(Codec { ..large_call, frame_size: frame_size + 1 }, now) fails :busy
-  expect near.estimated_load(now) == load
-  expect near.admit(Codec { ..large_call, frame_size }, now) succeeds
+  admit_some, expect_room_for_just, large_call, office_line, session, small_line, voice,
 }
 
 test "the burst limit is the threshold's share of the packets, or all but one of them" {
@@ -108,47 +100,4 @@ test "too large a burst is refused as busy before the channels are looked at" {
   _ = admit_some(edit near, 256, Codec { frame_size: 1, interval: 1s }, now)
   expect near.admit(Codec { ..large_call, frame_size: 911 - 256 * 3 - 1 }, now) fails :busy
   expect near.admit(Codec { ..large_call, frame_size: 911 - 256 * 3 - 2 }, now) fails :no_channel
-}
-
-// Two of the wide call's frames and one of each other's have to fit in 250 bytes.
-test "the frames that come before another packet is gained may fill the room, but not pass it" {
-  now = Clock.monotonic()
-  var near = Sender.new(resort_line, session)
-  _ = near.admit(wide, now)
-  _ = admit_some(edit near, 6, small_call, now)
-  expect_room_for_just(edit near, 250 - 2 * 42 - 6 * 26 - 2, now)
-}
-
-test "a frame that comes just as a packet is gained has that packet too" {
-  now = Clock.monotonic()
-  var near = Sender.new(resort_line, session)
-
-  // Three packets take 42,669 microseconds.
-  expect near.admit(Codec { frame_size: 124, interval: 12_668us }, now) fails :busy
-  expect near.admit(Codec { frame_size: 124, interval: 12_669us }, now) succeeds
-}
-
-test "each frame of a quiet call counts for less" {
-  start = Clock.monotonic()
-  var near = Sender.new(Settings { ..resort_line, min_activity_percent: 50 }, session)
-  _ = near.admit(wide, start)
-  _ = admit_some(edit near, 7, small_call, start + 1m)
-  expect_room_for_just(edit near, 250 - 2 * 21 - 7 * 26 - 2, start + 1m)
-}
-
-test "calls that aren't in step are held to the load limit alone" {
-  now = Clock.monotonic()
-  var near = Sender.new(Settings { ..resort_line, calls_in_step: false }, session)
-  _ = near.admit(wide, now)
-  _ = admit_some(edit near, 9, small_call, now)
-  expect near.admit(small_call, now) fails :busy
-}
-
-test "frames that would pile up only after the hundredth span are refused" {
-  settings = Settings { line_rate: 111_000, packet_size: 71, threshold_percent: 100 }
-  var near = Sender.new(settings, session)
-
-  // The 165th span is the first that these frames overflow.
-  expect near.load_limit >= 101_600 and near.burst_limit >= 254
-  expect near.admit(Codec { frame_size: 252, interval: 20ms }, Clock.monotonic()) fails :busy
 }

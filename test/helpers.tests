@@ -40,6 +40,14 @@ pub fn fill(edit near: Sender, codec: Codec, now: MonotonicTime) -> List<Call> {
   }
 }
 
+// Expects a call with frames of this size to be the largest that there's room for, and admits it.
+pub fn expect_room_for_just(edit near: Sender, frame_size: Int, now: MonotonicTime) {
+  load = near.estimated_load(now)
+  expect near.admit(Codec { ..large_call, frame_size: frame_size + 1 }, now) fails :busy
+  expect near.estimated_load(now) == load
+  expect near.admit(Codec { ..large_call, frame_size }, now) succeeds
+}
+
 // A packet, when it was due, how many of the messages' own bytes it had, and how many of padding.
 pub data Sent { packet: List<u8>, due: MonotonicTime, carried: Int, padding: Int }
 
