@@ -1,9 +1,11 @@
-// Which calls are admitted when they may send at the same moments.
+// Rule 4: which calls are admitted when they may send at the same moments, and what they then hear.
 
 import trunk { Codec, Sender, Settings }
 import ./helpers {
-  admit_some, expect_room_for_just, large_call, office_line, session, small_line, voice,
+  admit_some, expect_room_for_just, large_call, office_line, resort_line, session, small_line,
+  voice,
 }
+import ./timed_trunk { Trunk }
 
 test "the burst limit is the threshold's share of the packets, or all but one of them" {
   expect Sender.new(office_line, session).burst_limit == 911
@@ -100,4 +102,40 @@ test "too large a burst is refused as busy before the channels are looked at" {
   _ = admit_some(edit near, 256, Codec { frame_size: 1, interval: 1s }, now)
   expect near.admit(Codec { ..large_call, frame_size: 911 - 256 * 3 - 1 }, now) fails :busy
   expect near.admit(Codec { ..large_call, frame_size: 911 - 256 * 3 - 2 }, now) fails :no_channel
+}
+
+test "one frame of silence from each of five calls doesn't make room for a sixth" {
+  codec = Codec { frame_size: 40, interval: 40ms }
+  var line = Trunk.new(resort_line)
+  var talkers = line.admit_talkers(List.filled(5, codec))
+  for edit talker in talkers { talker.next_at += codec.interval }
+  line.keep_talking(edit talkers, 200s)
+  expect line.near.estimated_load(line.now) == 41_925
+  expect line.admit(codec) fails :busy
+}
+
+test "calls that are admitted are heard, though they send at the same moments" {
+  (frame_size, max_wait, count) = each((40, 30ms, 5), (20, 30ms, 11), (40, 60ms, 15))
+  codec = Codec { frame_size, interval: frame_size * 1ms }
+  var line = Trunk.new(Settings { line_rate: 192_000, max_wait })
+  calls = line.admit_all(codec)
+  line.talk(calls, 2000, 0s, codec)
+  expect calls.size == count and line.heard == count * 2000
+}
+
+test "more calls are admitted if they aren't in step, and they're heard if they're spread out" {
+  codec = Codec { frame_size: 40, interval: 40ms }
+  var line = Trunk.new(Settings { line_rate: 192_000, calls_in_step: false })
+  calls = line.admit_all(codec)
+  line.talk(calls, 2000, 2500us, codec)
+  expect calls.size == 15 and line.heard == 30_000
+}
+
+test "five calls that are spread out lose a quarter in 120-byte packets, and none in 80-byte ones" {
+  (packet_size, has_messages, heard) = each((120, false, 1253), (80, false, 1670), (80, true, 1670))
+  var line = Trunk.new(Settings { line_rate: 64_000, packet_size, calls_in_step: false })
+  if has_messages { line.start_flood(1500) }
+  calls = line.admit_all(large_call)
+  line.talk(calls, 334, 12ms, large_call)
+  expect calls.size == 5 and line.heard == heard
 }

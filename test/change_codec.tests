@@ -1,10 +1,11 @@
-// Calls that change their codec without hanging up.
+// Rules 4 and 12: calls that change their codec without hanging up.
 
 import trunk { Call, Codec, Receiver, Sender, Settings }
 import ./helpers {
   admit_some, drain, fax, fill, large_call, office_line, roomier_line, session, small_call,
   small_line, thin_line, tight_line, voice,
 }
+import ./timed_trunk { Trunk }
 
 test "a fax takes room from new calls, and gives it back" {
   start = Clock.monotonic()
@@ -270,4 +271,20 @@ test "on a line that can't keep up, a change is made unless it adds to a span th
   expect near.change_codec(call, Codec { frame_size: 52, interval: 7400us }, now) succeeds
   expect near.change_codec(call, Codec { frame_size: 70, interval: 10ms }, now) succeeds
   expect near.change_codec(call, voice, now) succeeds
+}
+
+test "five calls lose nothing while one turns into a fax and back, with messages kept waiting" {
+  var line = Trunk.new(thin_line)
+  calls = List.filled_by(5, _ => line.admit(voice))
+  line.start_flood(1500)
+  for tick in 0..2000 {
+    codec = if 500 <= tick < 1500 { fax } else { voice }
+    if tick is 500 | 1500 { line.near.change_codec(calls[0], codec, line.now) }
+    line.send(calls[0], codec.frame_size)
+    for call in calls[1..] { line.send(call, voice.frame_size) }
+    line.wait(10ms)
+  }
+
+  line.finish()
+  expect line.heard == 10_000 and line.messages_heard > 0
 }

@@ -1,7 +1,11 @@
-// Messages, one packet at a time. A packet takes 1 ms, and has 27 bytes after its header.
+// Rules 10 and 11: messages, first one packet at a time, and then beside calls that go on talking.
 
-import trunk { Call, Codec, Counts, MessageKind, Receiver, Sender, Settings }
-import ./helpers { Sent, drain, poll_on_time, session, small_line, thin_line }
+import random
+import trunk { Codec, Counts, MessageKind, Receiver, Sender, Settings }
+import ./helpers {
+  Sent, drain, large_call, office_line, poll_on_time, session, small_line, thin_line, voice,
+}
+import ./timed_trunk { Trunk }
 
 // What was sent, without its bytes, and timed from the start.
 data Shape { due: Duration, carried: Int, padding: Int }
@@ -248,4 +252,65 @@ test "a program that doesn't ask for messages still hears its frames" {
   pair.poll()
   pair.far.receive(pair.sent[0].packet, (_, frame) => frames.push(describe(frame)))
   expect frames == ["10 v"] and pair.far.stray_frames == 0
+}
+
+test "a backlog of messages goes between thirteen calls' frames, and costs them none" {
+  settings = Settings { ..thin_line, max_waiting_bytes: 135_000 }
+  var line = Trunk.new(settings)
+  start = line.now
+  for _ in 0..90 { line.post(1500) }
+  calls = line.admit_all(voice)
+  expect calls.size == 13
+  for _ in 0..2000 { line.talk_once(calls, 750us) }
+  expect line.now == start + 20s and line.messages_heard == 90
+  line.finish()
+  expect line.heard == 26_000
+}
+
+test "calls in step are all heard while messages are kept waiting" {
+  var line = Trunk.new(office_line)
+  line.start_flood(1500)
+  calls = line.admit_all(large_call)
+  line.talk(calls, 2000, 0s, large_call)
+  expect calls.size == 14 and line.heard == 28_000 and line.messages_heard > 0
+}
+
+test "a record each second delays no frame of calls that talk 40% of the time" (seed: u32) {
+  var line = Trunk.new(thin_line), rng = random.new(seed)
+  calls = line.admit_all(voice)
+  for _ in 0..5 {
+    line.post(1500)
+    talkers = calls.filter(_ => rng.chance(0.4))
+    for _ in 0..100 { line.talk_once(talkers, 750us) }
+  }
+
+  line.finish()
+  expect line.near.counts().frames_refused == 0 and line.messages_heard == 5
+}
+
+// The bytes a second of whole messages that arrive, when this many voice calls talk.
+fn message_rate(settings: Settings, talkers: Size, message_size: Size) -> Int {
+  var line = Trunk.new(settings)
+  calls = List.filled_by(talkers, _ => line.admit(voice))
+  line.start_flood(message_size)
+  for _ in 0..2000 { line.talk_once(calls, voice.interval / max(talkers, 1)) }
+  rate = line.messages_heard * message_size / 20
+  line.finish()
+  expect line.heard == talkers * 2000
+  rate
+}
+
+test "the rates for messages in README.md's table" {
+  (line_rate, packet_size, calls, all, half, idle, small) = each(
+    (64_000, 53, 4, 1950, 4350, 6750, 1774),
+    (128_000, 101, 8, 5100, 9900, 14_700, 4609),
+    (192_000, 161, 13, 7125, 15_525, 22_725, 6306),
+    (384_000, 192, 27, 13_575, 30_300, 45_900, 11_896),
+  )
+
+  settings = Settings { line_rate, packet_size }
+  expect Trunk.new(settings).near.load_limit / 9600 == calls
+  expect [calls, calls / 2, 0].map(talkers => message_rate(settings, talkers, 1500))
+    == [all, half, idle]
+  expect message_rate(settings, calls, 20) == small
 }

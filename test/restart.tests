@@ -1,4 +1,4 @@
-// What a pair does with the packets and Calls of the pair before a restart, or of the other
+// Rule 8: what a pair does with the packets and Calls of the pair before a restart, or of the other
 // direction.
 
 import trunk { Arrival, Call, Codec, Receiver, Sender, Settings, WrongSize }

@@ -1,5 +1,5 @@
-// Both ends at once, as a user sees them, over a line that loses, repeats and reorders packets, and
-// with signaling that's late, repeated and out of order.
+// Rules 1, 3, 8, 11 and 12, as a user sees them, over a line that loses, repeats and reorders
+// packets, and with signaling that's late, repeated and out of order.
 
 import random
 import trunk { Call, Codec, MessageKind, Receiver, Sender, Session, Settings }

@@ -1,10 +1,7 @@
-// What the calls hear on a thin line that loses nothing, when packets are asked for on time.
+// Rules 2 and 7: which frames are never dropped, and that they're heard within their limit.
 
-import random
 import trunk { Call, Codec, FrameSize, LineTooSlow, Sender, Settings }
-import ./helpers {
-  fax, large_call, office_line, resort_line, session, small_line, thin_line, tight_line, voice,
-}
+import ./helpers { session, small_line, tight_line, voice }
 import ./timed_trunk {
   Limit, MessageSize, Rate, Sizes, SmallPacketSize, Threshold, Trunk, packet_time,
 }
@@ -120,33 +117,6 @@ fn speak(edit line: Trunk, call: Call, size: Size, codec_size: Size) {
   if is_nearly_idle and size <= codec_size { expect outcome == :queued }
 }
 
-test "calls that are admitted are heard, though they send at the same moments" {
-  (frame_size, max_wait, count) = each((40, 30ms, 5), (20, 30ms, 11), (40, 60ms, 15))
-  codec = Codec { frame_size, interval: frame_size * 1ms }
-  var line = Trunk.new(Settings { line_rate: 192_000, max_wait })
-  calls = line.admit_all(codec)
-  line.talk(calls, 2000, 0s, codec)
-  expect calls.size == count and line.heard == count * 2000
-}
-
-test "more calls are admitted if they aren't in step, and they're heard if they're spread out" {
-  codec = Codec { frame_size: 40, interval: 40ms }
-  var line = Trunk.new(Settings { line_rate: 192_000, calls_in_step: false })
-  calls = line.admit_all(codec)
-  line.talk(calls, 2000, 2500us, codec)
-  expect calls.size == 15 and line.heard == 30_000
-}
-
-test "five calls that are spread out lose a quarter in 120-byte packets, and none in 80-byte ones" {
-  (packet_size, has_messages, heard) = each((120, false, 1253), (80, false, 1670), (80, true, 1670))
-  codec = large_call
-  var line = Trunk.new(Settings { line_rate: 64_000, packet_size, calls_in_step: false })
-  if has_messages { line.start_flood(1500) }
-  calls = line.admit_all(codec)
-  line.talk(calls, 334, 12ms, codec)
-  expect calls.size == 5 and line.heard == heard
-}
-
 test "calls that were admitted together can all speak at once, behind a packet that's leaving" (
   line_rate: Rate,
   packet_size: SmallPacketSize,
@@ -205,92 +175,4 @@ test "calls that were admitted together can all speak at once, whatever they've 
   line.start_a_packet(first)
   for (call, size) in calls { expect line.send(call, size) == :queued }
   line.finish()
-}
-
-test "five calls lose nothing while one turns into a fax and back, with messages kept waiting" {
-  var line = Trunk.new(thin_line)
-  calls = List.filled_by(5, _ => line.admit(voice))
-  line.start_flood(1500)
-  for tick in 0..2000 {
-    codec = if 500 <= tick < 1500 { fax } else { voice }
-    if tick is 500 | 1500 { line.near.change_codec(calls[0], codec, line.now) }
-    line.send(calls[0], codec.frame_size)
-    for call in calls[1..] { line.send(call, voice.frame_size) }
-    line.wait(10ms)
-  }
-
-  line.finish()
-  expect line.heard == 10_000 and line.messages_heard > 0
-}
-
-test "a backlog of messages goes between thirteen calls' frames, and costs them none" {
-  settings = Settings { ..thin_line, max_waiting_bytes: 135_000 }
-  var line = Trunk.new(settings)
-  start = line.now
-  for _ in 0..90 { line.post(1500) }
-  calls = line.admit_all(voice)
-  expect calls.size == 13
-  for _ in 0..2000 { line.talk_once(calls, 750us) }
-  expect line.now == start + 20s and line.messages_heard == 90
-  line.finish()
-  expect line.heard == 26_000
-}
-
-test "calls in step are all heard while messages are kept waiting" {
-  codec = large_call
-  var line = Trunk.new(office_line)
-  line.start_flood(1500)
-  calls = line.admit_all(codec)
-  line.talk(calls, 2000, 0s, codec)
-  expect calls.size == 14 and line.heard == 28_000 and line.messages_heard > 0
-}
-
-// The bytes a second of whole messages that arrive, when this many voice calls talk.
-fn message_rate(settings: Settings, talkers: Size, message_size: Size) -> Int {
-  var line = Trunk.new(settings)
-  calls = List.filled_by(talkers, _ => line.admit(voice))
-  line.start_flood(message_size)
-  for _ in 0..2000 { line.talk_once(calls, voice.interval / max(talkers, 1)) }
-  rate = line.messages_heard * message_size / 20
-  line.finish()
-  expect line.heard == talkers * 2000
-  rate
-}
-
-test "the rates for messages in README.md's table" {
-  (line_rate, packet_size, calls, all, half, idle, small) = each(
-    (64_000, 53, 4, 1950, 4350, 6750, 1774),
-    (128_000, 101, 8, 5100, 9900, 14_700, 4609),
-    (192_000, 161, 13, 7125, 15_525, 22_725, 6306),
-    (384_000, 192, 27, 13_575, 30_300, 45_900, 11_896),
-  )
-
-  settings = Settings { line_rate, packet_size }
-  expect Trunk.new(settings).near.load_limit / 9600 == calls
-  expect [calls, calls / 2, 0].map(talkers => message_rate(settings, talkers, 1500))
-    == [all, half, idle]
-  expect message_rate(settings, calls, 20) == small
-}
-
-test "a record each second delays no frame of calls that talk 40% of the time" (seed: u32) {
-  var line = Trunk.new(thin_line), rng = random.new(seed)
-  calls = line.admit_all(voice)
-  for _ in 0..5 {
-    line.post(1500)
-    talkers = calls.filter(_ => rng.chance(0.4))
-    for _ in 0..100 { line.talk_once(talkers, 750us) }
-  }
-
-  line.finish()
-  expect line.near.counts().frames_refused == 0 and line.messages_heard == 5
-}
-
-test "one frame of silence from each of five calls doesn't make room for a sixth" {
-  codec = Codec { frame_size: 40, interval: 40ms }
-  var line = Trunk.new(resort_line)
-  var talkers = line.admit_talkers(List.filled(5, codec))
-  for edit talker in talkers { talker.next_at += codec.interval }
-  line.keep_talking(edit talkers, 200s)
-  expect line.near.estimated_load(line.now) == 41_925
-  expect line.admit(codec) fails :busy
 }
