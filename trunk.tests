@@ -1,4 +1,6 @@
-import ./test/helpers { Sent, drain, fill, roomier_line, session, small_line, voice }
+import ./test/helpers {
+  Sent, admit_some, drain, fill, poll_on_time, roomier_line, session, small_line, voice,
+}
 
 // Each frame that a packet delivers, as its call's id and its text.
 fn heard_in(edit far: Receiver, packet: [u8]) -> List<Text> {
@@ -44,6 +46,52 @@ test "silence sends nothing" {
   call = near.admit(voice, now)
   for i in 0..100 { expect near.send(call, [], now + i * 10ms) == :silent }
   expect drain(edit near).is_empty()
+}
+
+test "a frame that's silent or refused doesn't move the Sender's clock" {
+  start = Clock.monotonic()
+  var near = Sender.new(small_line, session), far = Receiver.new(32, session)
+  first = near.admit(voice, start)
+  second = near.admit(voice, start)
+  far.open(first)
+  near.send(first, "Buenos dia", start)
+  near.hang_up(second)
+
+  later = start + 1h
+  expect near.send(second, [], later) fails :call_ended
+  expect near.send(second, [u8(1); 256], later) fails :call_ended
+  expect near.send(first, [], later) == :silent
+  expect near.send(first, [u8(1); 256], later) fails :frame_too_large
+  sent = poll_on_time(edit near)
+  expect sent.due == start + 14_500us and heard_in(edit far, sent.packet) == ["1: Buenos dia"]
+}
+
+test "a call that's refused does move it, and so a queued frame can expire" {
+  start = Clock.monotonic()
+  var near = Sender.new(small_line, session)
+  call = near.admit(voice, start)
+  near.send(call, "Buenos dia", start)
+  expect near.admit(Codec { ..voice, interval: 1us }, start + 1h) fails :busy
+  expect near.next_due() is none and near.counts().frames_expired == 1
+}
+
+test "a frame that straddles two packets is heard if its call is open when the second comes" {
+  now = Clock.monotonic()
+  var near = Sender.new(small_line, session), far = Receiver.new(32, session)
+  call = near.admit(Codec { frame_size: 40, interval: 40ms }, now)
+  words = "hola".repeat(10)
+  near.send(call, words, now)
+  [first, second] = drain(edit near) else panic("there weren't just two packets")
+  if each(true, false) {
+    expect heard_in(edit far, first.packet).is_empty()
+    far.open(call)
+    expect heard_in(edit far, second.packet) == ["1: {words}"] and far.stray_frames == 0
+  } else {
+    far.open(call)
+    expect heard_in(edit far, first.packet).is_empty()
+    far.close(call)
+    expect heard_in(edit far, second.packet).is_empty() and far.stray_frames == 1
+  }
 }
 
 test "a call's last words are sent after it hangs up" {
@@ -193,6 +241,18 @@ test "a frame's packets and one more may take all of the waiting limit" {
   expect near.admit(Codec { frame_size: largest, interval: 1s }, now) succeeds
 }
 
+test "the smallest packets admit no call with time for just two, and carry a byte with three" {
+  now = Clock.monotonic()
+  var slowest = Sender.new(Settings { line_rate: 4267, packet_size: 8 }, session)
+  expect slowest.admit(Codec { frame_size: 1, interval: 1h }, now) fails :frames_too_slow
+
+  var near = Sender.new(Settings { line_rate: 6400, packet_size: 8 }, 0)
+  call = near.admit(Codec { frame_size: 1, interval: 1s }, now)
+  near.send(call, [0x5a], now)
+  sent = poll_on_time(edit near)
+  expect sent.due == now and sent.packet == [0, 0, 0, 0, 0, 1, 0, 0x5a]
+}
+
 test "frames that are too slow add no load, and that refusal comes before busy" {
   now = Clock.monotonic()
   var near = Sender.new(Settings { line_rate: 64_000, packet_size: 80 }, session)
@@ -251,6 +311,35 @@ test "a call is refused when the channels run out" {
   for _ in 0..256 { _ = near.admit(voice, now) }
   expect near.admit(voice, now) fails :no_channel
   expect near.estimated_load(now) == 256 * 9600
+}
+
+test "a channel comes free once it's released, and max_wait after its call hung up" {
+  start = Clock.monotonic()
+  var near = Sender.new(Settings { line_rate: 10_000_000 }, session)
+  calls = admit_some(edit near, 256, voice, start)
+  expect calls[5].channel == 5 and calls[9].channel == 9
+  near.hang_up(calls[5])
+  expect near.admit(voice, start + 1s) fails :no_channel
+
+  near.release(calls[9])
+  expect near.admit(voice, start + 1_029_999us) fails :no_channel
+  expect near.admit(voice, start + 1030ms) == Call { session, id: 257, channel: 9, first_packet: 0 }
+  near.release(calls[5])
+  expect near.admit(voice, start + 1030ms) == Call { session, id: 258, channel: 5, first_packet: 0 }
+}
+
+test "each failure says what went wrong" {
+  expect "{Refusal.no_channel}"
+    == "every channel has a call, or one that has only just ended or isn't released"
+  expect "{SendError.frame_too_large}" == "a frame can have at most 255 bytes"
+  ended = "the call has ended, or isn't one that this Sender admitted"
+  expect "{SendError.call_ended}" == ended and "{ChangeRefusal.call_ended}" == ended
+  expect "{MessageRefusal.full}"
+    == "the message would take the waiting bytes of its kind past max_waiting_bytes"
+
+  var far = Receiver.new(small_line.packet_size, session), text = ""
+  _ = far.receive([u8(0); 31], (_, _) => {}) catch wrong_size { text = "{wrong_size}" }
+  expect text == "a packet has 31 bytes, but this trunk's have 32"
 }
 
 test "a call with the largest packet number doesn't crash the receiver" {

@@ -288,3 +288,30 @@ test "five calls lose nothing while one turns into a fax and back, with messages
   line.finish()
   expect line.heard == 10_000 and line.messages_heard > 0
 }
+
+test "a change is refused if its frames would pile up only after the hundredth span" {
+  now = Clock.monotonic()
+  calls_in_step = each(true, false)
+  settings = Settings { line_rate: 111_000, packet_size: 71, threshold_percent: 100, calls_in_step }
+  var near = Sender.new(settings, session)
+  call = near.admit(voice, now)
+  codec = Codec { frame_size: 252, interval: 20ms }
+  if calls_in_step {
+    expect near.change_codec(call, codec, now) fails :busy
+    expect near.estimated_load(now) == 9600
+  } else {
+    expect near.change_codec(call, codec, now) succeeds
+    expect near.estimated_load(now) == 101_600
+  }
+}
+
+test "a change may take all of a line, if some number of packets carry all that comes meanwhile" {
+  now = Clock.monotonic()
+  settings = Settings { line_rate: 64_000, packet_size: 48, threshold_percent: 100 }
+  var near = Sender.new(settings, session)
+  codec = Codec { frame_size: 33, interval: 20ms }
+  _ = admit_some(edit near, 3, codec, now)
+  call = near.admit(voice, now)
+  expect near.change_codec(call, codec, now) succeeds
+  expect near.estimated_load(now) == 56_000 and near.load_limit == 56_000
+}

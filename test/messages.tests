@@ -68,6 +68,26 @@ test "a message goes without any call, in as many packets as it needs" {
   expect pair.near.estimated_load(pair.start + 3ms) == 0
 }
 
+test "a threshold of 0% admits no call, and still lets messages go" {
+  var pair = Pair.new(Settings { ..small_line, threshold_percent: 0 })
+  expect pair.near.load_limit == 0 and pair.near.burst_limit == 0
+  expect pair.near.admit(Codec { frame_size: 1, interval: 1h }, pair.start) fails :busy
+
+  zeros = List.filled(30, u8(0))
+  pair.near.send_message(:urgent, zeros, pair.start)
+  pair.poll_all()
+  var handed_over = List<(Int, MessageKind, List<u8>)>()
+  for i, sent in pair.sent {
+    pair.far.receive(
+      sent.packet,
+      (_, _) => panic("a piece was played"),
+      (kind, message) => handed_over.push((i, kind, copy message)),
+    )
+  }
+
+  expect pair.sent.size == 2 and handed_over == [(1, :urgent, zeros)]
+}
+
 test "a message brings a packet forward, and takes only the room that voice leaves" {
   frame_size = each(10, 21, 22)
   var pair = Pair.new()
