@@ -430,7 +430,7 @@ packets also lower `load_limit`, which at 128,000 bit/s costs the ninth call.
 call's queued frames may expire, and new ones may wait until then. The clock stops at
 `MonotonicTime.distant_future()`.
 
-**From end to end** (core/both_ends.stet), for a Sender and a Receiver that are called in any order,
+**From end to end** (core/proof_only/both_ends.stet), for a Sender and a Receiver that are called in any order,
 with any changes of codec, and packets and signaling that are lost, late, repeated or out of order:
 - Each frame that's delivered is one that `send` queued. It's unchanged, it goes to the call that
   sent it, and it comes once and in order.
@@ -497,15 +497,15 @@ That proof takes four things for granted, which are up to your line and your sig
   within its limit and the line keeps up, as "Calls in step" says. It counts at its peak from that
   moment.
 - With `calls_in_step`, calls that a new line admits in under a second lose no frame, however many
-  messages wait (core/new_line.stet). `send` queues each one, and none leaves the queue unsent.
+  messages wait (core/proof_only/new_line.stet). `send` queues each one, and none leaves the queue unsent.
   That's so if each call's frames are no larger and no closer together than its codec said, your
   times never go back or past `next_due`, and no call hangs up, changes codec or is admitted later.
-- The estimated load and the burst follow the rule in core/talk.stet. It counts each call that
+- The estimated load and the burst follow the rule in core/proof_only/talk.stet. It counts each call that
   hasn't hung up, by every frame that you've sent on it since it was admitted or last changed codec,
   dropped ones included. A call's part of the burst is rounded to the nearest byte.
 - `burst_limit` is as "Calls in step" says.
 - With `calls_in_step`, calls that were admitted in the same microsecond can all send a frame at
-  once, in any order, and `send` drops none (core/in_step.stet). That's so if nothing was queued,
+  once, in any order, and `send` drops none (core/proof_only/in_step.stet). That's so if nothing was queued,
   the line is within one packet's time of being free, and no frame is larger than its latest codec
   said. Calls that were admitted at different times have only the promise for a new line, even when
   the load and the burst are within their limits.

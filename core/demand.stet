@@ -7,7 +7,9 @@
 // come within it have to fit in the packets that there were until then.
 
 import ./line { Timing }
-import ./spans { Pace, catches_up_in, demand_in, fits_by_load, fits_span, keeps_up_by_rule }
+import ./proof_only/spans {
+  Pace, catches_up_in, demand_in, fits_by_load, fits_span, keeps_up_by_rule,
+}
 
 // What a call is expected to send: its part of the burst at each interval.
 pub data Demand { part: Size, interval: Duration, load: Size } where interval > 0s

@@ -2,8 +2,8 @@
 
 must only panic explicitly
 
-import ./message_ledger { Message }
-import ./reading { FoundPiece, begun_after, first_piece, joined, messages_in }
+import ./proof_only/message_ledger { Message }
+import ./proof_only/reading { FoundPiece, begun_after, first_piece, joined, messages_in }
 import ./wire { MessageKind, PieceHeader, max_message_size, piece_header_size }
 
 pub type Inbox {

@@ -3,8 +3,8 @@
 // A load is in bits a second, and counts each frame's header.
 
 import ./demand { Demand }
-import ./spans { pace_of }
-import ./talk {
+import ./proof_only/spans { pace_of }
+import ./proof_only/talk {
   Offer, Talk, nothing_is_offered_after, offer_leaves_the_past, peak, silence_stays_at_zero,
 }
 import ./wire { frame_header_size, max_frame_size }

@@ -2,7 +2,7 @@
 
 must only panic explicitly
 
-import ./message_ledger { Message, MessageLedger, Piece, spells }
+import ./proof_only/message_ledger { Message, MessageLedger, Piece, spells }
 import ./wire { MessageKind, PieceHeader, max_message_size, piece_header_size }
 
 type Contents = List<u8> where 1 <= it.size <= max_message_size

@@ -3,8 +3,8 @@
 
 must only panic explicitly
 
-import ./ledger { Ledger, Packet, Place }
-import ./message_ledger { MessageLedger }
+import ./proof_only/ledger { Ledger, Packet, Place }
+import ./proof_only/message_ledger { MessageLedger }
 import ./outbox { Outbox }
 import ./wire {
   MessageKind, Session, frame_header_size, max_frame_size, max_message_size, min_packet_size,

@@ -6,8 +6,8 @@ must only panic explicitly
 
 import ./channels { Call, Directory }
 import ./inbox { ignore_message }
-import ./message_ledger { Message }
-import ./reading { Found, Reader }
+import ./proof_only/message_ledger { Message }
+import ./proof_only/reading { Found, Reader }
 import ./unpacker { Arrival, Unpacker, found_at }
 import ./wire { MessageKind, PacketSize, Session }
 

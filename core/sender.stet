@@ -2,12 +2,12 @@
 
 import ./channels { Call, Pool }
 import ./demand { Demand, keeps_up, paces, pushes_past }
-import ./ledger { Frame, Ledger, Packet }
+import ./proof_only/ledger { Frame, Ledger, Packet }
 import ./line { Counts, Line, Timing }
 import ./load { Codec, Meter, Percent, new_talk }
-import ./message_ledger { MessageLedger }
-import ./spans { Pace, keeps_up_by_rule, pace_of, paces_of }
-import ./talk { Offer, Talk, peak }
+import ./proof_only/message_ledger { MessageLedger }
+import ./proof_only/spans { Pace, keeps_up_by_rule, pace_of, paces_of }
+import ./proof_only/talk { Offer, Talk, peak }
 import ./wire {
   MessageKind, PacketSize, Session, channel_count, frame_header_size, max_frame_size,
   max_message_size, min_packet_size_for_messages,

@@ -3,8 +3,8 @@
 must only panic explicitly
 
 import ./inbox { Inbox, ignore_message }
-import ./message_ledger { Message }
-import ./reading {
+import ./proof_only/message_ledger { Message }
+import ./proof_only/reading {
   Found, Reader, Unfinished, after_frames, cut_frame, first_header, room_in, whole_frames,
 }
 import ./wire {

@@ -5,7 +5,7 @@ import ./ledger { Frame, Ledger, Packet, Place }
 import ./reading {
   Found, Reader, Unfinished, after_frames, cut_frame, first_header, room_in, whole_frames,
 }
-import ./wire { number_cycle }
+import ../wire { number_cycle }
 
 // Whether none of this frame's bytes were in a packet before this number that didn't arrive.
 pub spec fn is_spared(frame: Frame, ledger: Ledger, arrived: [Int], number: Int) -> Bool {

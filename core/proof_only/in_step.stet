@@ -1,8 +1,8 @@
 // Rule 7 for calls in step, and a real Sender in any state. Nothing runs this: it's here to be
 // proved.
 
-import ./channels { Call }
-import ./sender { Sender }
+import ../channels { Call }
+import ../sender { Sender }
 
 pub data Speech { call: Call, frame: List<u8> }
 

@@ -2,7 +2,7 @@
 // into. Like ledger.stet, it's only for proofs, and states wire.stet's format with none of the
 // code.
 
-import ./wire { MessageKind }
+import ../wire { MessageKind }
 
 pub spec data Message { kind: MessageKind, bytes: [u8] }
 

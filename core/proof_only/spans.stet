@@ -1,7 +1,7 @@
 // When the line keeps up with its calls, by README.md's rule. Only proofs use this, and it shares
 // no code with demand.stet. Times that are Ints are in microseconds.
 
-import ./line { Timing }
+import ../line { Timing }
 import ./talk { Talk }
 
 // What a call counts for: its part of the burst at each interval, and its load.

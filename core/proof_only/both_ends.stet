@@ -5,23 +5,23 @@
 // or never, or be another session's, and the `proved require` lines are all that's assumed of the
 // line and the signaling.
 
-import ./channels { Call }
+import ../channels { Call }
 import ./ledger { Ledger }
-import ./load { Codec }
+import ../load { Codec }
 import ./message_ledger { Message, MessageLedger }
 import ./message_trip {
   a_new_room_changes_nothing, are_endings, catching_up_keeps_up, endings_from,
   endings_stay_in_order, is_keeping_up, messages_are_read,
 }
 import ./reading { Found }
-import ./receiver { Played, Receiver, playable }
+import ../receiver { Played, Receiver, playable }
 import ./round_trip {
   are_frames_from, catching_up_stays_in_step, first_spared, is_in_step, is_spared, is_start_of,
   number_is_read, packet_is_read,
 }
-import ./sender { Outcome, Sender, Settings }
-import ./unpacker { Arrival }
-import ./wire { MessageKind, Session, number_cycle }
+import ../sender { Outcome, Sender, Settings }
+import ../unpacker { Arrival }
+import ../wire { MessageKind, Session, number_cycle }
 
 // A plain list of Ints in a field would have to be proved to fit in 64 bits.
 spec data Endings { positions: [Int] = [] }
