@@ -128,7 +128,7 @@ pub fn Pool.release(edit self, call: Call) {
 }
 
 // The newest call that the receiver has heard of on a channel. Remembering a closed one keeps a
-// late or repeated message from bringing it back.
+// late or repeated signal from bringing it back.
 type Listing { session: Session, id: Size, first_packet: Size, is_open: Bool }
 
 // The receiver's side.
@@ -162,7 +162,7 @@ pub fn Directory.close(edit self, call: Call) {
   claim @has_ended(call.channel, call.id)
   claim @keeps_ended_calls_of(old self)
 
-  // A late message doesn't cut off the channel's next call.
+  // A late signal doesn't cut off the channel's next call.
   claim if call.id < old @listings[call.channel].id { identical(self, old self) }
 
   edit listing = @listings[call.channel]

@@ -47,7 +47,7 @@ test "a call owns only the frames from its first packet on" {
   expect directory.owner(Source { channel: 8, began_in: 100 }) is none
 }
 
-test "messages that come late or twice don't bring a call back" {
+test "signals that come late or twice don't bring a call back" {
   first = Call { session: 3, id: 1, channel: 0, first_packet: 0 }
   second = Call { session: 3, id: 2, channel: 0, first_packet: 5 }
   source = Source { channel: 0, began_in: 5 }

@@ -36,7 +36,7 @@ pub fn keeps_up(timing: Timing, calls: [Demand], added: Demand, replaced: Demand
 
     span = span_of(n, timing)
     rise = added.bytes_in(span) - replaced.bytes_in(span)
-    overflows = pushes_past(total_in(span, calls), rise, room_in(n, timing))
+    overflows = pushes_past(total_in(span, calls), rise, room_of_span(n, timing))
     prove overflows != fits_span(n, timing, paces(calls), added.pace(), replaced.pace())
     if overflows { return false }
   }
@@ -46,7 +46,7 @@ pub fn keeps_up(timing: Timing, calls: [Demand], added: Demand, replaced: Demand
   total = calls.sum(call => call.most_microbits_in(last))
   rise = added.most_microbits_in(last) - replaced.most_microbits_in(last)
   prove total == paces(calls).sum(call => call.most_microbits_in(last))
-  if not pushes_past(total, rise, room_in(counted_spans, timing) * 8_000_000) { return true }
+  if not pushes_past(total, rise, room_of_span(counted_spans, timing) * 8_000_000) { return true }
 
   // They also fit if some number of packets can carry all that comes while they leave.
   for n in 1..counted_spans + 1 {
@@ -72,7 +72,7 @@ fn span_of(n: Size, timing: Timing) -> Int {
   n * timing.packet_time.micros() - (timing.max_wait % timing.packet_time).micros()
 }
 
-fn room_in(n: Size, timing: Timing) -> i128 {
+fn room_of_span(n: Size, timing: Timing) -> i128 {
   claim result == spans.room(n, timing)
 
   (i128(timing.max_wait / timing.packet_time) - 2 + n) * timing.sure_room()

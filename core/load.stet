@@ -83,7 +83,7 @@ pub fn Meter.new(
   claim result.load(now) == codec.peak_load()
   claim result.talk == new_talk(codec, min_activity, admitted_at, now) and result.has_reached(now)
   claim result.talk.estimate(now) == peak(codec.frame_size, codec.interval)
-  claim result.talk.burst(now) == codec.frame_size + 2
+  claim result.talk.part(now) == codec.frame_size + 2
 
   average = codec.peak_load()
   floor = (average * min_activity).ceil_div(100)
@@ -123,9 +123,9 @@ pub fn Meter.load(self, now: MonotonicTime) -> Size {
   max(@floor, @average_at(now))
 }
 
-// The bytes that this call is expected to add to the queue at a moment when every call sends.
-pub fn Meter.burst(self, now: MonotonicTime) -> Int {
-  claim if @has_reached(now) { result == @talk.burst(now) }
+// This call's part of the burst: the bytes that it's expected to queue when every call sends.
+pub fn Meter.part(self, now: MonotonicTime) -> Int {
+  claim if @has_reached(now) { result == @talk.part(now) }
   claim result >= 0
 
   // It's within half a byte of the call's share of a frame, and a tie counts against the call.
@@ -144,7 +144,7 @@ pub fn Meter.burst(self, now: MonotonicTime) -> Int {
 pub fn Meter.demand(self, now: MonotonicTime) -> Demand {
   claim if @has_reached(now) { result.pace() == pace_of(@talk, now) }
 
-  Demand { part: @burst(now), interval: @codec.interval, load: @load(now) }
+  Demand { part: @part(now), interval: @codec.interval, load: @load(now) }
 }
 
 // The average, taking in the seconds that have ended since the last frame.

@@ -64,5 +64,5 @@ test "a call that has talked steadily since a pause counts in full again" (
   start = Clock.monotonic()
   var meter = Meter.new(Codec { frame_size, interval }, 30, start, start)
   for i in skipped_frames..200s / interval { meter.record(frame_size, start + interval * i) }
-  expect meter.burst(start + 200s) == frame_size + 2
+  expect meter.part(start + 200s) == frame_size + 2
 }

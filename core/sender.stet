@@ -290,11 +290,11 @@ spec fn estimate_of(meter: Meter?, now: MonotonicTime) -> Int {
 
 // The burst as talk.stet defines it.
 spec fn Sender.burst_by_rule(self, now: MonotonicTime) -> Int {
-  @meters.sum(meter => burst_in_rule(meter, max(now, @line.now)))
+  @meters.sum(meter => part_by_rule(meter, max(now, @line.now)))
 }
 
-spec fn burst_in_rule(meter: Meter?, now: MonotonicTime) -> Int {
-  if meter is some(running) { running.talk.burst(now) } else { 0 }
+spec fn part_by_rule(meter: Meter?, now: MonotonicTime) -> Int {
+  if meter is some(running) { running.talk.part(now) } else { 0 }
 }
 
 // Whether the line would keep up with a call in this codec, in place of what one counts for now.
@@ -316,7 +316,7 @@ spec fn Sender.has_room_to_change(self, channel: u8, codec: Codec, now: Monotoni
   talk = @talk_on(channel) else return false
   at = max(now, @line.now)
   load = @load_by_rule(now) - talk.estimate(at) + peak(codec.frame_size, codec.interval)
-  burst = @burst_by_rule(now) - talk.burst(at) + codec.frame_size + 2
+  burst = @burst_by_rule(now) - talk.part(at) + codec.frame_size + 2
   round = @meters.sum(meter => size_in_round(meter, talk.admitted_at))
     - talk.frame_size
     + codec.frame_size
@@ -434,11 +434,11 @@ fn Sender.burst(self, now: MonotonicTime) -> Int {
   // The calls that have only just been admitted count in full.
   claim result >= @meters.sum(meter => size_in_round(meter, now))
 
-  @meters.sum(meter => burst_of(meter, now))
+  @meters.sum(meter => part_of(meter, now))
 }
 
-fn burst_of(meter: Meter?, now: MonotonicTime) -> Int {
-  if meter is some(running) { running.burst(now) } else { 0 }
+fn part_of(meter: Meter?, now: MonotonicTime) -> Int {
+  if meter is some(running) { running.part(now) } else { 0 }
 }
 
 // What each call that's talking is expected to send.
@@ -587,7 +587,7 @@ pub fn Sender.change_codec(edit self, call: Call, codec: Codec, now: MonotonicTi
   }
 
   if @calls_in_step {
-    if pushes_past(@burst(at), frame_bytes - meter.burst(at), @burst_limit) { fail :busy }
+    if pushes_past(@burst(at), frame_bytes - meter.part(at), @burst_limit) { fail :busy }
     if not keeps_up(@line.timing, @demands(at), codec.demand(), meter.demand(at)) { fail :busy }
 
     // Calls that were admitted together can always all speak at once. The burst doesn't see to that

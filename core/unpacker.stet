@@ -5,7 +5,7 @@ must only panic explicitly
 import ./inbox { Inbox, ignore_message }
 import ./proof_only/message_ledger { Message }
 import ./proof_only/reading {
-  Found, Reader, Unfinished, after_frames, cut_frame, first_header, room_in, whole_frames,
+  Found, Reader, Unfinished, after_frames, cut_frame, first_header, left_by_voice, whole_frames,
 }
 import ./wire {
   MessageKind, frame_header_size, max_frame_size, min_packet_size, number_cycle, packet_header_size,
@@ -121,7 +121,7 @@ pub fn Unpacker.unpack(
     invariant 0 <= at <= payload.size and identical(@straddler, straddler)
     invariant 0 <= count <= frames.size and frames[count..] == whole_frames(payload[at..], number)
     invariant cut_frame(payload[at..], number) == cut_frame(packet[first_header(packet)..], number)
-    invariant after_frames(payload[at..]) == room_in(packet)
+    invariant after_frames(payload[at..]) == left_by_voice(packet)
     invariant count <= at + 1 and (@straddler.missing == 0 or at == payload.size)
 
     size = payload[at]
@@ -140,7 +140,7 @@ pub fn Unpacker.unpack(
     at += frame_header_size + Int(size)
   }
 
-  prove payload[at..] == room_in(packet)
+  prove payload[at..] == left_by_voice(packet)
   if lost > 0 { @inbox.forget() }
   @inbox.read(payload[at..], deliver_message)
   if lost == 0 { :in_order } else { :after_loss(lost) }

@@ -20,7 +20,7 @@ type Office {
   heard: Int = 0,
 }
 
-// In a real office, `open`, `close` and `release` would follow messages in your signaling.
+// In a real office, `open`, `close` and `release` would follow your signaling.
 fn Office.start_and_end_calls(edit self, now: MonotonicTime) {
   // A call comes in every two seconds, and lasts three minutes.
   if @rng.below(200) == 0 { @start_call(now) }

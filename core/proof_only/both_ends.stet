@@ -10,14 +10,14 @@ import ./ledger { Ledger }
 import ../load { Codec }
 import ./message_ledger { Message, MessageLedger }
 import ./message_trip {
-  a_new_room_changes_nothing, are_endings, catching_up_keeps_up, endings_from,
-  endings_stay_in_order, is_keeping_up, messages_are_read,
+  a_new_room_changes_nothing, are_endings, catching_up_holds_the_right_message, endings_from,
+  endings_stay_in_order, holds_the_right_message, messages_are_read,
 }
 import ./reading { Found }
 import ../receiver { Played, Receiver, playable }
 import ./round_trip {
-  are_frames_from, catching_up_stays_in_step, first_spared, is_in_step, is_spared, is_start_of,
-  number_is_read, packet_is_read,
+  are_frames_from, catching_up_holds_the_right_frame, first_spared, holds_the_right_frame,
+  is_spared, is_start_of, number_is_read, packet_is_read,
 }
 import ../sender { Outcome, Sender, Settings }
 import ../unpacker { Arrival }
@@ -51,8 +51,8 @@ pub type BothEnds {
     == @endings.positions.map(ending => message_at(ending, @near.message_ledger()))
   claim are_endings(@endings.positions, @near.message_ledger(), @far.reader().next_number)
   // The rest say how the two ends stand to each other.
-  claim is_in_step(@far.reader(), @near.ledger(), @arrived)
-  claim is_keeping_up(@far.reader(), @near.message_ledger(), @arrived)
+  claim holds_the_right_frame(@far.reader(), @near.ledger(), @arrived)
+  claim holds_the_right_message(@far.reader(), @near.message_ledger(), @arrived)
   claim @far.packet_size == @near.packet_size() and @far.session == @near.session()
   claim every packet in @near.ledger().packets { packet.bytes.size == @far.packet_size }
   claim every call in @opened { @near.has_admitted(call) }
@@ -153,8 +153,13 @@ pub fn BothEnds.open(edit self, call: Call) -> Bool {
   claim @expected() == max((old self).expected(), call.first_packet - number_cycle / 4)
 
   proof later_packets_pass_more(@near.ledger(), @expected(), call.first_packet - number_cycle / 4)
-  proof catching_up_stays_in_step(@far.reader(), @near.ledger(), @arrived, call.first_packet)
-  proof catching_up_keeps_up(
+  proof catching_up_holds_the_right_frame(
+    @far.reader(),
+    @near.ledger(),
+    @arrived,
+    call.first_packet,
+  )
+  proof catching_up_holds_the_right_message(
     @far.reader(),
     @near.message_ledger(),
     @arrived,
@@ -342,7 +347,7 @@ proof fn packet_hands_over_what_it_owes(ends: BothEnds, number: Int) {
   spec packet = ends.near.ledger().packets[number].bytes
   claim ends.far.reader().messages_in(packet)
     == ends.endings_in(number).map(ending => message_at(ending, ledger))
-  claim is_keeping_up(ends.far.reader().after(packet), ledger, ends.arrived + [number])
+  claim holds_the_right_message(ends.far.reader().after(packet), ledger, ends.arrived + [number])
 
   number_is_read(ends.far.reader(), ends.near.ledger(), number)
   packet_is_read(ends.far.reader(), ends.near.ledger(), ends.arrived, number)

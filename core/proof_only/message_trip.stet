@@ -2,7 +2,7 @@
 // no other.
 
 import ./message_ledger { MessageLedger, Piece, spells }
-import ./reading { FoundPiece, Reader, begun_after, first_piece, messages_in, room_in }
+import ./reading { FoundPiece, Reader, begun_after, first_piece, messages_in, left_by_voice }
 
 // Whether every packet arrived from the one where this piece's message began until this number.
 spec fn is_unbroken(piece: Piece, arrived: [Int], number: Int) -> Bool {
@@ -19,7 +19,7 @@ spec fn kept_at(position: Int, ledger: MessageLedger, arrived: [Int], number: In
 }
 
 // Whether a reader holds what it should when just these packets have arrived.
-pub spec fn is_keeping_up(reader: Reader, ledger: MessageLedger, arrived: [Int]) -> Bool {
+pub spec fn holds_the_right_message(reader: Reader, ledger: MessageLedger, arrived: [Int]) -> Bool {
   next = reader.next_number
   ledger.is_sound() and reader.begun == kept_at(ledger.pieces_before(next), ledger, arrived, next)
 }
@@ -86,18 +86,18 @@ pub proof fn messages_are_read(
   arrived: [Int],
   number: Int,
 ) {
-  require is_keeping_up(reader, ledger, arrived)
+  require holds_the_right_message(reader, ledger, arrived)
   require every earlier in arrived { earlier < reader.next_number }
   require 0 <= reader.next_number <= number < ledger.rooms.size
   require packet.size >= 5 and reader.number_of(packet) == number
 
   spec room = ledger.rooms[number]
 
-  require room_in(packet) == room.bytes
+  require left_by_voice(packet) == room.bytes
 
   claim reader.messages_in(packet) == endings_from(room.from, ledger, arrived, number)
     .map(position => ledger.pieces[position].message)
-  claim is_keeping_up(reader.after(packet), ledger, arrived + [number])
+  claim holds_the_right_message(reader.after(packet), ledger, arrived + [number])
 
   prove if number > reader.next_number { not arrived.has(number - 1) }
   prove reader.kept_for(packet) == kept_at(room.from, ledger, arrived, number)
@@ -123,20 +123,21 @@ pub proof fn endings_stay_in_order(
 }
 
 // The packets that a reader skips count as lost.
-pub proof fn catching_up_keeps_up(
+pub proof fn catching_up_holds_the_right_message(
   reader: Reader,
   ledger: MessageLedger,
   arrived: [Int],
   endings: [Int],
   number: Int,
 ) {
-  require is_keeping_up(reader, ledger, arrived)
+  require holds_the_right_message(reader, ledger, arrived)
     and are_endings(endings, ledger, reader.next_number)
   require every earlier in arrived { earlier < reader.next_number }
   require 0 <= reader.next_number and number <= ledger.rooms.size
 
   spec later = reader.caught_up_to(number)
-  claim is_keeping_up(later, ledger, arrived) and are_endings(endings, ledger, later.next_number)
+  claim holds_the_right_message(later, ledger, arrived)
+    and are_endings(endings, ledger, later.next_number)
 
   if later.next_number > reader.next_number { prove not arrived.has(later.next_number - 1) }
 }
@@ -147,8 +148,9 @@ pub proof fn a_new_room_changes_nothing(
   ledger: MessageLedger,
   arrived: [Int],
 ) {
-  require is_keeping_up(reader, earlier, arrived) and 0 <= reader.next_number <= earlier.rooms.size
+  require holds_the_right_message(reader, earlier, arrived)
+    and 0 <= reader.next_number <= earlier.rooms.size
   require ledger.is_sound() and (ledger == earlier or ledger.adds_room(earlier))
 
-  claim is_keeping_up(reader, ledger, arrived)
+  claim holds_the_right_message(reader, ledger, arrived)
 }

@@ -114,7 +114,7 @@ pub spec fn Reader.frames_in(self, packet: [u8]) -> [Found] {
 }
 
 // What voice leaves of a packet.
-pub spec fn room_in(packet: [u8]) -> [u8] {
+pub spec fn left_by_voice(packet: [u8]) -> [u8] {
   require packet.size >= 5
 
   after_frames(packet[first_header(packet)..])
@@ -132,7 +132,7 @@ pub spec fn Reader.messages_in(self, packet: [u8]) -> [Message] {
   require packet.size >= 5
 
   if @number_of(packet) < @next_number { return [] }
-  messages_in(room_in(packet), @kept_for(packet))
+  messages_in(left_by_voice(packet), @kept_for(packet))
 }
 
 pub spec fn Reader.after(self, packet: [u8]) -> Reader {
@@ -146,7 +146,7 @@ pub spec fn Reader.after(self, packet: [u8]) -> Reader {
     cut_frame(packet[first_header(packet)..], number)
   }
 
-  begun = begun_after(room_in(packet), @kept_for(packet))
+  begun = begun_after(left_by_voice(packet), @kept_for(packet))
   Reader { next_number: number + 1, unfinished, begun }
 }
 

@@ -3,7 +3,7 @@
 
 import ./ledger { Frame, Ledger, Packet, Place }
 import ./reading {
-  Found, Reader, Unfinished, after_frames, cut_frame, first_header, room_in, whole_frames,
+  Found, Reader, Unfinished, after_frames, cut_frame, first_header, left_by_voice, whole_frames,
 }
 import ../wire { number_cycle }
 
@@ -34,7 +34,7 @@ spec fn is_cut_at(place: Place, unfinished: Unfinished, ledger: Ledger) -> Bool 
 
 // Whether a reader is as it should be when just these packets have arrived. It holds the start of a
 // frame exactly when the last packet cut one short, and none of that has been lost.
-pub spec fn is_in_step(reader: Reader, ledger: Ledger, arrived: [Int]) -> Bool {
+pub spec fn holds_the_right_frame(reader: Reader, ledger: Ledger, arrived: [Int]) -> Bool {
   next = reader.next_number
   if not 0 <= next <= ledger.packets.size { return false }
   if any number in arrived { number >= next } { return false }
@@ -106,7 +106,7 @@ proof fn rest_is_read(ledger: Ledger, number: Int, first: Int, rest: [u8]) {
 // A packet that hasn't been overtaken delivers, in order, the frames that end in it and lost
 // nothing.
 pub proof fn packet_is_read(reader: Reader, ledger: Ledger, arrived: [Int], number: Int) {
-  require ledger.is_sound() and is_in_step(reader, ledger, arrived)
+  require ledger.is_sound() and holds_the_right_frame(reader, ledger, arrived)
   require reader.next_number <= number < ledger.packets.size
   require number - reader.next_number < number_cycle / 2
 
@@ -114,9 +114,9 @@ pub proof fn packet_is_read(reader: Reader, ledger: Ledger, arrived: [Int], numb
   spec first = first_spared(ledger, arrived, number)
   claim reader.frames_in(packet.bytes).size == packet.to.frame - first
   claim are_frames_from(first, reader.frames_in(packet.bytes), ledger)
-  claim room_in(packet.bytes) == packet.bytes[packet.voice_end()..]
+  claim left_by_voice(packet.bytes) == packet.bytes[packet.voice_end()..]
   claim reader.after(packet.bytes).next_number == number + 1
-  claim is_in_step(reader.after(packet.bytes), ledger, arrived + [number])
+  claim holds_the_right_frame(reader.after(packet.bytes), ledger, arrived + [number])
 
   number_is_read(reader, ledger, number)
   prove ledger.is_packet(number, packet) and ledger.follows(number, packet.from)
@@ -136,14 +136,14 @@ pub proof fn packet_is_read(reader: Reader, ledger: Ledger, arrived: [Int], numb
   }
 }
 
-pub proof fn catching_up_stays_in_step(
+pub proof fn catching_up_holds_the_right_frame(
   reader: Reader,
   ledger: Ledger,
   arrived: [Int],
   number: Int,
 ) {
-  require ledger.is_sound() and is_in_step(reader, ledger, arrived)
+  require ledger.is_sound() and holds_the_right_frame(reader, ledger, arrived)
   require number <= ledger.packets.size
 
-  claim is_in_step(reader.caught_up_to(number), ledger, arrived)
+  claim holds_the_right_frame(reader.caught_up_to(number), ledger, arrived)
 }

@@ -8,7 +8,7 @@ import ./talk { Talk }
 pub spec data Pace { part: Int = 0, interval: Duration = 1s, load: Int = 0 }
 
 pub spec fn pace_of(talk: Talk, now: MonotonicTime) -> Pace {
-  Pace { part: talk.burst(now), interval: talk.interval, load: talk.estimate(now) }
+  Pace { part: talk.part(now), interval: talk.interval, load: talk.estimate(now) }
 }
 
 // The paces of the channels that have a call.

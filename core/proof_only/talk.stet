@@ -50,9 +50,9 @@ pub spec fn Talk.estimate(self, now: MonotonicTime) -> Int {
   max(@least_load(), @average_after(@second_of(now)))
 }
 
-// A frame and its header, in the proportion of the call's estimate to its peak. It's rounded to the
-// nearest byte, with halves going up.
-pub spec fn Talk.burst(self, now: MonotonicTime) -> Int {
+// The call's part of the burst is a frame and its header, in the proportion of its estimate to its
+// peak. It's rounded to the nearest byte, with halves going up.
+pub spec fn Talk.part(self, now: MonotonicTime) -> Int {
   opaque
   always_talking = peak(@frame_size, @interval)
   if always_talking <= 0 { return 0 }
@@ -64,7 +64,7 @@ pub proof fn first_second_counts_in_full(talk: Talk, now: MonotonicTime) {
   require 0s <= now - talk.began < 1s and 0 <= talk.min_activity_percent <= 100
   require talk.frame_size + 2 > 0 and talk.interval > 0s
   claim talk.estimate(now) == peak(talk.frame_size, talk.interval)
-  claim talk.burst(now) == talk.frame_size + 2
+  claim talk.part(now) == talk.frame_size + 2
 }
 
 pub proof fn offer_leaves_the_past(talk: Talk, offer: Offer, seconds: Int) {
