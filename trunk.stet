@@ -7,15 +7,17 @@
 pub module
 
 import ./core/channels
+import ./core/failures
 import ./core/line
 import ./core/load
 import ./core/receiver
 import ./core/sender
+import ./core/settings
 import ./core/unpacker
 import ./core/wire
 
 pub type Sender = sender.Sender
-pub type Settings = sender.Settings
+pub type Settings = settings.Settings
 pub type Codec = load.Codec
 pub type Call = channels.Call
 pub type Outcome = sender.Outcome
@@ -26,16 +28,16 @@ pub type Receiver = receiver.Receiver
 pub type Arrival = unpacker.Arrival
 
 // The ranges of numbers.
-pub type LineRate = sender.LineRate
+pub type LineRate = settings.LineRate
 pub type PacketSize = wire.PacketSize
 pub type Session = wire.Session
 pub type FrameSize = load.FrameSize
 pub type Percent = load.Percent
 
 // The failures.
-pub type LineTooSlow = sender.LineTooSlow
-pub type Refusal = sender.Refusal
-pub type ChangeRefusal = sender.ChangeRefusal
-pub type SendError = sender.SendError
-pub type MessageRefusal = sender.MessageRefusal
+pub type LineTooSlow = failures.LineTooSlow
+pub type Refusal = failures.Refusal
+pub type ChangeRefusal = failures.ChangeRefusal
+pub type SendError = failures.SendError
+pub type MessageRefusal = failures.MessageRefusal
 pub type WrongSize = receiver.WrongSize

@@ -3,115 +3,20 @@
 import ./channels { Call, Pool }
 import ./demand { Demand, keeps_up, paces, pushes_past }
 import ./proof_only/ledger { Frame, Ledger, Packet }
-import ./line { Counts, Line, Timing }
+import ./failures { ChangeRefusal, LineTooSlow, MessageRefusal, Refusal, SendError }
+import ./line { Counts, Line }
 import ./load { Codec, Meter, Percent, new_talk }
 import ./proof_only/message_ledger { MessageLedger }
 import ./proof_only/spans { Pace, keeps_up_by_rule, pace_of, paces_of }
 import ./proof_only/talk { Offer, Talk, peak }
+import ./settings { Settings }
 import ./wire {
   MessageKind, PacketSize, Session, channel_count, frame_header_size, max_frame_size,
   max_message_size, min_packet_size_for_messages,
 }
 
-pub type LineRate = Int where it >= 1
-
-pub data Settings {
-  // The bits a second that the line has for these packets at worst, after its own framing, bit
-  // stuffing and clock error. Any more than that can delay voice without limit.
-  line_rate: LineRate,
-  packet_size: PacketSize = 256,
-  // The longest time from `send` until a frame's last byte has left.
-  max_wait: Duration = 30ms,
-  // How much of the line's capacity the estimated load may take. The rest is for the moments when
-  // more people talk than usual.
-  threshold_percent: Percent = 70,
-  // However quiet a call has been, it's counted as talking this much of the time.
-  min_activity_percent: Percent = 30,
-  // Whether calls may send their frames at the same moments, as when one clock drives them all.
-  // If so, a call is also refused if it would push the burst past `burst_limit`, or if the line
-  // couldn't keep up with the frames that follow.
-  calls_in_step: Bool = true,
-  // How many bytes of urgent messages may wait for the line, and how many of ordinary ones.
-  max_waiting_bytes: Size = 16_384,
-}
-
-// Two packets would take longer to leave than any frame may wait, so a frame that came just after
-// one had begun would be dropped.
-pub data LineTooSlow {
-  packet_time: Duration,
-  max_wait: Duration,
-  // The largest that would be accepted at this line_rate and max_wait, if any would.
-  largest_packet_size: PacketSize?,
-}
-
-LineTooSlow is Shown {
-  fn text(self) -> Text {
-    problem =
-      "a packet takes {@packet_time} on this line, more than half the max_wait of {@max_wait}"
-    match @largest_packet_size {
-      some(size) => "{problem}; the largest packet_size that would do is {size}"
-      none => "{problem}; no packet_size would do"
-    }
-  }
-}
-
-// Why a call wasn't admitted. It's `busy` if the call would push the load or the burst past its
-// limit, or the line couldn't keep up with it.
-pub type Refusal = busy | no_channel | frames_too_slow
-
-Refusal is Shown {
-  fn text(self) -> Text {
-    match self {
-      :busy => "the call would push the estimated load past load_limit or the burst past "
-        + "burst_limit, or the line couldn't keep up with it"
-      :no_channel => "every channel has a call, or one that has only just ended or isn't released"
-      :frames_too_slow =>
-        "this codec's frames couldn't wait for one packet and still go within max_wait"
-    }
-  }
-}
-
-// Why a call keeps its old codec.
-pub type ChangeRefusal = call_ended | busy | frames_too_slow
-
-ChangeRefusal is Shown {
-  fn text(self) -> Text {
-    match self {
-      :call_ended => SendError.call_ended.text()
-      :busy => "the codec would push the estimated load past load_limit or the burst past "
-        + "burst_limit, be more than the line could keep up with, or be too large to send with the "
-        + "calls that were admitted with this one"
-      :frames_too_slow => Refusal.frames_too_slow.text()
-    }
-  }
-}
-
 // What became of a frame. It's `dropped` if the queue was too long for it to go in time.
 pub type Outcome = queued | silent | dropped
-
-pub type SendError = call_ended | frame_too_large
-
-SendError is Shown {
-  fn text(self) -> Text {
-    match self {
-      :call_ended => "the call has ended, or isn't one that this Sender admitted"
-      :frame_too_large => "a frame can have at most {max_frame_size} bytes"
-    }
-  }
-}
-
-// Why a message wasn't accepted. One that's refused as `full` can be sent again later.
-pub type MessageRefusal = wrong_size | full
-
-MessageRefusal is Shown {
-  fn text(self) -> Text {
-    match self {
-      :wrong_size => "a message has to have from 1 to {max_message_size} bytes and no more than "
-        + "max_waiting_bytes, and needs a packet_size of at least {min_packet_size_for_messages}"
-      :full => "the message would take the waiting bytes of its kind past max_waiting_bytes"
-    }
-  }
-}
 
 pub type Sender {
   line: Line,
@@ -326,11 +231,6 @@ spec fn Sender.has_room_to_change(self, channel: u8, codec: Codec, now: Monotoni
   load <= max(@load_limit, @load_by_rule(now)) and (fits_in_step or not @calls_in_step)
 }
 
-// Whether two packets of this size can leave within max_wait, if each takes whole microseconds.
-spec fn Settings.allows(self, packet_size: Int) -> Bool {
-  2 * (packet_size * 8_000_000).ceil_div(@line_rate) <= @max_wait.micros()
-}
-
 // Use a different session for each direction, and a new one after each restart.
 pub fn Sender.new(settings: Settings, session: Session) -> Sender fails LineTooSlow {
   claim succeeds == settings.allows(settings.packet_size)
@@ -389,24 +289,16 @@ pub fn Sender.new(settings: Settings, session: Session) -> Sender fails LineTooS
     }
   }
 
-  Settings { line_rate, packet_size, max_wait, threshold_percent, .. } = settings
-  packet_time = (packet_size * 8_000_000).ceil_div(line_rate) * 1us
-  if packet_time * 2 > max_wait {
-    // This is fewer bytes than the packet has, so the product can't overflow.
-    bytes_in_half = line_rate * (max(max_wait, 0s) / 2).micros() / 8_000_000
-    fail LineTooSlow { packet_time, max_wait, largest_packet_size: PacketSize.of(bytes_in_half) }
-  }
-
-  timing = Timing { packet_size, packet_time, max_wait }
+  timing = settings.timing()
   Sender {
     line: Line.new(timing, session),
     pool: Pool.new(session),
     meters: [none; channel_count],
     codec_sizes: [proof_only(0); channel_count],
     min_activity_percent: settings.min_activity_percent,
-    load_limit: timing.capacity() * threshold_percent / 100,
+    load_limit: timing.capacity() * settings.threshold_percent / 100,
     calls_in_step: settings.calls_in_step,
-    burst_limit: timing.burst_limit(threshold_percent),
+    burst_limit: timing.burst_limit(settings.threshold_percent),
     max_waiting_bytes: settings.max_waiting_bytes,
   }
 }

@@ -19,7 +19,8 @@ import ./round_trip {
   are_frames_from, catching_up_holds_the_right_frame, first_spared, holds_the_right_frame,
   is_spared, is_start_of, number_is_read, packet_is_read,
 }
-import ../sender { Outcome, Sender, Settings }
+import ../sender { Outcome, Sender }
+import ../settings { Settings }
 import ../unpacker { Arrival }
 import ../wire { MessageKind, Session, number_cycle }
 

@@ -7,7 +7,8 @@
 import ../channels { Call }
 import ../line { Line, Timing, has_time_for_packets }
 import ../load { Codec }
-import ../sender { Outcome, Sender, Settings }
+import ../sender { Outcome, Sender }
+import ../settings { Settings }
 import ./spans {
   Pace, demand_in, fits_every_span, keeps_up_by_rule, pace_of, paces_of, room, rule_covers_span,
   span,
