@@ -23,8 +23,6 @@ pub type Sender {
   pool: Pool,
   // A meter for each channel whose call is talking.
   meters: [Meter?; channel_count],
-  // The frame size of each channel's latest codec.
-  codec_sizes: [ProofOnly<u8>; channel_count],
   min_activity_percent: Percent,
   // The threshold, in the same terms as `estimated_load`.
   pub readonly load_limit: Size,
@@ -51,10 +49,12 @@ pub type Sender {
   claim every call in @pool.calls { first_packet_divides(call, @line.ledger()) }
   // A frame has time to wait for a packet that's leaving, and then to go in the next.
   claim @line.timing.packet_time * 2 <= @line.timing.max_wait
-  // So has a frame of any admitted codec, however many packets it needs.
-  claim every channel: u8 {
+  // So has a frame of any call's codec, however many packets it needs.
+  claim every meter in @meters {
     timing = @line.timing
-    timing.packet_time + timing.time_to_send(@codec_sizes[channel] + 2) <= timing.max_wait
+    if meter is some(running) {
+      timing.packet_time + timing.time_to_send(running.codec.frame_size + 2) <= timing.max_wait
+    }
   }
   // If calls are in step, so has a frame from each of those that were admitted at any one moment.
   claim every moment: MonotonicTime {
@@ -294,7 +294,6 @@ pub fn Sender.new(settings: Settings, session: Session) -> Sender fails LineTooS
     line: Line.new(timing, session),
     pool: Pool.new(session),
     meters: [none; channel_count],
-    codec_sizes: [proof_only(0); channel_count],
     min_activity_percent: settings.min_activity_percent,
     load_limit: timing.capacity() * settings.threshold_percent / 100,
     calls_in_step: settings.calls_in_step,
@@ -404,12 +403,6 @@ pub fn Sender.admit(edit self, codec: Codec, now: MonotonicTime) -> Call fails R
       and @pool.is_talking(result)
   }
 
-  // The call's frames are judged by its own codec, and other calls' by theirs.
-  claim if succeeds { @codec_sizes[result.channel] == codec.frame_size }
-  claim every channel: u8 {
-    if (old @pool).has_talker(channel) { @codec_sizes[channel] == old @codec_sizes[channel] }
-  }
-
   @line.advance(now)
   frame_bytes = frame_header_size + codec.frame_size
   if not @line.timing.fits_behind_a_packet(frame_bytes) { fail :frames_too_slow }
@@ -421,7 +414,6 @@ pub fn Sender.admit(edit self, codec: Codec, now: MonotonicTime) -> Call fails R
 
   call = @pool.start(@line.next_packet_number(), @line.now) else fail :no_channel
   @meters[call.channel] = Meter.new(codec, @min_activity_percent, @line.now, @line.now)
-  @codec_sizes[call.channel] = proof_only(u8(codec.frame_size))
   call
 }
 
@@ -455,13 +447,9 @@ pub fn Sender.change_codec(edit self, call: Call, codec: Codec, now: MonotonicTi
     earlier.talk_on(call.channel) is some(talk)
       and @talk_on(call.channel)
         == new_talk(codec, @min_activity_percent, talk.admitted_at, @line.now)
-      and @codec_sizes[call.channel] == codec.frame_size
   }
 
   claim @keeps_talk_of(earlier, but: call.channel)
-  claim every channel: u8 {
-    channel == call.channel or @codec_sizes[channel] == earlier.codec_sizes[channel]
-  }
 
   // Only the clock moves. No frame joins the queue or leaves it, and no packet is made.
   claim if succeeds { @line.now == max(now, earlier.line.now) }
@@ -490,7 +478,6 @@ pub fn Sender.change_codec(edit self, call: Call, codec: Codec, now: MonotonicTi
 
   @line.move_clock(at)
   @meters[call.channel] = Meter.new(codec, @min_activity_percent, meter.admitted_at, at)
-  @codec_sizes[call.channel] = proof_only(u8(codec.frame_size))
 }
 
 // Queues a call's next frame. For silence, pass an empty frame or don't call this at all.
@@ -499,9 +486,9 @@ pub fn Sender.send(edit self, call: Call, frame: [u8], now: MonotonicTime) -> ig
   // A packet that's leaving never costs a call a frame that its codec allows, or that the next
   // packet has room for.
   claim if succeeds and (old @line).is_nearly_idle(now) {
-    if frame.size <= @codec_sizes[call.channel] or frame.size + 2 <= @line.timing.sure_room() {
-      result != :dropped
-    }
+    keeps_to_codec =
+      (old self).talk_on(call.channel) is some(talk) and frame.size <= talk.frame_size
+    if keeps_to_codec or frame.size + 2 <= @line.timing.sure_room() { result != :dropped }
   }
 
   // Nor does it cost a frame that fits, with those queued, in the packets that there's time for.
