@@ -3,10 +3,10 @@
 // A frame counts as sent when the last byte of the last packet that carries it has left, so the
 // time that the line takes over a packet is part of the frame's wait.
 
-import ./proof_only/ledger { Ledger }
 import ./load { Percent }
-import ./proof_only/message_ledger { MessageLedger }
 import ./packer { Packer, no_call, shares_packets }
+import ./proof_only/ledger { Ledger }
+import ./proof_only/message_ledger { MessageLedger }
 import ./wire {
   MessageKind, Session, frame_header_size, max_frame_size, max_message_size, min_packet_size,
   packet_header_size,

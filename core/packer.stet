@@ -3,9 +3,9 @@
 
 must only panic explicitly
 
+import ./outbox { Outbox }
 import ./proof_only/ledger { Ledger, Packet, Place }
 import ./proof_only/message_ledger { MessageLedger }
-import ./outbox { Outbox }
 import ./wire {
   MessageKind, Session, frame_header_size, max_frame_size, max_message_size, min_packet_size,
   packet_header_size,

@@ -1,15 +1,17 @@
 // The end of the trunk that admits calls and makes packets.
 
 import ./channels { Call, Pool }
-import ./demand { Demand, keeps_up, paces, pushes_past }
-import ./proof_only/ledger { Frame, Ledger, Packet }
+import ./demand { keeps_up, pushes_past }
 import ./failures { ChangeRefusal, LineTooSlow, MessageRefusal, Refusal, SendError }
 import ./line { Counts, Line }
 import ./load { Codec, Meter, Percent, new_talk }
+import ./proof_only/ledger { Frame, Ledger, Packet }
 import ./proof_only/message_ledger { MessageLedger }
+import ./proof_only/shares { all_have_reached, estimate_of, part_by_rule, size_in_round, talks_of }
 import ./proof_only/spans { Pace, keeps_up_by_rule, pace_of, paces_of }
 import ./proof_only/talk { Offer, Talk, peak }
 import ./settings { Settings }
+import ./totals { demands_of, round_size, total_burst, total_load }
 import ./wire {
   MessageKind, PacketSize, Session, channel_count, frame_header_size, max_frame_size,
   max_message_size, min_packet_size_for_messages,
@@ -32,9 +34,7 @@ pub type Sender {
   max_waiting_bytes: Size,
 }
   claim every channel: u8 { (@meters[channel] is not none) == @pool.has_talker(channel) }
-  claim every meter in @meters {
-    if meter is some(running) { running.has_reached(@line.now) }
-  }
+  claim all_have_reached(@meters, @line.now)
   // The packets are of the same session as the calls.
   claim @line.ledger().session == @pool.session
   // Every frame went under the channel of the call that sent it.
@@ -152,7 +152,7 @@ internal spec fn Sender.talks(self) -> [Talk?] {
     }
   }
 
-  @meters.map(meter => meter.map(running => running.talk))
+  talks_of(@meters)
 }
 
 // For each channel, the size of a frame and its header if its call was admitted at this moment.
@@ -160,14 +160,6 @@ internal spec fn Sender.round_of(self, moment: MonotonicTime) -> [Int] {
   claim if @calls_in_step { result.sum() <= @line.timing.room_behind_a_packet() }
 
   @meters.map(meter => size_in_round(meter, moment))
-}
-
-spec fn size_in_round(meter: Meter?, moment: MonotonicTime) -> Int {
-  if meter is some(running) and running.talk.admitted_at == moment {
-    running.talk.frame_size + 2
-  } else {
-    0
-  }
 }
 
 // Whether the calls on every other channel are measured just as they were.
@@ -189,17 +181,9 @@ internal spec fn Sender.load_by_rule(self, now: MonotonicTime) -> Int {
   @meters.sum(meter => estimate_of(meter, max(now, @line.now)))
 }
 
-spec fn estimate_of(meter: Meter?, now: MonotonicTime) -> Int {
-  if meter is some(running) { running.talk.estimate(now) } else { 0 }
-}
-
 // The burst as talk.stet defines it.
 spec fn Sender.burst_by_rule(self, now: MonotonicTime) -> Int {
   @meters.sum(meter => part_by_rule(meter, max(now, @line.now)))
-}
-
-spec fn part_by_rule(meter: Meter?, now: MonotonicTime) -> Int {
-  if meter is some(running) { running.talk.part(now) } else { 0 }
 }
 
 // Whether the line would keep up with a call in this codec, in place of what one counts for now.
@@ -309,59 +293,6 @@ pub fn Sender.estimated_load(self, now: MonotonicTime) -> Int {
   total_load(@meters, max(now, @line.now))
 }
 
-fn total_load(meters: [Meter?], now: MonotonicTime) -> Int {
-  meters.sum(meter => load_of(meter, now))
-}
-
-fn load_of(meter: Meter?, now: MonotonicTime) -> Size {
-  if meter is some(running) { running.load(now) } else { 0 }
-}
-
-// The bytes that the calls are expected to send at one moment, if they're in step.
-fn Sender.burst(self, now: MonotonicTime) -> Int {
-  proved require now >= @line.now
-  claim result == @burst_by_rule(now)
-
-  // The calls that have only just been admitted count in full.
-  claim result >= @meters.sum(meter => size_in_round(meter, now))
-
-  @meters.sum(meter => part_of(meter, now))
-}
-
-fn part_of(meter: Meter?, now: MonotonicTime) -> Int {
-  if meter is some(running) { running.part(now) } else { 0 }
-}
-
-// What each call that's talking is expected to send.
-fn Sender.demands(self, now: MonotonicTime) -> List<Demand> {
-  proved require now >= @line.now
-  claim paces(result) == paces_of(@talks(), now)
-
-  var demands = List<Demand>()
-  for channel, meter in @meters {
-    invariant paces(demands) == paces_of(@talks()[..channel], now)
-
-    if meter is some(running) { demands.push(running.demand(now)) }
-  }
-
-  demands
-}
-
-// The bytes of a frame from each of the calls that were admitted at this moment.
-fn Sender.round_size(self, moment: MonotonicTime) -> Int {
-  claim result == @meters.sum(meter => size_in_round(meter, moment))
-
-  @meters.sum(meter => round_share_of(meter, moment))
-}
-
-fn round_share_of(meter: Meter?, moment: MonotonicTime) -> Int {
-  if meter is some(running) and running.admitted_at == moment {
-    frame_header_size + running.codec.frame_size
-  } else {
-    0
-  }
-}
-
 // Starts a call if there's room for it. Have the far end `open` it before you send its frames.
 pub fn Sender.admit(edit self, codec: Codec, now: MonotonicTime) -> Call fails Refusal {
   spec load_with_call = (old self).load_by_rule(now) + peak(codec.frame_size, codec.interval)
@@ -408,8 +339,8 @@ pub fn Sender.admit(edit self, codec: Codec, now: MonotonicTime) -> Call fails R
   if not @line.timing.fits_behind_a_packet(frame_bytes) { fail :frames_too_slow }
   if @estimated_load(now) + codec.peak_load() > @load_limit { fail :busy }
   if @calls_in_step {
-    if @burst(@line.now) + frame_bytes > @burst_limit { fail :busy }
-    if not keeps_up(@line.timing, @demands(@line.now), codec.demand()) { fail :busy }
+    if total_burst(@meters, @line.now) + frame_bytes > @burst_limit { fail :busy }
+    if not keeps_up(@line.timing, demands_of(@meters, @line.now), codec.demand()) { fail :busy }
   }
 
   call = @pool.start(@line.next_packet_number(), @line.now) else fail :no_channel
@@ -467,12 +398,17 @@ pub fn Sender.change_codec(edit self, call: Call, codec: Codec, now: MonotonicTi
   }
 
   if @calls_in_step {
-    if pushes_past(@burst(at), frame_bytes - meter.part(at), @burst_limit) { fail :busy }
-    if not keeps_up(@line.timing, @demands(at), codec.demand(), meter.demand(at)) { fail :busy }
+    if pushes_past(total_burst(@meters, at), frame_bytes - meter.part(at), @burst_limit) {
+      fail :busy
+    }
+
+    if not keeps_up(@line.timing, demands_of(@meters, at), codec.demand(), meter.demand(at)) {
+      fail :busy
+    }
 
     // Calls that were admitted together can always all speak at once. The burst doesn't see to that
     // here, since by now it counts the quiet ones for less.
-    round = @round_size(meter.admitted_at) + codec.frame_size - meter.codec.frame_size
+    round = round_size(@meters, meter.admitted_at) + codec.frame_size - meter.codec.frame_size
     if round > @line.timing.burst_limit(threshold_percent: 100) { fail :busy }
   }
 

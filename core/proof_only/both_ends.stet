@@ -6,23 +6,23 @@
 // line and the signaling.
 
 import ../channels { Call }
-import ./ledger { Ledger }
 import ../load { Codec }
+import ../receiver { Played, Receiver, playable }
+import ../sender { Outcome, Sender }
+import ../settings { Settings }
+import ../unpacker { Arrival }
+import ../wire { MessageKind, Session, number_cycle }
+import ./ledger { Ledger }
 import ./message_ledger { Message, MessageLedger }
 import ./message_trip {
   a_new_room_changes_nothing, are_endings, catching_up_holds_the_right_message, endings_from,
   endings_stay_in_order, holds_the_right_message, messages_are_read,
 }
 import ./reading { Found }
-import ../receiver { Played, Receiver, playable }
 import ./round_trip {
   are_frames_from, catching_up_holds_the_right_frame, first_spared, holds_the_right_frame,
   is_spared, is_start_of, number_is_read, packet_is_read,
 }
-import ../sender { Outcome, Sender }
-import ../settings { Settings }
-import ../unpacker { Arrival }
-import ../wire { MessageKind, Session, number_cycle }
 
 // A plain list of Ints in a field would have to be proved to fit in 64 bits.
 spec data Endings { positions: [Int] = [] }

@@ -9,12 +9,12 @@ import ../line { Line, Timing, has_time_for_packets }
 import ../load { Codec }
 import ../sender { Outcome, Sender }
 import ../settings { Settings }
+import ../wire { MessageKind, Session }
 import ./spans {
   Pace, demand_in, fits_every_span, keeps_up_by_rule, pace_of, paces_of, room, rule_covers_span,
   span,
 }
 import ./talk { Talk, first_second_counts_in_full, peak }
-import ../wire { MessageKind, Session }
 
 // What has happened since the line last had less than a packet's worth to send, and could have sent
 // it: the packets that have been handed out, and the bytes that each channel has queued.

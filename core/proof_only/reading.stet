@@ -1,7 +1,7 @@
 // What a receiver has to make of any packet, written plainly. Only proofs use this.
 
-import ./message_ledger { Message }
 import ../wire { MessageKind, number_cycle }
+import ./message_ledger { Message }
 
 // A frame as a receiver finds it, or as much of one as it has so far.
 pub spec data Found { channel: u8, began_in: Int, voice: [u8] }

@@ -1,11 +1,11 @@
 // What reading.stet finds in the packets of a ledger: every frame that lost no packet, and no
 // other.
 
+import ../wire { number_cycle }
 import ./ledger { Frame, Ledger, Packet, Place }
 import ./reading {
   Found, Reader, Unfinished, after_frames, cut_frame, first_header, left_by_voice, whole_frames,
 }
-import ../wire { number_cycle }
 
 // Whether none of this frame's bytes were in a packet before this number that didn't arrive.
 pub spec fn is_spared(frame: Frame, ledger: Ledger, arrived: [Int], number: Int) -> Bool {
