@@ -23,10 +23,10 @@ pub spec fn paces(calls: [Demand]) -> [Pace] { calls.map(call => call.pace()) }
 const counted_spans = 100
 
 // What a call that's being admitted takes the place of.
-const nobody = Demand { part: 0, interval: 1s, load: 0 }
+pub const nobody = Demand { part: 0, interval: 1s, load: 0 }
 
 // Whether the line has room for this demand, in place of one that's among the calls'.
-pub fn keeps_up(timing: Timing, calls: [Demand], added: Demand, replaced: Demand = nobody) -> Bool {
+pub fn keeps_up(timing: Timing, calls: [Demand], added: Demand, replaced: Demand) -> Bool {
   claim result == keeps_up_by_rule(timing, paces(calls), added.pace(), replaced.pace())
 
   for n in 1..counted_spans + 1 {

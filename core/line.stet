@@ -64,14 +64,20 @@ pub fn Timing.sure_room(self) -> Int { @packet_size - packet_header_size - 1 }
 // The bits a second of frames, with their headers, that the line is sure to carry.
 pub fn Timing.capacity(self) -> Size { @sure_room() * 8_000_000 / @packet_time.micros() }
 
-// The most bytes that the calls may be expected to send at one moment. One packet is always left
-// out, since one may have just begun to leave. A long enough max_wait takes this past 64 bits.
+// The most of the queue that goes in time, if it comes just as a packet begins to leave. A long
+// enough max_wait takes this past 64 bits.
+pub fn Timing.bytes_behind_a_packet(self) -> i128 {
+  claim result == @room_behind_a_packet()
+
+  (i128(@max_wait / @packet_time) - 1) * @sure_room()
+}
+
+// The most bytes that the calls may be expected to send at one moment.
 pub fn Timing.burst_limit(self, threshold_percent: Percent) -> i128 {
   claim 0 <= result <= @room_behind_a_packet()
-  claim if threshold_percent == 100 { result == @room_behind_a_packet() }
 
   packets = i128(@max_wait / @packet_time)
-  min(packets * @sure_room() * threshold_percent / 100, (packets - 1) * @sure_room())
+  min(packets * @sure_room() * threshold_percent / 100, @bytes_behind_a_packet())
 }
 
 // How long a packet waits for more frames. The other half of the slack is kept for late timers.

@@ -1,7 +1,7 @@
 // The end of the trunk that admits calls and makes packets.
 
 import ./channels { Call, Pool }
-import ./demand { keeps_up, pushes_past }
+import ./demand { Demand, keeps_up, nobody, pushes_past }
 import ./failures { ChangeRefusal, LineTooSlow, MessageRefusal, Refusal, SendError }
 import ./line { Counts, Line }
 import ./load { Codec, Meter, Percent, new_talk }
@@ -335,13 +335,8 @@ pub fn Sender.admit(edit self, codec: Codec, now: MonotonicTime) -> Call fails R
   }
 
   @line.advance(now)
-  frame_bytes = frame_header_size + codec.frame_size
-  if not @line.timing.fits_behind_a_packet(frame_bytes) { fail :frames_too_slow }
-  if @estimated_load(now) + codec.peak_load() > @load_limit { fail :busy }
-  if @calls_in_step {
-    if total_burst(@meters, @line.now) + frame_bytes > @burst_limit { fail :busy }
-    if not keeps_up(@line.timing, demands_of(@meters, @line.now), codec.demand()) { fail :busy }
-  }
+  if not @has_time_for(codec) { fail :frames_too_slow }
+  if not @has_room_for(codec.demand(), nobody, @line.now) { fail :busy }
 
   call = @pool.start(@line.next_packet_number(), @line.now) else fail :no_channel
   @meters[call.channel] = Meter.new(codec, @min_activity_percent, @line.now, @line.now)
@@ -388,32 +383,36 @@ pub fn Sender.change_codec(edit self, call: Call, codec: Codec, now: MonotonicTi
   claim @next_due() == earlier.next_due().map(due => max(due, @line.now))
 
   if not @pool.is_talking(call) { fail :call_ended }
-  frame_bytes = frame_header_size + codec.frame_size
-  if not @line.timing.fits_behind_a_packet(frame_bytes) { fail :frames_too_slow }
-
   at = max(now, @line.now)
   meter = @meters[call.channel] else panic("a call that's talking has a meter")
-  if pushes_past(@estimated_load(at), codec.peak_load() - meter.load(at), @load_limit) {
-    fail :busy
-  }
-
-  if @calls_in_step {
-    if pushes_past(total_burst(@meters, at), frame_bytes - meter.part(at), @burst_limit) {
-      fail :busy
-    }
-
-    if not keeps_up(@line.timing, demands_of(@meters, at), codec.demand(), meter.demand(at)) {
-      fail :busy
-    }
-
-    // Calls that were admitted together can always all speak at once. The burst doesn't see to that
-    // here, since by now it counts the quiet ones for less.
-    round = round_size(@meters, meter.admitted_at) + codec.frame_size - meter.codec.frame_size
-    if round > @line.timing.burst_limit(threshold_percent: 100) { fail :busy }
-  }
+  if not @has_time_for(codec) { fail :frames_too_slow }
+  if not @has_room_for(codec.demand(), meter.demand(at), at) { fail :busy }
+  if @calls_in_step and not @has_room_in_round(meter, codec) { fail :busy }
 
   @line.move_clock(at)
   @meters[call.channel] = Meter.new(codec, @min_activity_percent, meter.admitted_at, at)
+}
+
+// Whether a frame of this codec goes in time, even if it comes just as a packet begins to leave.
+fn Sender.has_time_for(self, codec: Codec) -> Bool {
+  @line.timing.fits_behind_a_packet(frame_header_size + codec.frame_size)
+}
+
+// Whether the load, the burst and the spans each have room for one demand in place of another.
+fn Sender.has_room_for(self, added: Demand, replaced: Demand, now: MonotonicTime) -> Bool {
+  proved require now >= @line.now
+
+  if pushes_past(total_load(@meters, now), added.load - replaced.load, @load_limit) { return false }
+  if not @calls_in_step { return true }
+  not pushes_past(total_burst(@meters, now), added.part - replaced.part, @burst_limit)
+    and keeps_up(@line.timing, demands_of(@meters, now), added, replaced)
+}
+
+// Whether the calls that were admitted with this one could still all speak at once, if it had this
+// codec. The burst sees to that when they're new, but later it counts the quiet ones for less.
+fn Sender.has_room_in_round(self, meter: Meter, codec: Codec) -> Bool {
+  round = round_size(@meters, meter.admitted_at) + codec.frame_size - meter.codec.frame_size
+  round <= @line.timing.bytes_behind_a_packet()
 }
 
 // Queues a call's next frame. For silence, pass an empty frame or don't call this at all.
