@@ -1,4 +1,7 @@
-// The end of the trunk that admits calls and makes packets.
+// The end of the trunk that admits calls and makes packets. admission.stet has the first of those
+// jobs.
+
+part admission, proof_only/sender_terms
 
 import ./channels { Call, Pool }
 import ./demand { Demand, keeps_up, nobody, pushes_past }
@@ -107,114 +110,6 @@ pub type Sender {
     every channel: u8 { @talk_on(channel) == (old self).talk_on(channel) }
   }
 
-// Every frame that has been queued, and every packet that has been made.
-internal spec fn Sender.ledger(self) -> Ledger { @line.ledger() }
-
-// Every message that has been accepted, and every piece that has been cut.
-internal spec fn Sender.message_ledger(self) -> MessageLedger { @line.message_ledger() }
-
-// Every call that has been admitted.
-internal spec fn Sender.calls(self) -> [Call] { @pool.calls }
-
-internal spec fn Sender.has_admitted(self, call: Call) -> Bool {
-  @pool.calls.get(call.id - 1) == call
-}
-
-internal spec fn Sender.holds_channel(self, call: Call) -> Bool { @pool.is_held_by(call) }
-
-internal spec fn Sender.is_talking(self, call: Call) -> Bool { @pool.is_talking(call) }
-
-internal spec fn Sender.line_state(self) -> Line { @line }
-
-internal spec fn Sender.latest_id(self, channel: u8) -> Int { @pool.latest_id(channel) }
-
-// Whether, on this call's channel, the packets before its first carry only earlier calls' frames,
-// and the rest carry none of theirs.
-internal spec fn first_packet_divides(call: Call, ledger: Ledger) -> Bool {
-  call.first_packet <= ledger.packets.size and every number, packet in ledger.packets {
-    every frame in ledger.frames {
-      if packet.carries(frame) and frame.channel == call.channel {
-        (number < call.first_packet) == (frame.call < call.id)
-      }
-    }
-  }
-}
-
-// All that the call on this channel has said, if one is talking.
-internal spec fn Sender.talk_on(self, channel: u8) -> Talk? {
-  if @meters[channel] is some(meter) { some(meter.talk) } else { none }
-}
-
-internal spec fn Sender.talks(self) -> [Talk?] {
-  claim every channel in result {
-    if channel is some(talk) {
-      talk.began <= @line.now and 0 <= talk.min_activity_percent <= 100
-    }
-  }
-
-  talks_of(@meters)
-}
-
-// For each channel, the size of a frame and its header if its call was admitted at this moment.
-internal spec fn Sender.round_of(self, moment: MonotonicTime) -> [Int] {
-  claim if @calls_in_step { result.sum() <= @line.timing.room_behind_a_packet() }
-
-  @meters.map(meter => size_in_round(meter, moment))
-}
-
-// Whether the calls on every other channel are measured just as they were.
-spec fn Sender.keeps_talk_of(self, earlier: Sender, but: u8) -> Bool {
-  every channel: u8 {
-    channel == but or @talk_on(channel) == earlier.talk_on(channel)
-  }
-}
-
-// Whether this call's load is gone, and no other's, not even a later call's on the same channel.
-spec fn Sender.has_stopped_measuring(self, call: Call, earlier: Sender) -> Bool {
-  @keeps_talk_of(earlier, but: call.channel)
-    and @talk_on(call.channel)
-      == if earlier.pool.is_talking(call) { none } else { earlier.talk_on(call.channel) }
-}
-
-// The load as talk.stet defines it.
-internal spec fn Sender.load_by_rule(self, now: MonotonicTime) -> Int {
-  @meters.sum(meter => estimate_of(meter, max(now, @line.now)))
-}
-
-// The burst as talk.stet defines it.
-spec fn Sender.burst_by_rule(self, now: MonotonicTime) -> Int {
-  @meters.sum(meter => part_by_rule(meter, max(now, @line.now)))
-}
-
-// Whether the line would keep up with a call in this codec, in place of what one counts for now.
-internal spec fn Sender.keeps_up_with(
-  self,
-  codec: Codec,
-  replaced: Pace,
-  now: MonotonicTime,
-) -> Bool {
-  Codec { frame_size, interval } = codec
-  added = Pace { part: frame_size + 2, interval, load: peak(frame_size, interval) }
-  keeps_up_by_rule(@line.timing, paces_of(@talks(), max(now, @line.now)), added, replaced)
-}
-
-// Whether this codec would leave the load and the burst within their limits, or no higher than they
-// are, the line would keep up, and a frame from each of the calls that were admitted with this one
-// would still go in time.
-spec fn Sender.has_room_to_change(self, channel: u8, codec: Codec, now: MonotonicTime) -> Bool {
-  talk = @talk_on(channel) else return false
-  at = max(now, @line.now)
-  load = @load_by_rule(now) - talk.estimate(at) + peak(codec.frame_size, codec.interval)
-  burst = @burst_by_rule(now) - talk.part(at) + codec.frame_size + 2
-  round = @meters.sum(meter => size_in_round(meter, talk.admitted_at))
-    - talk.frame_size
-    + codec.frame_size
-  fits_in_step = burst <= max(@burst_limit, @burst_by_rule(now))
-    and @keeps_up_with(codec, pace_of(talk, at), now)
-    and round <= @line.timing.room_behind_a_packet()
-  load <= max(@load_limit, @load_by_rule(now)) and (fits_in_step or not @calls_in_step)
-}
-
 // Use a different session for each direction, and a new one after each restart.
 pub fn Sender.new(settings: Settings, session: Session) -> Sender fails LineTooSlow {
   claim succeeds == settings.allows(settings.packet_size)
@@ -291,128 +186,6 @@ pub fn Sender.estimated_load(self, now: MonotonicTime) -> Int {
   claim result == @load_by_rule(now)
 
   total_load(@meters, max(now, @line.now))
-}
-
-// Starts a call if there's room for it. Have the far end `open` it before you send its frames.
-pub fn Sender.admit(edit self, codec: Codec, now: MonotonicTime) -> Call fails Refusal {
-  spec load_with_call = (old self).load_by_rule(now) + peak(codec.frame_size, codec.interval)
-  spec burst_with_call = (old self).burst_by_rule(now) + codec.frame_size + 2
-  spec fits_in_step =
-    burst_with_call <= (old @burst_limit) and (old self).keeps_up_with(codec, Pace {}, now)
-  spec fits = load_with_call <= (old @load_limit) and (fits_in_step or not (old @calls_in_step))
-  spec packets = (codec.frame_size + 2).ceil_div(old @line.timing.packet_size - 6)
-  spec is_quick = (old @line.timing.packet_time) * (packets + 1) <= old @line.timing.max_wait
-
-  // A call is admitted exactly when there's room for it.
-  claim succeeds == (fits and is_quick and (old @pool).has_free_channel(@line.now))
-  claim (fails :frames_too_slow) == not is_quick
-  claim (fails :busy) == (is_quick and not fits)
-
-  // Nobody's admission takes the load past the threshold, and the next caller finds it counted.
-  claim if succeeds { @load_by_rule(now) <= @load_limit }
-  claim if succeeds { @load_by_rule(now) == load_with_call }
-  claim if succeeds { @burst_by_rule(now) == burst_with_call }
-  claim if succeeds {
-    (old self).talk_on(result.channel) is none
-      and @talk_on(result.channel) == new_talk(codec, @min_activity_percent, @line.now, @line.now)
-      and @keeps_talk_of(old self, but: result.channel)
-  } else {
-    every channel: u8 { @talk_on(channel) == (old self).talk_on(channel) }
-  }
-
-  claim @line.now == max(now, old @line.now)
-  claim if succeeds {
-    @pool.keeps_leases_of(old @pool, but: result.channel)
-  } else {
-    identical(@pool, old @pool)
-  }
-
-  claim @calls() == if succeeds { (old self).calls() + [result] } else { (old self).calls() }
-  claim if succeeds {
-    result.session == @session()
-      and result.first_packet == @line.counts.packets
-      and @pool.is_talking(result)
-  }
-
-  @line.advance(now)
-  if not @has_time_for(codec) { fail :frames_too_slow }
-  if not @has_room_for(codec.demand(), nobody, @line.now) { fail :busy }
-
-  call = @pool.start(@line.next_packet_number(), @line.now) else fail :no_channel
-  @meters[call.channel] = Meter.new(codec, @min_activity_percent, @line.now, @line.now)
-  call
-}
-
-// Gives a call a new codec if there's room for it, and measures the call afresh. The far end needs
-// no telling. If this fails, the call carries on with its old codec.
-pub fn Sender.change_codec(edit self, call: Call, codec: Codec, now: MonotonicTime)
-    fails ChangeRefusal {
-  spec earlier = old self
-  spec timing = earlier.line.timing
-  spec is_quick = timing.packet_time * ((codec.frame_size + 2).ceil_div(timing.packet_size - 6) + 1)
-    <= timing.max_wait
-
-  // A change is made exactly when the call is talking and there's room for its new codec.
-  claim (fails :call_ended) == not earlier.is_talking(call)
-  claim (fails :frames_too_slow) == (earlier.is_talking(call) and not is_quick)
-  claim succeeds
-    == (earlier.is_talking(call)
-      and is_quick
-      and earlier.has_room_to_change(call.channel, codec, now))
-  claim if succeeds { earlier.has_admitted(call) } else { identical(self, earlier) }
-
-  // Nobody's change takes the load or the burst past its limit, or any further past it.
-  claim @load_by_rule(now) <= max(@load_limit, earlier.load_by_rule(now))
-  claim if @calls_in_step {
-    @burst_by_rule(now) <= max(@burst_limit, earlier.burst_by_rule(now))
-  }
-
-  // The call is measured as a new one is, its frames are judged by its new codec, and no other
-  // call is touched.
-  claim if succeeds {
-    earlier.talk_on(call.channel) is some(talk)
-      and @talk_on(call.channel)
-        == new_talk(codec, @min_activity_percent, talk.admitted_at, @line.now)
-  }
-
-  claim @keeps_talk_of(earlier, but: call.channel)
-
-  // Only the clock moves. No frame joins the queue or leaves it, and no packet is made.
-  claim if succeeds { @line.now == max(now, earlier.line.now) }
-  claim @ledger() == earlier.ledger() and @counts() == earlier.counts()
-  claim @next_due() == earlier.next_due().map(due => max(due, @line.now))
-
-  if not @pool.is_talking(call) { fail :call_ended }
-  at = max(now, @line.now)
-  meter = @meters[call.channel] else panic("a call that's talking has a meter")
-  if not @has_time_for(codec) { fail :frames_too_slow }
-  if not @has_room_for(codec.demand(), meter.demand(at), at) { fail :busy }
-  if @calls_in_step and not @has_room_in_round(meter, codec) { fail :busy }
-
-  @line.move_clock(at)
-  @meters[call.channel] = Meter.new(codec, @min_activity_percent, meter.admitted_at, at)
-}
-
-// Whether a frame of this codec goes in time, even if it comes just as a packet begins to leave.
-fn Sender.has_time_for(self, codec: Codec) -> Bool {
-  @line.timing.fits_behind_a_packet(frame_header_size + codec.frame_size)
-}
-
-// Whether the load, the burst and the spans each have room for one demand in place of another.
-fn Sender.has_room_for(self, added: Demand, replaced: Demand, now: MonotonicTime) -> Bool {
-  proved require now >= @line.now
-
-  if pushes_past(total_load(@meters, now), added.load - replaced.load, @load_limit) { return false }
-  if not @calls_in_step { return true }
-  not pushes_past(total_burst(@meters, now), added.part - replaced.part, @burst_limit)
-    and keeps_up(@line.timing, demands_of(@meters, now), added, replaced)
-}
-
-// Whether the calls that were admitted with this one could still all speak at once, if it had this
-// codec. The burst sees to that when they're new, but later it counts the quiet ones for less.
-fn Sender.has_room_in_round(self, meter: Meter, codec: Codec) -> Bool {
-  round = round_size(@meters, meter.admitted_at) + codec.frame_size - meter.codec.frame_size
-  round <= @line.timing.bytes_behind_a_packet()
 }
 
 // Queues a call's next frame. For silence, pass an empty frame or don't call this at all.
