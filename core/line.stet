@@ -4,7 +4,7 @@
 // time that the line takes over a packet is part of the frame's wait.
 
 import ./load { Percent }
-import ./packer { Packer, no_call, shares_packets }
+import ./packer { Packer, shares_packets }
 import ./proof_only/ledger { Ledger }
 import ./proof_only/message_ledger { MessageLedger }
 import ./wire {
@@ -190,6 +190,9 @@ pub fn Line.new(timing: Timing, session: Session) -> Line {
   Line { timing, packer: Packer.new(session) }
 }
 
+// Moves the clock on and leaves the queue alone. `change_codec` uses this and not `advance`, since
+// a change never loses a queued frame (rule 12). Any that are late expire at the next `advance`.
+//
 // Two callers can read a clock in one order and get here in the other, so an earlier time is let
 // pass.
 pub fn Line.move_clock(edit self, now: MonotonicTime) { @now = max(@now, now) }
@@ -220,7 +223,7 @@ pub fn Line.offer(
   channel: u8,
   frame: [u8],
   now: MonotonicTime,
-  call: ProofOnly<Size> = no_call(),
+  call: ProofOnly<Size>,
 ) -> Bool {
   require 1 <= frame.size <= max_frame_size
 

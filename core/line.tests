@@ -5,6 +5,11 @@ const timing = Timing { packet_size: 25, packet_time: 2ms, max_wait: 10ms }
 
 fn frame_of(size: Size) -> List<u8> { List.filled(size, u8(1)) }
 
+// These frames are of no call, since only proofs read a call's id.
+fn Line.offer_frame(edit self, channel: u8, frame: [u8], now: MonotonicTime) -> Bool {
+  @offer(channel, frame, now, call: proof_only(0))
+}
+
 fn Line.gives_packet(edit self, now: MonotonicTime) -> Bool {
   var packet = List.filled(@timing.packet_size, u8(0))
   @poll(edit packet, now)
@@ -14,10 +19,11 @@ test "a packet waits for company, but goes at once when it's full" {
   start = Clock.monotonic()
   var line = Line.new(timing, 0)
   expect line.next_due() is none and not line.gives_packet(start)
-  expect line.offer(0, frame_of(8), start)
+  expect line.offer_frame(0, frame_of(8), start)
   expect line.next_due() == start + 4ms
   expect not line.gives_packet(start + 3999us) and line.gives_packet(start + 4ms)
-  expect line.offer(0, frame_of(8), start + 20ms) and line.offer(1, frame_of(8), start + 21ms)
+  expect line.offer_frame(0, frame_of(8), start + 20ms)
+    and line.offer_frame(1, frame_of(8), start + 21ms)
   expect line.next_due() == start + 21ms and line.gives_packet(start + 21ms)
   expect line.counts == Counts { frames_queued: 3, packets: 2, padding_bytes: 10 }
 }
@@ -25,7 +31,7 @@ test "a packet waits for company, but goes at once when it's full" {
 test "packets are handed out no faster than the line takes them" {
   start = Clock.monotonic()
   var line = Line.new(timing, 0)
-  expect line.offer(0, frame_of(78), start)
+  expect line.offer_frame(0, frame_of(78), start)
   expect line.gives_packet(start) and line.gives_packet(start) and not line.gives_packet(start)
 
   // A timer that's late by less than a packet's time doesn't put the next packet off.
@@ -36,9 +42,9 @@ test "packets are handed out no faster than the line takes them" {
 test "a frame that couldn't go in time is refused" {
   start = Clock.monotonic()
   var line = Line.new(timing, 0)
-  expect not line.offer(0, frame_of(94), start)
-  expect line.offer(0, frame_of(93), start)
-  expect not line.offer(0, frame_of(1), start)
+  expect not line.offer_frame(0, frame_of(94), start)
+  expect line.offer_frame(0, frame_of(93), start)
+  expect not line.offer_frame(0, frame_of(1), start)
   expect line.counts.frames_refused == 2
 }
 
@@ -46,7 +52,7 @@ test "a frame may leave at its limit, and not a moment later" {
   start = Clock.monotonic()
   delay = each(8ms, 8001us)
   var line = Line.new(timing, 0)
-  expect line.offer(0, frame_of(8), start)
+  expect line.offer_frame(0, frame_of(8), start)
   expect line.gives_packet(start + delay) == (delay == 8ms)
   expect line.counts.frames_expired == Int(delay != 8ms)
 }
@@ -54,7 +60,7 @@ test "a frame may leave at its limit, and not a moment later" {
 test "a late poll costs only the frames that are past saving" {
   start = Clock.monotonic()
   var line = Line.new(timing, 0)
-  expect line.offer(0, frame_of(1), start) and line.offer(1, frame_of(1), start + 1us)
+  expect line.offer_frame(0, frame_of(1), start) and line.offer_frame(1, frame_of(1), start + 1us)
   expect line.gives_packet(start + 8001us)
   expect line.counts.frames_expired == 1
 }
@@ -62,7 +68,7 @@ test "a late poll costs only the frames that are past saving" {
 test "the rest of a straddling frame isn't sent late either" {
   start = Clock.monotonic()
   var line = Line.new(timing, 0)
-  expect line.offer(0, frame_of(30), start) and line.gives_packet(start)
+  expect line.offer_frame(0, frame_of(30), start) and line.gives_packet(start)
   expect not line.gives_packet(start + 9ms)
   expect line.counts.frames_expired == 1
 }
@@ -70,7 +76,7 @@ test "the rest of a straddling frame isn't sent late either" {
 test "a time that goes backward can't revive a frame" {
   start = Clock.monotonic()
   var line = Line.new(timing, 0)
-  expect line.offer(0, frame_of(8), start) and line.offer(0, frame_of(1), start + 9ms)
+  expect line.offer_frame(0, frame_of(8), start) and line.offer_frame(0, frame_of(1), start + 9ms)
   expect not line.gives_packet(start + 4ms)
   expect line.counts.frames_expired == 1
 }
@@ -116,7 +122,7 @@ fn counts_after(steps: [Step], packet_size: PacketSize, slack: Micros) -> Counts
   for step in steps {
     match step {
       :speak(size) => {
-        _ = watched.line.offer(u8(watched.offered_at.size), frame_of(size), watched.now)
+        _ = watched.line.offer_frame(u8(watched.offered_at.size), frame_of(size), watched.now)
         watched.offered_at.push(watched.now)
       }
       :wait(micros) => watched.wait(micros * 1us)

@@ -90,13 +90,8 @@ pub fn Packer.backlog(self) -> Int {
 // When the oldest frame joined the queue.
 pub fn Packer.waiting_since(self) -> MonotonicTime? { @frames.first()?.since }
 
-pub fn Packer.push(
-  edit self,
-  channel: u8,
-  frame: [u8],
-  now: MonotonicTime,
-  call: ProofOnly<Size> = no_call(),
-) {
+// `call` is the id of the call that sent the frame, for the ledger.
+pub fn Packer.push(edit self, channel: u8, frame: [u8], now: MonotonicTime, call: ProofOnly<Size>) {
   require 1 <= frame.size <= max_frame_size
   proved require @all_joined_in(MonotonicTime.distant_past(), now)
   claim @ledger == (old @ledger).with_frame(call, channel, frame, now)
@@ -118,9 +113,6 @@ pub fn Packer.push_message(edit self, kind: MessageKind, message: [u8]) {
 
   @outbox.push(kind, message)
 }
-
-// No call has this id.
-pub fn no_call() -> ProofOnly<Size> { proof_only(0) }
 
 // Drops the frames that joined before the cutoff, and returns how many there were. If one was
 // partly sent, the next packet's offset of 0 tells the receiver to drop it too.
