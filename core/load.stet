@@ -136,15 +136,22 @@ pub fn Meter.part(self, now: MonotonicTime) -> Int {
   // A new call counts in full.
   claim if @has_reached(now) and now == @talk.began { result == @talk.frame_size + 2 }
 
-  // After any pause, the average stops just short of the peak, so this mustn't be rounded down.
-  full_load = @codec.peak_load()
-  ((frame_header_size + @codec.frame_size) * @load(now) + full_load / 2) / full_load
+  @codec.part_at(@load(now))
+}
+
+// After any pause, the average stops just short of the peak, so this mustn't be rounded down.
+fn Codec.part_at(self, load: Size) -> Int {
+  full_load = @peak_load()
+  ((frame_header_size + @frame_size) * load + full_load / 2) / full_load
 }
 
 pub fn Meter.demand(self, now: MonotonicTime) -> Demand {
   claim if @has_reached(now) { result.pace() == pace_of(@talk, now) }
 
-  Demand { part: @part(now), interval: @codec.interval, load: @load(now) }
+  load = @load(now)
+  part = @codec.part_at(load)
+  prove part == @part(now)
+  Demand { part, interval: @codec.interval, load }
 }
 
 // The average, taking in the seconds that have ended since the last frame.
