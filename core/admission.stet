@@ -1,6 +1,6 @@
 // Which calls are admitted, and which may change their codec.
 //
-// Either way, the codec has to pass `has_time_for` and `has_room_for`. The two differ in just this:
+// Either way, the codec has to pass `is_quick_enough` and `has_room_for`. They differ in just this:
 // - A new call takes the place of nobody. A new codec takes that of what its call counts for now.
 // - A new call needs a channel. A new codec has to pass `has_room_in_round`.
 // - `admit` moves the clock and gives up late frames, even if it then fails. `change_codec` moves
@@ -50,7 +50,7 @@ pub fn Sender.admit(edit self, codec: Codec, now: MonotonicTime) -> Call fails R
   }
 
   @line.advance(now)
-  if not @has_time_for(codec) { fail :frames_too_slow }
+  if not @is_quick_enough(codec) { fail :frames_too_slow }
   if not @has_room_for(codec.demand(), nobody, @line.now) { fail :busy }
 
   call = @pool.start(@line.next_packet_number(), @line.now) else fail :no_channel
@@ -100,7 +100,7 @@ pub fn Sender.change_codec(edit self, call: Call, codec: Codec, now: MonotonicTi
   if not @pool.is_talking(call) { fail :call_ended }
   at = max(now, @line.now)
   meter = @meters[call.channel] else panic("a call that's talking has a meter")
-  if not @has_time_for(codec) { fail :frames_too_slow }
+  if not @is_quick_enough(codec) { fail :frames_too_slow }
   if not @has_room_for(codec.demand(), meter.demand(at), at) { fail :busy }
   if @calls_in_step and not @has_room_in_round(meter, codec) { fail :busy }
 
@@ -109,7 +109,7 @@ pub fn Sender.change_codec(edit self, call: Call, codec: Codec, now: MonotonicTi
 }
 
 // Whether a frame of this codec goes in time, even if it comes just as a packet begins to leave.
-fn Sender.has_time_for(self, codec: Codec) -> Bool {
+fn Sender.is_quick_enough(self, codec: Codec) -> Bool {
   @line.timing.fits_behind_a_packet(frame_header_size + codec.frame_size)
 }
 
