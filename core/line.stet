@@ -241,9 +241,6 @@ pub fn Line.offer(
 
   claim if (old self).next_due() is some(due) and @now <= due { @keeps_schedule_of(old self) }
   claim @gave_up_only_late_frames_of(old self)
-  claim if (old self).is_nearly_idle(now) {
-    if @timing.packet_time + @timing.time_to_send(frame.size + 2) <= @timing.max_wait { result }
-  }
 
   spec most_queued = (old self).backlog() + 2 + frame.size
   claim @backlog() <= most_queued

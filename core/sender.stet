@@ -8,7 +8,7 @@ import ./demand { Demand, keeps_up, nobody, pushes_past }
 import ./failures { ChangeRefusal, LineTooSlow, MessageRefusal, Refusal, SendError }
 import ./line { Counts, Line }
 import ./load { Codec, Meter, Percent, new_talk }
-import ./proof_only/ledger { Frame, Ledger, Packet }
+import ./proof_only/ledger { Frame, Ledger }
 import ./proof_only/message_ledger { MessageLedger }
 import ./proof_only/shares { all_have_reached, estimate_of, part_by_rule, size_in_round, talks_of }
 import ./proof_only/spans { Pace, keeps_up_by_rule, pace_of, paces_of }
@@ -316,18 +316,6 @@ pub fn Sender.poll(edit self, edit packet: [u8], now: MonotonicTime) -> Bool {
   claim @line.free_at == if result { left_at } else { old @line.free_at }
   claim if result { @ledger().is_in_time(left_at, @line.timing.max_wait) }
 
-  // While no message waits, a packet has more than a byte of padding only for want of frames, and
-  // after waiting for them.
-  claim if result and not (old @line).has_messages() {
-    Packet { from, to, .. } = @ledger().packets[@ledger().packets.size - 1]
-    padding = packet.size - 5 - (to.at - from.at)
-    waited_until =
-      @ledger().frames[from.frame].since + (@line.timing.max_wait - @line.timing.packet_time) / 2
-    (padding > 1) == (@ledger().stream.size - from.at < packet.size - 6)
-      and (padding <= 1 or @line.now >= max(old @line.free_at, waited_until))
-      and @line.counts.padding_bytes == old @line.counts.padding_bytes + padding
-  }
-
   spec messages = (old self).message_ledger()
   claim if result { @message_ledger().adds_room(messages) } else { @message_ledger() == messages }
 
@@ -349,6 +337,16 @@ pub fn Sender.poll(edit self, edit packet: [u8], now: MonotonicTime) -> Bool {
       and (left - pieces < 4 or not @line.has_messages())
       and @line.counts.piece_bytes == old @line.counts.piece_bytes + pieces
       and @line.counts.padding_bytes == old @line.counts.padding_bytes + left - pieces
+  }
+
+  // While no message waits, there are no pieces, and a packet that isn't full has waited for
+  // frames.
+  claim if result and not (old @line).has_messages() {
+    made = @ledger().packets[@ledger().packets.size - 1]
+    fill_wait = (@line.timing.max_wait - @line.timing.packet_time) / 2
+    waited_until = @ledger().frames[made.from.frame].since + fill_wait
+    @line.counts.piece_bytes == old @line.counts.piece_bytes
+      and (packet.size - made.voice_end() <= 1 or @line.now >= waited_until)
   }
 
   // A packet takes a full load from the queue, or else empties it and finds the line free.
