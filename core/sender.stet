@@ -220,6 +220,7 @@ pub fn Sender.send(edit self, call: Call, frame: [u8], now: MonotonicTime) -> ig
   // It's queued exactly when there's time for it.
   claim if succeeds and result == :queued { @line.is_on_schedule(@ledger().frames.size - 1) }
   claim if succeeds and result == :dropped { not @line.has_time_for(frame.size) }
+  claim if succeeds and result == :dropped { @line.backlog() <= (old @line).backlog() }
   claim fails == (not (old @pool).is_talking(call) or frame.size > 255)
   claim if succeeds { (result == :silent) == (frame.size == 0) }
 
