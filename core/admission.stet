@@ -18,12 +18,13 @@ pub fn Sender.admit(edit self, codec: Codec, now: MonotonicTime) -> Call fails R
   spec packets = (codec.frame_size + 2).ceil_div(old @line.timing.packet_size - 6)
   spec is_quick = (old @line.timing.packet_time) * (packets + 1) <= old @line.timing.max_wait
 
-  // A call is admitted exactly when there's room for it.
+  // Rules 4 and 7. A call is admitted exactly when there's room for it.
   claim succeeds == (fits and is_quick and (old @pool).has_free_channel(@line.now))
   claim (fails :frames_too_slow) == not is_quick
   claim (fails :busy) == (is_quick and not fits)
 
-  // Nobody's admission takes the load past the threshold, and the next caller finds it counted.
+  // Rule 4. Nobody's admission takes the load past the threshold, and the next caller finds it
+  // counted.
   claim if succeeds { @load_by_rule(now) <= @load_limit }
   claim if succeeds { @load_by_rule(now) == load_with_call }
   claim if succeeds { @burst_by_rule(now) == burst_with_call }
@@ -35,6 +36,7 @@ pub fn Sender.admit(edit self, codec: Codec, now: MonotonicTime) -> Call fails R
     every channel: u8 { @talk_on(channel) == (old self).talk_on(channel) }
   }
 
+  // Steps for BothEnds and NewLine. The clock moves, and a call that's admitted takes one channel.
   claim @line.now == max(now, old @line.now)
   claim if succeeds {
     @pool.keeps_leases_of(old @pool, but: result.channel)
@@ -43,6 +45,8 @@ pub fn Sender.admit(edit self, codec: Codec, now: MonotonicTime) -> Call fails R
   }
 
   claim @calls() == if succeeds { (old self).calls() + [result] } else { (old self).calls() }
+
+  // Rules 3 and 8. The Call tells the far end its session, and the packet that its frames start at.
   claim if succeeds {
     result.session == @session()
       and result.first_packet == @line.counts.packets
@@ -67,23 +71,26 @@ pub fn Sender.change_codec(edit self, call: Call, codec: Codec, now: MonotonicTi
   spec is_quick = timing.packet_time * ((codec.frame_size + 2).ceil_div(timing.packet_size - 6) + 1)
     <= timing.max_wait
 
-  // A change is made exactly when the call is talking and there's room for its new codec.
+  // Rules 4 and 7. A change is made exactly when the call is talking and there's room for its new
+  // codec.
   claim (fails :call_ended) == not earlier.is_talking(call)
   claim (fails :frames_too_slow) == (earlier.is_talking(call) and not is_quick)
   claim succeeds
     == (earlier.is_talking(call)
       and is_quick
       and earlier.has_room_to_change(call.channel, codec, now))
+
+  // Rules 8 and 12. Only this Sender's calls can change, and a change that fails changes nothing.
   claim if succeeds { earlier.has_admitted(call) } else { identical(self, earlier) }
 
-  // Nobody's change takes the load or the burst past its limit, or any further past it.
+  // Rule 4. Nobody's change takes the load or the burst past its limit, or any further past it.
   claim @load_by_rule(now) <= max(@load_limit, earlier.load_by_rule(now))
   claim if @calls_in_step {
     @burst_by_rule(now) <= max(@burst_limit, earlier.burst_by_rule(now))
   }
 
-  // The call is measured as a new one is, its frames are judged by its new codec, and no other
-  // call is touched.
+  // Rules 4 and 12. The call is measured as a new one is, its frames are judged by its new codec,
+  // and no other call is touched.
   claim if succeeds {
     earlier.talk_on(call.channel) is some(talk)
       and @talk_on(call.channel)
@@ -92,7 +99,7 @@ pub fn Sender.change_codec(edit self, call: Call, codec: Codec, now: MonotonicTi
 
   claim @keeps_talk_of(earlier, but: call.channel)
 
-  // Only the clock moves. No frame joins the queue or leaves it, and no packet is made.
+  // Rule 12. Only the clock moves. No frame joins the queue or leaves it, and no packet is made.
   claim if succeeds { @line.now == max(now, earlier.line.now) }
   claim @ledger() == earlier.ledger() and @counts() == earlier.counts()
   claim @next_due() == earlier.next_due().map(due => max(due, @line.now))
