@@ -2,6 +2,8 @@
 //
 // A frame counts as sent when the last byte of the last packet that carries it has left, so the
 // time that the line takes over a packet is part of the frame's wait.
+//
+// Most of the claims here are steps for those in sender.stet, which say the same of a Sender.
 
 import ./load { Percent }
 import ./packer { Packer, shares_packets }
@@ -40,19 +42,23 @@ pub type Line {
   pub readonly free_at: MonotonicTime = MonotonicTime.distant_past(),
   pub readonly counts: Counts = Counts {},
 }
+  // A step for rule 2. No frame joined the queue at a time that's still to come.
   claim @packer.all_joined_in(MonotonicTime.distant_past(), @now)
+  // The counts that a user reads are right. That of packets is also a step for rule 3.
   claim @counts.frames_queued == @packer.ledger.frames.size
     and @counts.packets == @packer.ledger.packets.size
   claim @counts.messages_queued
     == @packer.outbox.ledger.urgent.size + @packer.outbox.ledger.ordinary.size
 
 pub spec fn Line.ledger(self) -> Ledger {
+  // Rules 1 and 6. The packets so far are in wire.stet's format, with two bytes for each frame.
   claim result.is_sound()
 
   @packer.ledger
 }
 
 pub spec fn Line.message_ledger(self) -> MessageLedger {
+  // Rules 10 and 11. So are the pieces, and they're only in the room that voice left.
   claim result.is_sound() and result.is_settled() and shares_packets(@ledger(), result)
 
   @packer.outbox.ledger
@@ -67,6 +73,7 @@ pub fn Timing.capacity(self) -> Size { @sure_room() * 8_000_000 / @packet_time.m
 // The most of the queue that goes in time, if it comes just as a packet begins to leave. A long
 // enough max_wait takes this past 64 bits.
 pub fn Timing.bytes_behind_a_packet(self) -> i128 {
+  // A step for rule 7.
   claim result == @room_behind_a_packet()
 
   (i128(@max_wait / @packet_time) - 1) * @sure_room()
@@ -74,6 +81,7 @@ pub fn Timing.bytes_behind_a_packet(self) -> i128 {
 
 // The most bytes that the calls may be expected to send at one moment.
 pub fn Timing.burst_limit(self, threshold_percent: Percent) -> i128 {
+  // A step for rule 7.
   claim 0 <= result <= @room_behind_a_packet()
 
   packets = i128(@max_wait / @packet_time)
@@ -85,6 +93,7 @@ fn Timing.fill_wait(self) -> Duration { (@max_wait - @packet_time) / 2 }
 
 // The longest that the line can take to send this much of the queue.
 pub fn Timing.time_to_send(self, bytes: Size) -> Duration {
+  // A step for rules 2 and 7.
   claim result.micros() == min(@micros_for(bytes), 1 << 60)
 
   @packet_time * bytes.ceil_div(@sure_room())
@@ -159,6 +168,7 @@ pub spec fn Line.gave_up_only_late_frames_of(self, earlier: Line) -> Bool {
   }
 }
 
+// These two lemmas are steps for the claims about schedules.
 proof fn one_packet_takes(timing: Timing, bytes: Int) {
   about timing.micros_for(bytes)
   claim if bytes > 0 { timing.micros_for(bytes) >= timing.packet_time.micros() }
@@ -175,7 +185,8 @@ proof fn fewer_bytes_take_less(timing: Timing, more: Int, fewer: Int) {
   }
 }
 
-// There's time for a frame if this many packets would carry it and the queue, and leave in time.
+// A step for rule 9. There's time for a frame if this many packets would carry it and the queue,
+// and leave in time.
 pub proof fn has_time_for_packets(line: Line, frame_size: Int, packets: Int) {
   spec timing = line.timing
 
@@ -199,15 +210,21 @@ pub fn Line.move_clock(edit self, now: MonotonicTime) { @now = max(@now, now) }
 
 // Moves the clock on, and drops the frames that even the next packet would be too late for.
 pub fn Line.advance(edit self, now: MonotonicTime) {
+  // Steps for the Sender's claims on what each method leaves alone.
   claim @now == max(old @now, now) and @timing == old @timing
   claim @ledger().has_same_entries((old self).ledger()) and @free_at == old @free_at
+
+  // A step for rule 2. The next packet would be in time for every frame that's left.
   claim @packer.all_joined_in(@next_start() + @timing.packet_time - @timing.max_wait, @now)
+
+  // Steps for rules 7 and 9. A frame is given up only if the caller is late, and it's past saving.
   claim if (old self).next_due() is some(due) and @now <= due { @keeps_schedule_of(old self) }
   claim @gave_up_only_late_frames_of(old self)
 
+  // A step for those too.
   claim @backlog() <= (old self).backlog()
 
-  // Every frame that's given up is counted.
+  // "Using it". Every frame that's given up is counted.
   claim @counts.frames_expired - old @counts.frames_expired
     == @ledger().front.frame - (old self).ledger().front.frame
 
@@ -227,21 +244,25 @@ pub fn Line.offer(
 ) -> Bool {
   require 1 <= frame.size <= max_frame_size
 
+  // A step for rules 1, 2 and 3. The frame is queued as it was given, or not at all.
   claim if result {
     @ledger().adds_frame((old self).ledger(), call, channel, frame, max(now, old @now))
   } else {
     @ledger().has_same_entries((old self).ledger())
   }
 
+  // A step for rules 2 and 7. It's queued exactly when there's time for it.
   claim if result {
     @is_on_schedule(@ledger().frames.size - 1)
   } else {
     not @has_time_for(frame.size)
   }
 
+  // Steps for rules 7 and 9. A frame is given up only if the caller is late, and it's past saving.
   claim if (old self).next_due() is some(due) and @now <= due { @keeps_schedule_of(old self) }
   claim @gave_up_only_late_frames_of(old self)
 
+  // Steps for rule 7. A frame that fits behind a packet, with those that are queued, is queued too.
   spec most_queued = (old self).backlog() + 2 + frame.size
   claim @backlog() <= most_queued
   claim if (old self).is_free_within_a_packet(now) {
@@ -287,8 +308,12 @@ pub fn Line.has_messages(self) -> Bool { not @packer.outbox.is_empty() }
 
 // When the next packet should go, or none if nothing is waiting.
 pub fn Line.next_due(self) -> MonotonicTime? {
+  // Rule 5. Nothing is due unless a frame or a message waits.
   spec ledger = @ledger()
   claim (result is none) == (ledger.front.frame == ledger.frames.size and not @has_messages())
+
+  // Rules 6 and 10. Only a packet that's full of voice is due before the line is free, and only one
+  // with no piece waits for more frames.
   claim if result is some(due) {
     if ledger.stream.size - ledger.front.at >= @timing.packet_size - 6 {
       due == max(@now, @free_at - @timing.packet_time)
@@ -318,12 +343,14 @@ pub fn Line.next_due(self) -> MonotonicTime? {
 pub fn Line.poll(edit self, edit packet: [u8], now: MonotonicTime) -> Bool {
   require packet.size == @timing.packet_size
 
-  // When a packet has left, none of the frames that it was cut from is past its limit.
+  // Rule 2, for the real queue and not the ledger. When a packet has left, none of the frames that
+  // it was cut from is past its limit.
   claim before Packer.pack(queue, _) {
     start = max(max(now, old @now), old @free_at)
     queue.all_joined_in(start + old @timing.packet_time - old @timing.max_wait, max(now, old @now))
   }
 
+  // A step for rules 1 and 2. The ledger gains just this packet, and its frames are in time.
   claim if result {
     @ledger().adds_packet((old self).ledger(), packet)
       and @ledger().is_in_time(@free_at, @timing.max_wait)
@@ -331,9 +358,11 @@ pub fn Line.poll(edit self, edit packet: [u8], now: MonotonicTime) -> Bool {
     @ledger().has_same_entries((old self).ledger()) and packet == old packet
   }
 
+  // Steps for rules 7 and 9. A frame is given up only if the caller is late, and it's past saving.
   claim if (old self).next_due() is some(due) and @now <= due { @keeps_schedule_of(old self) }
   claim @gave_up_only_late_frames_of(old self)
 
+  // A step for rule 2. A packet leaves after the one before it.
   claim @free_at
     == if result {
       max(max(now, old @now), old @free_at) + @timing.packet_time

@@ -74,6 +74,7 @@ pub fn Receiver.new(packet_size: PacketSize, session: Session) -> Receiver {
 // Starts delivering a call's frames, and returns true, unless the call is known to have ended or is
 // of another session. Your signaling may repeat or reorder `open` and `close`.
 pub fn Receiver.open(edit self, call: Call) -> ignorable Bool {
+  // Rule 8.
   claim if call.session != @session { not result and identical(self, old self) }
 
   if call.session != @session { return false }
@@ -83,6 +84,7 @@ pub fn Receiver.open(edit self, call: Call) -> ignorable Bool {
 
 // Stops delivering a call's frames. After this, the sender may `release` it.
 pub fn Receiver.close(edit self, call: Call) {
+  // Rule 8.
   claim if call.session != @session { identical(self, old self) }
 
   if call.session == @session { @directory.close(call) }
@@ -98,9 +100,12 @@ pub fn Receiver.receive(
 ) -> ignorable Arrival fails WrongSize {
   spec is_ours = packet.get(4) == old @session
 
+  // Rule 8. A packet of another session, or of the wrong size, changes nothing.
   claim fails == (packet.size != @packet_size)
   claim if succeeds { (result == :other_session) == not is_ours }
   claim if fails or not is_ours { identical(self, old self) }
+
+  // The rest are steps for rules 1, 3 and 11, which BothEnds proves.
   claim identical(@directory, old @directory) and @packet_size == old @packet_size
   claim if succeeds {
     lost = (old self).reader().number_of(packet) - (old self).reader().next_number

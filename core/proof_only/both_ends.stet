@@ -40,18 +40,20 @@ pub type BothEnds {
   // For each message that was handed over, the position of its last piece.
   endings: ProofOnly<Endings>,
 }
-  // What's delivered is a frame that was sent, unchanged, and it goes to the call that sent it.
+  // Rules 1 and 3. What's delivered is a frame that was sent, unchanged, and it goes to the call
+  // that sent it.
   claim @far.all_played() == @heard.map(frame => as_sent(frame, @near.ledger(), @near.calls()))
   claim every frame in @heard {
     0 <= frame < frames_passed(@far.reader().next_number, @near.ledger())
   }
-  // Frames are delivered once, and in order.
+  // Rule 1. Frames are delivered once, and in order.
   claim every i in 1..@heard.size { @heard[i - 1] < @heard[i] }
-  // What's handed over is a message that the Sender finished, unchanged, once and in order.
+  // Rule 11. What's handed over is a message that the Sender finished, unchanged, once and in
+  // order.
   claim @far.handed_over()
     == @endings.positions.map(ending => message_at(ending, @near.message_ledger()))
   claim are_endings(@endings.positions, @near.message_ledger(), @far.reader().next_number)
-  // The rest say how the two ends stand to each other.
+  // The rest are steps, which say how the two ends stand to each other.
   claim holds_the_right_frame(@far.reader(), @near.ledger(), @arrived)
   claim holds_the_right_message(@far.reader(), @near.message_ledger(), @arrived)
   claim @far.packet_size == @near.packet_size() and @far.session == @near.session()

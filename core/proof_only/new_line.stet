@@ -33,7 +33,7 @@ pub type NewLine {
   sent_at: [MonotonicTime?; 256],
   rush: ProofOnly<Rush>,
 }
-  // Every frame that's queued is on time, and leaves the queue only by being sent.
+  // Rule 9. Every frame that's queued is on time, and leaves the queue only by being sent.
   claim every frame in @near.ledger().front.frame..@near.ledger().frames.size {
     @near.line_state().is_on_schedule(frame)
   }
@@ -42,7 +42,7 @@ pub type NewLine {
       @near.ledger().has_just_finished(frame, (old @near).ledger())
     }
   }
-  // The rest say why `send` never drops one.
+  // The rest are steps, which say why `send` never drops one.
   claim @near.calls_in_step and is_within_capacity(@near.load_limit, @near.line_state().timing)
   claim are_as_admitted(@paces, @near.talks(), @opened_at)
   claim fits_every_span(@near.line_state().timing, @paces)
@@ -128,6 +128,8 @@ pub fn NewLine.send(edit self, call: Call, frame: [u8], now: MonotonicTime) -> O
   proved require @near.talk_on(call.channel) is some(talk)
     and 1 <= frame.size <= talk.frame_size
     and if @sent_at[call.channel] is some(last) { now - last >= talk.interval }
+
+  // Rule 9.
   claim succeeds and result == :queued
 
   spec timing = @near.line_state().timing
