@@ -1,45 +1,118 @@
 # trunk
 
-A voice trunk that packs tiny frames from many calls into shared packets of one size, leaves out
-silence, and admits a new call only when there is room. Messages, such as signaling and bookings, go
-in the room that voice leaves. It reads no clock and does no I/O: you pass in the time, and move the
-packets.
+This package lets many phone calls share one thin line, such as the one between a hotel chain's
+booking office and its resorts. A call's voice comes in frames of a few bytes each, and a packet for
+every frame would spend most of the line on headers. So the trunk packs the frames of different
+calls into shared packets of one size, and leaves silence out.
 
-Add it with `stet add PATH/TO/trunk hotel/trunk`.
+It measures how much each call talks, and admits a new one only when there is room. A frame that
+can't leave in time is dropped, and is never sent late. The room that voice leaves can carry
+messages, such as signaling and bookings.
+
+## Carrying a call
+A **Sender** at one end of the line makes packets, and a **Receiver** at the other takes them apart.
+Together they carry one direction, so a conversation needs two such pairs. Neither reads a clock or
+touches the line. Your program passes in the time, and moves the packets.
+
+1. Make both ends, with the same packet size and session number. The **session** tells this pair's
+   packets from those of any other, such as the pair before a restart.
+2. Ask the Sender to `admit` a call. You give it a **Codec**, which says how large the call's frames
+   are and how often they come. It returns a **Call**, or fails with `:busy` if there's no room.
+3. Take that Call to the far end, and `open` it at the Receiver. How you tell the far end is up to
+   you, and is called your **signaling** here.
+4. Give each frame to `send` as your codec makes it. An empty frame is silence, and isn't sent.
+5. Ask `next_due` when the next packet should go, and `poll` for it at that time. Put it on the
+   line, and at the far end give it to `receive`, which hands each frame to its call.
+6. To end the call, `hang_up` at the Sender and `close` at the Receiver. When the far end has said
+   that it has closed the call, `release` it, so that a later call can take its place.
+
+Add the package to your project with `stet add PATH/TO/trunk hotel/trunk`. This program has both
+ends, and carries two calls between them:
 
 ```stet
 import hotel/trunk { Codec, Receiver, Sender, Settings }
 import tasks
 
+const settings = Settings { line_rate: 384_000, packet_size: 192 }
+const voice = Codec { frame_size: 10, interval: 10ms }
+
+// A real program needs a new one after each restart. See "Choosing a session number".
+const session = 0
+
 fn main() {
-  settings = Settings { line_rate: 384_000, packet_size: 192 }
-  session: u8 = 0  // This has to change with each restart. See "Choosing a session number".
-  var office = Sender.new(settings, session), resort = Receiver.new(settings.packet_size, session)
+  var office = Sender.new(settings, session)
+  var resort = Receiver.new(settings.packet_size, session)
+
+  ana = office.admit(voice, Clock.monotonic())
+  ben = office.admit(voice, Clock.monotonic())
+  resort.open(ana)
+  resort.open(ben)
+
+  office.send(ana, "Buenos dia", Clock.monotonic())
+  office.send(ben, "Hola", Clock.monotonic())
+  office.send(ben, [], Clock.monotonic())  // This is silence.
+
+  // This loop stands for the line.
   var packet = List.filled(settings.packet_size, u8(0))
-
-  // This fails with :busy if there's no room. Your signaling takes the Call to the far end.
-  call = office.admit(Codec { frame_size: 10, interval: 10ms }, Clock.monotonic())
-  resort.open(call)
-
-  office.send(call, "Buenos dia", Clock.monotonic())
-  office.send(call, [], Clock.monotonic())  // An empty frame is silence, and isn't sent.
-
   while office.next_due() is some(due) {
     if tasks.sleep(due - Clock.monotonic()) is not :woke { break }
     if office.poll(edit packet, Clock.monotonic()) {
-      resort.receive(packet, (to, frame) => Console.print("call {to.id}: {frame.utf8_lossy()}"))
+      resort.receive(packet, (call, frame) => Console.print("call {call.id}: {frame.utf8_lossy()}"))
     }
   }
 
-  office.hang_up(call)
-  resort.close(call)
-  office.release(call)  // Only once the far end has said that it has closed the call.
+  for call in [ana, ben] {
+    office.hang_up(call)
+    resort.close(call)
+    office.release(call)  // Only once the far end has said that it has closed the call.
+  }
+
+  counts = office.counts()
+  Console.print("{counts.frames_queued} frames went in {counts.packets} packet")
 }
 ```
 
-demo/main.stet simulates a busy hour. Build it with `stet build demo/main.stet -o tmp/demo`, and run
-`tmp/demo`. Its line would carry 38 calls if silence were sent. It carries about 55, at 2.38 bytes
-of overhead a frame, and under 0.01% of the frames are too late to send.
+It prints:
+
+```text
+call 1: Buenos dia
+call 2: Hola
+2 frames went in 1 packet
+```
+
+For something larger, demo/main.stet simulates a busy hour. Build it with
+`stet build demo/main.stet -o tmp/demo`, and run `tmp/demo`. Its line would carry 38 calls if
+silence were sent. It carries about 55, at 2.38 bytes of overhead a frame, and under 0.01% of the
+frames are too late to send.
+
+## What you can rely on
+These things are proved:
+- A call hears only its own frames, unchanged, once and in order. While it's open, it misses a frame
+  that has left only if a packet with some of that frame was lost or overtaken.
+- No frame leaves after its waiting limit, and silence puts nothing on the line.
+- A call is refused if it would push the estimated load past the threshold, and is admitted if it
+  passes that test and the others that this page gives.
+- Voice goes ahead of messages, and a message arrives unchanged and once, or not at all.
+- A packet or a Call of another session changes nothing, and no packet can make the Receiver index
+  out of range.
+
+The proofs take some things for granted. The main ones are that the link drops damaged packets and
+is never slower than `line_rate`, that no two pairs share a session, and that you release a call
+only after the far end has closed it. They don't say that every frame is sent. When more people talk
+than usual, or you poll late, some may be dropped.
+
+The measured figures on this page, the advice on choosing settings, and how well the estimate fits
+real talk are only tested. So is the last step of a delivery, in which your closure is called.
+
+The rest of this page is the fine print. Read the first three of these before you use a real line.
+- [Using it](#using-it) has the settings, the limits, and what your program has to do.
+- [Choosing a line rate](#choosing-a-line-rate) says why too high a rate delays voice without limit.
+- [Choosing a session number](#choosing-a-session-number) keeps a restart from mixing calls up.
+- [Calls in step](#calls-in-step) has the exact rules for admitting calls that send at one moment.
+- [Changing a call's codec](#changing-a-calls-codec) turns a call into a fax and back.
+- [Messages](#messages) says how they share the line, and how to carry your signaling in them.
+- [Overhead](#overhead) says what a frame costs, and how to choose a packet size for a thin line.
+- [What's proved](#whats-proved) and [What's only tested](#whats-only-tested) give the full lists.
 
 ## Using it
 | Setting | Default | What it is |
@@ -69,7 +142,8 @@ of overhead a frame, and under 0.01% of the frames are too late to send.
   makes no allowance for late polls.
 - **A Sender and a Receiver carry one direction,** with up to 256 calls and frames of 1 to 255
   bytes. For a conversation, make a pair for each direction, and admit the call to both. That gives
-  two Calls, and each works only with its own pair.
+  two Calls, and each works only with its own pair. Given a Call that differs in any field from
+  those that it admitted, a Sender's `send` and `change_codec` fail with `:call_ended`.
 - **The link has to drop damaged packets,** as HDLC, Ethernet and UDP do. There's no checksum.
 - **Your signaling carries `open`, `close` and the answer to `close`,** each with all four
   fields of the Call. It may delay, repeat or reorder them. "Signaling by messages" shows how
@@ -98,6 +172,21 @@ framing and the clocks. With four bytes for the address, control and checksum, a
 
 For a 192,000 bit/s link with 161-byte packets, and clocks that differ by up to 0.01%, set 155,000.
 Asynchronous HDLC escapes whole bytes, and can double a packet, so there put 2 in place of 1.2.
+
+### Choosing a session number
+Both ends of a pair are made with the same number, from 0 to 255, and the Sender puts it in every
+packet and Call. Anything that has another number changes nothing: `receive` returns
+`:other_session`, `open` returns false, `send` and `change_codec` fail with `:call_ended`, and
+`close`, `hang_up` and `release` do nothing. So an old pair and a new one can share a line.
+
+- **Give each direction its own numbers,** such as even ones from the office and odd ones back.
+- **After a restart of either end, move on to the next,** by adding 2 and wrapping round after 255.
+  Have one end choose, save the number where it will outlast a restart before using it, and tell
+  the other end by your signaling. A number that's random, or from the clock, will sometimes repeat.
+- **Two pairs with the same number still can't be told apart.** One packet or Call of the other's
+  can then be played to the wrong call, or silence the trunk for hours. So don't come back to a
+  number while its Sender may still be running, or its packets or Calls may still arrive.
+- If every packet is `:other_session`, the two ends disagree about the number.
 
 ### Calls in step
 When one exchange's clock drives the calls, their frames all come at once, and have to fit in
@@ -222,21 +311,6 @@ is the first of these that applies:
 
 Admission keeps no room for a change. On the line above, a fax fits beside six voice calls that are
 always talking, and is refused beside seven.
-
-### Choosing a session number
-Both ends of a pair are made with the same number, from 0 to 255, and the Sender puts it in every
-packet and Call. Anything that has another number changes nothing: `receive` returns
-`:other_session`, `open` returns false, `send` and `change_codec` fail with `:call_ended`, and
-`close`, `hang_up` and `release` do nothing. So an old pair and a new one can share a line.
-
-- **Give each direction its own numbers,** such as even ones from the office and odd ones back.
-- **After a restart of either end, move on to the next,** by adding 2 and wrapping round after 255.
-  Have one end choose, save the number where it will outlast a restart before using it, and tell
-  the other end by your signaling. A number that's random, or from the clock, will sometimes repeat.
-- **Two pairs with the same number still can't be told apart.** One packet or Call of the other's
-  can then be played to the wrong call, or silence the trunk for hours. So don't come back to a
-  number while its Sender may still be running, or its packets or Calls may still arrive.
-- If every packet is `:other_session`, the two ends disagree about the number.
 
 ## Messages
 A message is 1 to 1,500 opaque bytes that belong to no call, and is `:urgent` or `:ordinary`. Send
@@ -430,8 +504,9 @@ packets also lower `load_limit`, which at 128,000 bit/s costs the ninth call.
 call's queued frames may expire, and new ones may wait until then. The clock stops at
 `MonotonicTime.distant_future()`.
 
-**From end to end** (core/proof_only/both_ends.stet), for a Sender and a Receiver that are called in any order,
-with any changes of codec, and packets and signaling that are lost, late, repeated or out of order:
+**From end to end** (core/proof_only/both_ends.stet), for a Sender and a Receiver that are called in
+any order, with any changes of codec, and packets and signaling that are lost, late, repeated or out
+of order:
 - Each frame that's delivered is one that `send` queued. It's unchanged, it goes to the call that
   sent it, and it comes once and in order.
 - A packet delivers every frame that ends in it, unless the frame had a byte in a packet that was
@@ -497,18 +572,19 @@ That proof takes four things for granted, which are up to your line and your sig
   within its limit and the line keeps up, as "Calls in step" says. It counts at its peak from that
   moment.
 - With `calls_in_step`, calls that a new line admits in under a second lose no frame, however many
-  messages wait (core/proof_only/new_line.stet). `send` queues each one, and none leaves the queue unsent.
-  That's so if each call's frames are no larger and no closer together than its codec said, your
-  times never go back or past `next_due`, and no call hangs up, changes codec or is admitted later.
-- The estimated load and the burst follow the rule in core/proof_only/talk.stet. It counts each call that
-  hasn't hung up, by every frame that you've sent on it since it was admitted or last changed codec,
-  dropped ones included. A call's part of the burst is rounded to the nearest byte.
+  messages wait (core/proof_only/new_line.stet). `send` queues each one, and none leaves the queue
+  unsent. That's so if each call's frames are no larger and no closer together than its codec said,
+  your times never go back or past `next_due`, and no call hangs up, changes codec or is admitted
+  later.
+- The estimated load and the burst follow the rule in core/proof_only/talk.stet. It counts each call
+  that hasn't hung up, by every frame that you've sent on it since it was admitted or last changed
+  codec, dropped ones included. A call's part of the burst is rounded to the nearest byte.
 - `burst_limit` is as "Calls in step" says.
 - With `calls_in_step`, calls that were admitted in the same microsecond can all send a frame at
-  once, in any order, and `send` drops none (core/proof_only/in_step.stet). That's so if nothing was queued,
-  the line is within one packet's time of being free, and no frame is larger than its latest codec
-  said. Calls that were admitted at different times have only the promise for a new line, even when
-  the load and the burst are within their limits.
+  once, in any order, and `send` drops none (core/proof_only/in_step.stet). That's so if nothing was
+  queued, the line is within one packet's time of being free, and no frame is larger than its latest
+  codec said. Calls that were admitted at different times have only the promise for a new line, even
+  when the load and the burst are within their limits.
 - The load limit is the threshold's share of what full packets are sure to carry, rounded down, and
   is never more than its share of the line.
 - A channel is free once its call has been released and `max_wait` has passed since it hung up. If

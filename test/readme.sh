@@ -1,6 +1,5 @@
 #!/bin/sh
-# Runs README.md's examples of signaling by messages and of a fax. They're run as tests, so that
-# time is simulated.
+# Runs README.md's three examples. They're run as tests, so that time is simulated.
 set -eu
 
 mkdir -p tmp
@@ -8,11 +7,23 @@ trap 'rm -f tmp/example.stet' EXIT
 
 # Tests the example under this heading, with the test that's on standard input.
 test_example() {
-  sed -n "/^### $1/,/^\`\`\`\$/p" README.md |
+  sed -n "/^##* $1/,/^\`\`\`\$/p" README.md |
     sed -e '1,/^```stet$/d' -e '$d' -e 's|hotel/trunk|trunk|' > tmp/example.stet
   cat >> tmp/example.stet
   stet test tmp/example.stet
 }
+
+# The lines that README.md says the first one prints, each in quotes and followed by a comma.
+printed=$(sed -n '/^It prints:$/,/^```$/p' README.md |
+  sed -e '1,/^```text$/d' -e '$d' -e 's/.*/"&",/' | tr '\n' ' ')
+
+test_example "Carrying a call" <<END
+
+test "two calls share a packet" {
+  expect main() == 0
+  expect Console.print.calls.map(call => call.args.t) == [$printed]
+}
+END
 
 test_example "Signaling by messages" <<'END'
 
