@@ -2,7 +2,7 @@
 
 ## Rules that must always hold
 These hold however many messages wait, and after any change of codec, unless they say otherwise.
-Comments in core/ cite them by number.
+Claims and tests cite them by number, and the table at the end of README.md leads to those.
 
 1. A lost packet damages only the frames that had bytes in it. Those are left out whole, and all the
    others arrive unchanged, once and in order.

@@ -113,6 +113,7 @@ The rest of this page is the fine print. Read the first three of these before yo
 - [Messages](#messages) says how they share the line, and how to carry your signaling in them.
 - [Overhead](#overhead) says what a frame costs, and how to choose a packet size for a thin line.
 - [What's proved](#whats-proved) and [What's only tested](#whats-only-tested) give the full lists.
+- [Where each rule is checked](#where-each-rule-is-checked) leads to the claims and the tests.
 
 ## Using it
 | Setting | Default | What it is |
@@ -628,3 +629,23 @@ that this Sender admitted.
 
 `poll` panics if the buffer that you give it isn't of the packet size. The counters, and the
 sender's sums of loads and sizes, are checked for overflow as the program runs.
+
+## Where each rule is checked
+These are the rules of NOTES.md. The comment on a claim cites the ones that it serves, or says that
+it's a step for another proof. `BothEnds`, `NewLine` and `send_together` are in core/proof_only/.
+The tests are .tests files, which are in test/ unless a folder is given.
+
+| Rule | Its main claims are on | Its tests |
+|-|-|-|
+| 1. A lost packet | `BothEnds`, `BothEnds.receive` | whole_trunk, core/unpacker |
+| 2. The waiting limit | `Sender.poll`, `Line.poll` | waiting, core/line |
+| 3. No wrong call | `BothEnds`, `Sender` | whole_trunk, ./trunk, core/channels |
+| 4. Admission | `Sender.admit`, `Sender.change_codec`, `Sender.new`, `Sender.estimated_load` | ./trunk, burst, keeping_up, change_codec, core/load |
+| 5. Silence | `Sender.send`, `Sender.poll`, `Line.next_due` | ./trunk |
+| 6. Overhead | `Sender.poll`, `Line.next_due`, `Line.ledger` | overhead, core/packer |
+| 7. Frames that are never dropped | `Sender`, `Sender.send`, `send_together` | waiting |
+| 8. Sessions | `BothEnds.receive_from`, `BothEnds.misdirect` | restart, whole_trunk |
+| 9. A new line | `NewLine`, `NewLine.send` | keeping_up |
+| 10. Voice comes first | `Sender.poll`, `Line.next_due` | messages |
+| 11. Messages | `BothEnds`, `BothEnds.receive`, `Sender`, `Sender.send_message` | messages, whole_trunk, core/outbox |
+| 12. A change of codec | `Sender.change_codec` | change_codec, whole_trunk |
