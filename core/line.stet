@@ -377,6 +377,7 @@ pub fn Line.poll(edit self, edit packet: [u8], now: MonotonicTime) -> Bool {
     @next_start() + @timing.packet_time - @ledger().frames[i].since <= @timing.max_wait
   }
 
+  // The frames that have left the queue end before this packet begins, so it carries none of them.
   prove every i in 0..@ledger().front.frame { @ledger().frames[i].end() <= @ledger().front.at }
   leftover = @packer.pack(edit packet)
   @counts.piece_bytes += leftover.piece_bytes

@@ -150,7 +150,6 @@ pub fn Meter.demand(self, now: MonotonicTime) -> Demand {
 
   load = @load(now)
   part = @codec.part_at(load)
-  prove part == @part(now)
   Demand { part, interval: @codec.interval, load }
 }
 

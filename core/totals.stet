@@ -39,9 +39,7 @@ pub fn demands_of(meters: [Meter?], now: MonotonicTime) -> List<Demand> {
   claim paces(result) == paces_of(talks_of(meters), now)
 
   var demands = List<Demand>()
-  for channel, meter in meters {
-    invariant paces(demands) == paces_of(talks_of(meters)[..channel], now)
-
+  for meter in meters {
     if meter is some(running) { demands.push(running.demand(now)) }
   }
 

@@ -271,8 +271,6 @@ proof fn rush_fits_its_span(
   n = (elapsed + timing.max_wait.micros() % timing.packet_time.micros())
       / timing.packet_time.micros()
     + 1
-  prove (elapsed + timing.max_wait.micros()) / timing.packet_time.micros()
-    == timing.max_wait.micros() / timing.packet_time.micros() + n - 1
   prove every channel in 0..256 {
     rush.bytes[channel] <= paces[channel].bytes_in(span(n, timing))
   }

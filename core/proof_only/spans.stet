@@ -126,9 +126,6 @@ proof fn load_bounds_demand(calls: [Pace], time: Int, later: Int) {
 proof fn load_bounds_bytes(call: Pace, time: Int) {
   require time >= 0 and call.is_within_its_load()
   claim call.bytes_in(time) * 8_000_000 <= call.most_microbits_in(time)
-
-  repeats = time / call.interval.micros()
-  prove call.part * 8_000_000 * repeats <= call.load * call.interval.micros() * repeats
 }
 
 proof fn demand_splits(calls: [Pace], first: Int, second: Int) {
