@@ -44,7 +44,7 @@ pub type Line {
 }
   // A step for rule 2. No frame joined the queue at a time that's still to come.
   claim @packer.all_joined_in(MonotonicTime.distant_past(), @now)
-  // The counts that a user reads are right. That of packets is also a step for rule 3.
+  // These three counts agree with the ledgers. That of packets is a step for rule 3.
   claim @counts.frames_queued == @packer.ledger.frames.size
     and @counts.packets == @packer.ledger.packets.size
   claim @counts.messages_queued
